@@ -1,0 +1,112 @@
+// What a passenger does about a head on their shoulder. Weights and patience are both in grams.
+import ./sleep { Stage }
+
+pub const heaviest_head = 5800
+
+pub type Weight = Int where 0 <= it <= heaviest_head
+pub type Temper = Int where 1000 <= it <= 4500
+
+// A shoulder gets whatever part of a head its own neck no longer holds up. That's rounded down to
+// the 100 grams that the page shows, so that the figures there always explain the verdict.
+pub fn resting_weight(head: Weight, stage: Stage) -> Weight {
+  claim result <= head
+
+  head * (100 - stage.tone) / 10_000 * 100
+}
+
+// Sleep makes anyone more forgiving.
+pub fn patience(temper: Temper, stage: Stage) -> Int {
+  claim result >= temper
+
+  // Otherwise some benches could never become one heap.
+  claim if stage == :sound_asleep { result >= heaviest_head }
+
+  temper + mellowing(stage)
+}
+
+table mellowing(stage: Stage) -> Int {
+  :awake        => 0
+  :drowsy       => 300
+  :nodding      => 800
+  :dozing       => 1800
+  :sound_asleep => 4800
+}
+
+pub type Reaction = at_ease | stiffening | accepting | edging_away | shrugging
+
+const stiffening_ticks = 130
+const edging_ticks = 150
+const shrugging_ticks = 60
+
+// If a head is too heavy by no more than this, its bearer tries edging away before they shrug.
+const polite_excess = 1200
+
+// A head that stays put has been accepted or shrugged off within two and a half seconds.
+const longest_suspense = 300
+
+pub type Shoulder { pub readonly reaction: Reaction, ticks_left: Int }
+  claim 0 <= @ticks_left <= duration(@reaction)
+
+pub fn Shoulder.new() -> Shoulder { starting(:at_ease) }
+
+fn starting(reaction: Reaction) -> Shoulder {
+  Shoulder { reaction, ticks_left: duration(reaction) }
+}
+
+table duration(reaction: Reaction) -> Int {
+  :stiffening            => stiffening_ticks
+  :edging_away           => edging_ticks
+  :shrugging             => shrugging_ticks
+  :at_ease or :accepting => 0
+}
+
+// Plays one tick. `load` is the weight of the head that's on this shoulder, if there is one.
+pub fn Shoulder.react(edit self, load: Weight?, patience: Int) {
+  claim if @reaction == :accepting { load is some(weight) and weight <= patience }
+  claim if @reaction == :edging_away or (@reaction == :shrugging and old @reaction != :shrugging) {
+    load is some(weight) and weight > patience
+  }
+
+  // Nobody changes their mind about a head that they can still bear.
+  claim if old @reaction == :accepting and load is some(weight) and weight <= patience {
+    @reaction == :accepting
+  }
+
+  next = @next_reaction(load, patience)
+  if next == @reaction { @ticks_left = max(@ticks_left - 1, 0) } else { self = starting(next) }
+}
+
+fn Shoulder.next_reaction(self, load: Weight?, patience: Int) -> Reaction {
+  is_busy = @ticks_left > 0
+  if @reaction == :shrugging and is_busy { return :shrugging }
+  weight = load else return :at_ease
+
+  match @reaction {
+    :at_ease | :shrugging => :stiffening
+    :stiffening if is_busy => :stiffening
+    _ if weight <= patience => :accepting
+    :edging_away => if is_busy { :edging_away } else { :shrugging }
+    else => if weight - polite_excess <= patience { :edging_away } else { :shrugging }
+  }
+}
+
+// This stands for a head that lands on a free shoulder and stays there until it gets its answer.
+// The page never calls it. It's here so that its claim can state the whole rule.
+pub fn verdict_on(weight: Weight, patience: Int) -> Reaction {
+  claim result == if weight <= patience { Reaction.accepting } else { Reaction.shrugging }
+
+  var shoulder = Shoulder()
+  for tick in 0..longest_suspense {
+    invariant match shoulder.reaction {
+      :at_ease => tick == 0
+      :stiffening => tick + shoulder.ticks_left <= stiffening_ticks + 1
+      :edging_away => tick + shoulder.ticks_left <= stiffening_ticks + edging_ticks + 2
+      else => false
+    }
+
+    shoulder.react(weight, patience)
+    if shoulder.reaction is :accepting | :shrugging { break }
+  }
+
+  shoulder.reaction
+}
