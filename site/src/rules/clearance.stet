@@ -1,0 +1,132 @@
+// Heads never pass through shoulders. The physics only proposes where each body goes, and a Row
+// decides. Lengths here are whole hundredths of the drawing's unit, so nothing is lost to rounding.
+
+pub const per_unit = 100
+
+// How far a head or a shoulder may go along either axis in one move.
+pub const longest_move = 800
+
+pub type Coordinate = Int where -1_000_000 <= it <= 1_000_000
+pub type Radius = Int where 1500 <= it <= 4000
+
+pub data Disc { x: Coordinate, y: Coordinate, radius: Radius }
+
+// The solid parts of one passenger.
+pub data Outline { head: Disc, left_shoulder: Disc, right_shoulder: Disc }
+
+pub type Row { pub readonly outlines: List<Outline> }
+  // No head overlaps any shoulder, not even one of its own.
+  claim every a in 0..@outlines.size {
+    every b in 0..@outlines.size { is_clear(@outlines[a].head, @outlines[b]) }
+  }
+
+pub fn Row.new(outlines: [Outline]) -> Row? {
+  claim if result is some(row) { row.outlines == outlines }
+
+  if outlines.all(a => outlines.all(b => is_clear(a.head, b))) { Row { outlines } } else { none }
+}
+
+// Moves one passenger, unless that would put a head in a shoulder or could jump it over one.
+pub fn Row.try_move(edit self, seat: Int, moved: Outline) -> Bool {
+  require 0 <= seat < @outlines.size
+
+  spec before = old @outlines[seat]
+  claim @outlines.size == old @outlines.size
+  claim @outlines[seat] == if result { moved } else { before }
+  claim every i in 0..@outlines.size { i == seat or @outlines[i] == old @outlines[i] }
+
+  // A short move into free space is never refused.
+  spec is_free = every i, other in old @outlines { i == seat or fit_together(moved, other) }
+  claim result == (is_free and is_clear(moved.head, moved) and is_short_move(before, moved))
+
+  // Every head is still on the same side of every shoulder.
+  claim every a in 0..@outlines.size {
+    every b in 0..@outlines.size {
+      keeps_sides(old @outlines[a].head, old @outlines[b], @outlines[a].head, @outlines[b])
+    }
+  }
+
+  if not is_short_move(@outlines[seat], moved) or not is_clear(moved.head, moved) { return false }
+  for i, other in @outlines {
+    if i != seat and not fit_together(moved, other) { return false }
+  }
+
+  @outlines[seat] = moved
+  true
+}
+
+fn fit_together(a: Outline, b: Outline) -> Bool { is_clear(a.head, b) and is_clear(b.head, a) }
+
+fn is_clear(head: Disc, body: Outline) -> Bool {
+  are_apart(head, body.left_shoulder) and are_apart(head, body.right_shoulder)
+}
+
+fn are_apart(a: Disc, b: Disc) -> Bool {
+  (across, down, reach) = (a.x - b.x, a.y - b.y, a.radius + b.radius)
+  across * across + down * down >= reach * reach
+}
+
+fn is_short_move(from: Outline, to: Outline) -> Bool {
+  is_near(from.head, to.head)
+    and is_near(from.left_shoulder, to.left_shoulder)
+    and is_near(from.right_shoulder, to.right_shoulder)
+}
+
+fn is_near(from: Disc, to: Disc) -> Bool {
+  (to.x - from.x).abs() <= longest_move and (to.y - from.y).abs() <= longest_move
+}
+
+spec fn keeps_sides(head: Disc, body: Outline, new_head: Disc, new_body: Outline) -> Bool {
+  keeps_side(head, body.left_shoulder, new_head, new_body.left_shoulder)
+    and keeps_side(head, body.right_shoulder, new_head, new_body.right_shoulder)
+}
+
+// Seen from the shoulder, the head has gone round by less than a right angle.
+spec fn keeps_side(head: Disc, shoulder: Disc, new_head: Disc, new_shoulder: Disc) -> Bool {
+  claim if are_apart(head, shoulder)
+      and is_near(head, new_head)
+      and is_near(shoulder, new_shoulder) {
+    result
+  }
+
+  (x, y) = (head.x - shoulder.x, head.y - shoulder.y)
+  (new_x, new_y) = (new_head.x - new_shoulder.x, new_head.y - new_shoulder.y)
+  proof product_of_near_numbers(x, new_x)
+  proof product_of_near_numbers(y, new_y)
+  x * new_x + y * new_y > 0
+}
+
+proof fn product_of_near_numbers(a: Int, b: Int) {
+  spec gap = 2 * longest_move
+  claim if (a - b).abs() <= gap { 2 * a * b >= a * a - gap * gap }
+}
+
+spec fn covers(disc: Disc, x: Int, y: Int) -> Bool {
+  (x - disc.x) * (x - disc.x) + (y - disc.y) * (y - disc.y) < disc.radius * disc.radius
+}
+
+// The code and its claims both lean on `are_apart`, so this checks it: no point is inside two discs
+// that it calls apart.
+pub proof fn apart_discs_share_no_point(a: Disc, b: Disc, x: Coordinate, y: Coordinate) {
+  claim if are_apart(a, b) { not (covers(a, x, y) and covers(b, x, y)) }
+
+  triangle_inequality(x - a.x, y - a.y, a.radius, x - b.x, y - b.y, b.radius)
+}
+
+proof fn triangle_inequality(ax: Int, ay: Int, r: Int, bx: Int, by: Int, s: Int) {
+  require r > 0 and s > 0
+
+  spec apart = (bx - ax) * (bx - ax) + (by - ay) * (by - ay)
+  spec a = ax * ax + ay * ay
+  spec b = bx * bx + by * by
+  claim if a < r * r and b < s * s { apart < (r + s) * (r + s) }
+
+  if a < r * r and b < s * s {
+    (x, y) = (s * ax + r * bx, s * ay + r * by)
+    prove r * s * apart + x * x + y * y == (r + s) * (s * a + r * b)
+    prove x * x + y * y >= 0
+    prove s * a + r * b < r * s * (r + s)
+    prove (r + s) * (s * a + r * b) < r * s * ((r + s) * (r + s))
+    prove r * s * apart < r * s * ((r + s) * (r + s))
+  }
+}
