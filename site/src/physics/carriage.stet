@@ -1,0 +1,48 @@
+// The carriage follows whoever pulls it, and turns that into what its passengers feel.
+import ../rules/ticks
+import ./easing { Spring, eased }
+
+// How far the carriage can be pulled from the middle.
+pub const reach = 110.0
+
+// These are levels of `agitation`.
+pub const gentle_from = 60.0
+pub const rough_from = 1500.0
+
+pub type Motion = still | gentle | rough
+
+pub type Carriage {
+  position: Spring = Spring {},
+  straps: Spring = Spring {},
+  acceleration: F64 = 0.0,
+  // The size of the acceleration, averaged over about the last second.
+  pub readonly agitation: F64 = 0.0,
+}
+
+pub fn Carriage.new() -> Carriage { Carriage {} }
+
+pub fn Carriage.offset(self) -> F64 { @position.value }
+
+// How far anything that hangs from the ceiling has swung to the right, in radians.
+pub fn Carriage.swing(self) -> F64 { @straps.value.tanh() }
+
+// The push to the right that the passengers feel, as a fraction of their weight.
+pub fn Carriage.sway(self) -> F64 { -(@acceleration / 3000.0).tanh() }
+
+pub fn Carriage.motion(self) -> Motion {
+  if @agitation >= rough_from { return :rough }
+  if @agitation >= gentle_from { :gentle } else { :still }
+}
+
+// `pull` is where a hand would like the carriage to be. With none, it drifts back to the middle.
+pub fn Carriage.tick(edit self, pull: F64?) {
+  speed_before = @position.speed
+  match pull {
+    some(wanted) => @position.chase(reach * (wanted / reach).tanh(), 70.0, 17.0)
+    none => @position.chase(0.0, 7.0, 2.2)
+  }
+
+  @acceleration = (@position.speed - speed_before) / ticks.seconds
+  @agitation = eased(@agitation, @acceleration.abs(), 1.1)
+  @straps.chase(1.3 * @sway(), 30.0, 1.6)
+}
