@@ -1,0 +1,11 @@
+test "a train always has the same passengers, and the next has others" (number: u16) {
+  expect on_train(number, 7) == on_train(number, 7)
+  expect on_train(number, 7) != on_train(Int(number) + 1, 7)
+}
+
+test "every seat has someone distinct, and just one boards dozing" (number: Int, seats: Seats) {
+  people = on_train(number, seats)
+  expect Set.of(people.map(person => person.name)).size == seats
+  expect Set.of(people.map(person => person.look.coat)).size == seats
+  expect people.count(person => person.boards_as.is_at_least(:dozing)) == 1
+}
