@@ -1,0 +1,116 @@
+// A spine that gravity pulls over and muscles hold up. Weak enough muscles let it buckle, until its
+// ligaments or a neighbor stop it.
+import ../rules/ticks
+import ./easing { eased }
+import ./skeleton { Build, Posture, Skeleton, bones, neck, skull }
+import ./vector { Vector }
+
+const gravity = 1400.0
+
+// In radians a second.
+const fastest_bend = 5.0
+
+// `range` is the bend at which a joint's ligaments take hold. `burden` is the mass that it holds up
+// times that mass's height, and its muscles and ligaments are sized to match.
+data Bone { mass: F64, inertia: F64, burden: F64, range: F64 }
+
+const spine = [
+  Bone { mass: 1.0, inertia: 80_000.0, burden: 470.0, range: 0.15 },
+  Bone { mass: 1.0, inertia: 40_000.0, burden: 280.0, range: 0.17 },
+  Bone { mass: 1.2, inertia: 16_000.0, burden: 140.0, range: 0.17 },
+  Bone { mass: 0.1, inertia: 3000.0, burden: 36.0, range: 0.36 },
+  Bone { mass: 1.0, inertia: 1400.0, burden: 20.0, range: 0.26 },
+]
+
+// What a mind asks of its body. `tone` runs from 0 to 1. `lean` bends the back and `tilt` the neck,
+// as fractions of their range to the right. `haste` is how quickly the posture is taken up.
+pub data Intent {
+  tone: F64,
+  lean: F64 = 0.0,
+  tilt: F64 = 0.0,
+  posture: Posture = Posture {},
+  haste: F64 = 2.5,
+}
+
+pub data Push { bone: Int, at: Vector, force: Vector }
+
+pub type Body {
+  pub readonly build: Build,
+  pub readonly tone: F64,
+  pub readonly posture: Posture,
+  pub readonly skeleton: Skeleton,
+  bends: [F64; 5],
+  speeds: [F64; 5],
+}
+
+pub fn Body.new(build: Build) -> Body {
+  (bends, posture) = ([0.0; 5], Posture {})
+  Body {
+    build,
+    tone: 1.0,
+    posture,
+    skeleton: Skeleton(build, bends, posture),
+    bends,
+    speeds: [0.0; 5],
+  }
+}
+
+// Plays one tick.
+pub fn Body.move(edit self, intent: Intent, sway: F64, pushes: [Push]) {
+  // Muscles let go slowly, but catch hold at once. That's what makes a head jerk upright.
+  @tone = eased(@tone, intent.tone, if intent.tone > @tone { 25.0 } else { 1.2 })
+
+  for joint in 0..bones {
+    torque = @muscle_torque(joint, intent) + @outside_torque(joint, sway, pushes)
+    drag = (4.5 + 4.5 * @tone) * @speeds[joint]
+    speed = @speeds[joint] + (torque / spine[joint].inertia - drag) * ticks.seconds
+    @speeds[joint] = speed.clamp(-fastest_bend, fastest_bend)
+  }
+
+  @bends = @bends_after(ticks.seconds)
+  @posture += (intent.posture - @posture) * (intent.haste * ticks.seconds)
+  @skeleton = Skeleton(@build, @bends, @posture)
+}
+
+// Stays put, because the move that would have led to `attempt` was blocked. Some of its speed is
+// kept, so that the forces on the body can still turn it round.
+pub fn Body.hold_back(edit self, attempt: Body) {
+  @tone = attempt.tone
+  for joint in 0..bones { @speeds[joint] = attempt.speeds[joint] / 2.0 }
+}
+
+// Where the body will be if its joints keep their speed.
+pub fn Body.skeleton_after(self, seconds: F64) -> Skeleton {
+  Skeleton(@build, @bends_after(seconds), @posture)
+}
+
+fn Body.bends_after(self, seconds: F64) -> [F64; 5] {
+  var bends = @bends
+  for joint in 0..bones { bends[joint] += @speeds[joint] * seconds }
+  bends
+}
+
+fn Body.muscle_torque(self, joint: Int, intent: Intent) -> F64 {
+  bone = spine[joint]
+  stretch = @bends[joint] / bone.range
+  wanted = if joint >= neck { intent.tilt } else { intent.lean }
+  muscle = (0.9 + 9.0 * @tone) * (wanted - stretch)
+  ligament = -1.5 * stretch * stretch * stretch
+  (muscle + ligament) * bone.range * bone.burden * gravity
+}
+
+fn Body.outside_torque(self, joint: Int, sway: F64, pushes: [Push]) -> F64 {
+  pivot = @skeleton.joints[joint]
+  felt_gravity = Vector(sway, 1.0) * gravity
+  var torque = 0.0
+  for bone in joint..bones {
+    mass = spine[bone].mass * (if bone == skull { @build.head_mass } else { 1.0 })
+    torque += (@skeleton.joints[bone + 1] - pivot).cross(felt_gravity) * mass
+  }
+
+  for push in pushes {
+    if push.bone >= joint { torque += (push.at - pivot).cross(push.force) }
+  }
+
+  torque
+}

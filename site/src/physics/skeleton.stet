@@ -1,0 +1,109 @@
+// The shape of a seated body. The origin is the middle of the bench, at the height of the hips.
+import ../rules/clearance { Disc, Outline, per_unit }
+import ./vector { Vector }
+
+// Sides are those of the screen.
+pub table Side | step: Int | sign: F64 {
+  left         | -1        | -1.0
+  right        | 1         | 1.0
+}
+
+pub fn Side.opposite(self) -> Side {
+  if self == :left { :right } else { :left }
+}
+
+// A spine has three bones in the back, then the neck and the skull. Each turns on the joint at its
+// base, and these are their numbers.
+pub const bones = 5
+pub const chest = 2
+pub const neck = 3
+pub const skull = 4
+
+pub const shoulder_radius = 20.0
+const shoulder_span = 38.0
+
+pub data Build { seat_x: F64, back_length: F64, head_radius: F64, head_mass: F64 }
+
+// All that a body does besides bending sideways. `slide` is a distance along the bench, and the
+// rest run from 0 to 1.
+pub data Posture {
+  slide: F64 = 0.0,
+  slump: F64 = 0.0,
+  droop: F64 = 0.0,
+  left_shrug: F64 = 0.0,
+  right_shrug: F64 = 0.0,
+  breath: F64 = 0.0,
+}
+
+pub Posture is vector
+
+pub data Skeleton {
+  // The base of each bone, and then the middle of the head.
+  joints: [Vector; 6],
+  chest_angle: F64,
+  head_angle: F64,
+  head_radius: F64,
+  left_shoulder: Vector,
+  right_shoulder: Vector,
+}
+
+// Each bend is the angle between a bone and the one below it.
+pub fn Skeleton.new(build: Build, bends: [F64; 5], posture: Posture) -> Skeleton {
+  var joints = [Vector(build.seat_x + posture.slide, 0.0); 6]
+  var angle = 0.0
+  for bone in 0..bones {
+    angle += bends[bone]
+    joints[bone + 1] = joints[bone] + Vector(0.0, -seen_length(bone, build, posture)).turned(angle)
+  }
+
+  chest_angle = bends[0] + bends[1] + bends[chest]
+  left = shoulder_offset(:left, posture.left_shrug, posture.breath)
+  right = shoulder_offset(:right, posture.right_shrug, posture.breath)
+  Skeleton {
+    joints,
+    chest_angle,
+    head_angle: angle,
+    head_radius: build.head_radius,
+    left_shoulder: joints[neck] + left.turned(chest_angle),
+    right_shoulder: joints[neck] + right.turned(chest_angle),
+  }
+}
+
+// The bench is seen from the front, so a bone that sags forward looks shorter.
+fn seen_length(bone: Int, build: Build, posture: Posture) -> F64 {
+  if bone == skull { return build.head_radius * (0.9 - 0.3 * posture.droop) }
+  if bone == neck { return 17.0 - 12.0 * posture.droop }
+  build.back_length / 3.0 * (1.0 - 0.16 * posture.slump + 0.035 * posture.breath)
+}
+
+fn shoulder_offset(side: Side, shrug: F64, breath: F64) -> Vector {
+  Vector(side.sign * (shoulder_span + 1.5 * breath + 4.0 * shrug), 22.0 - 24.0 * shrug)
+}
+
+pub fn Skeleton.hips(self) -> Vector { @joints[0] }
+pub fn Skeleton.head(self) -> Vector { @joints[bones] }
+
+pub fn Skeleton.shoulder(self, side: Side) -> Vector {
+  if side == :left { @left_shoulder } else { @right_shoulder }
+}
+
+pub fn Skeleton.elbow(self, side: Side) -> Vector {
+  beside_hip = @hips() + Vector(side.sign * 54.0, -14.0)
+  @shoulder(side).toward(beside_hip, 0.72)
+}
+
+pub fn Skeleton.outline(self) -> Outline {
+  Outline {
+    head: disc(@head(), @head_radius),
+    left_shoulder: disc(@left_shoulder, shoulder_radius),
+    right_shoulder: disc(@right_shoulder, shoulder_radius),
+  }
+}
+
+fn disc(center: Vector, radius: F64) -> Disc {
+  Disc { x: hundredths(center.x), y: hundredths(center.y), radius: hundredths(radius) }
+}
+
+fn hundredths(length: F64) -> Int {
+  (length * F64(per_unit)).round().to_int() else panic("a body has left the carriage")
+}
