@@ -1,0 +1,75 @@
+// Hair and coats are a springy cushion round each solid part. That's what carries a resting head,
+// so the hard limit in rules/clearance.stet seldom has to step in.
+import ./body { Push }
+import ./skeleton { Side, Skeleton, chest, shoulder_radius, skull }
+import ./vector { Vector }
+
+const cushion = 5.0
+const cushion_stiffness = 1100.0
+
+// One shoulder can tuck behind another, so the two only meet once they're this close.
+const tucked_distance = 14.0
+
+// The pushes on each body, by seat.
+pub fn pushes_among(skeletons: [Skeleton]) -> List<List<Push>> {
+  var pushes = List.filled(skeletons.size, List<Push>())
+  for seat, own in skeletons {
+    for side in Side.all {
+      add_pair(edit pushes, seat, seat, head_meets(own, own.shoulder(side), shoulder_radius, chest))
+      neighbor = skeletons.get(seat + side.step) else continue
+      add_pair(edit pushes, seat, seat + side.step, shoulder_meets(own, neighbor, side))
+      for contact in head_contacts(own, neighbor, side) {
+        add_pair(edit pushes, seat, seat + side.step, contact)
+      }
+    }
+  }
+
+  pushes
+}
+
+pub fn is_head_touching(own: Skeleton, neighbor: Skeleton, side: Side) -> Bool {
+  head_contacts(own, neighbor, side).any(contact => contact.squeeze() > 0.0)
+}
+
+// Two points, each on a bone, that can't come closer than `distance` without pushing each other.
+data Contact { bone: Int, at: Vector, other_bone: Int, other_at: Vector, distance: F64 }
+
+fn Contact.squeeze(self) -> F64 { @distance + cushion - (@at - @other_at).length() }
+
+// A head can meet the top of a neighbor's shoulders, their arm or their head.
+fn head_contacts(own: Skeleton, neighbor: Skeleton, side: Side) -> [Contact; 3] {
+  top = nearest_between(neighbor.left_shoulder, neighbor.right_shoulder, own.head())
+  [
+    head_meets(own, top, shoulder_radius, chest),
+    head_meets(own, nearest_on_arm(neighbor, side.opposite(), own.head()), shoulder_radius, chest),
+    head_meets(own, neighbor.head(), neighbor.head_radius, skull),
+  ]
+}
+
+fn head_meets(own: Skeleton, other_at: Vector, radius: F64, other_bone: Int) -> Contact {
+  Contact { bone: skull, at: own.head(), other_bone, other_at, distance: own.head_radius + radius }
+}
+
+fn shoulder_meets(own: Skeleton, neighbor: Skeleton, side: Side) -> Contact {
+  at = own.shoulder(side)
+  other_at = nearest_on_arm(neighbor, side.opposite(), at)
+  Contact { bone: chest, at, other_bone: chest, other_at, distance: tucked_distance }
+}
+
+fn nearest_on_arm(body: Skeleton, side: Side, point: Vector) -> Vector {
+  nearest_between(body.shoulder(side), body.elbow(side), point)
+}
+
+fn nearest_between(from: Vector, to: Vector, point: Vector) -> Vector {
+  line = to - from
+  from.toward(to, ((point - from).dot(line) / line.dot(line)).clamp(0.0, 1.0))
+}
+
+fn add_pair(edit pushes: List<List<Push>>, seat: Int, other_seat: Int, contact: Contact) {
+  squeeze = contact.squeeze()
+  if squeeze <= 0.0 { return }
+
+  force = (contact.at - contact.other_at).with_length(squeeze * cushion_stiffness)
+  pushes[seat].push(Push { bone: contact.bone, at: contact.at, force })
+  pushes[other_seat].push(Push { bone: contact.other_bone, at: contact.other_at, force: -force })
+}

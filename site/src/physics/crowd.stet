@@ -1,0 +1,46 @@
+// The bodies on the bench, moving together.
+import ../rules/clearance { Row }
+import ./body { Body, Intent, Push }
+import ./contact
+import ./skeleton { Build, Side }
+
+// Contacts are felt where the bodies will be after this many seconds, which stops them bouncing.
+const foresight = 0.01
+
+pub type Crowd { pub readonly bodies: List<Body>, row: Row }
+  // Each body is just where the row has allowed it to be, so the row's claims hold of the bodies.
+  claim @bodies.size == @row.outlines.size
+  claim every seat in 0..@bodies.size { @bodies[seat].skeleton.outline() == @row.outlines[seat] }
+
+pub fn Crowd.new(builds: [Build]) -> Crowd {
+  claim result.bodies.size == builds.size
+
+  bodies = builds.map(build => Body(build))
+  row = Row(bodies.map(body => body.skeleton.outline())) else panic("the seats are too narrow")
+  Crowd { bodies, row }
+}
+
+pub fn Crowd.tick(edit self, intents: [Intent], sway: F64) {
+  claim @bodies.size == old @bodies.size
+
+  pushes = contact.pushes_among(@bodies.map(body => body.skeleton_after(foresight)))
+  for seat, intent in intents {
+    if @try_move(seat, intent, sway, pushes[seat]) { continue }
+
+    // If it's a shrug or a slide that's blocked, the joints can still move, and make room for it.
+    _ = @try_move(seat, Intent { ..intent, haste: 0.0 }, sway, pushes[seat])
+  }
+}
+
+fn Crowd.try_move(edit self, seat: Int, intent: Intent, sway: F64, pushes: [Push]) -> Bool {
+  var attempt = @bodies[seat]
+  attempt.move(intent, sway, pushes)
+  is_allowed = @row.try_move(seat, attempt.skeleton.outline())
+  if is_allowed { @bodies[seat] = attempt } else { @bodies[seat].hold_back(attempt) }
+  is_allowed
+}
+
+pub fn Crowd.is_head_touching(self, seat: Int, side: Side) -> Bool {
+  neighbor = @bodies.get(seat + side.step) else return false
+  contact.is_head_touching(@bodies[seat].skeleton, neighbor.skeleton, side)
+}
