@@ -1,0 +1,98 @@
+// The whole simulation: a carriage, the minds on its bench and their bodies.
+import ./body_language { intent_of }
+import ./commuters { Commuter, Seats }
+import ./passenger { Passenger, Senses }
+import ./physics/carriage { Carriage }
+import ./physics/crowd { Crowd }
+import ./physics/skeleton { Build, Side }
+import ./rules/manners { Reaction, Weight }
+import ./rules/sleep { fastest_pace }
+import ./rules/ticks
+
+pub const seat_width = 132.0
+
+pub type Bench {
+  pub readonly carriage: Carriage,
+  pub readonly passengers: List<Passenger>,
+  pub readonly crowd: Crowd,
+}
+
+pub fn Bench.new(people: [Commuter]) -> Bench {
+  Bench {
+    carriage: Carriage(),
+    passengers: List.filled_by(people.size, seat => Passenger(people[seat], seat)),
+    crowd: Crowd(
+      List.filled_by(people.size, seat => build_of(people[seat], seat_x(seat, people.size)))
+    ),
+  }
+}
+
+pub fn seat_x(seat: Int, seats: Int) -> F64 { (F64(seat) - F64(seats - 1) / 2.0) * seat_width }
+
+fn build_of(person: Commuter, x: F64) -> Build {
+  Build {
+    seat_x: x,
+    back_length: person.back_length,
+    head_radius: person.head_radius(),
+    head_mass: F64(person.head_weight) / 5000.0,
+  }
+}
+
+// Plays one frame. `pull` is where a hand is dragging the carriage to, if one is.
+pub fn Bench.advance(edit self, frame: ticks.Frame, pull: F64?) {
+  // From one picture to the next, nobody sinks by more than one stage.
+  claim @passengers.size == old @passengers.size
+  claim every seat in 0..@passengers.size {
+    Int(@passengers[seat].stage()) <= Int(old @passengers[seat].stage()) + 1
+  }
+
+  for played in 0..frame {
+    invariant @passengers.size == old @passengers.size
+    invariant every seat in 0..@passengers.size {
+      @passengers[seat].sleep.depth <= old @passengers[seat].sleep.depth + played * fastest_pace
+    }
+
+    @carriage.tick(pull)
+    @tick_minds()
+    @crowd.tick(@passengers.map(intent_of), @carriage.sway())
+  }
+}
+
+// Everyone senses before anyone acts, so the order of the seats makes no difference.
+fn Bench.tick_minds(edit self) {
+  claim @passengers.size == old @passengers.size
+  claim every seat in 0..@passengers.size {
+    @passengers[seat].sleep.depth <= old @passengers[seat].sleep.depth + fastest_pace
+  }
+
+  senses = List.filled_by(@passengers.size, seat => @senses(seat))
+  for seat, edit person in @passengers { person.tick(senses[seat]) }
+}
+
+fn Bench.senses(self, seat: Int) -> Senses {
+  Senses {
+    motion: @carriage.motion(),
+    sway: @carriage.sway(),
+    only_side: Side.all.first_where(side => @passengers.get(seat - side.step) is none),
+    is_head_touching: @crowd.is_head_touching(seat, @passengers[seat].side),
+    welcome: @welcome(seat),
+    left_load: @load(seat, :left),
+    right_load: @load(seat, :right),
+  }
+}
+
+// The neighbor that someone leans toward.
+pub fn Bench.host(self, seat: Int) -> read Passenger? {
+  @passengers.get(seat + @passengers[seat].side.step)
+}
+
+pub fn Bench.welcome(self, seat: Int) -> Reaction {
+  host = @host(seat) else return :at_ease
+  host.reaction(@passengers[seat].side.opposite())
+}
+
+// The weight of the head on one of someone's shoulders.
+pub fn Bench.load(self, seat: Int, side: Side) -> Weight? {
+  guest = try @passengers.get(seat + side.step)
+  if guest.is_resting() and guest.side == side.opposite() { guest.resting_weight() } else { none }
+}

@@ -1,0 +1,95 @@
+import math { tau }
+import ./rules/sleep { Stage }
+
+pub type Hand = absent | gentle | rough
+
+fn Hand.pull(self, tick: Int) -> F64? {
+  seconds = F64(tick) * ticks.seconds
+  match self {
+    :absent => none
+    :gentle => 60.0 * (tau * seconds / 2.5).sin()
+    :rough => 200.0 * (tau * seconds / 0.5).sin()
+  }
+}
+
+// Calls `watch` after each tick.
+pub fn watch_ride(edit bench: Bench, seconds: Int, hand: Hand, watch: fn(Bench)) {
+  for tick in 0..seconds * ticks.per_second {
+    bench.advance(1, hand.pull(tick))
+    watch(bench)
+  }
+}
+
+pub fn ride(edit bench: Bench, seconds: Int, hand: Hand) {
+  watch_ride(edit bench, seconds, hand, _ => {})
+}
+
+fn stages(bench: Bench) -> List<Stage> { bench.passengers.map(person => person.stage()) }
+
+// Ann is dozing, and is about to put 4 kg of her head on Ben.
+pub fn ann_and_ben(bens_temper: Int, bens_stage: Stage) -> Bench {
+  people = commuters.on_train(1, 3)
+  Bench([
+    Commuter { ..people[0], name: "Ann", head_weight: 5000, boards_as: :dozing },
+    Commuter { ..people[1], name: "Ben", temper: bens_temper, boards_as: bens_stage },
+    Commuter { ..people[2], name: "Cy", boards_as: :awake },
+  ])
+}
+
+fn bens_reactions(edit bench: Bench) -> List<Reaction> {
+  var seen = List<Reaction>()
+  watch_ride(edit bench, 12, :absent, now => {
+    reaction = now.passengers[1].reaction(:left)
+    if seen.last() != reaction { seen.push(reaction) }
+  })
+
+  seen
+}
+
+test "a patient neighbor stiffens, and then lets a head stay" {
+  var bench = ann_and_ben(4000, :awake)
+  expect bens_reactions(edit bench) == [:at_ease, :stiffening, :accepting]
+  expect bench.passengers[0].stage() == :dozing and not bench.passengers[1].is_leaning_back()
+}
+
+test "a sleepy neighbor has more patience, and leans back" {
+  var bench = ann_and_ben(3200, :nodding)
+  expect bens_reactions(edit bench) == [:at_ease, :stiffening, :accepting]
+  expect bench.passengers[1].is_leaning_back() and bench.crowd.bodies[1].skeleton.head_angle < -0.3
+}
+
+test "a neighbor who's just short of patience edges away before shrugging" {
+  var bench = ann_and_ben(3900, :awake)
+  expect bens_reactions(edit bench) == [:at_ease, :stiffening, :edging_away, :shrugging, :at_ease]
+}
+
+test "a shrug throws a head off, and half wakes its owner" {
+  var bench = ann_and_ben(1000, :awake)
+  expect bens_reactions(edit bench) == [:at_ease, :stiffening, :shrugging, :at_ease]
+  expect bench.passengers[0].stage() == :nodding and not bench.crowd.is_head_touching(0, :right)
+}
+
+test "a nodding head droops slowly and jerks upright" {
+  var bench =
+    Bench(commuters.on_train(1, 3).map(person => Commuter { ..person, boards_as: :nodding }))
+  var heights = List<F64>()
+  watch_ride(edit bench, 5, :absent, now => heights.push(-now.crowd.bodies[1].skeleton.head().y))
+
+  // These are the changes over each fifth of a second.
+  rises = List.filled_by(heights.size - 24, i => heights[i + 24] - heights[i])
+  expect rises.any(rise => rise > 20.0) and rises.all(rise => rise > -10.0)
+}
+
+test "left alone, nobody sinks past nodding" {
+  var bench = ann_and_ben(1000, :awake)
+  ride(edit bench, 150, :absent)
+  expect stages(bench) == [:nodding, :nodding, :nodding]
+}
+
+test "gentle rocking puts everyone to sleep, and shaking wakes them" {
+  var bench = Bench(commuters.on_train(each(1..=4), 7))
+  ride(edit bench, 60, :gentle)
+  expect stages(bench).all(stage => stage == :sound_asleep)
+  ride(edit bench, 2, :rough)
+  expect stages(bench).all(stage => stage == :awake)
+}

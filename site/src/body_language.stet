@@ -1,0 +1,73 @@
+// Turns a passenger's state of mind into what their muscles try to do.
+import ./passenger { Passenger }
+import ./physics/body { Intent }
+import ./physics/skeleton { Posture, Side }
+
+pub fn intent_of(person: Passenger) -> Intent {
+  var intent = if person.is_startled() { bolt_upright } else { sleepy_intent(person) }
+  intent.posture.breath = (1.0 + person.breath_phase.sin()) / 2.0
+
+  // A sound sleeper doesn't notice a head at all.
+  if person.stage() != :sound_asleep {
+    for side in Side.all { show_reaction(edit intent, person, side) }
+  }
+
+  intent
+}
+
+const bolt_upright = Intent {
+  tone: 1.0,
+  posture: Posture { left_shrug: 0.25, right_shrug: 0.25 },
+  haste: 16.0,
+}
+
+const chin_on_chest = Intent { tone: 0.4, posture: Posture { slump: 0.8, droop: 0.95 } }
+
+fn sleepy_intent(person: Passenger) -> Intent {
+  sag = person.nod * person.nod
+  (lean, tilt, slump, droop) = match person.stage() {
+    :awake => (0.0, 0.0, 0.0, 0.1)
+    :drowsy => (0.03, 0.15, 0.25, 0.3)
+    :nodding => (0.15 * sag, 0.7 * sag, 0.3 + 0.5 * sag, 0.3 + 0.9 * sag)
+    _ if person.is_sheepish() => return chin_on_chest
+    :dozing => (1.2, 1.2, 0.7, 0.55)
+    :sound_asleep => (1.8, 1.8, 1.0, 0.6)
+  }
+
+  Intent {
+    tone: F64(person.stage().tone) / 100.0,
+    lean: lean * person.side.sign,
+    tilt: tilt * person.side.sign,
+    posture: Posture { slump, droop },
+  }
+}
+
+fn show_reaction(edit intent: Intent, person: Passenger, side: Side) {
+  match person.reaction(side) {
+    :at_ease => return
+    :accepting => if person.is_leaning_back() and person.side == side {
+      intent.lean = 0.25 * side.sign
+      intent.tilt = 1.2 * side.sign
+    }
+    :stiffening => recoil(edit intent, side, 0.0)
+    :edging_away => {
+      recoil(edit intent, side, 0.2)
+      intent.posture.slide = -14.0 * side.sign
+    }
+    :shrugging => {
+      recoil(edit intent, side, -0.25)
+      intent.haste = 16.0
+      if side == :left { intent.posture.left_shrug = 1.0 } else { intent.posture.right_shrug = 1.0 }
+    }
+  }
+}
+
+// Sits up straight, with the head held away from one side.
+fn recoil(edit intent: Intent, from: Side, lean: F64) {
+  intent.tone = 1.0
+  intent.lean = -lean * from.sign
+  intent.tilt = -0.3 * from.sign
+  intent.posture.slump = 0.1
+  intent.posture.droop = 0.0
+  intent.haste = 4.0
+}

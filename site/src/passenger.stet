@@ -1,0 +1,148 @@
+// A passenger's mind: how deeply they sleep, which way they lean, and what they'll put up with.
+import math { tau }
+import ./commuters { Commuter }
+import ./physics/carriage { Motion }
+import ./physics/skeleton { Side }
+import ./rules/manners { Reaction, Shoulder, Weight }
+import ./rules/sleep { Pace, Sleep, Stage, fastest_pace }
+import ./rules/ticks
+
+// A head that lifts off a shoulder for fewer ticks than this is still resting on it.
+const contact_memory = 70
+
+const startle_ticks = 110
+const jerk_ticks = 55
+
+// Someone who's been shrugged off keeps their head to themselves until they've stopped sinking, and
+// for this long after. Otherwise two impatient neighbors could take turns waking each other
+// forever.
+const sheepish_ticks = 6 * ticks.per_second
+
+// All that a passenger notices in one tick.
+pub data Senses {
+  motion: Motion,
+  sway: F64,
+  // At an end of the bench, this is the only side that has a neighbor.
+  only_side: Side?,
+  is_head_touching: Bool,
+  // What the shoulder that they lean toward is doing.
+  welcome: Reaction,
+  left_load: Weight?,
+  right_load: Weight?,
+}
+
+pub type Passenger {
+  pub readonly commuter: Commuter,
+  pub readonly sleep: Sleep,
+  // The way that they lean, or will once they doze off.
+  pub readonly side: Side,
+  left_shoulder: Shoulder = Shoulder(),
+  right_shoulder: Shoulder = Shoulder(),
+  // How far a nod has gone. The head jerks upright when this reaches 1.
+  pub readonly nod: F64 = 0.0,
+  pub readonly breath_phase: F64,
+  contact_ticks_left: Int = 0,
+  startle_ticks_left: Int = 0,
+  sheepish_ticks_left: Int = 0,
+}
+
+pub fn Passenger.new(take commuter: Commuter, seat: Int) -> Passenger {
+  side: Side = if seat % 2 == 0 { :right } else { :left }
+  Passenger { sleep: Sleep(commuter.boards_as), commuter, side, breath_phase: 2.4 * F64(seat) }
+}
+
+pub fn Passenger.stage(self) -> Stage { @sleep.stage() }
+pub fn Passenger.patience(self) -> Int { manners.patience(@commuter.temper, @stage()) }
+pub fn Passenger.is_startled(self) -> Bool { @startle_ticks_left > 0 }
+pub fn Passenger.is_sheepish(self) -> Bool { @sheepish_ticks_left > 0 }
+pub fn Passenger.is_slack(self) -> Bool { @stage().is_at_least(:dozing) and not @is_sheepish() }
+
+pub fn Passenger.resting_weight(self) -> Weight {
+  manners.resting_weight(@commuter.head_weight, @stage())
+}
+
+pub fn Passenger.reaction(self, side: Side) -> Reaction {
+  if side == :left { @left_shoulder.reaction } else { @right_shoulder.reaction }
+}
+
+// Whether their head is on the neighbor that they lean toward.
+pub fn Passenger.is_resting(self) -> Bool { @is_slack() and @contact_ticks_left > 0 }
+
+pub fn Passenger.is_leaning_back(self) -> Bool {
+  @reaction(@side) == :accepting and @stage() != :awake
+}
+
+// Whether they're holding themselves rigid because of a neighbor's head.
+pub fn Passenger.is_tense(self) -> Bool {
+  @stage() != :sound_asleep
+    and Side.all.any(side => @reaction(side) is :stiffening | :edging_away | :shrugging)
+}
+
+pub fn Passenger.tick(edit self, senses: Senses) {
+  claim @sleep.depth <= old @sleep.depth + fastest_pace
+
+  @startle_ticks_left = max(@startle_ticks_left - 1, 0)
+  @contact_ticks_left = max(@contact_ticks_left - 1, 0)
+  if senses.is_head_touching { @contact_ticks_left = contact_memory }
+
+  @drift(senses)
+  @left_shoulder.react(senses.left_load, @patience())
+  @right_shoulder.react(senses.right_load, @patience())
+  @turn_to(senses.only_side else @preferred_side(senses))
+  @keep_nodding()
+  @breathe()
+}
+
+fn Passenger.drift(edit self, senses: Senses) {
+  if senses.motion == :rough {
+    @startle(:awake)
+  } else if senses.welcome == :shrugging and @is_resting() {
+    @startle(if @stage() == :sound_asleep { :dozing } else { :nodding })
+    @sheepish_ticks_left = sheepish_ticks
+    @turn_to(@side.opposite())
+  } else if not @is_tense() {
+    depth_before = @sleep.depth
+    @sleep.sink(@pace(senses.motion))
+    if @sleep.depth == depth_before { @sheepish_ticks_left = max(@sheepish_ticks_left - 1, 0) }
+  }
+}
+
+// Boredom is enough to set someone nodding, but only rocking takes them further.
+fn Passenger.pace(self, motion: Motion) -> Pace {
+  if motion == :gentle { return @commuter.sleepiness }
+  if @stage().is_at_least(:nodding) { 0 } else { 2 }
+}
+
+fn Passenger.startle(edit self, to: Stage) {
+  @sleep.rouse_to(to)
+  @startle_ticks_left = startle_ticks
+}
+
+fn Passenger.preferred_side(self, senses: Senses) -> Side {
+  if @is_resting() or @is_leaning_back() { return @side }
+  if @reaction(@side.opposite()) == :accepting { return @side.opposite() }
+
+  is_tipped_over = senses.sway * @side.sign < -0.02
+  if is_tipped_over and not @is_slack() { @side.opposite() } else { @side }
+}
+
+fn Passenger.turn_to(edit self, side: Side) {
+  if side != @side { @contact_ticks_left = 0 }
+  @side = side
+}
+
+// A heavier head sinks sooner.
+fn Passenger.keep_nodding(edit self) {
+  if @stage() != :nodding or @is_startled() or @is_tense() or @is_leaning_back() {
+    @nod = 0.0
+    return
+  }
+
+  @nod += F64(@commuter.head_weight - 2000) / 9000.0 * ticks.seconds
+  if @nod >= 1.0 { @startle_ticks_left = jerk_ticks }
+}
+
+fn Passenger.breathe(edit self) {
+  seconds_a_breath = 2.0 + 0.1 * F64(@commuter.sleepiness) + 0.35 * F64(Int(@stage()))
+  @breath_phase = (@breath_phase + tau / seconds_a_breath * ticks.seconds).floor_mod(tau)
+}
