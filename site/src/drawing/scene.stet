@@ -1,0 +1,43 @@
+// The whole picture, and the pointer's part in it.
+import ../hand
+import ../physics/carriage { reach }
+import ../ride
+import ./coach { Coach, Straps }
+import ./svg
+import ./x_ray { XRay }
+
+const top = -365.0
+const height = 570.0
+
+live seats = ride.current.passengers.size
+live width = 2.0 * (coach.half_width(@seats) + reach * F64(@seats) / 7.0)
+
+// The picture is scaled to fit its element, and is centered there.
+fn pointer_x(event: PointerEvent) -> F64 {
+  scale = max(@width / max(event.width, 1.0), height / max(event.height, 1.0))
+  (event.x - event.width / 2.0) * scale
+}
+
+pub view Scene() {
+  <svg
+    class="scene"
+    class.dragging={hand.is_dragging}
+    viewBox="{-@width / 2.0} {top} {@width} {height}"
+    role="img"
+    aria-label="A train carriage with a bench of commuters"
+    on.pointerdown={
+      if event.button == 0 {
+        hand.grab(event.id, pointer_x(event), ride.current.carriage.offset())
+      }
+    }
+    on.pointermove={hand.drag(event.id, pointer_x(event))}
+    on.pointerup={hand.release(event.id)}
+    on.pointercancel={hand.release(event.id)}
+  >
+    <g class="carriage" transform="translate({svg.number(ride.current.carriage.offset())} 0)">
+      <Coach seats={@seats}/>
+      <Straps seats={@seats} swing={ride.current.carriage.swing()}/>
+      for seat, body in ride.current.crowd.bodies key seat { <XRay body={body}/> }
+    </g>
+  </svg>
+}

@@ -1,0 +1,23 @@
+// The page's state: the bench that's being rocked, and the loop that plays it.
+import ./bench { Bench }
+import ./commuters
+import ./hand
+import ./rules/ticks
+
+pub var current = Bench(commuters.on_train(1842, commuters.most_seats))
+
+task play {
+  var last_frame = await Window.next_frame()
+  var ticks_due = 0.0
+  loop {
+    now = await Window.next_frame()
+
+    // A hidden tab gets no frames, so a long gap counts as a short one.
+    ticks_due =
+      min(ticks_due + (now - last_frame) / 1000.0 / ticks.seconds, F64(ticks.most_per_frame))
+    last_frame = now
+    frame = ticks_due.round().to_int_clamped(0, ticks.most_per_frame)
+    ticks_due -= F64(frame)
+    @current.advance(frame, hand.pull)
+  }
+}
