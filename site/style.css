@@ -8,18 +8,43 @@
   --night: #14152b;
   --cream: #f7ead0;
   --brass: #e9b44c;
+  --haze: #b4b0cf;
   --ink: #2a1f2d;
   --font-heading: "Iowan Old Style", "Palatino Linotype", Palatino, Georgia, serif;
 }
 
 html, body, main { background: var(--night) }
 
-main { color: var(--cream) }
+main {
+  display: flex;
+  flex-direction: column;
+  min-height: 100dvh;
+  color: var(--cream);
+}
+
+main > header {
+  display: flex;
+  flex-wrap: wrap;
+  align-items: baseline;
+  justify-content: space-between;
+  gap: 0.2rem 2rem;
+}
+
+main > header, .controls {
+  width: 100%;
+  max-width: 78rem;
+  margin: 0 auto;
+  padding: 0.8rem 1rem;
+}
+
+h1 { margin: 0; font-size: 1.8rem; font-style: italic; color: var(--brass) }
+main > header p { margin: 0; color: var(--haze) }
 
 .scene {
   display: block;
   width: 100%;
-  max-height: 70dvh;
+  flex: 1 1 0;
+  min-height: 18rem;
   cursor: grab;
   touch-action: pan-y;
   user-select: none;
@@ -28,3 +53,40 @@ main { color: var(--cream) }
 }
 
 .scene.dragging { cursor: grabbing }
+
+.controls {
+  display: flex;
+  flex-wrap: wrap;
+  align-items: center;
+  justify-content: space-between;
+  gap: 0.8rem 1.5rem;
+}
+
+.controls button[aria-pressed="true"] { background: var(--brass); color: var(--ink) }
+
+.gauge {
+  position: relative;
+  display: grid;
+  grid-template-columns: 20% 55% 25%;
+  width: 13rem;
+  font-size: 0.8rem;
+  text-align: center;
+  color: var(--haze);
+}
+
+.gauge span { padding-top: 0.3rem; border-top: 0.45rem solid var(--zone) }
+.gauge .current { color: var(--cream); font-weight: 700 }
+.zone-still { --zone: #4b4a70 }
+.zone-gentle { --zone: #5fb8a5 }
+.zone-rough { --zone: #e0645c }
+
+.needle {
+  position: absolute;
+  top: -0.3rem;
+  width: 4px;
+  height: 1.05rem;
+  margin-left: -2px;
+  border-radius: 2px;
+  background: var(--cream);
+  box-shadow: 0 0 0 2px var(--night);
+}

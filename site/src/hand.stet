@@ -1,13 +1,36 @@
 // What the person is doing to the carriage. Distances are in the drawing's units.
+import math { tau }
+import ./physics/skeleton { Side }
+
+const key_pull = 70.0
+const lulling_pull = 70.0
+const lulling_period = 2.5
 
 data Grip { pointer: Int, from_x: F64, carriage_offset: F64, x: F64 }
 
 var grip: Grip? = none
+var held_arrows = List<Side>()
+
+// Whether they've asked for the carriage to rock by itself.
+pub var is_lulling = false
 
 pub live is_dragging = @grip is not none
 
-// Where they'd like the carriage to be.
-pub live pull = @grip.map(held => held.carriage_offset + held.x - held.from_x)
+// Where they'd like the carriage to be at this time. The pointer and the keys take over from the
+// automatic rocking for as long as they're held.
+pub fn pull(seconds: F64) -> F64? {
+  if @grip is some(held) { return held.carriage_offset + held.x - held.from_x }
+  if @held_arrows.last() is some(side) { return key_pull * side.sign }
+  if @is_lulling { lulling_pull * (tau * seconds / lulling_period).sin() } else { none }
+}
+
+pub fn toggle_lulling() { @is_lulling = not @is_lulling }
+
+pub fn hold_arrow(side: Side) {
+  if not @held_arrows.has(side) { @held_arrows.push(side) }
+}
+
+pub fn release_arrow(side: Side) { @held_arrows.retain(held => held != side) }
 
 // A second finger is ignored while the first is down.
 pub fn grab(pointer: Int, x: F64, carriage_offset: F64) {
@@ -27,6 +50,7 @@ pub fn release(pointer: Int) {
 task let_go_on_blur {
   loop {
     await Window.wait_for(["blur"])
+    @held_arrows.clear()
     @grip = none
   }
 }

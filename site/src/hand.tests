@@ -19,3 +19,48 @@ test "the carriage follows a drag, and rolls back when it's let go" {
   wait(6s)
   expect carriage_x(tab).abs() < 1.0
 }
+
+test "the arrow that was pressed last pulls the carriage" {
+  tab = board()
+  tab.key_down("left")
+  wait(1s)
+  expect carriage_x(tab) < -50.0
+  tab.key_down("right")
+  wait(1s)
+  expect carriage_x(tab) > 50.0
+  tab.key_up("right")
+  wait(1s)
+  expect carriage_x(tab) < -50.0
+  tab.key_up("left")
+  wait(6s)
+  expect carriage_x(tab).abs() < 1.0
+}
+
+test "leaving the tab lets go of a held key" {
+  tab = board()
+  tab.key_down("left")
+  wait(1s)
+  tab.hide()
+  tab.show()
+  wait(6s)
+  expect carriage_x(tab).abs() < 1.0
+}
+
+test "the gauge shows automatic rocking as gentle, and hammering the keys as rough" {
+  tab = board()
+  expect tab.texts(css(".gauge .current")) == ["still"]
+  tab.click("Rock it for me")
+  wait(3s)
+  expect tab.texts(css(".gauge .current")) == ["gentle"]
+  tab.click("Rock it for me")
+  wait(6s)
+  expect tab.texts(css(".gauge .current")) == ["still"]
+
+  for key in ["left", "right", "left", "right", "left", "right", "left", "right"] {
+    tab.key_down(key)
+    wait(200ms)
+    tab.key_up(key)
+  }
+
+  expect tab.texts(css(".gauge .current")) == ["rough"]
+}

@@ -18,6 +18,6 @@ task play {
     last_frame = now
     frame = ticks_due.round().to_int_clamped(0, ticks.most_per_frame)
     ticks_due -= F64(frame)
-    @current.advance(frame, hand.pull)
+    @current.advance(frame, hand.pull(now / 1000.0))
   }
 }

@@ -1,0 +1,36 @@
+// The row of controls under the picture.
+import icons { Icon }
+import ./hand
+import ./physics/carriage { Motion, gentle_from, rough_from }
+import ./ride
+
+pub view Controls() {
+  <div class="controls">
+    <Gauge/>
+    <div class="row">
+      <button aria-pressed={hand.is_lulling} on.click={hand.toggle_lulling()}>
+        <Icon name={icons.rocking_chair}/>"Rock it for me"
+      </button>
+    </div>
+  </div>
+}
+
+// How far along the gauge the needle is, in percent. Its zones end at 20, 75 and 100.
+fn needle_percent(agitation: F64) -> F64 {
+  if agitation < gentle_from { return 20.0 * agitation / gentle_from }
+  min(20.0 + 55.0 * ((agitation - gentle_from) / (rough_from - gentle_from)).sqrt(), 100.0)
+}
+
+expect [0.0, 60.0, 420.0, 1500.0, 9000.0].map(needle_percent) == [0.0, 20.0, 47.5, 75.0, 100.0]
+
+view Gauge() {
+  live motion = ride.current.carriage.motion()
+  live percent = needle_percent(ride.current.carriage.agitation).round_to(1)
+
+  <div class="gauge" role="img" aria-label="The ride is {@motion.name}">
+    for zone in Motion.all {
+      <span class="zone-{zone.name}" class.current={zone == @motion}>{zone.name}</span>
+    }
+    <div class="needle" style.left="{@percent}%"></div>
+  </div>
+}
