@@ -18,6 +18,8 @@ fn press_key(event: KeyEvent) {
 }
 
 view Page() {
+  var shows_x_ray = false
+
   <main
     class="dark"
     on.keydown={press_key(event)}
@@ -30,7 +32,7 @@ view Page() {
         <span class="wide-only">", or hold ← and → in turn"</span> "."
       </p>
     </header>
-    <Scene/>
-    <Controls/>
+    <Scene shows_x_ray={@shows_x_ray}/>
+    <Controls shows_x_ray={edit @shows_x_ray}/>
   </main>
 }

@@ -34,7 +34,7 @@ pub data Commuter {
 }
 
 // A heavier head is a larger one.
-pub fn Commuter.head_radius(self) -> F64 { 15.0 + F64(@head_weight) / 350.0 }
+pub fn Commuter.head_radius(self) -> F64 { 17.0 + F64(@head_weight) / 350.0 }
 
 const names: List<Text> = [
   "Alex", "Amari", "Bo", "Charlie", "Dara", "Eden", "Femi", "Gwyn", "Haru", "Indy", "Jules",
@@ -58,7 +58,7 @@ pub fn on_train(number: Int, seats: Seats) -> List<Commuter> {
     temper: 1000 + 100 * rng.below(36),
     sleepiness: 8 + rng.below(5),
     boards_as: stages[seat],
-    back_length: 122.0 + 20.0 * rng.float(),
+    back_length: 114.0 + 20.0 * rng.float(),
     look: looks[seat],
   })
 }

@@ -4,12 +4,15 @@ import ./hand
 import ./physics/carriage { Motion, gentle_from, rough_from }
 import ./ride
 
-pub view Controls() {
+pub view Controls(edit shows_x_ray: Bool) {
   <div class="controls">
     <Gauge/>
     <div class="row">
       <button aria-pressed={hand.is_lulling} on.click={hand.toggle_lulling()}>
         <Icon name={icons.rocking_chair}/>"Rock it for me"
+      </button>
+      <button aria-pressed={@shows_x_ray} on.click={@shows_x_ray = not @shows_x_ray}>
+        <Icon name={icons.bone}/>"X-ray"
       </button>
     </div>
   </div>

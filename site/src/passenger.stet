@@ -72,11 +72,13 @@ pub fn Passenger.is_leaning_back(self) -> Bool {
   @reaction(@side) == :accepting and @stage() != :awake
 }
 
-// Whether they're holding themselves rigid because of a neighbor's head.
-pub fn Passenger.is_tense(self) -> Bool {
-  @stage() != :sound_asleep
-    and Side.all.any(side => @reaction(side) is :stiffening | :edging_away | :shrugging)
+// The side on which there's a head that they've noticed and haven't accepted.
+pub fn Passenger.bothered_side(self) -> Side? {
+  if @stage() == :sound_asleep { return none }
+  Side.all.first_where(side => @reaction(side) is :stiffening | :edging_away | :shrugging)
 }
+
+fn Passenger.is_tense(self) -> Bool { @bothered_side() is not none }
 
 pub fn Passenger.tick(edit self, senses: Senses) {
   claim @sleep.depth <= old @sleep.depth + fastest_pace

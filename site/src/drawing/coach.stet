@@ -10,7 +10,7 @@ pub fn half_width(seats: Int) -> F64 { half_bench(seats) + 62.0 }
 
 fn half_bench(seats: Int) -> F64 { F64(seats) * seat_width / 2.0 + 8.0 }
 
-fn room(seats: Int) -> Text {
+pub fn room(seats: Int) -> Text {
   svg.rounded_box(-half_width(seats), ceiling, 2.0 * half_width(seats), floor - ceiling, 34.0)
 }
 

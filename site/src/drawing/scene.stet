@@ -3,6 +3,7 @@ import ../hand
 import ../physics/carriage { reach }
 import ../ride
 import ./coach { Coach, Straps }
+import ./figure { Arms, Head, Legs, Torso }
 import ./svg
 import ./x_ray { XRay }
 
@@ -18,7 +19,7 @@ fn pointer_x(event: PointerEvent) -> F64 {
   (event.x - event.width / 2.0) * scale
 }
 
-pub view Scene() {
+pub view Scene(shows_x_ray: Bool) {
   <svg
     class="scene"
     class.dragging={hand.is_dragging}
@@ -37,7 +38,28 @@ pub view Scene() {
     <g class="carriage" transform="translate({svg.number(ride.current.carriage.offset())} 0)">
       <Coach seats={@seats}/>
       <Straps seats={@seats} swing={ride.current.carriage.swing()}/>
-      for seat, body in ride.current.crowd.bodies key seat { <XRay body={body}/> }
+      <People/>
+      if shows_x_ray {
+        <path class="x-ray-plate" d={coach.room(@seats)}/>
+        for seat, body in ride.current.crowd.bodies key seat { <XRay body={body}/> }
+      }
     </g>
   </svg>
+}
+
+// Heads come after all the bodies, so that no coat hides a face.
+view People() {
+  for seat, person in ride.current.passengers key seat {
+    body = ride.current.crowd.bodies[seat]
+    <g class="passenger" data-seat={seat}>
+      <Torso look={person.commuter.look} frame={body.skeleton}/>
+      <Legs look={person.commuter.look} body={body}/>
+      <Arms look={person.commuter.look} body={body}/>
+    </g>
+  }
+  for seat, person in ride.current.passengers key seat {
+    <g class="passenger" data-seat={seat}>
+      <Head person={person} body={ride.current.crowd.bodies[seat]}/>
+    </g>
+  }
 }

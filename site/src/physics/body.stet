@@ -39,6 +39,8 @@ pub type Body {
   pub readonly tone: F64,
   pub readonly posture: Posture,
   pub readonly skeleton: Skeleton,
+  lean: F64 = 0.0,
+  tilt: F64 = 0.0,
   bends: [F64; 5],
   speeds: [F64; 5],
 }
@@ -59,9 +61,11 @@ pub fn Body.new(build: Build) -> Body {
 pub fn Body.move(edit self, intent: Intent, sway: F64, pushes: [Push]) {
   // Muscles let go slowly, but catch hold at once. That's what makes a head jerk upright.
   @tone = eased(@tone, intent.tone, if intent.tone > @tone { 25.0 } else { 1.2 })
+  @lean = crept(@lean, intent.lean, @tone)
+  @tilt = crept(@tilt, intent.tilt, @tone)
 
   for joint in 0..bones {
-    torque = @muscle_torque(joint, intent) + @outside_torque(joint, sway, pushes)
+    torque = @muscle_torque(joint) + @outside_torque(joint, sway, pushes)
     drag = (4.5 + 4.5 * @tone) * @speeds[joint]
     speed = @speeds[joint] + (torque / spine[joint].inertia - drag) * ticks.seconds
     @speeds[joint] = speed.clamp(-fastest_bend, fastest_bend)
@@ -70,6 +74,11 @@ pub fn Body.move(edit self, intent: Intent, sway: F64, pushes: [Push]) {
   @bends = @bends_after(ticks.seconds)
   @posture += (intent.posture - @posture) * (intent.haste * ticks.seconds)
   @skeleton = Skeleton(@build, @bends, @posture)
+}
+
+// A body sinks over slowly, and straightens up as quickly as its muscles allow.
+fn crept(bend: F64, wanted: F64, tone: F64) -> F64 {
+  eased(bend, wanted, if wanted.abs() < bend.abs() { 18.0 * tone } else { 0.55 })
 }
 
 // Stays put, because the move that would have led to `attempt` was blocked. Some of its speed is
@@ -90,10 +99,10 @@ fn Body.bends_after(self, seconds: F64) -> [F64; 5] {
   bends
 }
 
-fn Body.muscle_torque(self, joint: Int, intent: Intent) -> F64 {
+fn Body.muscle_torque(self, joint: Int) -> F64 {
   bone = spine[joint]
   stretch = @bends[joint] / bone.range
-  wanted = if joint >= neck { intent.tilt } else { intent.lean }
+  wanted = if joint >= neck { @tilt } else { @lean }
   muscle = (0.9 + 9.0 * @tone) * (wanted - stretch)
   ligament = -1.5 * stretch * stretch * stretch
   (muscle + ligament) * bone.range * bone.burden * gravity

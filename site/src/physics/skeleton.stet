@@ -88,7 +88,7 @@ pub fn Skeleton.shoulder(self, side: Side) -> Vector {
 }
 
 pub fn Skeleton.elbow(self, side: Side) -> Vector {
-  beside_hip = @hips() + Vector(side.sign * 54.0, -14.0)
+  beside_hip = @hips() + Vector(side.sign * 50.0, -14.0)
   @shoulder(side).toward(beside_hip, 0.72)
 }
 

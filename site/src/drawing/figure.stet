@@ -1,0 +1,124 @@
+// A passenger's flesh and clothes, hung on their skeleton.
+import ../commuters { Look }
+import ../passenger { Passenger }
+import ../physics/body { Body }
+import ../physics/skeleton { Side, Skeleton, chest, neck, shoulder_radius }
+import ../physics/vector { Vector }
+import ./colors
+import ./face { Face }
+import ./svg
+
+// A thick line with an inked edge.
+view Limb(path: Str, color: Literal, width: F64) {
+  <path class="edge" d={path} stroke-width={width + 5.0}/>
+  <path d={path} fill="none" stroke={color} stroke-width={width}/>
+}
+
+// Knees fall open with sleep.
+fn knee(body: Body, side: Side) -> Vector {
+  body.skeleton.hips() + Vector(side.sign * (20.0 + 7.0 * body.posture.slump), 20.0)
+}
+
+pub view Legs(look: Look, body: Body) {
+  live cloth = colors.trousers[look.trousers]
+  live hips = body.skeleton.hips()
+
+  for side in Side.all {
+    // Feet trail behind when the hips slide.
+    foot = Vector(@hips.x - 0.22 * body.posture.slide + side.sign * 18.0, 84.0)
+    <Limb path={svg.line_through([foot, knee(body, side)])} color={@cloth} width={25.0}/>
+    <path
+      class="shoe"
+      d="M -15 16 v -8 q 0 -11 15 -11 q 20 1 22 19 Z"
+      transform="translate({svg.point(foot)}) scale({side.sign} 1)"
+    />
+  }
+
+  lap = [
+    knee(body, :left),
+    @hips - Vector(22.0, 0.0),
+    @hips + Vector(22.0, 0.0),
+    knee(body, :right),
+  ]
+
+  <Limb path={svg.line_through(lap)} color={@cloth} width={30.0}/>
+}
+
+pub view Torso(look: Look, frame: Skeleton) {
+  live shape = torso_shape(frame)
+  live coat = colors.coats[look.coat]
+
+  <path class="edge" d={@shape} stroke-width={2.0 * shoulder_radius + 5.0}/>
+  <path class="torso" d={@shape} fill={@coat} stroke={@coat} stroke-width={2.0 * shoulder_radius}/>
+  <Limb path={svg.line_through(frame.joints[neck..])} color={colors.skins[look.skin]} width={19.0}/>
+}
+
+// This runs through the middle of each shoulder, and its stroke fills the shoulders out.
+fn torso_shape(frame: Skeleton) -> Text {
+  collar = frame.joints[neck] + Vector(0.0, 13.0).turned(frame.chest_angle)
+  svg.line_through(flank(frame, :left) + flank(frame, :right).reversed() + [collar]) + " Z"
+}
+
+fn flank(frame: Skeleton, side: Side) -> List<Vector> {
+  out = Vector(21.0 * side.sign, 0.0)
+  [
+    frame.shoulder(side),
+    frame.joints[chest] + out.turned(frame.chest_angle),
+    frame.joints[1] + out.turned(frame.chest_angle / 2.0),
+    frame.hips() + out + Vector(0.0, -16.0),
+  ]
+}
+
+// Hands are held up while their owner is awake, and sink into the lap with sleep.
+pub fn hands_at(body: Body) -> Vector {
+  body.skeleton.hips() + Vector(14.0 * body.skeleton.chest_angle, -40.0 + 30.0 * body.posture.slump)
+}
+
+pub view Arms(look: Look, body: Body) {
+  for side in Side.all {
+    frame = body.skeleton
+    top = frame.shoulder(side) + Vector(8.0 * side.sign, 3.0).turned(frame.chest_angle)
+    wrist = hands_at(body) + Vector(27.0 * side.sign, 0.0)
+    elbow = frame.elbow(side)
+
+    // The edge starts below the shoulder, so that the sleeve runs into the coat.
+    <path class="edge sleeve" d={svg.line_through([top, elbow, wrist])} stroke-width="28"/>
+    <path
+      d={svg.line_through([top, elbow, wrist])}
+      fill="none"
+      stroke={colors.coats[look.coat]}
+      stroke-width="23"
+    />
+  }
+  <g transform={svg.placed(hands_at(body))}>
+    for side in Side.all {
+      <circle class="inked" cx={21.0 * side.sign} r="10.5" fill={colors.skins[look.skin]}/>
+    }
+  </g>
+}
+
+pub view Head(person: Passenger, body: Body) {
+  live look = person.commuter.look
+  live frame = body.skeleton
+
+  // As a head tips forward, its face slides down.
+  live dip = (7.0 * body.posture.droop).round_to(1)
+
+  <g
+    class="head"
+    transform="{svg.placed(@frame.head(), angle: @frame.head_angle)} scale({(@frame.head_radius / 30.0).round_to(4)})"
+  >
+    for side in Side.all {
+      <circle class="inked" cx={29.0 * side.sign} cy="3" r="5.5" fill={colors.skins[@look.skin]}/>
+    }
+    <circle class="inked" r="30" fill={colors.skins[@look.skin]}/>
+    <g transform="translate(0 {@dip}) scale(1 {svg.number(1.0 - @dip / 50.0)})">
+      <Face
+        expression={face.expression_of(person)}
+        gaze={person.bothered_side()?.sign else 0.0}
+        breath={body.posture.breath}
+        has_glasses={@look.has_glasses}
+      />
+    </g>
+  </g>
+}
