@@ -2,6 +2,7 @@
 import ./body_language { intent_of }
 import ./commuters { Commuter, Seats }
 import ./passenger { Passenger, Senses }
+import ./physics/body { Intent }
 import ./physics/carriage { Carriage }
 import ./physics/crowd { Crowd }
 import ./physics/skeleton { Build, Side }
@@ -54,7 +55,7 @@ pub fn Bench.advance(edit self, frame: ticks.Frame, pull: F64?) {
 
     @carriage.tick(pull)
     @tick_minds()
-    @crowd.tick(@passengers.map(intent_of), @carriage.sway())
+    @crowd.tick(@intents(), @carriage.sway())
   }
 }
 
@@ -69,13 +70,22 @@ fn Bench.tick_minds(edit self) {
   for seat, edit person in @passengers { person.tick(senses[seat]) }
 }
 
+fn Bench.intents(self) -> List<Intent> {
+  List.filled_by(@passengers.size, seat => {
+    host_body = @crowd.bodies.get(seat + @passengers[seat].side.step)
+    intent_of(@passengers[seat], host_body?.posture.slide else 0.0)
+  })
+}
+
 fn Bench.senses(self, seat: Int) -> Senses {
   Senses {
     motion: @carriage.motion(),
     sway: @carriage.sway(),
     only_side: Side.all.first_where(side => @passengers.get(seat - side.step) is none),
+    inward: Side.all.first_where(side => side.sign * seat_x(seat, @passengers.size) < 0.0),
     is_head_touching: @crowd.is_head_touching(seat, @passengers[seat].side),
     welcome: @welcome(seat),
+    host_breath_phase: @host(seat)?.breath_phase else 0.0,
     left_load: @load(seat, :left),
     right_load: @load(seat, :right),
   }
@@ -95,4 +105,18 @@ pub fn Bench.welcome(self, seat: Int) -> Reaction {
 pub fn Bench.load(self, seat: Int, side: Side) -> Weight? {
   guest = try @passengers.get(seat + side.step)
   if guest.is_resting() and guest.side == side.opposite() { guest.resting_weight() } else { none }
+}
+
+// Whether a head has been accepted across the gap to the right of this seat.
+pub fn Bench.is_joined_to_next(self, seat: Int) -> Bool {
+  next = @passengers.get(seat + 1) else return false
+  @passengers[seat].reaction(:right) == :accepting or next.reaction(:left) == :accepting
+}
+
+pub fn Bench.is_one_heap(self) -> Bool {
+  for seat in 1..@passengers.size {
+    if not @is_joined_to_next(seat - 1) { return false }
+  }
+
+  @passengers.all(person => person.stage() == :sound_asleep)
 }

@@ -93,3 +93,36 @@ test "gentle rocking puts everyone to sleep, and shaking wakes them" {
   ride(edit bench, 2, :rough)
   expect stages(bench).all(stage => stage == :awake)
 }
+
+pub fn heap(train: Int, seats: Seats) -> Bench {
+  var bench = Bench(commuters.on_train(train, seats))
+  for _ in 0..20 {
+    ride(edit bench, 5, :gentle)
+    if bench.is_one_heap() { return bench }
+  }
+
+  panic("100 seconds of gentle rocking made no heap")
+}
+
+test "any bench can be rocked into one heap, which holds, and breathes as one" {
+  set_time_limit(120s)
+  var bench = heap(each(0..8), each(3..=7))
+  watch_ride(edit bench, 10, :gentle, now => { expect now.is_one_heap() })
+  watch_ride(edit bench, 10, :absent, now => { expect now.is_one_heap() })
+
+  watch_ride(edit bench, 5, :absent, now => {
+    breaths = now.crowd.bodies.map(body => body.posture.breath).sorted()
+    expect breaths[breaths.size - 1] - breaths[0] < 0.2
+  })
+}
+
+test "sleepers who lie in separate clumps aren't a heap" {
+  var bench =
+    Bench(commuters.on_train(1, 4).map(person => Commuter { ..person, boards_as: :sound_asleep }))
+  ride(edit bench, 10, :absent)
+  expect [0, 1, 2, 3].map(seat => bench.is_joined_to_next(seat)) == [true, false, true, false]
+  expect not bench.is_one_heap()
+}
+
+// On this bench, shrugs once ran back and forth for two minutes.
+test "a bench of impatient people still ends in a heap" { expect heap(63, 6).is_one_heap() }

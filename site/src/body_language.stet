@@ -3,13 +3,19 @@ import ./passenger { Passenger }
 import ./physics/body { Intent }
 import ./physics/skeleton { Posture, Side }
 
-pub fn intent_of(person: Passenger) -> Intent {
+// How much closer than their seats a sound sleeper creeps to their neighbor.
+const snuggle = 12.0
+
+// `host_slide` is how far along the bench that neighbor has already crept.
+pub fn intent_of(person: Passenger, host_slide: F64) -> Intent {
   var intent = if person.is_startled() { bolt_upright } else { sleepy_intent(person) }
   intent.posture.breath = (1.0 + person.breath_phase.sin()) / 2.0
 
   // A sound sleeper doesn't notice a head at all.
   if person.stage() != :sound_asleep {
     for side in Side.all { show_reaction(edit intent, person, side) }
+  } else if person.is_slack() {
+    intent.posture.slide = (max(host_slide * person.side.sign, 0.0) + snuggle) * person.side.sign
   }
 
   intent
@@ -21,7 +27,8 @@ const bolt_upright = Intent {
   haste: 16.0,
 }
 
-const chin_on_chest = Intent { tone: 0.4, posture: Posture { slump: 0.8, droop: 0.95 } }
+// This is about the least tone that keeps a spine from toppling.
+const chin_on_chest = Intent { tone: 0.3, posture: Posture { slump: 0.8, droop: 0.95 } }
 
 fn sleepy_intent(person: Passenger) -> Intent {
   sag = person.nod * person.nod
@@ -30,8 +37,8 @@ fn sleepy_intent(person: Passenger) -> Intent {
     :drowsy => (0.03, 0.15, 0.25, 0.3)
     :nodding => (0.15 * sag, 0.7 * sag, 0.3 + 0.5 * sag, 0.3 + 0.9 * sag)
     _ if person.is_sheepish() => return chin_on_chest
-    :dozing => (1.2, 1.2, 0.7, 0.55)
-    :sound_asleep => (1.8, 1.8, 1.0, 0.6)
+    :dozing => (1.2, 1.0, 0.7, 0.55)
+    :sound_asleep => (4.0, 1.8, 1.0, 0.6)
   }
 
   Intent {

@@ -24,9 +24,12 @@ pub data Senses {
   sway: F64,
   // At an end of the bench, this is the only side that has a neighbor.
   only_side: Side?,
+  // The way to the middle of the bench, for anyone who isn't there.
+  inward: Side?,
   is_head_touching: Bool,
   // What the shoulder that they lean toward is doing.
   welcome: Reaction,
+  host_breath_phase: F64,
   left_load: Weight?,
   right_load: Weight?,
 }
@@ -92,14 +95,15 @@ pub fn Passenger.tick(edit self, senses: Senses) {
   @right_shoulder.react(senses.right_load, @patience())
   @turn_to(senses.only_side else @preferred_side(senses))
   @keep_nodding()
-  @breathe()
+  @breathe(senses.host_breath_phase)
 }
 
 fn Passenger.drift(edit self, senses: Senses) {
   if senses.motion == :rough {
     @startle(:awake)
   } else if senses.welcome == :shrugging and @is_resting() {
-    @startle(if @stage() == :sound_asleep { :dozing } else { :nodding })
+    // A sound sleeper is thrown off too, but sleeps through it.
+    if @stage() != :sound_asleep { @startle(:nodding) }
     @sheepish_ticks_left = sheepish_ticks
     @turn_to(@side.opposite())
   } else if not @is_tense() {
@@ -121,10 +125,15 @@ fn Passenger.startle(edit self, to: Stage) {
 }
 
 fn Passenger.preferred_side(self, senses: Senses) -> Side {
+  is_tipped_over = senses.sway * @side.sign < -0.02
+
+  // Rocking rolls sound sleepers toward the middle, which is what makes one heap out of pairs.
+  if @stage() == :sound_asleep and senses.inward is some(inward) {
+    return if is_tipped_over { inward } else { @side }
+  }
+
   if @is_resting() or @is_leaning_back() { return @side }
   if @reaction(@side.opposite()) == :accepting { return @side.opposite() }
-
-  is_tipped_over = senses.sway * @side.sign < -0.02
   if is_tipped_over and not @is_slack() { @side.opposite() } else { @side }
 }
 
@@ -144,7 +153,10 @@ fn Passenger.keep_nodding(edit self) {
   if @nod >= 1.0 { @startle_ticks_left = jerk_ticks }
 }
 
-fn Passenger.breathe(edit self) {
+// A resting sleeper falls into step with the chest that they lie on.
+fn Passenger.breathe(edit self, host_phase: F64) {
   seconds_a_breath = 2.0 + 0.1 * F64(@commuter.sleepiness) + 0.35 * F64(Int(@stage()))
-  @breath_phase = (@breath_phase + tau / seconds_a_breath * ticks.seconds).floor_mod(tau)
+  catching_up = if @is_resting() { (host_phase - @breath_phase).sin() } else { 0.0 }
+  @breath_phase =
+    (@breath_phase + (tau / seconds_a_breath + catching_up) * ticks.seconds).floor_mod(tau)
 }

@@ -10,6 +10,9 @@ const gravity = 1400.0
 // In radians a second.
 const fastest_bend = 5.0
 
+// How fast the hips can slide, for each unit of haste.
+const slide_speed = 9.0
+
 // `range` is the bend at which a joint's ligaments take hold. `burden` is the mass that it holds up
 // times that mass's height, and its muscles and ligaments are sized to match.
 data Bone { mass: F64, inertia: F64, burden: F64, range: F64 }
@@ -72,7 +75,9 @@ pub fn Body.move(edit self, intent: Intent, sway: F64, pushes: [Push]) {
   }
 
   @bends = @bends_after(ticks.seconds)
-  @posture += (intent.posture - @posture) * (intent.haste * ticks.seconds)
+  var change = (intent.posture - @posture) * intent.haste
+  change.slide = change.slide.clamp(-slide_speed * intent.haste, slide_speed * intent.haste)
+  @posture += change * ticks.seconds
   @skeleton = Skeleton(@build, @bends, @posture)
 }
 
@@ -104,7 +109,7 @@ fn Body.muscle_torque(self, joint: Int) -> F64 {
   stretch = @bends[joint] / bone.range
   wanted = if joint >= neck { @tilt } else { @lean }
   muscle = (0.9 + 9.0 * @tone) * (wanted - stretch)
-  ligament = -1.5 * stretch * stretch * stretch
+  ligament = -(0.5 + 2.0 * @tone) * stretch * stretch * stretch
   (muscle + ligament) * bone.range * bone.burden * gravity
 }
 

@@ -7,17 +7,14 @@ import ./vector { Vector }
 const cushion = 5.0
 const cushion_stiffness = 1100.0
 
-// One shoulder can tuck behind another, so the two only meet once they're this close.
-const tucked_distance = 14.0
-
-// The pushes on each body, by seat.
+// The pushes on each body, by seat. Only heads meet things, since one shoulder can tuck behind
+// another.
 pub fn pushes_among(skeletons: [Skeleton]) -> List<List<Push>> {
   var pushes = List.filled(skeletons.size, List<Push>())
   for seat, own in skeletons {
     for side in Side.all {
       add_pair(edit pushes, seat, seat, head_meets(own, own.shoulder(side), shoulder_radius, chest))
       neighbor = skeletons.get(seat + side.step) else continue
-      add_pair(edit pushes, seat, seat + side.step, shoulder_meets(own, neighbor, side))
       for contact in head_contacts(own, neighbor, side) {
         add_pair(edit pushes, seat, seat + side.step, contact)
       }
@@ -48,12 +45,6 @@ fn head_contacts(own: Skeleton, neighbor: Skeleton, side: Side) -> [Contact; 3] 
 
 fn head_meets(own: Skeleton, other_at: Vector, radius: F64, other_bone: Int) -> Contact {
   Contact { bone: skull, at: own.head(), other_bone, other_at, distance: own.head_radius + radius }
-}
-
-fn shoulder_meets(own: Skeleton, neighbor: Skeleton, side: Side) -> Contact {
-  at = own.shoulder(side)
-  other_at = nearest_on_arm(neighbor, side.opposite(), at)
-  Contact { bone: chest, at, other_bone: chest, other_at, distance: tucked_distance }
 }
 
 fn nearest_on_arm(body: Skeleton, side: Side, point: Vector) -> Vector {

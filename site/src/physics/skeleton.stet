@@ -73,7 +73,8 @@ pub fn Skeleton.new(build: Build, bends: [F64; 5], posture: Posture) -> Skeleton
 fn seen_length(bone: Int, build: Build, posture: Posture) -> F64 {
   if bone == skull { return build.head_radius * (0.9 - 0.3 * posture.droop) }
   if bone == neck { return 17.0 - 12.0 * posture.droop }
-  build.back_length / 3.0 * (1.0 - 0.16 * posture.slump + 0.035 * posture.breath)
+  build.back_length / 3.0
+    * (1.0 - 0.18 * posture.slump + (0.02 + 0.04 * posture.slump) * posture.breath)
 }
 
 fn shoulder_offset(side: Side, shrug: F64, breath: F64) -> Vector {
