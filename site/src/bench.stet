@@ -12,10 +12,17 @@ import ./rules/ticks
 
 pub const seat_width = 132.0
 
+// How long it takes for one person's start to wake the next.
+const ripple_ticks = 40
+
+// A poke that's on its way to someone, through the neighbors between.
+data Ripple { seat: Int, ticks_left: Int }
+
 pub type Bench {
   pub readonly carriage: Carriage,
   pub readonly passengers: List<Passenger>,
   pub readonly crowd: Crowd,
+  ripples: List<Ripple> = [],
 }
 
 pub fn Bench.new(people: [Commuter]) -> Bench {
@@ -54,9 +61,41 @@ pub fn Bench.advance(edit self, frame: ticks.Frame, pull: F64?) {
     }
 
     @carriage.tick(pull)
+    @spread_ripples()
     @tick_minds()
     @crowd.tick(@intents(), @carriage.sway())
   }
+}
+
+// Wakes someone, and then one by one everybody in the same heap.
+pub fn Bench.poke(edit self, seat: Int) {
+  claim is_no_deeper(@passengers, old @passengers)
+
+  for side in Side.all {
+    var reached = seat
+    while @is_joined(reached, side) {
+      reached += side.step
+      @ripples.push(Ripple { seat: reached, ticks_left: (reached - seat).abs() * ripple_ticks })
+    }
+  }
+
+  @passengers[seat].startle(:poke)
+}
+
+fn Bench.spread_ripples(edit self) {
+  claim is_no_deeper(@passengers, old @passengers)
+
+  for edit ripple in @ripples {
+    ripple.ticks_left -= 1
+    if ripple.ticks_left == 0 { @passengers[ripple.seat].startle(:neighbor) }
+  }
+
+  @ripples.retain(ripple => ripple.ticks_left > 0)
+}
+
+spec fn is_no_deeper(now: [Passenger], before: [Passenger]) -> Bool {
+  now.size == before.size
+    and every seat in 0..now.size { now[seat].sleep.depth <= before[seat].sleep.depth }
 }
 
 // Everyone senses before anyone acts, so the order of the seats makes no difference.
@@ -107,15 +146,15 @@ pub fn Bench.load(self, seat: Int, side: Side) -> Weight? {
   if guest.is_resting() and guest.side == side.opposite() { guest.resting_weight() } else { none }
 }
 
-// Whether a head has been accepted across the gap to the right of this seat.
-pub fn Bench.is_joined_to_next(self, seat: Int) -> Bool {
-  next = @passengers.get(seat + 1) else return false
-  @passengers[seat].reaction(:right) == :accepting or next.reaction(:left) == :accepting
+// Whether either of two neighbors has accepted the other's head.
+pub fn Bench.is_joined(self, seat: Int, side: Side) -> Bool {
+  neighbor = @passengers.get(seat + side.step) else return false
+  @passengers[seat].reaction(side) == :accepting or neighbor.reaction(side.opposite()) == :accepting
 }
 
 pub fn Bench.is_one_heap(self) -> Bool {
   for seat in 1..@passengers.size {
-    if not @is_joined_to_next(seat - 1) { return false }
+    if not @is_joined(seat, :left) { return false }
   }
 
   @passengers.all(person => person.stage() == :sound_asleep)

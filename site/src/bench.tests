@@ -120,9 +120,62 @@ test "sleepers who lie in separate clumps aren't a heap" {
   var bench =
     Bench(commuters.on_train(1, 4).map(person => Commuter { ..person, boards_as: :sound_asleep }))
   ride(edit bench, 10, :absent)
-  expect [0, 1, 2, 3].map(seat => bench.is_joined_to_next(seat)) == [true, false, true, false]
+  expect [0, 1, 2, 3].map(seat => bench.is_joined(seat, :right)) == [true, false, true, false]
   expect not bench.is_one_heap()
 }
 
 // On this bench, shrugs once ran back and forth for two minutes.
 test "a bench of impatient people still ends in a heap" { expect heap(63, 6).is_one_heap() }
+
+test "a poke anywhere unravels a heap, outward from whoever was poked" {
+  var bench = heap(each(0..3), 7)
+  poked = each(0..7)
+  bench.poke(poked)
+  expect stages(bench).count(stage => stage == :sound_asleep) == 6
+
+  var ticks_asleep = List.filled(7, 0)
+  watch_ride(edit bench, 5, :absent, now => {
+    for seat, stage in stages(now) {
+      if stage == :sound_asleep { ticks_asleep[seat] += 1 }
+    }
+  })
+
+  for seat, body in bench.crowd.bodies {
+    expect ticks_asleep[seat] == max(40 * (seat - poked).abs() - 1, 0)
+    expect stages(bench)[seat] == if seat == poked { Stage.awake } else { Stage.drowsy }
+    expect (body.skeleton.head().x - seat_x(seat, 7)).abs() < 10.0
+  }
+}
+
+test "a poke doesn't cross a gap" {
+  var bench = ann_and_ben(4500, :nodding)
+  ride(edit bench, 10, :absent)
+  bench.poke(2)
+  ride(edit bench, 2, :absent)
+  expect stages(bench) == [:dozing, :nodding, :awake]
+  bench.poke(1)
+  ride(edit bench, 2, :absent)
+  expect stages(bench) == [:drowsy, :awake, :awake]
+}
+
+type Seat = Int where 0 <= it < 4
+type Mischief = rock(Hand) | poke(Seat)
+
+test "no mischief tangles the bench for good" (train: u8, mischief: [Mischief; 6]) {
+  set_time_limit(120s)
+  people = commuters.on_train(train, 4)
+  var bench = Bench(people.map(person => Commuter { ..person, boards_as: :sound_asleep }))
+  ride(edit bench, 4, :gentle)
+  for deed in mischief {
+    match deed {
+      :rock(hand) => ride(edit bench, 1, hand)
+      :poke(seat) => bench.poke(seat)
+    }
+  }
+
+  for seat in 0..4 { bench.poke(seat) }
+  ride(edit bench, 3, :absent)
+  for seat, body in bench.crowd.bodies {
+    expect (body.skeleton.head().x - seat_x(seat, 4)).abs() < 10.0
+  }
+}

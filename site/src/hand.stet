@@ -6,7 +6,11 @@ const key_pull = 70.0
 const lulling_pull = 70.0
 const lulling_period = 2.5
 
-data Grip { pointer: Int, from_x: F64, carriage_offset: F64, x: F64 }
+// A press that strays further than this is a drag, and not a poke.
+const poke_slack = 10.0
+
+// `poking` is the seat that was pressed, for as long as the press could still be a poke.
+data Grip { pointer: Int, from_x: F64, carriage_offset: F64, x: F64, poking: Int? }
 
 var grip: Grip? = none
 var held_arrows = List<Side>()
@@ -33,17 +37,21 @@ pub fn hold_arrow(side: Side) {
 pub fn release_arrow(side: Side) { @held_arrows.retain(held => held != side) }
 
 // A second finger is ignored while the first is down.
-pub fn grab(pointer: Int, x: F64, carriage_offset: F64) {
+pub fn grab(pointer: Int, x: F64, carriage_offset: F64, poking: Int?) {
   if @grip is some(held) and held.pointer != pointer { return }
-  @grip = Grip { pointer, from_x: x, carriage_offset, x }
+  @grip = Grip { pointer, from_x: x, carriage_offset, x, poking }
 }
 
 pub fn drag(pointer: Int, x: F64) {
-  if edit @grip is some(held) and held.pointer == pointer { held.x = x }
+  if edit @grip is some(held) and held.pointer == pointer {
+    held.x = x
+    if (x - held.from_x).abs() > poke_slack { held.poking = none }
+  }
 }
 
-pub fn release(pointer: Int) {
-  if @grip?.pointer == pointer { @grip = none }
+// Returns the seat that was poked, if any.
+pub fn release(pointer: Int) -> Int? {
+  if @grip?.pointer == pointer { @grip.take()?.poking } else { none }
 }
 
 // Whatever is let go in another window is never reported.

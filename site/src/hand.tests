@@ -64,3 +64,36 @@ test "the gauge shows automatic rocking as gentle, and hammering the keys as rou
 
   expect tab.texts(css(".gauge .current")) == ["rough"]
 }
+
+test "a click on a passenger pokes them, and nobody else" {
+  tab = board()
+  tab.click(css("[data-seat='3'] .head"))
+  expect tab.count(css(".startled")) == 1 and tab.count(css("[data-seat='3'] .startled")) == 1
+}
+
+test "a drag that starts on a passenger isn't a poke, even if it ends where it began" {
+  tab = board()
+  tab.point_at(css("[data-seat='3'] .head"), 30.0, 30.0)
+  tab.pointer_down()
+  tab.point_at(css("[data-seat='3'] .head"), 70.0, 30.0)
+  tab.point_at(css("[data-seat='3'] .head"), 30.0, 30.0)
+  tab.pointer_up()
+  expect tab.count(css(".startled")) == 0
+
+  tab.pointer_down()
+  tab.pointer_up()
+  expect tab.count(css(".startled")) == 1
+}
+
+test "a second finger neither takes the carriage nor drops it" {
+  tab = board()
+  tab.finger_down(css(".scene"), 400.0, 40.0)
+  tab.finger_move(css(".scene"), 500.0, 40.0)
+  tab.finger_down(css(".scene"), 100.0, 40.0, finger: 2)
+  tab.finger_up(finger: 2)
+  wait(2s)
+  expect carriage_x(tab) > 50.0
+  tab.finger_up()
+  wait(6s)
+  expect carriage_x(tab).abs() < 1.0
+}

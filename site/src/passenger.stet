@@ -10,8 +10,14 @@ import ./rules/ticks
 // A head that lifts off a shoulder for fewer ticks than this is still resting on it.
 const contact_memory = 70
 
-const startle_ticks = 110
-const jerk_ticks = 55
+// What can startle someone, the stage that it rouses them to, and how long they stay bolt upright.
+pub table Fright | rouses_to: Stage | duration: Int {
+  nod            | :nodding         | 55
+  shrug          | :nodding         | 150
+  neighbor       | :drowsy          | 150
+  poke           | :awake           | 190
+  jolt           | :awake           | 150
+}
 
 // Someone who's been shrugged off keeps their head to themselves until they've stopped sinking, and
 // for this long after. Otherwise two impatient neighbors could take turns waking each other
@@ -45,6 +51,7 @@ pub type Passenger {
   pub readonly nod: F64 = 0.0,
   pub readonly breath_phase: F64,
   contact_ticks_left: Int = 0,
+  last_fright: Fright = :nod,
   startle_ticks_left: Int = 0,
   sheepish_ticks_left: Int = 0,
 }
@@ -57,6 +64,11 @@ pub fn Passenger.new(take commuter: Commuter, seat: Int) -> Passenger {
 pub fn Passenger.stage(self) -> Stage { @sleep.stage() }
 pub fn Passenger.patience(self) -> Int { manners.patience(@commuter.temper, @stage()) }
 pub fn Passenger.is_startled(self) -> Bool { @startle_ticks_left > 0 }
+
+pub fn Passenger.fright(self) -> Fright? {
+  if @is_startled() { @last_fright } else { none }
+}
+
 pub fn Passenger.is_sheepish(self) -> Bool { @sheepish_ticks_left > 0 }
 pub fn Passenger.is_slack(self) -> Bool { @stage().is_at_least(:dozing) and not @is_sheepish() }
 
@@ -100,10 +112,10 @@ pub fn Passenger.tick(edit self, senses: Senses) {
 
 fn Passenger.drift(edit self, senses: Senses) {
   if senses.motion == :rough {
-    @startle(:awake)
+    @startle(:jolt)
   } else if senses.welcome == :shrugging and @is_resting() {
     // A sound sleeper is thrown off too, but sleeps through it.
-    if @stage() != :sound_asleep { @startle(:nodding) }
+    if @stage() != :sound_asleep { @startle(:shrug) }
     @sheepish_ticks_left = sheepish_ticks
     @turn_to(@side.opposite())
   } else if not @is_tense() {
@@ -119,9 +131,16 @@ fn Passenger.pace(self, motion: Motion) -> Pace {
   if @stage().is_at_least(:nodding) { 0 } else { 2 }
 }
 
-fn Passenger.startle(edit self, to: Stage) {
-  @sleep.rouse_to(to)
-  @startle_ticks_left = startle_ticks
+pub fn Passenger.startle(edit self, fright: Fright) {
+  claim @sleep.depth <= old @sleep.depth
+
+  @last_fright = fright
+  @startle_ticks_left = fright.duration
+
+  // A nod is only a reflex. If it cost any sleep, nobody would get past nodding.
+  if fright == :nod { return }
+  @sleep.rouse_to(fright.rouses_to)
+  @sheepish_ticks_left = 0
 }
 
 fn Passenger.preferred_side(self, senses: Senses) -> Side {
@@ -150,7 +169,7 @@ fn Passenger.keep_nodding(edit self) {
   }
 
   @nod += F64(@commuter.head_weight - 2000) / 9000.0 * ticks.seconds
-  if @nod >= 1.0 { @startle_ticks_left = jerk_ticks }
+  if @nod >= 1.0 { @startle(:nod) }
 }
 
 // A resting sleeper falls into step with the chest that they lie on.

@@ -6,6 +6,8 @@ import ./rules/ticks
 
 pub var current = Bench(commuters.on_train(1842, commuters.most_seats))
 
+pub fn poke(seat: Int) { @current.poke(seat) }
+
 task play {
   var last_frame = await Window.next_frame()
   var ticks_due = 0.0

@@ -19,6 +19,17 @@ fn pointer_x(event: PointerEvent) -> F64 {
   (event.x - event.width / 2.0) * scale
 }
 
+// A passenger hears a press first, and leaves their seat here for when it bubbles up to the
+// picture.
+var pressed_seat: Int? = none
+
+fn press(event: PointerEvent) {
+  seat = @pressed_seat.take()
+  if event.button == 0 {
+    hand.grab(event.id, pointer_x(event), ride.current.carriage.offset(), seat)
+  }
+}
+
 pub view Scene(shows_x_ray: Bool) {
   <svg
     class="scene"
@@ -26,14 +37,10 @@ pub view Scene(shows_x_ray: Bool) {
     viewBox="{-@width / 2.0} {top} {@width} {height}"
     role="img"
     aria-label="A train carriage with a bench of commuters"
-    on.pointerdown={
-      if event.button == 0 {
-        hand.grab(event.id, pointer_x(event), ride.current.carriage.offset())
-      }
-    }
+    on.pointerdown={press(event)}
     on.pointermove={hand.drag(event.id, pointer_x(event))}
-    on.pointerup={hand.release(event.id)}
-    on.pointercancel={hand.release(event.id)}
+    on.pointerup={if hand.release(event.id) is some(seat) { ride.poke(seat) }}
+    on.pointercancel={_ = hand.release(event.id)}
   >
     <g class="carriage" transform="translate({svg.number(ride.current.carriage.offset())} 0)">
       <Coach seats={@seats}/>
@@ -51,14 +58,14 @@ pub view Scene(shows_x_ray: Bool) {
 view People() {
   for seat, person in ride.current.passengers key seat {
     body = ride.current.crowd.bodies[seat]
-    <g class="passenger" data-seat={seat}>
+    <g class="passenger" data-seat={seat} on.pointerdown={@pressed_seat = seat}>
       <Torso look={person.commuter.look} frame={body.skeleton}/>
       <Legs look={person.commuter.look} body={body}/>
       <Arms look={person.commuter.look} body={body}/>
     </g>
   }
   for seat, person in ride.current.passengers key seat {
-    <g class="passenger" data-seat={seat}>
+    <g class="passenger" data-seat={seat} on.pointerdown={@pressed_seat = seat}>
       <Head person={person} body={ride.current.crowd.bodies[seat]}/>
     </g>
   }
