@@ -1,6 +1,14 @@
+.scene:not(.dragging) .passenger { cursor: pointer }
+
 .ink { fill: var(--ink) }
 .inked { stroke: var(--ink); stroke-width: 2.5 }
 .edge { fill: none; stroke: var(--ink) }
+.unlined { stroke: none }
+.paper { fill: #fbf3e2 }
+.leather { fill: #94633f }
+.seam { fill: none; stroke: var(--ink); stroke-width: 2; stroke-opacity: 0.4 }
+.cord { fill: none; stroke: #fbf3e2 }
+.stripes { fill: none; stroke: #fbf3e2; stroke-width: 7; stroke-opacity: 0.8 }
 .sleeve { stroke-linecap: butt }
 .shoe { fill: #4a2f2c; stroke: var(--ink); stroke-width: 2.5 }
 

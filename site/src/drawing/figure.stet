@@ -4,8 +4,11 @@ import ../passenger { Passenger }
 import ../physics/body { Body }
 import ../physics/skeleton { Side, Skeleton, chest, neck, shoulder_radius }
 import ../physics/vector { Vector }
+import ./belongings { Held }
 import ./colors
 import ./face { Face }
+import ./hair { BackHair, FrontHair }
+import ./outfit { Trimmings }
 import ./svg
 
 // A thick line with an inked edge.
@@ -51,6 +54,7 @@ pub view Torso(look: Look, frame: Skeleton) {
   <path class="edge" d={@shape} stroke-width={2.0 * shoulder_radius + 5.0}/>
   <path class="torso" d={@shape} fill={@coat} stroke={@coat} stroke-width={2.0 * shoulder_radius}/>
   <Limb path={svg.line_through(frame.joints[neck..])} color={colors.skins[look.skin]} width={19.0}/>
+  <Trimmings look={look} frame={frame}/>
 }
 
 // This runs through the middle of each shoulder, and its stroke fills the shoulders out.
@@ -91,6 +95,7 @@ pub view Arms(look: Look, body: Body) {
     />
   }
   <g transform={svg.placed(hands_at(body))}>
+    <Held belonging={look.belonging} slump={body.posture.slump}/>
     for side in Side.all {
       <circle class="inked" cx={21.0 * side.sign} r="10.5" fill={colors.skins[look.skin]}/>
     }
@@ -101,13 +106,14 @@ pub view Head(person: Passenger, body: Body) {
   live look = person.commuter.look
   live frame = body.skeleton
 
-  // As a head tips forward, its face slides down.
+  // As a head tips forward, its face slides down and more of its hair shows.
   live dip = (7.0 * body.posture.droop).round_to(1)
 
   <g
     class="head"
     transform="{svg.placed(@frame.head(), angle: @frame.head_angle)} scale({(@frame.head_radius / 30.0).round_to(4)})"
   >
+    <BackHair look={@look} tilt={@frame.head_angle}/>
     for side in Side.all {
       <circle class="inked" cx={29.0 * side.sign} cy="3" r="5.5" fill={colors.skins[@look.skin]}/>
     }
@@ -119,6 +125,9 @@ pub view Head(person: Passenger, body: Body) {
         breath={body.posture.breath}
         has_glasses={@look.has_glasses}
       />
+    </g>
+    <g transform="translate(0 -32) scale(1 {svg.number(1.0 + @dip / 35.0)}) translate(0 32)">
+      <FrontHair look={@look}/>
     </g>
   </g>
 }
