@@ -1,4 +1,5 @@
 @import "stet/look";
+@import "./styles/landscape.css";
 @import "./styles/coach.css";
 @import "./styles/people.css";
 
@@ -53,6 +54,10 @@ main > header p { margin: 0; color: var(--haze) }
 }
 
 .scene.dragging { cursor: grabbing }
+
+@media (prefers-reduced-motion: reduce) {
+  svg.scene * { animation: none }
+}
 
 .controls {
   display: flex;

@@ -7,7 +7,7 @@ import ./physics/carriage { Carriage }
 import ./physics/crowd { Crowd }
 import ./physics/skeleton { Build, Side }
 import ./rules/manners { Reaction, Weight }
-import ./rules/sleep { fastest_pace }
+import ./rules/sleep { deepest, fastest_pace }
 import ./rules/ticks
 
 pub const seat_width = 132.0
@@ -158,4 +158,9 @@ pub fn Bench.is_one_heap(self) -> Bool {
   }
 
   @passengers.all(person => person.stage() == :sound_asleep)
+}
+
+// This is 0 when everyone is wide awake, and 1 when everyone is sound asleep.
+pub fn Bench.drowsiness(self) -> F64 {
+  F64(@passengers.sum(person => person.sleep.depth)) / F64(@passengers.size * deepest)
 }

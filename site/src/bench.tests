@@ -46,6 +46,13 @@ fn bens_reactions(edit bench: Bench) -> List<Reaction> {
   seen
 }
 
+test "a dozer takes a second or more to sink onto a shoulder" {
+  var bench = ann_and_ben(4000, :awake)
+  watch_ride(edit bench, 1, :absent, now => { expect not now.passengers[0].is_resting() })
+  ride(edit bench, 3, :absent)
+  expect bench.passengers[0].is_resting()
+}
+
 test "a patient neighbor stiffens, and then lets a head stay" {
   var bench = ann_and_ben(4000, :awake)
   expect bens_reactions(edit bench) == [:at_ease, :stiffening, :accepting]
@@ -143,7 +150,9 @@ test "a poke anywhere unravels a heap, outward from whoever was poked" {
   for seat, body in bench.crowd.bodies {
     expect ticks_asleep[seat] == max(40 * (seat - poked).abs() - 1, 0)
     expect stages(bench)[seat] == if seat == poked { Stage.awake } else { Stage.drowsy }
-    expect (body.skeleton.head().x - seat_x(seat, 7)).abs() < 10.0
+    expect (body.skeleton.hips().x - seat_x(seat, 7)).abs() < 0.1
+    expect body.skeleton.chest_angle.abs() < 0.1
+    expect not Side.all.any(side => bench.crowd.is_head_touching(seat, side))
   }
 }
 

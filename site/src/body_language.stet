@@ -38,7 +38,7 @@ fn sleepy_intent(person: Passenger) -> Intent {
     :nodding => (0.15 * sag, 0.7 * sag, 0.3 + 0.5 * sag, 0.3 + 0.9 * sag)
     _ if person.is_sheepish() => return chin_on_chest
     :dozing => (1.2, 1.0, 0.7, 0.55)
-    :sound_asleep => (4.0, 1.8, 1.0, 0.6)
+    :sound_asleep => (3.4, 4.5, 1.0, 0.6)
   }
 
   Intent {

@@ -2,9 +2,13 @@
 import ./bench { Bench }
 import ./commuters
 import ./hand
+import ./physics/easing { eased }
 import ./rules/ticks
 
 pub var current = Bench(commuters.on_train(1842, commuters.most_seats))
+
+// Night falls as the bench falls asleep. It lags behind, so that a jolt doesn't make the sky flash.
+pub var darkness = 0.0
 
 pub fn poke(seat: Int) { @current.poke(seat) }
 
@@ -21,5 +25,8 @@ task play {
     frame = ticks_due.round().to_int_clamped(0, ticks.most_per_frame)
     ticks_due -= F64(frame)
     @current.advance(frame, hand.pull(now / 1000.0))
+    for _ in 0..frame {
+      @darkness = eased(@darkness, @current.drowsiness().powi(3), 0.8)
+    }
   }
 }

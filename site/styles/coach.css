@@ -8,6 +8,8 @@
 .pinstripe { stroke: var(--brass); stroke-width: 2 }
 .handrail { stroke: #c8963a; stroke-width: 5; stroke-linecap: butt }
 
+.dimness { fill: #241c5c; pointer-events: none }
+
 .upholstery { stroke: #194346; stroke-width: 3 }
 .under-seat { fill: #7a4e35 }
 .heater { stroke: #68412c; stroke-width: 26; stroke-dasharray: 5 9; stroke-linecap: butt }

@@ -4,6 +4,7 @@ import ../physics/carriage { reach }
 import ../ride
 import ./coach { Coach, Straps }
 import ./figure { Arms, Head, Legs, Torso }
+import ./landscape { Landscape }
 import ./svg
 import ./x_ray { XRay }
 
@@ -11,6 +12,7 @@ const top = -365.0
 const height = 570.0
 
 live seats = ride.current.passengers.size
+live night = svg.number(ride.darkness)
 live width = 2.0 * (coach.half_width(@seats) + reach * F64(@seats) / 7.0)
 
 // The picture is scaled to fit its element, and is centered there.
@@ -42,9 +44,15 @@ pub view Scene(shows_x_ray: Bool) {
     on.pointerup={if hand.release(event.id) is some(seat) { ride.poke(seat) }}
     on.pointercancel={_ = hand.release(event.id)}
   >
+    <Landscape night={@night}/>
     <g class="carriage" transform="translate({svg.number(ride.current.carriage.offset())} 0)">
       <Coach seats={@seats}/>
       <Straps seats={@seats} swing={ride.current.carriage.swing()}/>
+      <path
+        class="dimness"
+        d={coach.room(@seats)}
+        fill-opacity={svg.number(0.4 * @night * @night)}
+      />
       <People/>
       if shows_x_ray {
         <path class="x-ray-plate" d={coach.room(@seats)}/>

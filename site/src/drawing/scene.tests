@@ -58,3 +58,12 @@ test "the X-ray shows each spine, with muscles as thick as they're strong" {
   tab.click("X-ray")
   expect tab.count(css(".x-ray")) == 0
 }
+
+test "night falls as the bench falls asleep" {
+  set_time_limit(120s)
+  tab = board()
+  expect tab.attribute(css(".night"), "opacity") == "0"
+  tab.click("Rock it for me")
+  wait(60s)
+  expect tab.attribute(css(".night"), "opacity") == "1"
+}

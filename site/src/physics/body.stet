@@ -81,9 +81,11 @@ pub fn Body.move(edit self, intent: Intent, sway: F64, pushes: [Push]) {
   @skeleton = Skeleton(@build, @bends, @posture)
 }
 
-// A body sinks over slowly, and straightens up as quickly as its muscles allow.
+// A body sinks over slowly at first, and straightens up as quickly as its muscles allow.
 fn crept(bend: F64, wanted: F64, tone: F64) -> F64 {
-  eased(bend, wanted, if wanted.abs() < bend.abs() { 18.0 * tone } else { 0.55 })
+  if wanted.abs() < bend.abs() { return eased(bend, wanted, 18.0 * tone) }
+  furthest = (0.1 + 0.8 * bend.abs()) * ticks.seconds
+  bend + (wanted - bend).clamp(-furthest, furthest)
 }
 
 // Stays put, because the move that would have led to `attempt` was blocked. Some of its speed is
