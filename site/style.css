@@ -2,6 +2,7 @@
 @import "./styles/landscape.css";
 @import "./styles/coach.css";
 @import "./styles/people.css";
+@import "./styles/roster.css";
 
 @palette { color: #e9b44c }
 
@@ -31,11 +32,11 @@ main > header {
   gap: 0.2rem 2rem;
 }
 
-main > header, .controls {
+main > header, .controls, .roster {
   width: 100%;
   max-width: 78rem;
   margin: 0 auto;
-  padding: 0.8rem 1rem;
+  padding: 0.6rem 1rem;
 }
 
 h1 { margin: 0; font-size: 1.8rem; font-style: italic; color: var(--brass) }
@@ -67,7 +68,11 @@ main > header p { margin: 0; color: var(--haze) }
   gap: 0.8rem 1.5rem;
 }
 
-.controls button[aria-pressed="true"] { background: var(--brass); color: var(--ink) }
+.advice { flex: 1 1 18rem; margin: 0; font: italic 1.15rem/1.3 var(--font-heading) }
+
+button { background: #34355e; color: var(--cream) }
+button:hover { background: #45467a }
+button[aria-pressed="true"] { background: var(--brass); color: var(--ink) }
 
 .gauge {
   position: relative;

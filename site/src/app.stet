@@ -2,6 +2,7 @@ import ./controls { Controls }
 import ./drawing/scene { Scene }
 import ./hand
 import ./physics/skeleton { Side }
+import ./roster { Roster }
 
 table arrow(key: Str) -> Side? {
   "ArrowLeft"  => Side.left
@@ -34,5 +35,6 @@ view Page() {
     </header>
     <Scene shows_x_ray={@shows_x_ray}/>
     <Controls shows_x_ray={edit @shows_x_ray}/>
+    <Roster/>
   </main>
 }

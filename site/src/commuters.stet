@@ -66,12 +66,13 @@ pub fn on_train(number: Int, seats: Seats) -> List<Commuter> {
 // No two people share a coat, a hairstyle or a belonging, so they're easy to tell apart.
 fn distinct_looks(edit rng: Rng) -> List<Look> {
   coats = rng.sample([0, 1, 2, 3, 4, 5, 6, 7], most_seats)
+  hairs = rng.sample([0, 0, 1, 1, 2, 3, 4, 5], most_seats)
   hairstyles = rng.sample(Hairstyle.all, most_seats)
   belongings = rng.sample(Belonging.all, most_seats)
 
   List.filled_by(most_seats, seat => Look {
     skin: rng.below(6),
-    hair: rng.below(6),
+    hair: hairs[seat],
     coat: coats[seat],
     trousers: rng.below(4),
     hairstyle: hairstyles[seat],

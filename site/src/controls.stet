@@ -3,10 +3,12 @@ import icons { Icon }
 import ./hand
 import ./physics/carriage { Motion, gentle_from, rough_from }
 import ./ride
+import ./words
 
 pub view Controls(edit shows_x_ray: Bool) {
   <div class="controls">
     <Gauge/>
+    <p class="advice" role="status">{words.advice(ride.current)}</p>
     <div class="row">
       <button aria-pressed={hand.is_lulling} on.click={hand.toggle_lulling()}>
         <Icon name={icons.rocking_chair}/>"Rock it for me"

@@ -1,0 +1,55 @@
+import test_tabs { BrowserTab, becomes_true, css, role, wait }
+import ./helpers { board }
+
+with test_tabs
+
+const heap_advice = "One breathing heap. Now poke somebody."
+const stage_order: List<Text> = ["Awake", "Drowsy", "Nodding", "Dozing", "Sound asleep"]
+
+fn column(tab: BrowserTab, selector: Str) -> Text { tab.texts(css(selector)).join(", ") }
+
+// On the first train, the heads weigh 5.1, 5.5, 4.2, 5.2, 5.3, 5.7 and 4.4 kg, and the tempers are
+// 1.4, 1.3, 1.9, 3.7, 3.4, 4.3 and 4.0 kg.
+test "the tickets give each passenger's stage, weight and patience" {
+  tab = board()
+  expect column(tab, "h2") == "Wren, Quinn, Alex, Eden, Pat, Bo, Kiran"
+  expect column(tab, ".stage") == "Dozing, Awake, Drowsy, Drowsy, Nodding, Awake, Nodding"
+  expect tab.count(css(".pips .reached")) == 4 + 1 + 2 + 2 + 3 + 1 + 3
+  expect column(tab, ".weight") == "4.0 kg, 0.0 kg, 1.2 kg, 1.5 kg, 3.0 kg, 0.0 kg, 2.5 kg"
+  expect column(tab, ".patience") == "3.2 kg, 1.3 kg, 2.2 kg, 4.0 kg, 4.2 kg, 4.3 kg, 4.8 kg"
+}
+
+test "Quinn has no patience for Wren's head, and shrugs it off" {
+  tab = board()
+  expect becomes_true(5s, () => tab.is_visible("Stiffening under Wren"))
+  expect tab.is_visible("Resting on Quinn") and tab.count(css("[data-seat='1'] .wary")) == 1
+  expect becomes_true(3s, () => tab.is_visible("Shrugged off"))
+  expect tab.is_visible("Shrugging off Wren") and tab.texts(css(".stage"))[0] == "Nodding"
+}
+
+fn stages_shown(tab: BrowserTab) -> List<Int> {
+  tab.texts(css(".stage")).map(label => stage_order.find(label) else panic("that's not a stage"))
+}
+
+test "gentle rocking sinks the bench, stage by stage, into a heap that one poke unravels" {
+  set_time_limit(120s)
+  tab = board()
+  tab.click("Rock it for me")
+  var before = stages_shown(tab)
+  for _ in 0..120 {
+    wait(500ms)
+    now = stages_shown(tab)
+    for seat in 0..7 { expect now[seat] <= before[seat] + 1 }
+    before = now
+  }
+
+  expect tab.texts(css(".advice")) == [heap_advice] and before == [4; 7]
+  activities = tab.texts(css(".activity"))
+  expect activities[..3] == ["Resting on Quinn", "Resting on Alex", "Resting on Eden"]
+  expect activities[4..] == ["Resting on Eden", "Resting on Pat", "Resting on Bo"]
+
+  tab.click("Poke Quinn")
+  expect stages_shown(tab) == [4, 0, 4, 4, 4, 4, 4] and not tab.is_visible(heap_advice)
+  wait(3s)
+  expect stages_shown(tab) == [1, 0, 1, 1, 1, 1, 1]
+}

@@ -1,0 +1,44 @@
+// A ticket for each passenger, which says how they are and has a button to poke them.
+import ./drawing/colors
+import ./passenger { Passenger }
+import ./ride
+import ./rules/sleep { Stage }
+import ./words
+
+pub view Roster() {
+  <ul class="roster" aria-label="The passengers, from left to right">
+    for seat, person in ride.current.passengers key seat {
+      <Ticket
+        person={person}
+        activity={words.activity(ride.current, seat)}
+        on.poke={ride.poke(seat)}
+      />
+    }
+  </ul>
+}
+
+view Ticket(person: Passenger, activity: Str, on.poke) {
+  live stage = person.stage()
+
+  <li class="ticket" style.border-top-color={colors.coats[person.commuter.look.coat]}>
+    <div class="heading">
+      <h2>{person.commuter.name}</h2>
+      <button class="small" aria-label="Poke {person.commuter.name}" on.click={on.poke()}>
+        "Poke"
+      </button>
+    </div>
+    <p class="stage">
+      {@stage.label}
+      <span class="pips">
+        for pip in Stage.all { <span class.reached={@stage.is_at_least(pip)}></span> }
+      </span>
+    </p>
+    <p class="activity">{activity}</p>
+    <dl>
+      <dt>"Leans with"</dt>
+      <dd class="weight">{words.kilograms(person.resting_weight())}</dd>
+      <dt>"Patience for"</dt>
+      <dd class="patience">{words.kilograms(person.patience())}</dd>
+    </dl>
+  </li>
+}

@@ -1,0 +1,69 @@
+// What the page says about the bench.
+import ./bench { Bench }
+import ./passenger { Fright }
+import ./physics/skeleton { Side }
+import ./rules/manners { Reaction }
+import ./rules/sleep { Stage }
+
+pub fn kilograms(grams: Int) -> Text { "{(F64(grams) / 1000.0).to_fixed(1)} kg" }
+
+// What to try next.
+pub fn advice(bench: Bench) -> Str {
+  if bench.is_one_heap() { return "One breathing heap. Now poke somebody." }
+  is_all_asleep = bench.passengers.all(person => person.stage() == :sound_asleep)
+  match bench.carriage.motion() {
+    :still => "Rock slowly, and see if they'll fall into one heap."
+    :gentle if is_all_asleep => "All sound asleep. Keep rocking to roll them together."
+    :gentle => "That's it. Keep rocking, and let their necks go."
+    :rough => "Too rough! Nobody can sleep through that."
+  }
+}
+
+// The most interesting thing that someone is doing.
+pub fn activity(bench: Bench, seat: Int) -> Text {
+  person = bench.passengers[seat]
+  if person.fright() is some(fright) { return startled_by(fright) }
+  if person.bothered_side() is some(side) {
+    return "{objection(person.reaction(side))} {neighbor(bench, seat, side)}"
+  }
+
+  if person.is_resting() { return "Resting on {neighbor(bench, seat, person.side)}" }
+  if person.is_leaning_back() {
+    return "Leaning back on {neighbor(bench, seat, person.side)}"
+  }
+
+  for side in Side.all {
+    if person.reaction(side) == :accepting { return "Propping up {neighbor(bench, seat, side)}" }
+  }
+
+  if person.is_sheepish() { return "Keeping to their seat" }
+  if person.is_slack() {
+    "Sinking toward {neighbor(bench, seat, person.side)}"
+  } else {
+    idling(person.stage())
+  }
+}
+
+fn neighbor(bench: Bench, seat: Int, side: Side) -> Text {
+  bench.passengers.get(seat + side.step)?.commuter.name else "the wall"
+}
+
+table startled_by(fright: Fright) -> Str {
+  :nod      => "Jerking upright"
+  :shrug    => "Shrugged off"
+  :neighbor => "Woken by a neighbor"
+  :poke     => "Poked!"
+  :jolt     => "Hanging on"
+}
+
+table objection(reaction: Reaction) -> Str {
+  :edging_away => "Edging away from"
+  :shrugging   => "Shrugging off"
+  else         => "Stiffening under"
+}
+
+table idling(stage: Stage) -> Str {
+  :awake  => "Staring into space"
+  :drowsy => "Fighting it"
+  else    => "Drooping"
+}

@@ -1,0 +1,34 @@
+import ./bench { ann_and_ben, ride, watch_ride }
+
+// All that's said about one seat over some seconds, without repeats.
+fn story(take start: Bench, seat: Int) -> List<Text> {
+  var told = List<Text>()
+  watch_ride(edit start, 7, :absent, now => {
+    line = activity(now, seat)
+    if told.last() != line { told.push(line) }
+  })
+
+  told
+}
+
+test "a refused head is told from both sides" {
+  expect story(ann_and_ben(3900, :awake), 0)
+    == ["Sinking toward Ben", "Resting on Ben", "Shrugged off", "Keeping to their seat"]
+  expect story(ann_and_ben(3900, :awake), 1)[1..4]
+    == ["Stiffening under Ann", "Edging away from Ann", "Shrugging off Ann"]
+}
+
+test "an accepted head is propped up by someone awake, and leaned back on by someone sleepy" {
+  expect story(ann_and_ben(4000, :awake), 1).last() == "Propping up Ann"
+  expect story(ann_and_ben(4000, :drowsy), 1)
+    == ["Fighting it", "Stiffening under Ann", "Leaning back on Ann"]
+}
+
+test "the advice follows the rocking" {
+  var shaken = ann_and_ben(4000, :awake)
+  expect advice(shaken).starts_with("Rock slowly")
+  ride(edit shaken, 2, :gentle)
+  expect advice(shaken).starts_with("That's it.")
+  ride(edit shaken, 2, :rough)
+  expect advice(shaken).starts_with("Too rough!") and activity(shaken, 0) == "Hanging on"
+}

@@ -1,0 +1,31 @@
+.roster {
+  display: grid;
+  grid-template-columns: repeat(auto-fit, minmax(8.5rem, 1fr));
+  gap: 0.5rem;
+  list-style: none;
+}
+
+.ticket {
+  margin: 0;
+  padding: 0.45rem 0.65rem 0.55rem;
+  border-top: 4px solid;
+  border-radius: 0.5rem;
+  background: #202140;
+  font-size: 0.8rem;
+  line-height: 1.4;
+}
+
+.ticket :is(h2, p, dl, dd) { margin: 0 }
+.ticket h2 { font-size: 1.1rem; color: var(--cream) }
+.ticket :is(.heading, .stage) { display: flex; align-items: center; justify-content: space-between }
+.ticket .stage { margin-top: 0.3rem; font-weight: 700 }
+
+/* This stays on one line, so that the picture above doesn't jump as the words change. */
+.activity { overflow: hidden; white-space: nowrap; text-overflow: ellipsis; color: var(--brass) }
+
+.ticket dl { display: grid; grid-template-columns: 1fr auto; gap: 0; margin-top: 0.2rem }
+.ticket :is(dt, dd) { font: inherit; font-variant-numeric: tabular-nums; color: var(--haze) }
+
+.pips { display: flex; gap: 2px }
+.pips span { width: 6px; height: 6px; border-radius: 50%; background: #41426b }
+.pips .reached { background: var(--cream) }
