@@ -40,6 +40,7 @@ main > header, .controls, .roster {
 }
 
 h1 { margin: 0; font-size: 1.8rem; font-style: italic; color: var(--brass) }
+h1 small { margin-left: 0.4rem; font-size: 0.95rem; font-weight: 400; color: var(--haze) }
 main > header p { margin: 0; color: var(--haze) }
 
 .scene {
@@ -99,4 +100,13 @@ button[aria-pressed="true"] { background: var(--brass); color: var(--ink) }
   border-radius: 2px;
   background: var(--cream);
   box-shadow: 0 0 0 2px var(--night);
+}
+
+@media (width < 700px) {
+  h1 { font-size: 1.5rem }
+  .scene { min-height: 68vw }
+  .controls { gap: 0.5rem }
+  .gauge, .controls .row { width: 100% }
+  .controls button { flex: auto }
+  .advice { font-size: 1rem; text-align: center }
 }

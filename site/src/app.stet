@@ -2,6 +2,7 @@ import ./controls { Controls }
 import ./drawing/scene { Scene }
 import ./hand
 import ./physics/skeleton { Side }
+import ./ride
 import ./roster { Roster }
 
 table arrow(key: Str) -> Side? {
@@ -18,8 +19,15 @@ fn press_key(event: KeyEvent) {
   hand.hold_arrow(side)
 }
 
-view Page() {
+// The train's number is in the address, so a link brings back the same passengers.
+view Page(edit train: Int = ride.first_train) at "/" {
   var shows_x_ray = false
+
+  task board {
+    restart on @train
+
+    ride.board(@train)
+  }
 
   <main
     class="dark"
@@ -27,14 +35,17 @@ view Page() {
     on.keyup={if arrow(event.key) is some(side) { hand.release_arrow(side) }}
   >
     <header>
-      <h1>"The Nodding Carriage"</h1>
+      <h1>"The Nodding Carriage " <small>"No. {@train}"</small></h1>
       <p>
         "Drag the carriage to and fro"
-        <span class="wide-only">", or hold ← and → in turn"</span> "."
+        <span class="wide-only">", or hold ← and → in turn"</span> ". Tap a passenger to poke them."
       </p>
     </header>
     <Scene shows_x_ray={@shows_x_ray}/>
-    <Controls shows_x_ray={edit @shows_x_ray}/>
+    <Controls
+      shows_x_ray={edit @shows_x_ray}
+      on.next_train={@train = @train.checked_add(1) else 1}
+    />
     <Roster/>
   </main>
 }

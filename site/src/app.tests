@@ -1,4 +1,4 @@
-import test_tabs { BrowserTab, becomes_true, css, role, wait }
+import test_tabs { BrowserTab, becomes_true, css, open_blank_tab, wait }
 import ./helpers { board }
 
 with test_tabs
@@ -52,4 +52,35 @@ test "gentle rocking sinks the bench, stage by stage, into a heap that one poke 
   expect stages_shown(tab) == [4, 0, 4, 4, 4, 4, 4] and not tab.is_visible(heap_advice)
   wait(3s)
   expect stages_shown(tab) == [1, 0, 1, 1, 1, 1, 1]
+}
+
+test "the next train has other passengers, whom its address brings back" {
+  tab = board()
+  first_names = column(tab, "h2")
+  tab.click("Next train")
+  next_names = column(tab, "h2")
+  expect next_names != first_names and tab.is_visible("No. 1843")
+  expect tab.address() == "/?train=1843"
+  tab.reload()
+  expect column(tab, "h2") == next_names
+}
+
+test "an odd train number still gets a bench" {
+  tab = board("/?train=" + each("teapot", "", "-5", "9223372036854775807", "1e99"))
+  expect tab.count(css(".ticket")) == 7
+  tab.click("Next train")
+  expect tab.count(css(".head")) == 7
+}
+
+test "a phone gets a shorter bench, and everything fits" {
+  tab = open_blank_tab()
+  tab.resize(360, 740)
+  tab.visit("/")
+  expect tab.count(css(".ticket")) == 4 and tab.count(css(".head")) == 4
+  expect not tab.overflows_horizontally(css("html"))
+}
+
+test "pressing things at random breaks nothing" {
+  set_time_limit(120s)
+  board().run_random_steps(40)
 }

@@ -5,7 +5,7 @@ import ./physics/carriage { Motion, gentle_from, rough_from }
 import ./ride
 import ./words
 
-pub view Controls(edit shows_x_ray: Bool) {
+pub view Controls(edit shows_x_ray: Bool, on.next_train) {
   <div class="controls">
     <Gauge/>
     <p class="advice" role="status">{words.advice(ride.current)}</p>
@@ -16,6 +16,7 @@ pub view Controls(edit shows_x_ray: Bool) {
       <button aria-pressed={@shows_x_ray} on.click={@shows_x_ray = not @shows_x_ray}>
         <Icon name={icons.bone}/>"X-ray"
       </button>
+      <button on.click={on.next_train()}><Icon name={icons.train_front}/>"Next train"</button>
     </div>
   </div>
 }

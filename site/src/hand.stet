@@ -54,11 +54,15 @@ pub fn release(pointer: Int) -> Int? {
   if @grip?.pointer == pointer { @grip.take()?.poking } else { none }
 }
 
+pub fn let_go() {
+  @held_arrows.clear()
+  @grip = none
+}
+
 // Whatever is let go in another window is never reported.
 task let_go_on_blur {
   loop {
     await Window.wait_for(["blur"])
-    @held_arrows.clear()
-    @grip = none
+    let_go()
   }
 }

@@ -5,10 +5,24 @@ import ./hand
 import ./physics/easing { eased }
 import ./rules/ticks
 
-pub var current = Bench(commuters.on_train(1842, commuters.most_seats))
+pub const first_train = 1842
+
+pub var current = bench_on(first_train)
 
 // Night falls as the bench falls asleep. It lags behind, so that a jolt doesn't make the sky flash.
 pub var darkness = 0.0
+
+// A narrow screen gets a shorter bench, so that the faces are still large enough to read.
+fn bench_on(train: Int) -> Bench {
+  (width, _) = Window.size()
+  seats = if width < 700 { 4 } else if width < 1100 { 5 } else { commuters.most_seats }
+  Bench(commuters.on_train(train, seats))
+}
+
+pub fn board(train: Int) {
+  hand.let_go()
+  @current = bench_on(train)
+}
 
 pub fn poke(seat: Int) { @current.poke(seat) }
 
