@@ -2,6 +2,7 @@
 @import "./styles/landscape.css";
 @import "./styles/coach.css";
 @import "./styles/people.css";
+@import "./styles/bubbles.css";
 @import "./styles/roster.css";
 
 @palette { color: #e9b44c }

@@ -25,6 +25,7 @@ test "Quinn has no patience for Wren's head, and shrugs it off" {
   expect tab.is_visible("Resting on Quinn") and tab.count(css("[data-seat='1'] .wary")) == 1
   expect becomes_true(3s, () => tab.is_visible("Shrugged off"))
   expect tab.is_visible("Shrugging off Wren") and tab.texts(css(".stage"))[0] == "Nodding"
+  expect column(tab, ".remark") == "Sorry!, Ahem!"
 }
 
 fn stages_shown(tab: BrowserTab) -> List<Int> {
@@ -44,6 +45,7 @@ test "gentle rocking sinks the bench, stage by stage, into a heap that one poke 
   }
 
   expect tab.texts(css(".advice")) == [heap_advice] and before == [4; 7]
+  expect tab.count(css(".dream")) == 1 and tab.count(css(".snore")) == 7 * 3
   activities = tab.texts(css(".activity"))
   expect activities[..3] == ["Resting on Quinn", "Resting on Alex", "Resting on Eden"]
   expect activities[4..] == ["Resting on Eden", "Resting on Pat", "Resting on Bo"]
@@ -52,6 +54,7 @@ test "gentle rocking sinks the bench, stage by stage, into a heap that one poke 
   expect stages_shown(tab) == [4, 0, 4, 4, 4, 4, 4] and not tab.is_visible(heap_advice)
   wait(3s)
   expect stages_shown(tab) == [1, 0, 1, 1, 1, 1, 1]
+  expect tab.count(css(".dream")) == 0 and tab.count(css(".snore")) == 0
 }
 
 test "the next train has other passengers, whom its address brings back" {

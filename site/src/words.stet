@@ -1,6 +1,6 @@
 // What the page says about the bench.
 import ./bench { Bench }
-import ./passenger { Fright }
+import ./passenger { Fright, Passenger }
 import ./physics/skeleton { Side }
 import ./rules/manners { Reaction }
 import ./rules/sleep { Stage }
@@ -66,4 +66,22 @@ table idling(stage: Stage) -> Str {
   :awake  => "Staring into space"
   :drowsy => "Fighting it"
   else    => "Drooping"
+}
+
+// What someone says out loud. Going by the seat keeps neighbors from saying the same thing.
+pub fn remark(person: Passenger, seat: Int) -> Text? {
+  lines: [Str] = match person.fright() {
+    some(:poke) => ["Oi!", "My stop?!", "I'm awake!"]
+    some(:shrug) => ["Sorry!", "Oh! Pardon.", "So sorry."]
+    some(:neighbor) => ["Wha…?", "Hm?!", "Mmf!"]
+    some(:jolt) => ["Whoa!", "Steady on!", "Oof!"]
+    some(:nod) => return none
+    none => match person.reaction(try person.bothered_side()) {
+      :shrugging => ["Do you mind?", "Ahem!", "Excuse me!"]
+      :edging_away => ["Um.", "Oh dear.", "Er…"]
+      else => ["…"]
+    }
+  }
+
+  lines[seat % lines.size]
 }

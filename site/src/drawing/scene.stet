@@ -2,6 +2,7 @@
 import ../hand
 import ../physics/carriage { reach }
 import ../ride
+import ./bubbles { Dream, Murmurs }
 import ./coach { Coach, Straps }
 import ./figure { Arms, Head, Legs, Torso }
 import ./landscape { Landscape }
@@ -58,7 +59,11 @@ pub view Scene(shows_x_ray: Bool) {
         <path class="x-ray-plate" d={coach.room(@seats)}/>
         for seat, body in ride.current.crowd.bodies key seat { <XRay body={body}/> }
       }
+      <Overhead/>
     </g>
+    if ride.current.carriage.motion() == :still and not ride.current.is_one_heap() {
+      <text class="cue" y="164">"← drag →"</text>
+    }
   </svg>
 }
 
@@ -77,4 +82,11 @@ view People() {
       <Head person={person} body={ride.current.crowd.bodies[seat]}/>
     </g>
   }
+}
+
+view Overhead() {
+  for seat, person in ride.current.passengers key seat {
+    <Murmurs person={person} seat={seat} frame={ride.current.crowd.bodies[seat].skeleton}/>
+  }
+  if ride.current.is_one_heap() { <Dream/> }
 }
