@@ -11,6 +11,7 @@
   --night: #14152b;
   --cream: #f7ead0;
   --brass: #e9b44c;
+  --livery: #8f2d3c;
   --haze: #b4b0cf;
   --ink: #2a1f2d;
   --font-heading: "Iowan Old Style", "Palatino Linotype", Palatino, Georgia, serif;
@@ -109,5 +110,5 @@ button[aria-pressed="true"] { background: var(--brass); color: var(--ink) }
   .controls { gap: 0.5rem }
   .gauge, .controls .row { width: 100% }
   .controls button { flex: auto }
-  .advice { font-size: 1rem; text-align: center }
+  .advice { display: grid; place-items: center; min-height: 2.6em; font-size: 1rem; text-align: center }
 }

@@ -3,12 +3,12 @@
 .window { fill: #ffffff12; stroke: #8a5a3a; stroke-width: 8 }
 .paneling { fill: #a8704a }
 .trim { stroke: #8a5a3a; stroke-width: 6 }
-.hull { fill: none; stroke: #8f2d3c; stroke-width: 16 }
-.sill { fill: #8f2d3c }
+.hull { fill: none; stroke: var(--livery); stroke-width: 16 }
+.sill { fill: var(--livery) }
 .pinstripe { stroke: var(--brass); stroke-width: 2 }
 .handrail { stroke: #c8963a; stroke-width: 5; stroke-linecap: butt }
 
-.dimness { fill: #241c5c; pointer-events: none }
+.dimness { fill: #6b1f14 }
 
 .upholstery { stroke: #194346; stroke-width: 3 }
 .under-seat { fill: #7a4e35 }

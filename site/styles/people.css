@@ -6,6 +6,7 @@
 .unlined { stroke: none }
 .paper { fill: #fbf3e2 }
 .leather { fill: #94633f }
+.tweed { fill: #8b98a3 }
 .seam { fill: none; stroke: var(--ink); stroke-width: 2; stroke-opacity: 0.4 }
 .cord { fill: none; stroke: #fbf3e2 }
 .stripes { fill: none; stroke: #fbf3e2; stroke-width: 7; stroke-opacity: 0.8 }
@@ -20,7 +21,7 @@
 .content .cheek, .cross .cheek, .startled .cheek { fill-opacity: 0.45 }
 
 .x-ray, .x-ray-plate { pointer-events: none }
-.x-ray-plate { fill: #071a30c8 }
+.x-ray-plate { fill: #05204ad0; stroke: var(--livery); stroke-width: 16 }
 .x-ray .skull, .x-ray .shoulder { fill: #9fe8ff22; stroke: #9fe8ff; stroke-width: 1.5 }
 .x-ray .muscles { fill: none }
 .x-ray .bones { fill: none; stroke: #f2fbff; stroke-width: 4 }

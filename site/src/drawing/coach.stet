@@ -26,8 +26,10 @@ fn windows(seats: Int) -> Text {
     .join("")
 }
 
-pub view Coach(seats: Int) {
+// The lights are turned down as `night` goes from 0 to 1.
+pub view Coach(seats: Int, night: F64) {
   live half = half_width(seats)
+  live wall = room(seats) + windows(seats)
 
   <Bogie x={-@half + 135.0}/>
   <Bogie x={@half - 135.0}/>
@@ -47,10 +49,11 @@ pub view Coach(seats: Int) {
     height="16"
     rx="5"
   />
-  <path class="wall" fill-rule="evenodd" d={room(seats) + windows(seats)}/>
+  <path class="wall" fill-rule="evenodd" d={@wall}/>
   <path class="window" d={windows(seats)}/>
   <rect class="paneling" x={-@half} y="-70" width={2.0 * @half} height={floor + 60.0}/>
   <path class="trim" d="M {-@half} -70 H {@half}"/>
+  <path class="dimness" fill-rule="evenodd" d={@wall} fill-opacity={svg.number(0.36 * night)}/>
   <Seating seats={seats}/>
   <path class="hull" d={room(seats)}/>
   <rect
@@ -61,7 +64,7 @@ pub view Coach(seats: Int) {
     height="34"
     rx="8"
   />
-  <path class="pinstripe" d="M {-@half + 14.0} {floor + 8.0} H {@half - 14.0}"/>
+  <path class="pinstripe" d="M {-@half + 14.0} {floor + 11.0} H {@half - 14.0}"/>
   <path class="handrail" d="M {-@half + 8.0} -288 H {@half - 8.0}"/>
 }
 

@@ -1,4 +1,4 @@
-// Hair and hats, for a head at the origin whose radius is 30. Hats match their owner's coat.
+// Hair and hats, for a head at the origin whose radius is 30. A beanie matches its owner's coat.
 import ../commuters { Look }
 import ../physics/skeleton { Side }
 import ./colors
@@ -47,8 +47,8 @@ pub view FrontHair(look: Look) {
       }
       :flat_cap => {
         <path d={sideburns}/>
-        <path class="leather" d="M -30 -11 C -46 -44 46 -44 30 -11 Q 0 -24 -30 -11 Z"/>
-        <path class="leather" d="M -30 -11 Q 0 -34 30 -11 Q 0 -17 -30 -11 Z"/>
+        <path class="tweed" d="M -30 -11 C -46 -44 46 -44 30 -11 Q 0 -24 -30 -11 Z"/>
+        <path class="tweed" d="M -30 -11 Q 0 -34 30 -11 Q 0 -17 -30 -11 Z"/>
       }
       :headphones => {
         <path class="paper" d="M -35 -2 C -40 -54 40 -54 35 -2 h -5 C 32 -44 -32 -44 -30 -2 Z"/>

@@ -27,7 +27,7 @@ fn scattered_stars() -> Text {
 pub view Landscape(night: F64) {
   <defs>
     <Sky id="sunset" top="#3b3670" middle="#d9788a" horizon="#ffc978"/>
-    <Sky id="midnight" top="#14152b" middle="#2c3a78" horizon="#55599c"/>
+    <Sky id="midnight" top="#14152b" middle="#35489a" horizon="#8f93dc"/>
   </defs>
   <Backdrop fill="url(#sunset)"/>
   <circle class="sun" cx="-300" cy={-165.0 + 260.0 * night} r="46"/>
@@ -35,11 +35,6 @@ pub view Landscape(night: F64) {
     <Backdrop fill="url(#midnight)"/>
     <path class="stars" d={stars}/>
   </g>
-  <path
-    class="moon"
-    opacity={svg.number(night * night)}
-    d="M 300 -250 a 24 24 0 1 0 26 32 a 21 21 0 0 1 -26 -32 Z"
-  />
   <Strip
     layer="mountains"
     shape="v -110 q 70 -10 150 -50 q 30 -14 60 0 q 110 56 220 28 q 70 -20 150 8 q 90 22 200 -46 q 30 -16 60 0 q 130 74 240 52 q 60 -10 121 8 v 310 h -1201 Z"
@@ -53,6 +48,12 @@ pub view Landscape(night: F64) {
     shape="m 0 130 h 90 l 30 -110 l 30 90 l 24 -64 l 26 84 h 200 q -10 -70 50 -66 q 30 -50 70 -4 q 56 0 44 70 h 190 v -44 l 40 -32 l 40 32 v 44 h 130 l 28 -96 l 28 96 h 181 v 70 h -1201 Z"
   />
   <Strip layer="poles" shape="m 0 180 v -430 m -26 16 h 52 m -26 0 q 600 80 1200 0"/>
+  <g fill-opacity={svg.number(0.4 * night)}><Backdrop fill="#0c1436"/></g>
+  <path
+    class="moon"
+    opacity={svg.number(night * night)}
+    d="M 300 -250 a 24 24 0 1 0 26 32 a 21 21 0 0 1 -26 -32 Z"
+  />
   <rect class="ground" x={-extent} y="180" width={2 * extent} height={extent}/>
   <path class="sleepers" d="M {-extent} 191 H {extent}"/>
   <path class="rail" d="M {-extent} 183 H {extent}"/>

@@ -38,6 +38,7 @@ pub view Scene(shows_x_ray: Bool) {
     class="scene"
     class.dragging={hand.is_dragging}
     viewBox="{-@width / 2.0} {top} {@width} {height}"
+    preserveAspectRatio="xMidYMax meet"
     role="img"
     aria-label="A train carriage with a bench of commuters"
     on.pointerdown={press(event)}
@@ -47,13 +48,8 @@ pub view Scene(shows_x_ray: Bool) {
   >
     <Landscape night={@night}/>
     <g class="carriage" transform="translate({svg.number(ride.current.carriage.offset())} 0)">
-      <Coach seats={@seats}/>
+      <Coach seats={@seats} night={@night}/>
       <Straps seats={@seats} swing={ride.current.carriage.swing()}/>
-      <path
-        class="dimness"
-        d={coach.room(@seats)}
-        fill-opacity={svg.number(0.4 * @night * @night)}
-      />
       <People/>
       if shows_x_ray {
         <path class="x-ray-plate" d={coach.room(@seats)}/>
