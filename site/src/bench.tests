@@ -188,3 +188,13 @@ test "no mischief tangles the bench for good" (train: u8, mischief: [Mischief; 6
     expect (body.skeleton.head().x - seat_x(seat, 4)).abs() < 10.0
   }
 }
+
+test "shaking throws even wide-awake passengers about, but not as far as the carriage's ends" {
+  var bench = Bench(commuters.on_train(each(0..5), 7))
+  var furthest = 0.0
+  watch_ride(edit bench, 6, :rough, now => {
+    furthest = max(furthest, now.crowd.bodies[6].skeleton.head().x - seat_x(6, 7))
+  })
+
+  expect 20.0 < furthest < 90.0
+}

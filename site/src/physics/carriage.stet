@@ -9,12 +9,16 @@ pub const reach = 110.0
 pub const gentle_from = 60.0
 pub const rough_from = 1500.0
 
+// Agitation dips between one shove and the next, so a ride stays rough for this long.
+const rough_ticks = 100
+
 pub type Motion = still | gentle | rough
 
 pub type Carriage {
   position: Spring = Spring {},
   straps: Spring = Spring {},
   acceleration: F64 = 0.0,
+  rough_ticks_left: Int = 0,
   // The size of the acceleration, averaged over about the last second.
   pub readonly agitation: F64 = 0.0,
 }
@@ -27,10 +31,10 @@ pub fn Carriage.offset(self) -> F64 { @position.value }
 pub fn Carriage.swing(self) -> F64 { @straps.value.tanh() }
 
 // The push to the right that the passengers feel, as a fraction of their weight.
-pub fn Carriage.sway(self) -> F64 { -(@acceleration / 3000.0).tanh() }
+pub fn Carriage.sway(self) -> F64 { -1.7 * (@acceleration / 3200.0).tanh() }
 
 pub fn Carriage.motion(self) -> Motion {
-  if @agitation >= rough_from { return :rough }
+  if @rough_ticks_left > 0 { return :rough }
   if @agitation >= gentle_from { :gentle } else { :still }
 }
 
@@ -44,5 +48,11 @@ pub fn Carriage.tick(edit self, pull: F64?) {
 
   @acceleration = (@position.speed - speed_before) / ticks.seconds
   @agitation = eased(@agitation, @acceleration.abs(), 1.1)
-  @straps.chase(1.3 * @sway(), 30.0, 1.6)
+  @rough_ticks_left = if @agitation >= rough_from {
+    rough_ticks
+  } else {
+    max(@rough_ticks_left - 1, 0)
+  }
+
+  @straps.chase(0.9 * @sway(), 30.0, 1.6)
 }

@@ -31,3 +31,16 @@ test "the carriage stays within reach, and settles in the middle once it's let g
   for _ in 0..10 * ticks.per_second { carriage.tick(none) }
   expect carriage.offset().abs() < 0.1 and carriage.motion() == :still
 }
+
+test "a ride that's only just rough doesn't flicker back to gentle" {
+  var carriage = Carriage()
+  var has_dipped = false
+  for tick in 0..1200 {
+    carriage.tick(if tick / 50 % 2 == 0 { 70.0 } else { -70.0 })
+    if tick < 600 { continue }
+    expect carriage.motion() == :rough
+    if carriage.agitation < rough_from { has_dipped = true }
+  }
+
+  expect has_dipped
+}
