@@ -1,7 +1,7 @@
 // The whole simulation: a carriage, the minds on its bench and their bodies.
 import ./body_language { intent_of }
 import ./commuters { Commuter, Seats }
-import ./passenger { Passenger, Senses }
+import ./passenger { Passenger, Senses, judged_fairly }
 import ./physics/body { Intent }
 import ./physics/carriage { Carriage }
 import ./physics/crowd { Crowd }
@@ -48,8 +48,9 @@ fn build_of(person: Commuter, x: F64) -> Build {
 
 // Plays one frame. `pull` is where a hand is dragging the carriage to, if one is.
 pub fn Bench.advance(edit self, frame: ticks.Frame, pull: F64?) {
-  // From one picture to the next, nobody sinks by more than one stage.
   claim @passengers.size == old @passengers.size
+
+  // From one picture to the next, nobody sinks by more than one stage.
   claim every seat in 0..@passengers.size {
     Int(@passengers[seat].stage()) <= Int(old @passengers[seat].stage()) + 1
   }
@@ -69,6 +70,7 @@ pub fn Bench.advance(edit self, frame: ticks.Frame, pull: F64?) {
 
 // Wakes someone, and then one by one everybody in the same heap.
 pub fn Bench.poke(edit self, seat: Int) {
+  claim @passengers[seat].stage() == :awake
   claim is_no_deeper(@passengers, old @passengers)
 
   for side in Side.all {
@@ -105,6 +107,12 @@ fn Bench.tick_minds(edit self) {
     @passengers[seat].sleep.depth <= old @passengers[seat].sleep.depth + fastest_pace
   }
 
+  claim every seat in 0..@passengers.size {
+    every side: Side {
+      judged_fairly(old @passengers[seat], @passengers[seat], side, old @load(seat, side))
+    }
+  }
+
   senses = List.filled_by(@passengers.size, seat => @senses(seat))
   for seat, edit person in @passengers { person.tick(senses[seat]) }
 }
@@ -131,17 +139,17 @@ fn Bench.senses(self, seat: Int) -> Senses {
 }
 
 // The neighbor that someone leans toward.
-pub fn Bench.host(self, seat: Int) -> read Passenger? {
+fn Bench.host(self, seat: Int) -> read Passenger? {
   @passengers.get(seat + @passengers[seat].side.step)
 }
 
-pub fn Bench.welcome(self, seat: Int) -> Reaction {
+fn Bench.welcome(self, seat: Int) -> Reaction {
   host = @host(seat) else return :at_ease
   host.reaction(@passengers[seat].side.opposite())
 }
 
 // The weight of the head on one of someone's shoulders.
-pub fn Bench.load(self, seat: Int, side: Side) -> Weight? {
+fn Bench.load(self, seat: Int, side: Side) -> Weight? {
   guest = try @passengers.get(seat + side.step)
   if guest.is_resting() and guest.side == side.opposite() { guest.resting_weight() } else { none }
 }

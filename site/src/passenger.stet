@@ -97,6 +97,8 @@ fn Passenger.is_tense(self) -> Bool { @bothered_side() is not none }
 
 pub fn Passenger.tick(edit self, senses: Senses) {
   claim @sleep.depth <= old @sleep.depth + fastest_pace
+  claim judged_fairly(old self, self, :left, senses.left_load)
+  claim judged_fairly(old self, self, :right, senses.right_load)
 
   @startle_ticks_left = max(@startle_ticks_left - 1, 0)
   @contact_ticks_left = max(@contact_ticks_left - 1, 0)
@@ -108,6 +110,16 @@ pub fn Passenger.tick(edit self, senses: Senses) {
   @turn_to(senses.only_side else @preferred_side(senses))
   @keep_nodding()
   @breathe(senses.host_breath_phase)
+}
+
+// They accept only a head that's within their patience, and begin a shrug only if it's beyond it.
+pub spec fn judged_fairly(before: Passenger, after: Passenger, side: Side, load: Weight?) -> Bool {
+  match after.reaction(side) {
+    :accepting => load is some(weight) and weight <= after.patience()
+    :shrugging if before.reaction(side) == :shrugging => true
+    :shrugging | :edging_away => load is some(weight) and weight > after.patience()
+    :at_ease | :stiffening => true
+  }
 }
 
 fn Passenger.drift(edit self, senses: Senses) {
