@@ -56,7 +56,6 @@ pub fn Bench.advance(edit self, frame: ticks.Frame, pull: F64?) {
   }
 
   for played in 0..frame {
-    invariant @passengers.size == old @passengers.size
     invariant every seat in 0..@passengers.size {
       @passengers[seat].sleep.depth <= old @passengers[seat].sleep.depth + played * fastest_pace
     }

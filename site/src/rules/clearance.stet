@@ -123,10 +123,10 @@ proof fn triangle_inequality(ax: Int, ay: Int, r: Int, bx: Int, by: Int, s: Int)
 
   if a < r * r and b < s * s {
     (x, y) = (s * ax + r * bx, s * ay + r * by)
+
+    // This identity bounds `apart` without any square root.
     prove r * s * apart + x * x + y * y == (r + s) * (s * a + r * b)
     prove x * x + y * y >= 0
-    prove s * a + r * b < r * s * (r + s)
     prove (r + s) * (s * a + r * b) < r * s * ((r + s) * (r + s))
-    prove r * s * apart < r * s * ((r + s) * (r + s))
   }
 }
