@@ -110,5 +110,7 @@ button[aria-pressed="true"] { background: var(--brass); color: var(--ink) }
   .controls { gap: 0.5rem }
   .gauge, .controls .row { width: 100% }
   .controls button { flex: auto }
-  .advice { display: grid; place-items: center; min-height: 2.6em; font-size: 1rem; text-align: center }
+
+  /* There's always room for two lines, so that the picture doesn't jump as the advice changes. */
+  .advice { align-content: center; min-height: 2.6em; font-size: 1rem; text-align: center }
 }

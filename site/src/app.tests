@@ -19,6 +19,15 @@ test "the tickets give each passenger's stage, weight and patience" {
   expect column(tab, ".patience") == "3.2 kg, 1.3 kg, 2.2 kg, 4.0 kg, 4.2 kg, 4.3 kg, 4.8 kg"
 }
 
+test "each ticket has the color of its passenger's coat" {
+  tab = board()
+  for seat in 0..7 {
+    coat = tab.attribute(css("[data-seat='{seat}'] .torso"), "fill") else panic("it has no color")
+    style = tab.attribute(css(".ticket:nth-child({seat + 1})"), "style") else ""
+    expect style.contains(coat)
+  }
+}
+
 test "Quinn has no patience for Wren's head, and shrugs it off" {
   tab = board()
   expect becomes_true(5s, () => tab.is_visible("Stiffening under Wren"))

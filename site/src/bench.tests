@@ -76,6 +76,19 @@ test "a shrug throws a head off, and half wakes its owner" {
   expect bench.passengers[0].stage() == :nodding and not bench.crowd.is_head_touching(0, :right)
 }
 
+test "edging moves the hips away from a head, and a shrug lifts the shoulder that's under it" {
+  var bench = ann_and_ben(3900, :awake)
+  var furthest = 0.0, highest = 0.0
+  watch_ride(edit bench, 6, :absent, now => {
+    ben = now.crowd.bodies[1].skeleton
+    across = (ben.right_shoulder - ben.left_shoulder).turned(-ben.chest_angle)
+    furthest = max(furthest, ben.hips().x)
+    highest = max(highest, across.y)
+  })
+
+  expect furthest > 10.0 and highest > 20.0
+}
+
 test "a nodding head droops slowly and jerks upright" {
   var bench =
     Bench(commuters.on_train(1, 3).map(person => Commuter { ..person, boards_as: :nodding }))

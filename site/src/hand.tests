@@ -97,3 +97,21 @@ test "a second finger neither takes the carriage nor drops it" {
   wait(6s)
   expect carriage_x(tab).abs() < 1.0
 }
+
+test "a touch that turns into a scroll lets go of the carriage, and pokes nobody" {
+  tab = board()
+  tab.finger_down(css("[data-seat='3'] .head"), 30.0, 30.0)
+  expect tab.count(css(".dragging")) == 1
+  tab.finger_move(css("[data-seat='3'] .head"), 30.0, 200.0)
+  tab.finger_up()
+  expect tab.count(css(".dragging")) == 0 and tab.count(css(".startled")) == 0
+}
+
+test "a press on one train doesn't poke a passenger on the next" {
+  tab = board()
+  tab.point_at(css("[data-seat='6'] .head"), 30.0, 30.0)
+  tab.pointer_down()
+  tab.press_in("Next train", "enter")
+  tab.pointer_up()
+  expect tab.is_visible("No. 1843") and tab.count(css(".startled")) == 0
+}

@@ -20,7 +20,7 @@ pub view Roster() {
 view Ticket(person: Passenger, activity: Str, on.poke) {
   live stage = person.stage()
 
-  <li class="ticket" style.border-top-color={colors.coats[person.commuter.look.coat]}>
+  <li class="ticket" style.--coat={colors.coats[person.commuter.look.coat]}>
     <div class="heading">
       <h2>{person.commuter.name}</h2>
       <button class="small" aria-label="Poke {person.commuter.name}" on.click={on.poke()}>

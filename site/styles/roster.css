@@ -8,7 +8,7 @@
 .ticket {
   margin: 0;
   padding: 0.45rem 0.65rem 0.55rem;
-  border-top: 4px solid;
+  border-top: 4px solid var(--coat);
   border-radius: 0.5rem;
   background: #202140;
   font-size: 0.8rem;

@@ -67,3 +67,29 @@ test "night falls as the bench falls asleep" {
   wait(60s)
   expect tab.attribute(css(".night"), "opacity") == "1"
 }
+
+// How many degrees clockwise something has been turned.
+fn rotation(tab: BrowserTab, selector: Str) -> F64 {
+  transform = tab.attribute(css(selector), "transform") else panic("there's no transform")
+  (degrees, _) = (transform.cut_text("rotate(").1 else "").cut(')')
+  degrees.to_float() else panic("there's no rotation")
+}
+
+test "a head tips the way that it leans, and the X-ray puts it in the same place" {
+  tab = board()
+  tab.click("X-ray")
+  wait(2500ms)
+  expect tab.is_visible("Resting on Quinn") and rotation(tab, "[data-seat='0'] .head") > 20.0
+  (head, _) = drawn_head(tab, 0)
+  expect tab.count(css(".skull[cx='{head.x}'][cy='{head.y}']")) == 1
+  for shoulder in drawn_shoulders(tab, 0) {
+    expect tab.count(css(".shoulder[cx='{shoulder.x}'][cy='{shoulder.y}']")) == 1
+  }
+}
+
+test "the straps are left behind when the carriage is pulled" {
+  tab = board()
+  tab.key_down("right")
+  wait(300ms)
+  expect rotation(tab, ":not(.strap) + .strap") > 3.0
+}
