@@ -24,7 +24,7 @@ It's a web page of HTML and SVG, written in Stet. Stet's pages are experimental,
 
 **Heads never pass through shoulders.** Heads and shoulders are the discs that the X-ray shows, measured to a hundredth of the drawing's unit. The physics proposes each move, and a check refuses any that would break the rule, so the rule is checked on every move. It's proved that every body is where that check allowed, that no head then overlaps any shoulder, its own included, that no move takes a head to the far side of one, and that a short move into free space is never refused. That people fit their seats to begin with is checked as they board. That the picture matches the discs is only tested. Hair, hats, ears and sleeves aren't solid.
 
-Everything else is only tested: that gentle rocking ends in one heap that holds and breathes in step (on 41 benches), that a poke in any seat unravels it, the nodding, the pointer and the keys, and the words and figures on the page.
+Everything else is only tested: that gentle rocking ends in one heap that holds and breathes in step (on 40 benches), that a poke in any seat unravels it, the nodding, the pointer and the keys, and the words and figures on the page.
 
 ## The code
 

@@ -109,7 +109,7 @@ button[aria-pressed="true"] { background: var(--brass); color: var(--ink) }
   .scene { min-height: 68vw }
   .controls { gap: 0.5rem }
   .gauge, .controls .row { width: 100% }
-  .controls button { flex: auto }
+  .controls button { flex: auto; padding-inline: 0.4rem }
 
   /* There's always room for two lines, so that the picture doesn't jump as the advice changes. */
   .advice { align-content: center; min-height: 2.6em; font-size: 1rem; text-align: center }

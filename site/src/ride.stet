@@ -15,7 +15,7 @@ pub var darkness = 0.0
 // A narrow screen gets a shorter bench, so that the faces are still large enough to read.
 fn bench_on(train: Int) -> Bench {
   (width, _) = Window.size()
-  seats = if width < 700 { 4 } else if width < 1100 { 5 } else { commuters.most_seats }
+  seats = if width < 880 { 4 } else if width < 1220 { 5 } else { commuters.most_seats }
   Bench(commuters.on_train(train, seats))
 }
 

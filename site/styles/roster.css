@@ -21,7 +21,13 @@
 .ticket .stage { margin-top: 0.3rem; font-weight: 700 }
 
 /* This stays on one line, so that the picture above doesn't jump as the words change. */
-.activity { overflow: hidden; white-space: nowrap; text-overflow: ellipsis; color: var(--brass) }
+.activity {
+  overflow: hidden;
+  white-space: nowrap;
+  text-overflow: ellipsis;
+  font-size: 0.75rem;
+  color: var(--brass);
+}
 
 .ticket dl { display: grid; grid-template-columns: 1fr auto; gap: 0; margin-top: 0.2rem }
 .ticket :is(dt, dd) { font: inherit; font-variant-numeric: tabular-nums; color: var(--haze) }
