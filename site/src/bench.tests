@@ -144,8 +144,13 @@ test "sleepers who lie in separate clumps aren't a heap" {
   expect not bench.is_one_heap()
 }
 
-// On this bench, shrugs once ran back and forth for two minutes.
-test "a bench of impatient people still ends in a heap" { expect heap(63, 6).is_one_heap() }
+// Among people like these, shrugs once ran back and forth for minutes.
+test "a bench of impatient people still ends in a heap" {
+  people = commuters.on_train(each(60..70), 6)
+  var bench = Bench(people.map(person => Commuter { ..person, temper: 1000 }))
+  ride(edit bench, 100, :gentle)
+  expect bench.is_one_heap()
+}
 
 test "a poke anywhere unravels a heap, outward from whoever was poked" {
   var bench = heap(each(0..3), 7)

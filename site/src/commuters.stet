@@ -47,10 +47,12 @@ pub fn on_train(number: Int, seats: Seats) -> List<Commuter> {
   chosen_names = rng.sample(names, most_seats)
   looks = distinct_looks(edit rng)
 
-  // Someone is already dozing, so there's something to watch from the start.
   var stages: List<Stage> = [:dozing, :awake, :nodding, :drowsy, :awake, :nodding, :drowsy]
-  stages.truncate(seats)
   rng.shuffle(edit stages)
+
+  // Even a short bench gets the one who's dozing, so there's something to watch from the start.
+  dozer = stages.find(:dozing) else panic("one of the stages is dozing")
+  stages.swap(dozer, dozer % seats)
 
   List.filled_by(seats, seat => Commuter {
     name: chosen_names[seat],

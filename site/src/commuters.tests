@@ -9,3 +9,10 @@ test "every seat has someone distinct, and just one boards dozing" (number: Int,
   expect Set.of(people.map(person => person.look.coat)).size == seats
   expect people.count(person => person.boards_as.is_at_least(:dozing)) == 1
 }
+
+test "a shorter bench has the same people, as far as it goes" (number: Int, seats: Seats) {
+  everyone = on_train(number, 7)
+  for seat, person in on_train(number, seats) {
+    expect person == Commuter { ..everyone[seat], boards_as: person.boards_as }
+  }
+}
