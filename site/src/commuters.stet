@@ -1,6 +1,6 @@
 // Who is on the bench. A train's number is the seed for everything about its passengers.
 import random { Rng }
-import ./rules/manners { Temper, Weight }
+import ./rules/manners { HeadWeight, Temper }
 import ./rules/sleep { Pace, Stage }
 
 pub const most_seats = 7
@@ -24,7 +24,7 @@ pub data Look {
 
 pub data Commuter {
   name: Text,
-  head_weight: Weight,
+  head_weight: HeadWeight,
   temper: Temper,
   // How quickly gentle rocking puts them to sleep.
   sleepiness: Pace,

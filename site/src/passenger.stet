@@ -76,6 +76,13 @@ pub fn Passenger.resting_weight(self) -> Weight {
   manners.resting_weight(@commuter.head_weight, @stage())
 }
 
+// These are the two figures on a ticket.
+pub proof fn figures_grow_with_sleep(earlier: Passenger, later: Passenger) {
+  require identical(earlier.commuter, later.commuter) and Int(earlier.stage()) < Int(later.stage())
+
+  claim earlier.resting_weight() < later.resting_weight() and earlier.patience() < later.patience()
+}
+
 pub fn Passenger.reaction(self, side: Side) -> Reaction {
   if side == :left { @left_shoulder.reaction } else { @right_shoulder.reaction }
 }

@@ -1,15 +1,22 @@
 // What a passenger does about a head on their shoulder. Weights and patience are both in grams.
 import ./sleep { Stage }
 
+const lightest_head = 4200
 pub const heaviest_head = 5800
 
 pub type Weight = Int where 0 <= it <= heaviest_head
+pub type HeadWeight = Int where lightest_head <= it <= heaviest_head
 pub type Temper = Int where 1000 <= it <= 4500
 
 // A shoulder gets whatever part of a head its own neck no longer holds up. That's rounded down to
 // the 100 grams that the page shows, so that the figures there always explain the verdict.
-pub fn resting_weight(head: Weight, stage: Stage) -> Weight {
+pub fn resting_weight(head: HeadWeight, stage: Stage) -> Weight {
+  spec unsupported = head * (100 - stage.tone) / 100
+  claim unsupported - 100 < result <= unsupported and result % 100 == 0
   claim result <= head
+
+  // Only those who are dozing or deeper rest on anyone, and they're never too light to matter.
+  claim if stage.is_at_least(:dozing) { 4 * result >= 3 * head }
 
   head * (100 - stage.tone) / 10_000 * 100
 }
@@ -17,6 +24,7 @@ pub fn resting_weight(head: Weight, stage: Stage) -> Weight {
 // Sleep makes anyone more forgiving.
 pub fn patience(temper: Temper, stage: Stage) -> Int {
   claim result >= temper
+  claim if stage == :awake { result == temper }
 
   // Otherwise some benches could never become one heap.
   claim if stage == :sound_asleep { result >= heaviest_head }
@@ -30,6 +38,19 @@ table mellowing(stage: Stage) -> Int {
   :nodding      => 800
   :dozing       => 1800
   :sound_asleep => 4800
+}
+
+pub proof fn both_grow_with_sleep(head: HeadWeight, temper: Temper, lighter: Stage, deeper: Stage) {
+  require Int(lighter) < Int(deeper)
+
+  claim resting_weight(head, lighter) < resting_weight(head, deeper)
+  claim patience(temper, lighter) < patience(temper, deeper)
+}
+
+pub proof fn a_heavier_head_leans_no_less(light: HeadWeight, heavy: HeadWeight, stage: Stage) {
+  require light <= heavy
+
+  claim resting_weight(light, stage) <= resting_weight(heavy, stage)
 }
 
 pub type Reaction = at_ease | stiffening | accepting | edging_away | shrugging
