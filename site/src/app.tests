@@ -1,5 +1,5 @@
 import test_tabs { BrowserTab, becomes_true, css, open_blank_tab, wait }
-import ./helpers { board }
+import ./helpers { board, rock_by_keys }
 
 with test_tabs
 
@@ -35,6 +35,35 @@ test "Quinn has no patience for Wren's head, and shrugs it off" {
   expect becomes_true(3s, () => tab.is_visible("Shrugged off"))
   expect tab.is_visible("Shrugging off Wren") and tab.texts(css(".stage"))[0] == "Nodding"
   expect column(tab, ".remark") == "Sorry!, Ahem!"
+}
+
+fn kilograms_shown(tab: BrowserTab, selector: Str) -> List<F64> {
+  tab.texts(css(selector)).map(text => text.replace(" kg", "").to_float() else panic("no figure"))
+}
+
+// For each ticket, whether it says "Resting on" someone whose own ticket has too little patience.
+fn unwelcome_heads(tab: BrowserTab) -> List<Bool> {
+  (names, activities) = (tab.texts(css("h2")), tab.texts(css(".activity")))
+  (weights, patiences) = (kilograms_shown(tab, ".weight"), kilograms_shown(tab, ".patience"))
+  List.filled_by(names.size, seat => {
+    names.find_where(name => activities[seat] == "Resting on {name}") is some(host)
+      and weights[seat] > patiences[host]
+  })
+}
+
+// On this ride, Minh's head once lifted off Femi for an instant, and so got four seconds.
+test "no head that's too heavy rests for more than two and a half seconds, though it bounces" {
+  set_time_limit(120s)
+  tab = board("/?train=1844")
+  var frames_waited = [0; 7], longest = 0
+  rock_by_keys(tab, 25, 15, () => {
+    for seat, is_unwelcome in unwelcome_heads(tab) {
+      frames_waited[seat] = if is_unwelcome { frames_waited[seat] + 1 } else { 0 }
+      longest = max(longest, frames_waited[seat])
+    }
+  })
+
+  expect 23 <= longest <= 25
 }
 
 fn stages_shown(tab: BrowserTab) -> List<Int> {

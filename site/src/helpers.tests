@@ -1,4 +1,4 @@
-import test_tabs { BrowserTab, css, open_tab }
+import test_tabs { BrowserTab, css, open_tab, wait }
 
 // Ten frames a second is the slowest at which the ride keeps up with the clock.
 pub fn board(address: Str = "/") -> BrowserTab {
@@ -16,3 +16,20 @@ pub fn position(tab: BrowserTab, selector: Str) -> (F64, F64) {
 }
 
 pub fn carriage_x(tab: BrowserTab) -> F64 { position(tab, ".carriage").0 }
+
+// Holds ← and then → in turn, each for `frames_each` frames, and calls `watch` after every frame.
+pub fn rock_by_keys(tab: BrowserTab, turns: Int, frames_each: Int, watch: fn()) {
+  for turn in 0..turns {
+    key = if turn % 2 == 0 { "left" } else { "right" }
+    tab.key_down(key)
+    watch_frames(frames_each, watch)
+    tab.key_up(key)
+  }
+}
+
+pub fn watch_frames(frames: Int, watch: fn()) {
+  for _ in 0..frames {
+    wait(100ms)
+    watch()
+  }
+}

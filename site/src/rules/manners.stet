@@ -1,5 +1,6 @@
 // What a passenger does about a head on their shoulder. Weights and patience are both in grams.
 import ./sleep { Stage }
+import ./ticks
 
 const lightest_head = 4200
 pub const heaviest_head = 5800
@@ -62,17 +63,22 @@ const shrugging_ticks = 60
 // If a head is too heavy by no more than this, its bearer tries edging away before they shrug.
 const polite_excess = 1200
 
-// A head that stays put has been accepted or shrugged off within two and a half seconds.
-const longest_suspense = 300
+// A head that has waited this long gets its answer, however it has bounced in the meantime.
+const longest_suspense = stiffening_ticks + edging_ticks + 2
 
-pub type Shoulder { pub readonly reaction: Reaction, ticks_left: Int }
+// A head that comes back sooner than this is no surprise, and its wait doesn't start over.
+const memory_ticks = 2 * ticks.per_second
+
+pub type Shoulder {
+  pub readonly reaction: Reaction = :at_ease,
+  ticks_left: Int = 0,
+  // How long a head has gone without an answer, and how long it's been since one was here.
+  ticks_waited: Int = 0,
+  ticks_free: Int = memory_ticks,
+}
   claim 0 <= @ticks_left <= duration(@reaction)
 
-pub fn Shoulder.new() -> Shoulder { starting(:at_ease) }
-
-fn starting(reaction: Reaction) -> Shoulder {
-  Shoulder { reaction, ticks_left: duration(reaction) }
-}
+pub fn Shoulder.new() -> Shoulder { Shoulder {} }
 
 table duration(reaction: Reaction) -> Int {
   :stiffening            => stiffening_ticks
@@ -94,7 +100,11 @@ pub fn Shoulder.react(edit self, load: Weight?, patience: Int) {
   }
 
   next = @next_reaction(load, patience)
-  if next == @reaction { @ticks_left = max(@ticks_left - 1, 0) } else { self = starting(next) }
+  @ticks_left = if next == @reaction { max(@ticks_left - 1, 0) } else { duration(next) }
+  @reaction = next
+  @ticks_free = if load is none { min(@ticks_free + 1, memory_ticks) } else { 0 }
+  is_settled = next is :accepting | :shrugging or @ticks_free == memory_ticks
+  @ticks_waited = if is_settled { 0 } else { @ticks_waited + 1 }
 }
 
 fn Shoulder.next_reaction(self, load: Weight?, patience: Int) -> Reaction {
@@ -103,9 +113,11 @@ fn Shoulder.next_reaction(self, load: Weight?, patience: Int) -> Reaction {
   weight = load else return :at_ease
 
   match @reaction {
-    :at_ease | :shrugging => :stiffening
+    :at_ease if @ticks_free == memory_ticks => :stiffening
+    :shrugging => :stiffening
     :stiffening if is_busy => :stiffening
     _ if weight <= patience => :accepting
+    _ if @ticks_waited >= longest_suspense => :shrugging
     :edging_away => if is_busy { :edging_away } else { :shrugging }
     else => if weight - polite_excess <= patience { :edging_away } else { :shrugging }
   }
@@ -117,7 +129,7 @@ pub fn verdict_on(weight: Weight, patience: Int) -> Reaction {
   claim result == if weight <= patience { Reaction.accepting } else { Reaction.shrugging }
 
   var shoulder = Shoulder()
-  for tick in 0..longest_suspense {
+  for tick in 0..=longest_suspense {
     invariant match shoulder.reaction {
       :at_ease => tick == 0
       :stiffening => tick + shoulder.ticks_left <= stiffening_ticks + 1

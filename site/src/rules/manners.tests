@@ -37,3 +37,31 @@ test "an accepted head is refused as soon as patience runs short" {
   _ = reactions(edit shoulder, 5000, 6000, 300)
   expect reactions(edit shoulder, 5000, 1200, 1) == [:shrugging]
 }
+
+test "an accepted head that bounces is welcome back, but after two seconds it's a surprise" {
+  var shoulder = Shoulder()
+  _ = reactions(edit shoulder, 4000, 4000, 300)
+  _ = reactions(edit shoulder, none, 4000, 239)
+  expect reactions(edit shoulder, 4000, 4000, 300) == [:accepting]
+  _ = reactions(edit shoulder, none, 4000, 240)
+  expect reactions(edit shoulder, 4000, 4000, 300) == [:stiffening, :accepting]
+}
+
+test "a head can't put off its shrug by bouncing" {
+  (ticks_on, ticks_off) = (each(1, 70, 131, 200, 281), each(1, 12, 100, 239))
+  var shoulder = Shoulder()
+  for tick in 0..1000 {
+    is_on = tick % (ticks_on + ticks_off) < ticks_on
+    shoulder.react(if is_on { 4100 } else { none }, 4000)
+    if shoulder.reaction == :shrugging { break }
+    expect tick < 300 or not is_on
+  }
+
+  expect shoulder.reaction == :shrugging
+}
+
+test "a head that's up to 1.2 kg too heavy is edged away from first" {
+  var polite = Shoulder(), blunt = Shoulder()
+  expect reactions(edit polite, 4200, 3000, 140) == [:stiffening, :edging_away]
+  expect reactions(edit blunt, 4300, 3000, 140) == [:stiffening, :shrugging]
+}
