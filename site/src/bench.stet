@@ -60,11 +60,16 @@ pub fn Bench.advance(edit self, frame: ticks.Frame, pull: F64?) {
       @passengers[seat].sleep.depth <= old @passengers[seat].sleep.depth + played * fastest_pace
     }
 
-    @carriage.tick(pull)
-    @spread_ripples()
-    @tick_minds()
-    @crowd.tick(@intents(), @carriage.sway())
+    @tick(pull)
   }
+}
+
+fn Bench.tick(edit self, pull: F64?) {
+  @carriage.tick(pull)
+  @spread_ripples()
+  @tick_minds()
+  @judge_loads()
+  @crowd.tick(@intents(), @carriage.sway())
 }
 
 // Wakes someone, and then one by one everybody in the same heap.
@@ -106,14 +111,20 @@ fn Bench.tick_minds(edit self) {
     @passengers[seat].sleep.depth <= old @passengers[seat].sleep.depth + fastest_pace
   }
 
+  senses = List.filled_by(@passengers.size, seat => @senses(seat))
+  for seat, edit person in @passengers { person.tick(senses[seat]) }
+}
+
+// This comes after everyone has sunk or turned, so that each reaction fits the figures on show.
+fn Bench.judge_loads(edit self) {
   claim every seat in 0..@passengers.size {
     every side: Side {
       judged_fairly(old @passengers[seat], @passengers[seat], side, old @load(seat, side))
     }
   }
 
-  senses = List.filled_by(@passengers.size, seat => @senses(seat))
-  for seat, edit person in @passengers { person.tick(senses[seat]) }
+  loads = List.filled_by(@passengers.size, seat => (@load(seat, :left), @load(seat, :right)))
+  for seat, edit person in @passengers { person.judge(loads[seat].0, loads[seat].1) }
 }
 
 fn Bench.intents(self) -> List<Intent> {
@@ -132,8 +143,6 @@ fn Bench.senses(self, seat: Int) -> Senses {
     is_head_touching: @crowd.is_head_touching(seat, @passengers[seat].side),
     welcome: @welcome(seat),
     host_breath_phase: @host(seat)?.breath_phase else 0.0,
-    left_load: @load(seat, :left),
-    right_load: @load(seat, :right),
   }
 }
 

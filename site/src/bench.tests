@@ -1,13 +1,16 @@
 import math { tau }
 import ./rules/sleep { Stage }
 
-pub type Hand = absent | gentle | rough
+// `arrows` holds each key for a second and a half, and `brisk` is nearly rough.
+pub type Hand = absent | gentle | arrows | brisk | rough
 
 fn Hand.pull(self, tick: Int) -> F64? {
   seconds = F64(tick) * ticks.seconds
   match self {
     :absent => none
     :gentle => 60.0 * (tau * seconds / 2.5).sin()
+    :arrows => if tick / 180 % 2 == 0 { -70.0 } else { 70.0 }
+    :brisk => if tick / 84 % 2 == 0 { -70.0 } else { 70.0 }
     :rough => 200.0 * (tau * seconds / 0.5).sin()
   }
 }
@@ -87,6 +90,46 @@ test "edging moves the hips away from a head, and a shrug lifts the shoulder tha
   })
 
   expect furthest > 10.0 and highest > 20.0
+}
+
+// The weight that a neighbor rests on someone with, if they do.
+fn weight_on(bench: Bench, seat: Int, side: Side) -> Int? {
+  guest = try bench.passengers.get(seat + side.step)
+  if guest.is_resting() and guest.side != side { guest.resting_weight() } else { none }
+}
+
+test "all through a ride, each reaction fits the figures, and no head is kept waiting" {
+  set_time_limit(120s)
+  var bench = Bench(commuters.on_train(each(1842..1846), 7))
+  var tick = 0, landed_at = Map<(Int, Side), Int>(), seen_at = Map<(Int, Side), Int>()
+  var reactions = Set<Reaction>()
+  watch_ride(edit bench, 40, each(Hand.gentle, :arrows, :brisk), now => {
+    tick += 1
+    for seat, host in now.passengers {
+      for side in Side.all {
+        shoulder = (seat, side)
+        reaction = host.reaction(side)
+        reactions.add(reaction)
+        weight = weight_on(now, seat, side) else {
+          expect reaction is :at_ease | :shrugging
+          if seen_at.get(shoulder) == tick - 240 { _ = landed_at.swap_remove(shoulder) }
+          continue
+        }
+
+        seen_at[shoulder] = tick
+        expect reaction != :at_ease
+        expect reaction == :stiffening or (reaction == :accepting) == (weight <= host.patience())
+        if reaction is :accepting | :shrugging {
+          _ = landed_at.swap_remove(shoulder)
+        } else {
+          landing = landed_at.get_or_insert(shoulder, tick)
+          expect tick - landing < 300
+        }
+      }
+    }
+  })
+
+  expect reactions.has(:accepting) and reactions.has(:shrugging)
 }
 
 test "a nodding head droops slowly and jerks upright" {

@@ -24,7 +24,7 @@ pub table Fright | rouses_to: Stage | duration: Int {
 // forever.
 const sheepish_ticks = 6 * ticks.per_second
 
-// All that a passenger notices in one tick.
+// What a passenger notices in one tick, besides the heads on their shoulders.
 pub data Senses {
   motion: Motion,
   sway: F64,
@@ -36,8 +36,6 @@ pub data Senses {
   // What the shoulder that they lean toward is doing.
   welcome: Reaction,
   host_breath_phase: F64,
-  left_load: Weight?,
-  right_load: Weight?,
 }
 
 pub type Passenger {
@@ -104,19 +102,24 @@ fn Passenger.is_tense(self) -> Bool { @bothered_side() is not none }
 
 pub fn Passenger.tick(edit self, senses: Senses) {
   claim @sleep.depth <= old @sleep.depth + fastest_pace
-  claim judged_fairly(old self, self, :left, senses.left_load)
-  claim judged_fairly(old self, self, :right, senses.right_load)
 
   @startle_ticks_left = max(@startle_ticks_left - 1, 0)
   @contact_ticks_left = max(@contact_ticks_left - 1, 0)
   if senses.is_head_touching { @contact_ticks_left = contact_memory }
 
   @drift(senses)
-  @left_shoulder.react(senses.left_load, @patience())
-  @right_shoulder.react(senses.right_load, @patience())
   @turn_to(senses.only_side else @preferred_side(senses))
   @keep_nodding()
   @breathe(senses.host_breath_phase)
+}
+
+// Each load is the weight of the head on that shoulder, if there is one.
+pub fn Passenger.judge(edit self, left_load: Weight?, right_load: Weight?) {
+  claim judged_fairly(old self, self, :left, left_load)
+  claim judged_fairly(old self, self, :right, right_load)
+
+  @left_shoulder.react(left_load, @patience())
+  @right_shoulder.react(right_load, @patience())
 }
 
 // They accept only a head that's within their patience, and begin a shrug only if it's beyond it.
