@@ -1,5 +1,5 @@
 import test_tabs { BrowserTab, becomes_true, css, open_blank_tab, wait }
-import ./helpers { board, rock_by_keys }
+import ./helpers { board, rock_by_keys, watch_frames }
 
 with test_tabs
 
@@ -93,6 +93,20 @@ test "gentle rocking sinks the bench, stage by stage, into a heap that one poke 
   wait(3s)
   expect stages_shown(tab) == [1, 0, 1, 1, 1, 1, 1]
   expect tab.count(css(".dream")) == 0 and tab.count(css(".snore")) == 0
+}
+
+// On this ride, a heap was once announced for a single frame.
+test "once the page has announced a heap, it doesn't take that back" {
+  set_time_limit(120s)
+  tab = board("/?train=122", width: 1000)
+  expect tab.count(css(".ticket")) == 5
+  tab.click("Rock it for me")
+  var is_announced = List<Bool>()
+  watch_frames(520, () => is_announced.push(column(tab, ".advice") == heap_advice))
+  first = is_announced.find(true) else panic("there was no heap")
+
+  rock_by_keys(tab, 4, 15, () => is_announced.push(column(tab, ".advice") == heap_advice))
+  expect not is_announced[first..].has(false)
 }
 
 test "the next train has other passengers, whom its address brings back" {

@@ -15,6 +15,9 @@ pub const seat_width = 132.0
 // How long it takes for one person's start to wake the next.
 const ripple_ticks = 40
 
+// Sleepers have to stay together this long to be a heap, since a head may only be brushing past.
+const settling_ticks = 2 * ticks.per_second
+
 // A poke that's on its way to someone, through the neighbors between.
 data Ripple { seat: Int, ticks_left: Int }
 
@@ -23,6 +26,7 @@ pub type Bench {
   pub readonly passengers: List<Passenger>,
   pub readonly crowd: Crowd,
   ripples: List<Ripple> = [],
+  ticks_settled: Int = 0,
 }
 
 pub fn Bench.new(people: [Commuter]) -> Bench {
@@ -69,6 +73,7 @@ fn Bench.tick(edit self, pull: F64?) {
   @spread_ripples()
   @tick_minds()
   @judge_loads()
+  @ticks_settled = if @has_everyone_settled() { min(@ticks_settled + 1, settling_ticks) } else { 0 }
   @crowd.tick(@intents(), @carriage.sway())
 }
 
@@ -139,11 +144,18 @@ fn Bench.senses(self, seat: Int) -> Senses {
     motion: @carriage.motion(),
     sway: @carriage.sway(),
     only_side: Side.all.first_where(side => @passengers.get(seat - side.step) is none),
-    inward: Side.all.first_where(side => side.sign * seat_x(seat, @passengers.size) < 0.0),
+    inward: inward(seat, @passengers.size),
     is_head_touching: @crowd.is_head_touching(seat, @passengers[seat].side),
+    is_in_heap: @is_one_heap(),
     welcome: @welcome(seat),
     host_breath_phase: @host(seat)?.breath_phase else 0.0,
   }
+}
+
+fn inward(seat: Int, seats: Int) -> Side? {
+  seats_to_the_right = seats - 1 - seat
+  if seat == seats_to_the_right { return none }
+  if seat < seats_to_the_right { Side.right } else { Side.left }
 }
 
 // The neighbor that someone leans toward.
@@ -169,11 +181,24 @@ pub fn Bench.is_joined(self, seat: Int, side: Side) -> Bool {
 }
 
 pub fn Bench.is_one_heap(self) -> Bool {
-  for seat in 1..@passengers.size {
-    if not @is_joined(seat, :left) { return false }
+  @ticks_settled == settling_ticks and @has_everyone_settled()
+}
+
+fn Bench.has_everyone_settled(self) -> Bool {
+  for seat in 0..@passengers.size {
+    if not @has_settled(seat) { return false }
   }
 
-  @passengers.all(person => person.stage() == :sound_asleep)
+  @ripples.is_empty()
+}
+
+// Someone who leans away from the middle hasn't settled, since the next sway will roll them over.
+fn Bench.has_settled(self, seat: Int) -> Bool {
+  person = @passengers[seat]
+  person.stage() == :sound_asleep
+    and person.is_resting()
+    and @welcome(seat) == :accepting
+    and inward(seat, @passengers.size) != person.side.opposite()
 }
 
 // This is 0 when everyone is wide awake, and 1 when everyone is sound asleep.

@@ -179,6 +179,40 @@ test "any bench can be rocked into one heap, which holds, and breathes as one" {
   })
 }
 
+// Rocks until the very tick at which there's a heap, and then goes on for ten seconds with `after`.
+fn expect_heap_to_hold(take bench: Bench, before: Hand, after: Hand) {
+  var tick = 0
+  while not bench.is_one_heap() {
+    expect tick < 100 * ticks.per_second
+    bench.advance(1, before.pull(tick))
+    tick += 1
+  }
+
+  var last_touched = List.filled(bench.passengers.size, tick)
+  for now in tick..tick + 10 * ticks.per_second {
+    bench.advance(1, after.pull(now))
+    expect bench.is_one_heap()
+
+    // It's a heap of bodies, and not only of minds.
+    for seat, person in bench.passengers {
+      if bench.crowd.is_head_touching(seat, person.side) { last_touched[seat] = now }
+      expect now - last_touched[seat] < 2 * ticks.per_second
+    }
+  }
+}
+
+test "a heap holds from its first moment, whether the rocking goes on or stops" {
+  set_time_limit(120s)
+  hand = each(Hand.gentle, :arrows, :brisk)
+  bench = Bench(commuters.on_train(each(120..123), each(4, 5, 7)))
+  expect_heap_to_hold(bench, hand, each(hand, Hand.absent))
+}
+
+// Of 6,300 rides that were searched, this one lifts a head in the heap for longest.
+test "a heap holds while a sway keeps one head off its shoulder" {
+  expect_heap_to_hold(Bench(commuters.on_train(133, 5)), :arrows, :arrows)
+}
+
 test "sleepers who lie in separate clumps aren't a heap" {
   var bench =
     Bench(commuters.on_train(1, 4).map(person => Commuter { ..person, boards_as: :sound_asleep }))

@@ -1,8 +1,10 @@
-import test_tabs { BrowserTab, css, open_tab, wait }
+import test_tabs { BrowserTab, css, open_blank_tab, wait }
 
 // Ten frames a second is the slowest at which the ride keeps up with the clock.
-pub fn board(address: Str = "/") -> BrowserTab {
-  tab = open_tab(address)
+pub fn board(address: Str = "/", width: Int = 1280) -> BrowserTab {
+  tab = open_blank_tab()
+  tab.resize(width, 800)
+  tab.visit(address)
   tab.set_frame_rate(10)
   tab
 }

@@ -33,6 +33,7 @@ pub data Senses {
   // The way to the middle of the bench, for anyone who isn't there.
   inward: Side?,
   is_head_touching: Bool,
+  is_in_heap: Bool,
   // What the shoulder that they lean toward is doing.
   welcome: Reaction,
   host_breath_phase: F64,
@@ -104,9 +105,7 @@ pub fn Passenger.tick(edit self, senses: Senses) {
   claim @sleep.depth <= old @sleep.depth + fastest_pace
 
   @startle_ticks_left = max(@startle_ticks_left - 1, 0)
-  @contact_ticks_left = max(@contact_ticks_left - 1, 0)
-  if senses.is_head_touching { @contact_ticks_left = contact_memory }
-
+  @feel_contact(senses)
   @drift(senses)
   @turn_to(senses.only_side else @preferred_side(senses))
   @keep_nodding()
@@ -129,6 +128,16 @@ pub spec fn judged_fairly(before: Passenger, after: Passenger, side: Side, load:
     :shrugging if before.reaction(side) == :shrugging => true
     :shrugging | :edging_away => load is some(weight) and weight > after.patience()
     :at_ease | :stiffening => true
+  }
+}
+
+// In the heap, a head that's been accepted keeps its place, though a sway may lift it for a while.
+fn Passenger.feel_contact(edit self, senses: Senses) {
+  is_settled = senses.is_in_heap and senses.welcome == :accepting
+  if senses.is_head_touching {
+    @contact_ticks_left = contact_memory
+  } else if not is_settled {
+    @contact_ticks_left = max(@contact_ticks_left - 1, 0)
   }
 }
 
