@@ -1,12 +1,12 @@
 // The whole simulation: a carriage, the minds on its bench and their bodies.
 import ./body_language { intent_of }
 import ./commuters { Commuter, Seats }
-import ./passenger { Passenger, Senses, judged_fairly }
+import ./passenger { Passenger, Senses }
 import ./physics/body { Intent }
 import ./physics/carriage { Carriage }
 import ./physics/crowd { Crowd }
 import ./physics/skeleton { Build, Side }
-import ./rules/manners { Reaction, Weight }
+import ./rules/manners { Reaction, Weight, is_well_mannered }
 import ./rules/sleep { deepest, fastest_pace }
 import ./rules/ticks
 
@@ -59,7 +59,12 @@ pub fn Bench.advance(edit self, frame: ticks.Frame, pull: F64?) {
     Int(@passengers[seat].stage()) <= Int(old @passengers[seat].stage()) + 1
   }
 
+  // Each tick is played, and in the picture that results, every reaction suits the figures on show.
+  claim Bench.tick.calls.size == frame
+  claim if frame > 0 { @is_fair() } else { identical(self, old self) }
+
   for played in 0..frame {
+    invariant if played > 0 { @is_fair() } else { identical(self, old self) }
     invariant every seat in 0..@passengers.size {
       @passengers[seat].sleep.depth <= old @passengers[seat].sleep.depth + played * fastest_pace
     }
@@ -68,7 +73,45 @@ pub fn Bench.advance(edit self, frame: ticks.Frame, pull: F64?) {
   }
 }
 
+spec fn Bench.is_fair(self) -> Bool {
+  every seat, host in @passengers {
+    every side: Side {
+      host.shoulder(side).suits(weight_on(@passengers, seat, side), host.patience())
+    }
+  }
+}
+
+// What the tickets say is on a shoulder: the weight of a neighbor who's resting on that seat.
+spec fn weight_on(people: [Passenger], seat: Int, side: Side) -> Weight? {
+  beside = if side == :left { seat - 1 } else { seat + 1 }
+  if beside < 0 or beside >= people.size { return none }
+  guest = people[beside]
+  if guest.is_resting() and guest.side != side { guest.resting_weight() } else { none }
+}
+
+spec fn all_mind_their_manners(before: [Passenger], after: [Passenger]) -> Bool {
+  after.size == before.size and every seat, host in after {
+    every side: Side {
+      is_well_mannered(
+        before[seat].shoulder(side),
+        host.shoulder(side),
+        weight_on(after, seat, side),
+        host.patience(),
+      )
+    }
+  }
+}
+
+spec fn leaves_shoulders_alone(before: [Passenger], after: [Passenger]) -> Bool {
+  after.size == before.size and every seat, person in after {
+    person.shoulder(:left) == before[seat].shoulder(:left)
+      and person.shoulder(:right) == before[seat].shoulder(:right)
+  }
+}
+
 fn Bench.tick(edit self, pull: F64?) {
+  claim all_mind_their_manners(old @passengers, @passengers)
+
   @carriage.tick(pull)
   @spread_ripples()
   @tick_minds()
@@ -81,6 +124,7 @@ fn Bench.tick(edit self, pull: F64?) {
 pub fn Bench.poke(edit self, seat: Int) {
   claim @passengers[seat].stage() == :awake
   claim is_no_deeper(@passengers, old @passengers)
+  claim leaves_shoulders_alone(old @passengers, @passengers)
 
   for side in Side.all {
     var reached = seat
@@ -95,6 +139,7 @@ pub fn Bench.poke(edit self, seat: Int) {
 
 fn Bench.spread_ripples(edit self) {
   claim is_no_deeper(@passengers, old @passengers)
+  claim leaves_shoulders_alone(old @passengers, @passengers)
 
   for edit ripple in @ripples {
     ripple.ticks_left -= 1
@@ -111,7 +156,7 @@ spec fn is_no_deeper(now: [Passenger], before: [Passenger]) -> Bool {
 
 // Everyone senses before anyone acts, so the order of the seats makes no difference.
 fn Bench.tick_minds(edit self) {
-  claim @passengers.size == old @passengers.size
+  claim leaves_shoulders_alone(old @passengers, @passengers)
   claim every seat in 0..@passengers.size {
     @passengers[seat].sleep.depth <= old @passengers[seat].sleep.depth + fastest_pace
   }
@@ -122,11 +167,7 @@ fn Bench.tick_minds(edit self) {
 
 // This comes after everyone has sunk or turned, so that each reaction fits the figures on show.
 fn Bench.judge_loads(edit self) {
-  claim every seat in 0..@passengers.size {
-    every side: Side {
-      judged_fairly(old @passengers[seat], @passengers[seat], side, old @load(seat, side))
-    }
-  }
+  claim all_mind_their_manners(old @passengers, @passengers)
 
   loads = List.filled_by(@passengers.size, seat => (@load(seat, :left), @load(seat, :right)))
   for seat, edit person in @passengers { person.judge(loads[seat].0, loads[seat].1) }

@@ -3,7 +3,7 @@ import math { tau }
 import ./commuters { Commuter }
 import ./physics/carriage { Motion }
 import ./physics/skeleton { Side }
-import ./rules/manners { Reaction, Shoulder, Weight }
+import ./rules/manners { Reaction, Shoulder, Weight, is_well_mannered }
 import ./rules/sleep { Pace, Sleep, Stage, fastest_pace }
 import ./rules/ticks
 
@@ -82,9 +82,11 @@ pub proof fn figures_grow_with_sleep(earlier: Passenger, later: Passenger) {
   claim earlier.resting_weight() < later.resting_weight() and earlier.patience() < later.patience()
 }
 
-pub fn Passenger.reaction(self, side: Side) -> Reaction {
-  if side == :left { @left_shoulder.reaction } else { @right_shoulder.reaction }
+pub fn Passenger.shoulder(self, side: Side) -> read Shoulder {
+  if side == :left { @left_shoulder } else { @right_shoulder }
 }
+
+pub fn Passenger.reaction(self, side: Side) -> Reaction { @shoulder(side).reaction }
 
 // Whether their head is on the neighbor that they lean toward.
 pub fn Passenger.is_resting(self) -> Bool { @is_slack() and @contact_ticks_left > 0 }
@@ -114,21 +116,11 @@ pub fn Passenger.tick(edit self, senses: Senses) {
 
 // Each load is the weight of the head on that shoulder, if there is one.
 pub fn Passenger.judge(edit self, left_load: Weight?, right_load: Weight?) {
-  claim judged_fairly(old self, self, :left, left_load)
-  claim judged_fairly(old self, self, :right, right_load)
+  claim is_well_mannered(old @left_shoulder, @left_shoulder, left_load, @patience())
+  claim is_well_mannered(old @right_shoulder, @right_shoulder, right_load, @patience())
 
   @left_shoulder.react(left_load, @patience())
   @right_shoulder.react(right_load, @patience())
-}
-
-// They accept only a head that's within their patience, and begin a shrug only if it's beyond it.
-pub spec fn judged_fairly(before: Passenger, after: Passenger, side: Side, load: Weight?) -> Bool {
-  match after.reaction(side) {
-    :accepting => load is some(weight) and weight <= after.patience()
-    :shrugging if before.reaction(side) == :shrugging => true
-    :shrugging | :edging_away => load is some(weight) and weight > after.patience()
-    :at_ease | :stiffening => true
-  }
 }
 
 // In the heap, a head that's been accepted keeps its place, though a sway may lift it for a while.

@@ -56,6 +56,8 @@ pub proof fn a_heavier_head_leans_no_less(light: HeadWeight, heavy: HeadWeight, 
 
 pub type Reaction = at_ease | stiffening | accepting | edging_away | shrugging
 
+pub fn Reaction.is_answer(self) -> Bool { self is :accepting | :shrugging }
+
 const stiffening_ticks = 130
 const edging_ticks = 150
 const shrugging_ticks = 60
@@ -77,6 +79,10 @@ pub type Shoulder {
   ticks_free: Int = memory_ticks,
 }
   claim 0 <= @ticks_left <= duration(@reaction)
+  claim 0 <= @ticks_waited and 0 <= @ticks_free <= memory_ticks
+  claim if @reaction.is_answer() or @ticks_free == memory_ticks { @ticks_waited == 0 }
+  claim if @reaction == :stiffening { @ticks_waited + @ticks_left <= stiffening_ticks + 1 }
+  claim if @reaction == :edging_away { @ticks_waited <= longest_suspense }
 
 pub fn Shoulder.new() -> Shoulder { Shoulder {} }
 
@@ -89,10 +95,7 @@ table duration(reaction: Reaction) -> Int {
 
 // Plays one tick. `load` is the weight of the head that's on this shoulder, if there is one.
 pub fn Shoulder.react(edit self, load: Weight?, patience: Int) {
-  claim if @reaction == :accepting { load is some(weight) and weight <= patience }
-  claim if @reaction == :edging_away or (@reaction == :shrugging and old @reaction != :shrugging) {
-    load is some(weight) and weight > patience
-  }
+  claim is_well_mannered(old self, self, load, patience)
 
   // Nobody changes their mind about a head that they can still bear.
   claim if old @reaction == :accepting and load is some(weight) and weight <= patience {
@@ -103,7 +106,7 @@ pub fn Shoulder.react(edit self, load: Weight?, patience: Int) {
   @ticks_left = if next == @reaction { max(@ticks_left - 1, 0) } else { duration(next) }
   @reaction = next
   @ticks_free = if load is none { min(@ticks_free + 1, memory_ticks) } else { 0 }
-  is_settled = next is :accepting | :shrugging or @ticks_free == memory_ticks
+  is_settled = next.is_answer() or @ticks_free == memory_ticks
   @ticks_waited = if is_settled { 0 } else { @ticks_waited + 1 }
 }
 
@@ -123,23 +126,89 @@ fn Shoulder.next_reaction(self, load: Weight?, patience: Int) -> Reaction {
   }
 }
 
-// This stands for a head that lands on a free shoulder and stays there until it gets its answer.
-// The page never calls it. It's here so that its claim can state the whole rule.
-pub fn verdict_on(weight: Weight, patience: Int) -> Reaction {
-  claim result == if weight <= patience { Reaction.accepting } else { Reaction.shrugging }
+// Whether a reaction is right for the head that's there now. A shrug plays out after it has gone.
+pub spec fn Shoulder.suits(self, load: Weight?, patience: Int) -> Bool {
+  is_in_time = 2 * @ticks_waited <= 5 * ticks.per_second
+  match @reaction {
+    :at_ease => load is none
+    :stiffening => load is not none and is_in_time
+    :edging_away => load is some(weight) and weight > patience and is_in_time
+    :accepting => load is some(weight) and weight <= patience
+    :shrugging => true
+  }
+}
 
-  var shoulder = Shoulder()
-  for tick in 0..=longest_suspense {
-    invariant match shoulder.reaction {
-      :at_ease => tick == 0
-      :stiffening => tick + shoulder.ticks_left <= stiffening_ticks + 1
-      :edging_away => tick + shoulder.ticks_left <= stiffening_ticks + edging_ticks + 2
-      else => false
-    }
-
-    shoulder.react(weight, patience)
-    if shoulder.reaction is :accepting | :shrugging { break }
+// The whole rule, for one tick.
+pub spec fn is_well_mannered(
+  before: Shoulder,
+  after: Shoulder,
+  load: Weight?,
+  patience: Int,
+) -> Bool {
+  is_bearable = load is some(weight) and weight <= patience
+  is_in_order = match (before.reaction, after.reaction) {
+    (:shrugging, :shrugging) => after.ticks_left < before.ticks_left
+    (_, :shrugging) => load is not none and not is_bearable
+    (:stiffening | :shrugging, :stiffening) => true
+    (_, :stiffening) => before.reaction == :at_ease and before.ticks_free == memory_ticks
+    else => true
   }
 
-  shoulder.reaction
+  after.suits(load, patience) and is_in_order and keeps_time(before, after, load)
+}
+
+// A wait ends only with an answer, or once the head has been away for long enough to be forgotten.
+spec fn keeps_time(before: Shoulder, after: Shoulder, load: Weight?) -> Bool {
+  is_over = after.reaction.is_answer() or after.ticks_free == memory_ticks
+  after.ticks_free == (if load is none { min(before.ticks_free + 1, memory_ticks) } else { 0 })
+    and after.ticks_waited == (if is_over { 0 } else { before.ticks_waited + 1 })
+}
+
+// A shoulder at the end of a tick, and what it had to judge.
+pub spec data Snapshot { shoulder: Shoulder, load: Weight?, patience: Int }
+
+// This is what those ticks add up to, without trusting a shoulder's own counts. If a head is there,
+// is there again two and a half seconds later, and is never away for two seconds in between, then
+// it has had its answer. Its weight and the bearer's patience may change at any tick.
+pub proof fn every_head_gets_its_answer(start: Shoulder, story: [Snapshot]) {
+  require 2 * (story.size - 1) >= 5 * ticks.per_second
+  require story[0].load is not none and story[story.size - 1].load is not none
+  require is_well_mannered_throughout(start, story) and keeps_coming_back(story)
+
+  claim any at in 0..story.size { story[at].shoulder.reaction is :accepting | :shrugging }
+
+  wait_is_counted(start, story, story.size - 1)
+}
+
+spec fn is_well_mannered_throughout(start: Shoulder, story: [Snapshot]) -> Bool {
+  every at in 0..story.size { is_well_mannered_at(start, story, at) }
+}
+
+spec fn is_well_mannered_at(start: Shoulder, story: [Snapshot], at: Int) -> Bool {
+  before = if at == 0 { start } else { story[at - 1].shoulder }
+  is_well_mannered(before, story[at].shoulder, story[at].load, story[at].patience)
+}
+
+spec fn keeps_coming_back(story: [Snapshot]) -> Bool {
+  every at in 0..story.size { ticks_away(story, at) < 2 * ticks.per_second }
+}
+
+spec fn ticks_away(story: [Snapshot], at: Int) -> Int {
+  require 0 <= at < story.size
+
+  if at == 0 or story[at].load is not none { 0 } else { ticks_away(story, at - 1) + 1 }
+}
+
+proof fn wait_is_counted(start: Shoulder, story: [Snapshot], at: Int) {
+  require 0 <= at < story.size and story[0].load is not none
+  require is_well_mannered_throughout(start, story) and keeps_coming_back(story)
+
+  spec now = story[at]
+  claim now.shoulder.suits(now.load, now.patience)
+  claim now.shoulder.ticks_free == ticks_away(story, at)
+  claim now.shoulder.ticks_waited > at
+    or any then in 0..=at { story[then].shoulder.reaction.is_answer() }
+
+  if at > 0 { wait_is_counted(start, story, at - 1) }
+  prove is_well_mannered_at(start, story, at)
 }
