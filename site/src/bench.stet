@@ -1,7 +1,7 @@
 // The whole simulation: a carriage, the minds on its bench and their bodies.
 import ./body_language { intent_of }
 import ./commuters { Commuter, Seats }
-import ./passenger { Passenger, Senses }
+import ./passenger { Passenger, Senses, rests_as_felt }
 import ./physics/body { Intent }
 import ./physics/carriage { Carriage }
 import ./physics/crowd { Crowd }
@@ -28,6 +28,7 @@ pub type Bench {
   ripples: List<Ripple> = [],
   ticks_settled: Int = 0,
 }
+  claim @passengers.size == @crowd.bodies.size
 
 pub fn Bench.new(people: [Commuter]) -> Bench {
   Bench {
@@ -111,6 +112,10 @@ spec fn leaves_shoulders_alone(before: [Passenger], after: [Passenger]) -> Bool 
 
 fn Bench.tick(edit self, pull: F64?) {
   claim all_mind_their_manners(old @passengers, @passengers)
+  claim every seat, was in old @passengers {
+    is_touching = old @crowd.is_head_touching(seat, was.side)
+    rests_as_felt(was, @passengers[seat], is_touching, old @welcome(seat))
+  }
 
   @carriage.tick(pull)
   @spread_ripples()
@@ -140,6 +145,9 @@ pub fn Bench.poke(edit self, seat: Int) {
 fn Bench.spread_ripples(edit self) {
   claim is_no_deeper(@passengers, old @passengers)
   claim leaves_shoulders_alone(old @passengers, @passengers)
+  claim every seat, person in @passengers {
+    identical(person, old @passengers[seat]) or not person.stage().is_at_least(:nodding)
+  }
 
   for edit ripple in @ripples {
     ripple.ticks_left -= 1
@@ -156,6 +164,11 @@ spec fn is_no_deeper(now: [Passenger], before: [Passenger]) -> Bool {
 
 // Everyone senses before anyone acts, so the order of the seats makes no difference.
 fn Bench.tick_minds(edit self) {
+  claim every seat, was in old @passengers {
+    is_touching = old @crowd.is_head_touching(seat, was.side)
+    rests_as_felt(was, @passengers[seat], is_touching, old @welcome(seat))
+  }
+
   claim leaves_shoulders_alone(old @passengers, @passengers)
   claim every seat in 0..@passengers.size {
     @passengers[seat].sleep.depth <= old @passengers[seat].sleep.depth + fastest_pace
@@ -168,6 +181,7 @@ fn Bench.tick_minds(edit self) {
 // This comes after everyone has sunk or turned, so that each reaction fits the figures on show.
 fn Bench.judge_loads(edit self) {
   claim all_mind_their_manners(old @passengers, @passengers)
+  claim every seat, person in @passengers { person.has_only_reacted(old @passengers[seat]) }
 
   loads = List.filled_by(@passengers.size, seat => (@load(seat, :left), @load(seat, :right)))
   for seat, edit person in @passengers { person.judge(loads[seat].0, loads[seat].1) }

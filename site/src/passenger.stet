@@ -105,6 +105,7 @@ fn Passenger.is_tense(self) -> Bool { @bothered_side() is not none }
 
 pub fn Passenger.tick(edit self, senses: Senses) {
   claim @sleep.depth <= old @sleep.depth + fastest_pace
+  claim rests_as_felt(old self, self, senses.is_head_touching, senses.welcome)
 
   @startle_ticks_left = max(@startle_ticks_left - 1, 0)
   @feel_contact(senses)
@@ -114,13 +115,39 @@ pub fn Passenger.tick(edit self, senses: Senses) {
   @breathe(senses.host_breath_phase)
 }
 
+// A slack head that touches a neighbor is noticed, no other comes to rest, and a shrug dislodges
+// it.
+pub spec fn rests_as_felt(
+  before: Passenger,
+  after: Passenger,
+  is_touching: Bool,
+  welcome: Reaction,
+) -> Bool {
+  if welcome == :shrugging and before.is_resting() { return not after.is_resting() }
+  if after.side != before.side or not after.is_slack() { return not after.is_resting() }
+  if is_touching {
+    after.is_resting()
+  } else {
+    after.contact_ticks_left <= max(before.contact_ticks_left, 0)
+  }
+}
+
 // Each load is the weight of the head on that shoulder, if there is one.
 pub fn Passenger.judge(edit self, left_load: Weight?, right_load: Weight?) {
   claim is_well_mannered(old @left_shoulder, @left_shoulder, left_load, @patience())
   claim is_well_mannered(old @right_shoulder, @right_shoulder, right_load, @patience())
+  claim @has_only_reacted(old self)
 
   @left_shoulder.react(left_load, @patience())
   @right_shoulder.react(right_load, @patience())
+}
+
+pub spec fn Passenger.has_only_reacted(self, before: Passenger) -> Bool {
+  identical(self, Passenger {
+    ..before,
+    left_shoulder: @left_shoulder,
+    right_shoulder: @right_shoulder,
+  })
 }
 
 // In the heap, a head that's been accepted keeps its place, though a sway may lift it for a while.
