@@ -64,7 +64,19 @@ pub fn Bench.advance(edit self, frame: ticks.Frame, pull: F64?) {
   claim Bench.tick.calls.size == frame
   claim if frame > 0 { @is_fair() } else { identical(self, old self) }
 
+  // No rocking breaks up a heap, unless the gauge shows it as rough.
+  spec was_heap = old @is_one_heap() and old @carriage.motion() != :rough
+  claim if was_heap { @is_one_heap() or @carriage.motion() == :rough }
+
   for played in 0..frame {
+    invariant if was_heap {
+      if @carriage.motion() == :rough {
+        @carriage.stays_rough_for(frame - played)
+      } else {
+        @is_one_heap()
+      }
+    }
+
     invariant if played > 0 { @is_fair() } else { identical(self, old self) }
     invariant every seat in 0..@passengers.size {
       @passengers[seat].sleep.depth <= old @passengers[seat].sleep.depth + played * fastest_pace
@@ -111,6 +123,8 @@ spec fn leaves_shoulders_alone(before: [Passenger], after: [Passenger]) -> Bool 
 }
 
 fn Bench.tick(edit self, pull: F64?) {
+  claim @carriage.can_follow(old @carriage)
+  claim if old @is_one_heap() and @carriage.motion() != :rough { @is_one_heap() }
   claim all_mind_their_manners(old @passengers, @passengers)
   claim every seat, was in old @passengers {
     is_touching = old @crowd.is_head_touching(seat, was.side)
@@ -143,6 +157,7 @@ pub fn Bench.poke(edit self, seat: Int) {
 }
 
 fn Bench.spread_ripples(edit self) {
+  claim if old @ripples.is_empty() { identical(self, old self) }
   claim is_no_deeper(@passengers, old @passengers)
   claim leaves_shoulders_alone(old @passengers, @passengers)
   claim every seat, person in @passengers {
@@ -164,6 +179,10 @@ spec fn is_no_deeper(now: [Passenger], before: [Passenger]) -> Bool {
 
 // Everyone senses before anyone acts, so the order of the seats makes no difference.
 fn Bench.tick_minds(edit self) {
+  claim if old @is_one_heap() and @carriage.motion() != :rough {
+    every seat in 0..@passengers.size { @has_settled(seat) }
+  }
+
   claim every seat, was in old @passengers {
     is_touching = old @crowd.is_head_touching(seat, was.side)
     rests_as_felt(was, @passengers[seat], is_touching, old @welcome(seat))
@@ -176,10 +195,19 @@ fn Bench.tick_minds(edit self) {
 
   senses = List.filled_by(@passengers.size, seat => @senses(seat))
   for seat, edit person in @passengers { person.tick(senses[seat]) }
+  prove if old @is_one_heap() and @carriage.motion() != :rough {
+    every seat, person in @passengers {
+      old @has_settled(seat) and person.sleeps_on(old @passengers[seat].side)
+    }
+  }
 }
 
 // This comes after everyone has sunk or turned, so that each reaction fits the figures on show.
 fn Bench.judge_loads(edit self) {
+  claim if old @has_everyone_settled() {
+    every seat in 0..@passengers.size { @has_settled(seat) }
+  }
+
   claim all_mind_their_manners(old @passengers, @passengers)
   claim every seat, person in @passengers { person.has_only_reacted(old @passengers[seat]) }
 
@@ -236,10 +264,20 @@ pub fn Bench.is_joined(self, seat: Int, side: Side) -> Bool {
 }
 
 pub fn Bench.is_one_heap(self) -> Bool {
+  claim if result {
+    every person in @passengers { person.stage() == :sound_asleep }
+  }
+
+  claim if result {
+    every seat in 1..@passengers.size { @is_joined(seat, :left) }
+  }
+
   @ticks_settled == settling_ticks and @has_everyone_settled()
 }
 
 fn Bench.has_everyone_settled(self) -> Bool {
+  claim result == (@ripples.is_empty() and every seat in 0..@passengers.size { @has_settled(seat) })
+
   for seat in 0..@passengers.size {
     if not @has_settled(seat) { return false }
   }

@@ -106,6 +106,7 @@ fn Passenger.is_tense(self) -> Bool { @bothered_side() is not none }
 pub fn Passenger.tick(edit self, senses: Senses) {
   claim @sleep.depth <= old @sleep.depth + fastest_pace
   claim rests_as_felt(old self, self, senses.is_head_touching, senses.welcome)
+  claim if old @sleeps_on(old @side) and senses.is_restful(old @side) { @sleeps_on(old @side) }
 
   @startle_ticks_left = max(@startle_ticks_left - 1, 0)
   @feel_contact(senses)
@@ -113,6 +114,19 @@ pub fn Passenger.tick(edit self, senses: Senses) {
   @turn_to(senses.only_side else @preferred_side(senses))
   @keep_nodding()
   @breathe(senses.host_breath_phase)
+}
+
+pub spec fn Passenger.sleeps_on(self, side: Side) -> Bool {
+  @stage() == :sound_asleep and @is_resting() and @side == side
+}
+
+// Whether there's nothing to move a sleeper in the heap who leans that way.
+spec fn Senses.is_restful(self, side: Side) -> Bool {
+  @is_in_heap
+    and @welcome == :accepting
+    and @motion != :rough
+    and @inward != side.opposite()
+    and @only_side != side.opposite()
 }
 
 // A slack head that touches a neighbor is noticed, no other comes to rest, and a shrug dislodges

@@ -38,8 +38,23 @@ pub fn Carriage.motion(self) -> Motion {
   if @agitation >= gentle_from { :gentle } else { :still }
 }
 
+pub spec fn Carriage.stays_rough_for(self, more_ticks: Int) -> Bool {
+  @rough_ticks_left > more_ticks
+}
+
+// A rough spell outlasts any frame, so none can go by unseen.
+pub spec fn Carriage.can_follow(self, before: Carriage) -> Bool {
+  if before.motion() == :rough {
+    return @rough_ticks_left >= min(before.rough_ticks_left - 1, rough_ticks)
+  }
+
+  @motion() != :rough or @stays_rough_for(ticks.most_per_frame)
+}
+
 // `pull` is where a hand would like the carriage to be. With none, it drifts back to the middle.
 pub fn Carriage.tick(edit self, pull: F64?) {
+  claim @can_follow(old self)
+
   speed_before = @position.speed
   match pull {
     some(wanted) => @position.chase(reach * (wanted / reach).tanh(), 70.0, 17.0)
