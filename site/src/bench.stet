@@ -7,7 +7,7 @@ import ./physics/carriage { Carriage }
 import ./physics/crowd { Crowd }
 import ./physics/skeleton { Build, Side }
 import ./rules/manners { Reaction, Weight, is_well_mannered }
-import ./rules/sleep { deepest, fastest_pace }
+import ./rules/sleep { Stage, deepest, fastest_pace }
 import ./rules/ticks
 
 pub const seat_width = 132.0
@@ -31,6 +31,8 @@ pub type Bench {
   claim @passengers.size == @crowd.bodies.size
 
 pub fn Bench.new(people: [Commuter]) -> Bench {
+  claim result.carriage.is_at_rest()
+
   Bench {
     carriage: Carriage(),
     passengers: List.filled_by(people.size, seat => Passenger(people[seat], seat)),
@@ -60,6 +62,14 @@ pub fn Bench.advance(edit self, frame: ticks.Frame, pull: F64?) {
     Int(@passengers[seat].stage()) <= Int(old @passengers[seat].stage()) + 1
   }
 
+  // Left alone, nobody sinks past nodding, and while the gauge shows rough, everyone's awake.
+  spec is_left_alone = pull is none and old @carriage.is_at_rest()
+  claim if is_left_alone {
+    @carriage.is_at_rest() and nobody_drops_off(old @passengers, @passengers)
+  }
+
+  claim if frame > 0 and @carriage.motion() == :rough { are_all_awake(@passengers) }
+
   // Each tick is played, and in the picture that results, every reaction suits the figures on show.
   claim Bench.tick.calls.size == frame
   claim if frame > 0 { @is_fair() } else { identical(self, old self) }
@@ -69,6 +79,11 @@ pub fn Bench.advance(edit self, frame: ticks.Frame, pull: F64?) {
   claim if was_heap { @is_one_heap() or @carriage.motion() == :rough }
 
   for played in 0..frame {
+    invariant if is_left_alone {
+      @carriage.is_at_rest() and nobody_drops_off(old @passengers, @passengers)
+    }
+
+    invariant if played > 0 and @carriage.motion() == :rough { are_all_awake(@passengers) }
     invariant if was_heap {
       if @carriage.motion() == :rough {
         @carriage.stays_rough_for(frame - played)
@@ -84,6 +99,17 @@ pub fn Bench.advance(edit self, frame: ticks.Frame, pull: F64?) {
 
     @tick(pull)
   }
+}
+
+// Anyone who's past nodding was at least as deep before.
+spec fn nobody_drops_off(before: [Passenger], after: [Passenger]) -> Bool {
+  after.size == before.size and every seat, person in after {
+    Int(person.stage()) <= max(Int(before[seat].stage()), Int(Stage.nodding))
+  }
+}
+
+spec fn are_all_awake(people: [Passenger]) -> Bool {
+  every person in people { person.stage() == :awake }
 }
 
 spec fn Bench.is_fair(self) -> Bool {
@@ -124,6 +150,9 @@ spec fn leaves_shoulders_alone(before: [Passenger], after: [Passenger]) -> Bool 
 
 fn Bench.tick(edit self, pull: F64?) {
   claim @carriage.can_follow(old @carriage)
+  claim if pull is none and old @carriage.is_at_rest() { @carriage.is_at_rest() }
+  claim if @carriage.motion() == :still { nobody_drops_off(old @passengers, @passengers) }
+  claim if @carriage.motion() == :rough { are_all_awake(@passengers) }
   claim if old @is_one_heap() and @carriage.motion() != :rough { @is_one_heap() }
   claim all_mind_their_manners(old @passengers, @passengers)
   claim every seat, was in old @passengers {
@@ -179,6 +208,8 @@ spec fn is_no_deeper(now: [Passenger], before: [Passenger]) -> Bool {
 
 // Everyone senses before anyone acts, so the order of the seats makes no difference.
 fn Bench.tick_minds(edit self) {
+  claim if @carriage.motion() == :still { nobody_drops_off(old @passengers, @passengers) }
+  claim if @carriage.motion() == :rough { are_all_awake(@passengers) }
   claim if old @is_one_heap() and @carriage.motion() != :rough {
     every seat in 0..@passengers.size { @has_settled(seat) }
   }

@@ -1,5 +1,4 @@
 import math { tau }
-import ./rules/sleep { Stage }
 
 // `arrows` holds each key for a second and a half, and `brisk` is nearly rough.
 pub type Hand = absent | gentle | arrows | brisk | rough
@@ -147,6 +146,31 @@ test "left alone, nobody sinks past nodding" {
   var bench = ann_and_ben(1000, :awake)
   ride(edit bench, 150, :absent)
   expect stages(bench) == [:nodding, :nodding, :nodding]
+}
+
+test "once a carriage is let go it's soon still, and then nobody sinks past nodding" (
+  train: Int,
+  seats: Seats,
+  hand: Hand,
+) {
+  set_time_limit(120s)
+  var bench = Bench(commuters.on_train(train, seats))
+  ride(edit bench, 2, hand)
+  ride(edit bench, 6, :absent)
+  before = stages(bench)
+  watch_ride(edit bench, 10, :absent, now => { expect now.carriage.motion() == :still })
+  for seat, stage in stages(bench) {
+    expect not stage.is_at_least(:dozing) or stage == before[seat]
+  }
+}
+
+test "shaking wakes a bench of sound sleepers within a second" (train: Int, seats: Seats) {
+  set_time_limit(120s)
+  people = commuters.on_train(train, seats)
+  var bench = Bench(people.map(person => Commuter { ..person, boards_as: :sound_asleep }))
+  ride(edit bench, 4, :gentle)
+  ride(edit bench, 1, :rough)
+  expect stages(bench).all(stage => stage == :awake)
 }
 
 test "gentle rocking puts everyone to sleep, and shaking wakes them" {

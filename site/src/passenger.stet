@@ -105,6 +105,8 @@ fn Passenger.is_tense(self) -> Bool { @bothered_side() is not none }
 
 pub fn Passenger.tick(edit self, senses: Senses) {
   claim @sleep.depth <= old @sleep.depth + fastest_pace
+  claim if senses.motion == :still { Int(@stage()) <= max(Int(old @stage()), Int(Stage.nodding)) }
+  claim if senses.motion == :rough { @stage() == :awake }
   claim rests_as_felt(old self, self, senses.is_head_touching, senses.welcome)
   claim if old @sleeps_on(old @side) and senses.is_restful(old @side) { @sleeps_on(old @side) }
 

@@ -38,6 +38,11 @@ pub fn Carriage.motion(self) -> Motion {
   if @agitation >= gentle_from { :gentle } else { :still }
 }
 
+// This is how a carriage arrives.
+pub spec fn Carriage.is_at_rest(self) -> Bool {
+  @position.value == 0.0 and @position.speed == 0.0 and @agitation == 0.0 and @rough_ticks_left == 0
+}
+
 pub spec fn Carriage.stays_rough_for(self, more_ticks: Int) -> Bool {
   @rough_ticks_left > more_ticks
 }
@@ -54,6 +59,7 @@ pub spec fn Carriage.can_follow(self, before: Carriage) -> Bool {
 // `pull` is where a hand would like the carriage to be. With none, it drifts back to the middle.
 pub fn Carriage.tick(edit self, pull: F64?) {
   claim @can_follow(old self)
+  claim if pull is none and old @is_at_rest() { @is_at_rest() }
 
   speed_before = @position.speed
   match pull {
