@@ -6,6 +6,7 @@ import ./physics/body { Intent }
 import ./physics/carriage { Carriage }
 import ./physics/crowd { Crowd }
 import ./physics/skeleton { Build, Side }
+import ./rules/clearance { nothing_passes_through }
 import ./rules/manners { Reaction, Weight, is_well_mannered }
 import ./rules/sleep { Stage, deepest, fastest_pace }
 import ./rules/ticks
@@ -149,6 +150,7 @@ spec fn leaves_shoulders_alone(before: [Passenger], after: [Passenger]) -> Bool 
 }
 
 fn Bench.tick(edit self, pull: F64?) {
+  claim nothing_passes_through(old @crowd.outlines(), @crowd.outlines())
   claim @carriage.can_follow(old @carriage)
   claim if pull is none and old @carriage.is_at_rest() { @carriage.is_at_rest() }
   claim if @carriage.motion() == :still { nobody_drops_off(old @passengers, @passengers) }
@@ -171,6 +173,7 @@ fn Bench.tick(edit self, pull: F64?) {
 // Wakes someone, and then one by one everybody in the same heap.
 pub fn Bench.poke(edit self, seat: Int) {
   claim @passengers[seat].stage() == :awake
+  claim identical(@crowd, old @crowd) and identical(@carriage, old @carriage)
   claim is_no_deeper(@passengers, old @passengers)
   claim leaves_shoulders_alone(old @passengers, @passengers)
 

@@ -1,5 +1,5 @@
 // The bodies on the bench, moving together.
-import ../rules/clearance { Row }
+import ../rules/clearance { Outline, Row, is_short_move, nothing_passes_through }
 import ./body { Body, Intent, Push }
 import ./contact
 import ./skeleton { Build, Side }
@@ -20,16 +20,30 @@ pub fn Crowd.new(builds: [Build]) -> Crowd {
   Crowd { bodies, row }
 }
 
+pub spec fn Crowd.outlines(self) -> [Outline] { @row.outlines }
+
 pub fn Crowd.tick(edit self, intents: [Intent], sway: F64) {
   claim @bodies.size == old @bodies.size
+  claim nothing_passes_through(old @outlines(), @outlines())
 
   pushes = contact.pushes_among(@bodies.map(body => body.skeleton_after(foresight)))
   for seat, intent in intents {
+    // Nobody moves twice.
+    invariant every other, outline in @row.outlines {
+      if other < seat {
+        is_short_move(old @row.outlines[other], outline)
+      } else {
+        outline == old @row.outlines[other]
+      }
+    }
+
     if @try_move(seat, intent, sway, pushes[seat]) { continue }
 
     // If it's a shrug or a slide that's blocked, the joints can still move, and make room for it.
     _ = @try_move(seat, Intent { ..intent, haste: 0.0 }, sway, pushes[seat])
   }
+
+  proof clearance.one_move_each_is_safe(old @row, @row)
 }
 
 fn Crowd.try_move(edit self, seat: Int, intent: Intent, sway: F64, pushes: [Push]) -> Bool {

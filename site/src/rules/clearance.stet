@@ -26,7 +26,8 @@ pub fn Row.new(outlines: [Outline]) -> Row? {
   if outlines.all(a => outlines.all(b => is_clear(a.head, b))) { Row { outlines } } else { none }
 }
 
-// Moves one passenger, unless that would put a head in a shoulder or could jump it over one.
+// Moves one passenger, unless that would put a head in a shoulder, could jump it over one, or would
+// change the size of either.
 pub fn Row.try_move(edit self, seat: Int, moved: Outline) -> Bool {
   require 0 <= seat < @outlines.size
 
@@ -39,12 +40,7 @@ pub fn Row.try_move(edit self, seat: Int, moved: Outline) -> Bool {
   spec is_free = every i, other in old @outlines { i == seat or fit_together(moved, other) }
   claim result == (is_free and is_clear(moved.head, moved) and is_short_move(before, moved))
 
-  // Every head is still on the same side of every shoulder.
-  claim every a in 0..@outlines.size {
-    every b in 0..@outlines.size {
-      keeps_sides(old @outlines[a].head, old @outlines[b], @outlines[a].head, @outlines[b])
-    }
-  }
+  claim nothing_passes_through(old @outlines, @outlines)
 
   if not is_short_move(@outlines[seat], moved) or not is_clear(moved.head, moved) { return false }
   for i, other in @outlines {
@@ -66,14 +62,41 @@ fn are_apart(a: Disc, b: Disc) -> Bool {
   across * across + down * down >= reach * reach
 }
 
-fn is_short_move(from: Outline, to: Outline) -> Bool {
+pub fn is_short_move(from: Outline, to: Outline) -> Bool {
   is_near(from.head, to.head)
     and is_near(from.left_shoulder, to.left_shoulder)
     and is_near(from.right_shoulder, to.right_shoulder)
 }
 
+// A disc that could shrink could slip past anything.
 fn is_near(from: Disc, to: Disc) -> Bool {
-  (to.x - from.x).abs() <= longest_move and (to.y - from.y).abs() <= longest_move
+  to.radius == from.radius
+    and (to.x - from.x).abs() <= longest_move
+    and (to.y - from.y).abs() <= longest_move
+}
+
+// Nothing has changed size, and every head is clear of every shoulder, and on the same side of it.
+pub spec fn nothing_passes_through(before: [Outline], after: [Outline]) -> Bool {
+  after.size == before.size and every a in 0..after.size {
+    keeps_sizes(before[a], after[a]) and every b in 0..after.size {
+      is_clear(after[a].head, after[b])
+        and keeps_sides(before[a].head, before[b], after[a].head, after[b])
+    }
+  }
+}
+
+// That's still so when a head and a shoulder both move, and toward each other.
+pub proof fn one_move_each_is_safe(before: Row, after: Row) {
+  require after.outlines.size == before.outlines.size
+  require every seat, moved in after.outlines { is_short_move(before.outlines[seat], moved) }
+
+  claim nothing_passes_through(before.outlines, after.outlines)
+}
+
+spec fn keeps_sizes(before: Outline, after: Outline) -> Bool {
+  after.head.radius == before.head.radius
+    and after.left_shoulder.radius == before.left_shoulder.radius
+    and after.right_shoulder.radius == before.right_shoulder.radius
 }
 
 spec fn keeps_sides(head: Disc, body: Outline, new_head: Disc, new_body: Outline) -> Bool {

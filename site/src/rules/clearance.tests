@@ -37,3 +37,16 @@ test "a head can't jump to the free space beyond a shoulder" {
   var row = Row([with_head_at(4000, -5000)]) else panic("it fits")
   expect not row.try_move(0, with_head_at(4000, 5000))
 }
+
+test "no move changes the size of a head or a shoulder" {
+  var row = Row([upright(0)]) else panic("it fits")
+  var resized = upright(0)
+  change = each(-1, 1)
+  match each(0..3) {
+    0 => resized.head.radius += change
+    1 => resized.left_shoulder.radius += change
+    else => resized.right_shoulder.radius += change
+  }
+
+  expect not row.try_move(0, resized)
+}
