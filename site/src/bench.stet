@@ -32,18 +32,36 @@ pub type Bench {
   claim @passengers.size == @crowd.bodies.size
 
 pub fn Bench.new(people: [Commuter]) -> Bench {
-  claim result.carriage.is_at_rest()
+  require people.size <= commuters.most_seats
 
-  Bench {
-    carriage: Carriage(),
-    passengers: List.filled_by(people.size, seat => Passenger(people[seat], seat)),
-    crowd: Crowd(
-      List.filled_by(people.size, seat => build_of(people[seat], seat_x(seat, people.size)))
-    ),
+  claim never panics
+  claim result.passengers.size == people.size and result.carriage.is_at_rest()
+
+  var passengers = List<Passenger>(), builds = List<Build>()
+  for seat, person in people {
+    invariant passengers.size == seat and builds.size == seat
+    invariant every other in 0..seat { builds[other].seat_x == seat_x(other, people.size) }
+
+    passengers.push(Passenger(person, seat))
+    builds.push(build_of(person, seat_x(seat, people.size)))
   }
+
+  Bench { carriage: Carriage(), passengers, crowd: Crowd(builds) }
 }
 
-pub fn seat_x(seat: Int, seats: Int) -> F64 { (F64(seat) - F64(seats - 1) / 2.0) * seat_width }
+pub fn on_train(number: Int, seats: Seats) -> Bench {
+  // Everyone fits their seat, whatever the train.
+  claim never panics
+  claim result.passengers.size == seats
+
+  Bench(commuters.on_train(number, seats))
+}
+
+pub fn seat_x(seat: Int, seats: Int) -> F64 {
+  claim if 0 <= seat < seats <= commuters.most_seats { -400.0 <= result <= 400.0 }
+
+  (F64(seat) - (F64(seats) - 1.0) / 2.0) * seat_width
+}
 
 fn build_of(person: Commuter, x: F64) -> Build {
   Build {

@@ -48,6 +48,13 @@ fn bens_reactions(edit bench: Bench) -> List<Reaction> {
   seen
 }
 
+test "any train boards, with nobody touching a neighbor" (train: Int, seats: Seats) {
+  bench = on_train(train, seats)
+  for seat in 0..seats {
+    expect not Side.all.any(side => bench.crowd.is_head_touching(seat, side))
+  }
+}
+
 test "a dozer takes a second or more to sink onto a shoulder" {
   var bench = ann_and_ben(4000, :awake)
   watch_ride(edit bench, 1, :absent, now => { expect not now.passengers[0].is_resting() })
@@ -99,7 +106,7 @@ fn weight_on(bench: Bench, seat: Int, side: Side) -> Int? {
 
 test "all through a ride, each reaction fits the figures, and no head is kept waiting" {
   set_time_limit(120s)
-  var bench = Bench(commuters.on_train(each(1842..1846), 7))
+  var bench = on_train(each(1842..1846), 7)
   var tick = 0, landed_at = Map<(Int, Side), Int>(), seen_at = Map<(Int, Side), Int>()
   var reactions = Set<Reaction>()
   watch_ride(edit bench, 40, each(Hand.gentle, :arrows, :brisk), now => {
@@ -154,7 +161,7 @@ test "once a carriage is let go it's soon still, and then nobody sinks past nodd
   hand: Hand,
 ) {
   set_time_limit(120s)
-  var bench = Bench(commuters.on_train(train, seats))
+  var bench = on_train(train, seats)
   ride(edit bench, 2, hand)
   ride(edit bench, 6, :absent)
   before = stages(bench)
@@ -174,7 +181,7 @@ test "shaking wakes a bench of sound sleepers within a second" (train: Int, seat
 }
 
 test "gentle rocking puts everyone to sleep, and shaking wakes them" {
-  var bench = Bench(commuters.on_train(each(1..=4), 7))
+  var bench = on_train(each(1..=4), 7)
   ride(edit bench, 60, :gentle)
   expect stages(bench).all(stage => stage == :sound_asleep)
   ride(edit bench, 2, :rough)
@@ -182,7 +189,7 @@ test "gentle rocking puts everyone to sleep, and shaking wakes them" {
 }
 
 pub fn heap(train: Int, seats: Seats) -> Bench {
-  var bench = Bench(commuters.on_train(train, seats))
+  var bench = on_train(train, seats)
   for _ in 0..20 {
     ride(edit bench, 5, :gentle)
     if bench.is_one_heap() { return bench }
@@ -228,13 +235,13 @@ fn expect_heap_to_hold(take bench: Bench, before: Hand, after: Hand) {
 test "a heap holds from its first moment, whether the rocking goes on or stops" {
   set_time_limit(120s)
   hand = each(Hand.gentle, :arrows, :brisk)
-  bench = Bench(commuters.on_train(each(120..123), each(4, 5, 7)))
+  bench = on_train(each(120..123), each(4, 5, 7))
   expect_heap_to_hold(bench, hand, each(hand, Hand.absent))
 }
 
 // Of 6,300 rides that were searched, this one lifts a head in the heap for longest.
 test "a heap holds while a sway keeps one head off its shoulder" {
-  expect_heap_to_hold(Bench(commuters.on_train(133, 5)), :arrows, :arrows)
+  expect_heap_to_hold(on_train(133, 5), :arrows, :arrows)
 }
 
 test "sleepers who lie in separate clumps aren't a heap" {
@@ -309,7 +316,7 @@ test "no mischief tangles the bench for good" (train: u8, mischief: [Mischief; 6
 }
 
 test "shaking throws even wide-awake passengers about, but not as far as the carriage's ends" {
-  var bench = Bench(commuters.on_train(each(0..5), 7))
+  var bench = on_train(each(0..5), 7)
   var furthest = 0.0
   watch_ride(edit bench, 6, :rough, now => {
     furthest = max(furthest, now.crowd.bodies[6].skeleton.head().x - seat_x(6, 7))

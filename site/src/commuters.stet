@@ -1,5 +1,6 @@
 // Who is on the bench. A train's number is the seed for everything about its passengers.
 import random { Rng }
+import ./physics/skeleton { BackLength }
 import ./rules/manners { HeadWeight, Temper }
 import ./rules/sleep { Pace, Stage }
 
@@ -29,12 +30,16 @@ pub data Commuter {
   // How quickly gentle rocking puts them to sleep.
   sleepiness: Pace,
   boards_as: Stage,
-  back_length: F64,
+  back_length: BackLength,
   look: Look,
 }
 
 // A heavier head is a larger one.
-pub fn Commuter.head_radius(self) -> F64 { 17.0 + F64(@head_weight) / 350.0 }
+pub fn Commuter.head_radius(self) -> F64 {
+  claim 28.0 <= result <= 34.0
+
+  17.0 + F64(@head_weight) / 350.0
+}
 
 const names: List<Text> = [
   "Alex", "Amari", "Bo", "Charlie", "Dara", "Eden", "Femi", "Gwyn", "Haru", "Indy", "Jules",
@@ -43,6 +48,9 @@ const names: List<Text> = [
 ]
 
 pub fn on_train(number: Int, seats: Seats) -> List<Commuter> {
+  claim never panics
+  claim result.size == seats
+
   var rng = random.new(number)
   chosen_names = rng.sample(names, most_seats)
   looks = distinct_looks(edit rng)

@@ -16,7 +16,7 @@ pub var darkness = 0.0
 fn bench_on(train: Int) -> Bench {
   (width, _) = Window.size()
   seats = if width < 880 { 4 } else if width < 1220 { 5 } else { commuters.most_seats }
-  Bench(commuters.on_train(train, seats))
+  bench.on_train(train, seats)
 }
 
 pub fn board(train: Int) {

@@ -49,6 +49,9 @@ pub type Body {
 }
 
 pub fn Body.new(build: Build) -> Body {
+  claim never panics
+  claim result.skeleton.is_upright(build) and identical(result.build, build)
+
   (bends, posture) = ([0.0; 5], Posture {})
   Body {
     build,

@@ -2,10 +2,13 @@
 import ../rules/clearance { Outline, Row, is_short_move, nothing_passes_through }
 import ./body { Body, Intent, Push }
 import ./contact
-import ./skeleton { Build, Side }
+import ./skeleton { Build, Side, keeps_to_seat }
 
 // Contacts are felt where the bodies will be after this many seconds, which stops them bouncing.
 const foresight = 0.01
+
+// People fit side by side in seats of this width, whatever their build.
+const narrowest_seat = 130.0
 
 pub type Crowd { pub readonly bodies: List<Body>, row: Row }
   // Each body is just where the row has allowed it to be, so the row's claims hold of the bodies.
@@ -13,10 +16,36 @@ pub type Crowd { pub readonly bodies: List<Body>, row: Row }
   claim every seat in 0..@bodies.size { @bodies[seat].skeleton.outline() == @row.outlines[seat] }
 
 pub fn Crowd.new(builds: [Build]) -> Crowd {
+  proved require every right in 0..builds.size {
+    every left in 0..right { builds[right].seat_x - builds[left].seat_x >= narrowest_seat }
+  }
+
+  claim never panics
   claim result.bodies.size == builds.size
 
-  bodies = builds.map(build => Body(build))
-  row = Row(bodies.map(body => body.skeleton.outline())) else panic("the seats are too narrow")
+  var bodies = List<Body>(), outlines = List<Outline>()
+  for seat, build in builds {
+    invariant bodies.size == seat and outlines.size == seat
+    invariant every other in 0..seat { bodies[other].skeleton.outline() == outlines[other] }
+    invariant every other in 0..seat { keeps_to_seat(outlines[other], builds[other].seat_x) }
+
+    body = Body(build)
+    proof skeleton.upright_keeps_to_seat(body.skeleton, build)
+    outlines.push(body.skeleton.outline())
+    bodies.push(body)
+  }
+
+  prove every right in 0..builds.size {
+    every left in 0..right { outlines[right].head.x - outlines[left].head.x >= 12_000 }
+  }
+
+  prove every a in 0..builds.size {
+    every b in 0..builds.size { clearance.is_clear(outlines[a].head, outlines[b]) }
+  } by {
+    clearance.upright_people_fit(outlines[a], outlines[b])
+  }
+
+  row = Row(outlines) else panic("the seats are too narrow")
   Crowd { bodies, row }
 }
 

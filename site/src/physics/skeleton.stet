@@ -22,7 +22,14 @@ pub const skull = 4
 pub const shoulder_radius = 20.0
 const shoulder_span = 38.0
 
-pub data Build { seat_x: F64, back_length: F64, head_radius: F64, head_mass: F64 }
+pub type BackLength = F64 where 114.0 <= it <= 134.0
+
+pub data Build {
+  seat_x: F64 where -400.0 <= it <= 400.0,
+  back_length: BackLength,
+  head_radius: F64 where 28.0 <= it <= 34.0,
+  head_mass: F64,
+}
 
 // All that a body does besides bending sideways. `slide` is a distance along the bench, and the
 // rest run from 0 to 1.
@@ -102,9 +109,68 @@ pub fn Skeleton.outline(self) -> Outline {
 }
 
 fn disc(center: Vector, radius: F64) -> Disc {
+  require center.x.abs() <= 9000.0 and center.y.abs() <= 9000.0 and 16.0 <= radius <= 39.0
+
+  claim never panics
+  claim is_rounded(result.x, center.x) and is_rounded(result.y, center.y)
+  claim is_rounded(result.radius, radius)
+
   Disc { x: hundredths(center.x), y: hundredths(center.y), radius: hundredths(radius) }
 }
 
 fn hundredths(length: F64) -> Int {
+  require length.abs() <= 9000.0
+
+  claim never panics
+  claim is_rounded(result, length)
+
   (length * F64(per_unit)).round().to_int() else panic("a body has left the carriage")
+}
+
+spec fn is_rounded(count: Int, length: F64) -> Bool {
+  count.abs() <= 1_000_000 and (F64(count) - length * 100.0).abs() <= 0.501
+}
+
+// The rest of this file shows that someone who sits upright keeps to their seat, even once their
+// outline has been rounded.
+pub spec fn Skeleton.is_upright(self, build: Build) -> Bool {
+  28.0 <= @head_radius <= 34.0
+    and is_on_board(@head())
+    and (@head().x - build.seat_x).abs() <= 1.0
+    and hangs_below(@left_shoulder, @head())
+    and hangs_below(@right_shoulder, @head())
+}
+
+spec fn hangs_below(shoulder: Vector, head: Vector) -> Bool {
+  is_on_board(shoulder) and (shoulder.x - head.x).abs() <= 44.0 and shoulder.y - head.y >= 61.0
+}
+
+spec fn is_on_board(point: Vector) -> Bool { point.x.abs() <= 1000.0 and point.y.abs() <= 1000.0 }
+
+pub spec fn keeps_to_seat(outline: Outline, seat_x: F64) -> Bool {
+  outline.is_upright() and (F64(outline.head.x) - 100.0 * seat_x).abs() <= 450.0
+}
+
+pub proof fn upright_keeps_to_seat(frame: Skeleton, build: Build) {
+  require frame.is_upright(build)
+
+  claim keeps_to_seat(frame.outline(), build.seat_x)
+
+  head = frame.outline().head
+  prove is_rounded(head.x, frame.head().x) and is_rounded(head.y, frame.head().y)
+  prove F64(head.radius) <= 3500.0
+  prove head.radius <= 3500
+  shoulder_hangs_below(head, frame.head(), frame.outline().left_shoulder, frame.left_shoulder)
+  shoulder_hangs_below(head, frame.head(), frame.outline().right_shoulder, frame.right_shoulder)
+}
+
+proof fn shoulder_hangs_below(head: Disc, head_at: Vector, shoulder: Disc, shoulder_at: Vector) {
+  require is_on_board(head_at) and hangs_below(shoulder_at, head_at)
+  require is_rounded(head.x, head_at.x) and is_rounded(shoulder.x, shoulder_at.x)
+  require is_rounded(head.y, head_at.y) and is_rounded(shoulder.y, shoulder_at.y)
+
+  claim (shoulder.x - head.x).abs() <= 4500 and shoulder.y - head.y >= 6000
+
+  prove F64(shoulder.y) - F64(head.y) >= 6050.0
+  prove (F64(shoulder.x) - F64(head.x)).abs() <= 4450.0
 }

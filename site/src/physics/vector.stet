@@ -14,6 +14,9 @@ pub fn Vector.with_length(self, length: F64) -> Vector {
 }
 
 pub fn Vector.turned(self, angle: F64) -> Vector {
+  // The prover can't see into a sine, and this lets it work out where an upright body is.
+  if angle == 0.0 { return self }
+
   (sin, cos) = (angle.sin(), angle.cos())
   Vector(@x * cos - @y * sin, @x * sin + @y * cos)
 }

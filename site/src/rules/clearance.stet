@@ -53,7 +53,7 @@ pub fn Row.try_move(edit self, seat: Int, moved: Outline) -> Bool {
 
 fn fit_together(a: Outline, b: Outline) -> Bool { is_clear(a.head, b) and is_clear(b.head, a) }
 
-fn is_clear(head: Disc, body: Outline) -> Bool {
+pub fn is_clear(head: Disc, body: Outline) -> Bool {
   are_apart(head, body.left_shoulder) and are_apart(head, body.right_shoulder)
 }
 
@@ -122,6 +122,40 @@ spec fn keeps_side(head: Disc, shoulder: Disc, new_head: Disc, new_shoulder: Dis
 proof fn product_of_near_numbers(a: Int, b: Int) {
   spec gap = 2 * longest_move
   claim if (a - b).abs() <= gap { 2 * a * b >= a * a - gap * gap }
+}
+
+// The head is well above the shoulders, which don't stick out far.
+pub spec fn Outline.is_upright(self) -> Bool {
+  hangs_below(@left_shoulder, @head) and hangs_below(@right_shoulder, @head)
+}
+
+spec fn hangs_below(shoulder: Disc, head: Disc) -> Bool {
+  shoulder.y - head.y >= head.radius + shoulder.radius
+    and (shoulder.x - head.x).abs() + shoulder.radius <= 8000
+}
+
+// An upright head is clear of its own shoulders, and of those of anyone upright who's a seat away.
+pub proof fn upright_people_fit(a: Outline, b: Outline) {
+  require a.is_upright() and b.is_upright()
+  require a == b or (a.head.x - b.head.x).abs() >= 12_000
+
+  claim is_clear(a.head, b)
+
+  apart_along_an_axis(a.head, b.left_shoulder)
+  apart_along_an_axis(a.head, b.right_shoulder)
+}
+
+proof fn apart_along_an_axis(a: Disc, b: Disc) {
+  require max((a.x - b.x).abs(), (a.y - b.y).abs()) >= a.radius + b.radius
+
+  claim are_apart(a, b)
+
+  squares_grow(a.radius + b.radius, a.x - b.x)
+  squares_grow(a.radius + b.radius, a.y - b.y)
+}
+
+proof fn squares_grow(small: Int, large: Int) {
+  claim large * large >= if 0 <= small <= large.abs() { small * small } else { 0 }
 }
 
 spec fn covers(disc: Disc, x: Int, y: Int) -> Bool {
