@@ -1,5 +1,5 @@
-import test_tabs { BrowserTab, css, wait }
-import ../helpers { board, position }
+import test_tabs { BrowserTab, becomes_true, css, wait }
+import ../helpers { board, position, watch_frames }
 import ../physics/vector { Vector }
 
 with test_tabs
@@ -22,27 +22,110 @@ fn drawn_shoulders(tab: BrowserTab, seat: Int) -> List<Vector> {
   [Vector(numbers[0], numbers[1]), Vector(numbers[14], numbers[15])]
 }
 
+// A head as it's seen from a shoulder, with the space between their edges.
+data Bearing { is_own: Bool, offset: Vector, gap: F64 }
+
+fn drawn_bearings(tab: BrowserTab) -> List<Bearing> {
+  heads = tab.count(css(".head"))
+  shoulders = List.filled_by(heads, seat => drawn_shoulders(tab, seat))
+  var bearings = List<Bearing>()
+  for seat in 0..heads {
+    (head, radius) = drawn_head(tab, seat)
+    for owner, pair in shoulders {
+      for shoulder in pair {
+        offset = head - shoulder
+        bearings.push(Bearing {
+          is_own: owner == seat,
+          offset,
+          gap: offset.length() - radius - 20.0,
+        })
+      }
+    }
+  }
+
+  bearings
+}
+
+// No head is in a shoulder, or on the far side of one from where it was last drawn.
+fn expect_clear_picture(tab: BrowserTab, edit last: List<Bearing>) {
+  now = drawn_bearings(tab)
+  for i, bearing in now {
+    expect bearing.gap > -0.05 and bearing.offset.dot(last[i].offset) > 0.0
+  }
+
+  last = now
+}
+
 test "as they're drawn, heads reach their neighbors' shoulders and never overlap any" {
   set_time_limit(120s)
   tab = board()
   expect attribute(tab, 0, "torso", "stroke-width").to_float() == 40.0
   tab.click("Rock it for me")
 
-  var narrowest = F64.infinity()
-  for _ in 0..30 {
-    wait(1s)
-    shoulders = List.filled_by(7, seat => drawn_shoulders(tab, seat))
-    for seat in 0..7 {
-      (head, radius) = drawn_head(tab, seat)
-      for owner, pair in shoulders {
-        gap = min((head - pair[0]).length(), (head - pair[1]).length()) - radius - 20.0
-        expect gap > -0.05
-        if owner != seat { narrowest = min(narrowest, gap) }
-      }
-    }
+  var picture = drawn_bearings(tab), has_reached = false
+  watch_frames(300, () => {
+    expect_clear_picture(tab, edit picture)
+    if picture.any(bearing => not bearing.is_own and bearing.gap < 5.0) { has_reached = true }
+  })
+
+  expect has_reached
+}
+
+fn board_a_heap(train: Int, window: Int) -> BrowserTab {
+  tab = board("/?train={train}", width: window)
+  tab.click("Rock it for me")
+  expect becomes_true(90s, () => tab.count(css(".dream")) == 1)
+  tab.click("Rock it for me")
+  tab
+}
+
+test "no head is drawn in a shoulder while a poke unravels a heap" {
+  set_time_limit(120s)
+  (train, window, seat) = each((9, 390, 0), (49, 1000, 2), (1844, 1280, 5))
+  tab = board_a_heap(train, window)
+  var picture = drawn_bearings(tab)
+  tab.set_frame_rate(60)
+  tab.click(css(".ticket:nth-child({seat + 1}) button"))
+  for _ in 0..180 {
+    wait(16ms)
+    expect_clear_picture(tab, edit picture)
   }
 
-  expect narrowest < 5.0
+  expect tab.count(css(".snore")) == 0
+}
+
+test "no head is drawn in a shoulder while rough rocking wakes a heap" {
+  set_time_limit(120s)
+  (train, window) = each((30, 390), (52, 1000), (1843, 1280))
+  tab = board_a_heap(train, window)
+  var picture = drawn_bearings(tab)
+  tab.set_frame_rate(60)
+  for turn in 0..12 {
+    key = if turn % 2 == 0 { "left" } else { "right" }
+    tab.key_down(key)
+    for _ in 0..15 {
+      wait(16ms)
+      expect_clear_picture(tab, edit picture)
+    }
+
+    tab.key_up(key)
+  }
+
+  expect tab.texts(css(".gauge .current")) == ["rough"]
+  expect tab.texts(css(".stage")).all(stage => stage == "Awake")
+}
+
+test "heads and shoulders are drawn as large as the X-ray's discs" {
+  tab = board()
+  tab.click("X-ray")
+  expect tab.count(css(".head > circle[r='30']")) == 7
+  expect tab.count(css(".torso[stroke-width='40']")) == 7
+    and tab.count(css(".shoulder[r='20']")) == 14
+  for seat in 0..7 {
+    (head, radius) = drawn_head(tab, seat)
+    skull = tab.attribute(css(".skull[cx='{head.x}']"), "r") else panic("it has no radius")
+    expect ((skull.to_float() else 0.0) - radius).abs() < 0.01
+  }
 }
 
 test "the X-ray shows each spine, with muscles as thick as they're strong" {

@@ -101,6 +101,10 @@ pub fn Skeleton.elbow(self, side: Side) -> Vector {
 }
 
 pub fn Skeleton.outline(self) -> Outline {
+  claim is_disc_at(result.head, @head(), @head_radius)
+  claim is_disc_at(result.left_shoulder, @left_shoulder, shoulder_radius)
+  claim is_disc_at(result.right_shoulder, @right_shoulder, shoulder_radius)
+
   Outline {
     head: disc(@head(), @head_radius),
     left_shoulder: disc(@left_shoulder, shoulder_radius),
@@ -112,8 +116,7 @@ fn disc(center: Vector, radius: F64) -> Disc {
   require center.x.abs() <= 9000.0 and center.y.abs() <= 9000.0 and 16.0 <= radius <= 39.0
 
   claim never panics
-  claim is_rounded(result.x, center.x) and is_rounded(result.y, center.y)
-  claim is_rounded(result.radius, radius)
+  claim is_disc_at(result, center, radius)
 
   Disc { x: hundredths(center.x), y: hundredths(center.y), radius: hundredths(radius) }
 }
@@ -125,6 +128,12 @@ fn hundredths(length: F64) -> Int {
   claim is_rounded(result, length)
 
   (length * F64(per_unit)).round().to_int() else panic("a body has left the carriage")
+}
+
+spec fn is_disc_at(rounded: Disc, center: Vector, radius: F64) -> Bool {
+  is_rounded(rounded.x, center.x)
+    and is_rounded(rounded.y, center.y)
+    and is_rounded(rounded.radius, radius)
 }
 
 spec fn is_rounded(count: Int, length: F64) -> Bool {
