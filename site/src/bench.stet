@@ -1,4 +1,8 @@
 // The whole simulation: a carriage, the minds on its bench and their bodies.
+import ./bench_claims {
+  all_mind_their_manners, all_reactions_suit, are_all_awake, is_no_deeper, leaves_shoulders_alone,
+  nobody_drops_off,
+}
 import ./body_language { intent_of }
 import ./commuters { Commuter, Seats }
 import ./passenger { Passenger, Senses, rests_as_felt }
@@ -7,8 +11,8 @@ import ./physics/carriage { Carriage }
 import ./physics/crowd { Crowd }
 import ./physics/skeleton { Build, Side }
 import ./rules/clearance { nothing_passes_through }
-import ./rules/manners { Reaction, Weight, is_well_mannered }
-import ./rules/sleep { Stage, deepest, fastest_pace }
+import ./rules/manners { Reaction, Weight }
+import ./rules/sleep { deepest, fastest_pace }
 import ./rules/ticks
 
 pub const seat_width = 132.0
@@ -91,7 +95,7 @@ pub fn Bench.advance(edit self, frame: ticks.Frame, pull: F64?) {
 
   // Each tick is played, and in the picture that results, every reaction suits the figures on show.
   claim Bench.tick.calls.size == frame
-  claim if frame > 0 { @is_fair() } else { identical(self, old self) }
+  claim if frame > 0 { all_reactions_suit(@passengers) } else { identical(self, old self) }
 
   // No rocking breaks up a heap, unless the gauge shows it as rough.
   spec was_heap = old @is_one_heap() and old @carriage.motion() != :rough
@@ -111,59 +115,12 @@ pub fn Bench.advance(edit self, frame: ticks.Frame, pull: F64?) {
       }
     }
 
-    invariant if played > 0 { @is_fair() } else { identical(self, old self) }
+    invariant if played > 0 { all_reactions_suit(@passengers) } else { identical(self, old self) }
     invariant every seat in 0..@passengers.size {
       @passengers[seat].sleep.depth <= old @passengers[seat].sleep.depth + played * fastest_pace
     }
 
     @tick(pull)
-  }
-}
-
-// Anyone who's past nodding was at least as deep before.
-spec fn nobody_drops_off(before: [Passenger], after: [Passenger]) -> Bool {
-  after.size == before.size and every seat, person in after {
-    Int(person.stage()) <= max(Int(before[seat].stage()), Int(Stage.nodding))
-  }
-}
-
-spec fn are_all_awake(people: [Passenger]) -> Bool {
-  every person in people { person.stage() == :awake }
-}
-
-spec fn Bench.is_fair(self) -> Bool {
-  every seat, host in @passengers {
-    every side: Side {
-      host.shoulder(side).suits(weight_on(@passengers, seat, side), host.patience())
-    }
-  }
-}
-
-// What the tickets say is on a shoulder: the weight of a neighbor who's resting on that seat.
-spec fn weight_on(people: [Passenger], seat: Int, side: Side) -> Weight? {
-  beside = if side == :left { seat - 1 } else { seat + 1 }
-  if beside < 0 or beside >= people.size { return none }
-  guest = people[beside]
-  if guest.is_resting() and guest.side != side { guest.resting_weight() } else { none }
-}
-
-spec fn all_mind_their_manners(before: [Passenger], after: [Passenger]) -> Bool {
-  after.size == before.size and every seat, host in after {
-    every side: Side {
-      is_well_mannered(
-        before[seat].shoulder(side),
-        host.shoulder(side),
-        weight_on(after, seat, side),
-        host.patience(),
-      )
-    }
-  }
-}
-
-spec fn leaves_shoulders_alone(before: [Passenger], after: [Passenger]) -> Bool {
-  after.size == before.size and every seat, person in after {
-    person.shoulder(:left) == before[seat].shoulder(:left)
-      and person.shoulder(:right) == before[seat].shoulder(:right)
   }
 }
 
@@ -220,11 +177,6 @@ fn Bench.spread_ripples(edit self) {
   }
 
   @ripples.retain(ripple => ripple.ticks_left > 0)
-}
-
-spec fn is_no_deeper(now: [Passenger], before: [Passenger]) -> Bool {
-  now.size == before.size
-    and every seat in 0..now.size { now[seat].sleep.depth <= before[seat].sleep.depth }
 }
 
 // Everyone senses before anyone acts, so the order of the seats makes no difference.

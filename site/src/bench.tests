@@ -1,4 +1,5 @@
 import math { tau }
+import ./rules/sleep { Stage }
 
 // `arrows` holds each key for a second and a half, and `brisk` is nearly rough.
 pub type Hand = absent | gentle | arrows | brisk | rough
