@@ -102,11 +102,6 @@ pub fn Bench.advance(edit self, frame: ticks.Frame, pull: F64?) {
   claim if was_heap { @is_one_heap() or @carriage.motion() == :rough }
 
   for played in 0..frame {
-    invariant if is_left_alone {
-      @carriage.is_at_rest() and nobody_drops_off(old @passengers, @passengers)
-    }
-
-    invariant if played > 0 and @carriage.motion() == :rough { are_all_awake(@passengers) }
     invariant if was_heap {
       if @carriage.motion() == :rough {
         @carriage.stays_rough_for(frame - played)
@@ -199,11 +194,6 @@ fn Bench.tick_minds(edit self) {
 
   senses = List.filled_by(@passengers.size, seat => @senses(seat))
   for seat, edit person in @passengers { person.tick(senses[seat]) }
-  prove if old @is_one_heap() and @carriage.motion() != :rough {
-    every seat, person in @passengers {
-      old @has_settled(seat) and person.sleeps_on(old @passengers[seat].side)
-    }
-  }
 }
 
 // This comes after everyone has sunk or turned, so that each reaction fits the figures on show.

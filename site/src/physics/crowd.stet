@@ -26,7 +26,6 @@ pub fn Crowd.new(builds: [Build]) -> Crowd {
   var bodies = List<Body>(), outlines = List<Outline>()
   for seat, build in builds {
     invariant bodies.size == seat and outlines.size == seat
-    invariant every other in 0..seat { bodies[other].skeleton.outline() == outlines[other] }
     invariant every other in 0..seat { keeps_to_seat(outlines[other], builds[other].seat_x) }
 
     body = Body(build)

@@ -141,6 +141,7 @@ pub proof fn upright_people_fit(a: Outline, b: Outline) {
 
   claim is_clear(a.head, b)
 
+  // Each shoulder is either well below the head, or well to one side of it.
   apart_along_an_axis(a.head, b.left_shoulder)
   apart_along_an_axis(a.head, b.right_shoulder)
 }
@@ -150,6 +151,7 @@ proof fn apart_along_an_axis(a: Disc, b: Disc) {
 
   claim are_apart(a, b)
 
+  // One of the two squares is large enough alone, and the other takes nothing away.
   squares_grow(a.radius + b.radius, a.x - b.x)
   squares_grow(a.radius + b.radius, a.y - b.y)
 }

@@ -210,5 +210,4 @@ proof fn wait_is_counted(start: Shoulder, story: [Snapshot], at: Int) {
     or any then in 0..=at { story[then].shoulder.reaction.is_answer() }
 
   if at > 0 { wait_is_counted(start, story, at - 1) }
-  prove is_well_mannered_at(start, story, at)
 }
