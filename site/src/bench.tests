@@ -139,6 +139,20 @@ test "all through a ride, each reaction fits the figures, and no head is kept wa
   expect reactions.has(:accepting) and reactions.has(:shrugging)
 }
 
+test "until there's a heap, a head that's been off a shoulder for 0.6 seconds isn't resting on it" {
+  var bench = on_train(each(1842..1846), 7)
+  var ticks_off = [0; 7], longest = 0
+  watch_ride(edit bench, 40, :brisk, now => {
+    for seat, person in now.passengers {
+      is_off = person.is_resting() and not now.crowd.is_head_touching(seat, person.side)
+      ticks_off[seat] = if is_off and not now.is_one_heap() { ticks_off[seat] + 1 } else { 0 }
+      longest = max(longest, ticks_off[seat])
+    }
+  })
+
+  expect 60 < longest < 72
+}
+
 test "a nodding head droops slowly and jerks upright" {
   var bench =
     Bench(commuters.on_train(1, 3).map(person => Commuter { ..person, boards_as: :nodding }))
