@@ -192,7 +192,8 @@ fn Bench.tick_minds(edit self) {
     @passengers[seat].sleep.depth <= old @passengers[seat].sleep.depth + fastest_pace
   }
 
-  senses = List.filled_by(@passengers.size, seat => @senses(seat))
+  is_in_heap = @is_one_heap()
+  senses = List.filled_by(@passengers.size, seat => @senses(seat, is_in_heap))
   for seat, edit person in @passengers { person.tick(senses[seat]) }
 }
 
@@ -216,14 +217,14 @@ fn Bench.intents(self) -> List<Intent> {
   })
 }
 
-fn Bench.senses(self, seat: Int) -> Senses {
+fn Bench.senses(self, seat: Int, is_in_heap: Bool) -> Senses {
   Senses {
     motion: @carriage.motion(),
     sway: @carriage.sway(),
     only_side: Side.all.first_where(side => @passengers.get(seat - side.step) is none),
     inward: inward(seat, @passengers.size),
     is_head_touching: @crowd.is_head_touching(seat, @passengers[seat].side),
-    is_in_heap: @is_one_heap(),
+    is_in_heap,
     welcome: @welcome(seat),
     host_breath_phase: @host(seat)?.breath_phase else 0.0,
   }
