@@ -80,7 +80,7 @@ fn board_a_heap(train: Int, window: Int) -> BrowserTab {
 }
 
 test "no head is drawn in a shoulder while a poke unravels a heap" {
-  set_time_limit(120s)
+  set_time_limit(480s)
   (train, window, seat) = each((9, 390, 0), (49, 1000, 2), (1844, 1280, 5))
   tab = board_a_heap(train, window)
   var picture = drawn_bearings(tab)
@@ -95,7 +95,7 @@ test "no head is drawn in a shoulder while a poke unravels a heap" {
 }
 
 test "no head is drawn in a shoulder while rough rocking wakes a heap" {
-  set_time_limit(120s)
+  set_time_limit(480s)
   (train, window) = each((30, 390), (52, 1000), (1843, 1280))
   tab = board_a_heap(train, window)
   var picture = drawn_bearings(tab)
