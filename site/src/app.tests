@@ -66,6 +66,17 @@ test "no head that's too heavy rests for more than two and a half seconds, thoug
   expect 23 <= longest <= 25
 }
 
+test "Val is too heavy to lean back on Charlie, and so only props Charlie up" {
+  tab = board("/?train=1883", width: 800)
+  wait(5s)
+  expect tab.texts(css(".weight"))[0] == "3.1 kg" and tab.texts(css(".patience"))[1] == "2.8 kg"
+  watch_frames(100, () => {
+    activities = tab.texts(css(".activity"))
+    expect activities[0] is "Propping up Charlie" | "Jerking upright"
+    expect activities[1] == "Resting on Val"
+  })
+}
+
 fn stages_shown(tab: BrowserTab) -> List<Int> {
   tab.texts(css(".stage")).map(label => stage_order.find(label) else panic("that's not a stage"))
 }
