@@ -1,7 +1,7 @@
 // The whole simulation: a carriage, the minds on its bench and their bodies.
 import ./bench_claims {
-  all_mind_their_manners, all_reactions_suit, are_all_awake, is_no_deeper, leaves_shoulders_alone,
-  nobody_drops_off,
+  all_mind_their_manners, all_reactions_suit, all_who_lean_back_are_welcome, are_all_awake,
+  is_no_deeper, leaves_shoulders_alone, nobody_drops_off,
 }
 import ./body_language { intent_of }
 import ./commuters { Commuter, Seats }
@@ -96,6 +96,7 @@ pub fn Bench.advance(edit self, frame: ticks.Frame, pull: F64?) {
   // Each tick is played, and in the picture that results, every reaction suits the figures on show.
   claim Bench.tick.calls.size == frame
   claim if frame > 0 { all_reactions_suit(@passengers) } else { identical(self, old self) }
+  claim if frame > 0 { all_who_lean_back_are_welcome(@passengers) }
 
   // No rocking breaks up a heap, unless the gauge shows it as rough.
   spec was_heap = old @is_one_heap() and old @carriage.motion() != :rough
@@ -111,6 +112,7 @@ pub fn Bench.advance(edit self, frame: ticks.Frame, pull: F64?) {
     }
 
     invariant if played > 0 { all_reactions_suit(@passengers) } else { identical(self, old self) }
+    invariant if played > 0 { all_who_lean_back_are_welcome(@passengers) }
     invariant every seat in 0..@passengers.size {
       @passengers[seat].sleep.depth <= old @passengers[seat].sleep.depth + played * fastest_pace
     }
@@ -127,6 +129,7 @@ fn Bench.tick(edit self, pull: F64?) {
   claim if @carriage.motion() == :rough { are_all_awake(@passengers) }
   claim if old @is_one_heap() and @carriage.motion() != :rough { @is_one_heap() }
   claim all_mind_their_manners(old @passengers, @passengers)
+  claim all_who_lean_back_are_welcome(@passengers)
   claim every seat, was in old @passengers {
     is_touching = old @crowd.is_head_touching(seat, was.side)
     rests_as_felt(was, @passengers[seat], is_touching, old @welcome(seat))
@@ -204,6 +207,7 @@ fn Bench.judge_loads(edit self) {
   }
 
   claim all_mind_their_manners(old @passengers, @passengers)
+  claim all_who_lean_back_are_welcome(@passengers)
   claim every seat, person in @passengers { person.has_only_reacted(old @passengers[seat]) }
 
   loads = List.filled_by(@passengers.size, seat => (@load(seat, :left), @load(seat, :right)))

@@ -36,6 +36,20 @@ spec fn weight_on(people: [Passenger], seat: Int, side: Side) -> Weight? {
   if guest.is_resting() and guest.side != side { guest.resting_weight() } else { none }
 }
 
+// Leaning back is the other way to put a head on someone. Nobody does it who's too heavy for that
+// neighbor, or who's keeping to their seat after a shrug.
+pub spec fn all_who_lean_back_are_welcome(people: [Passenger]) -> Bool {
+  every seat, person in people {
+    if person.is_leaning_back() {
+      not person.is_sheepish() and is_bearable_for(person, people, seat + person.side.step)
+    }
+  }
+}
+
+spec fn is_bearable_for(guest: Passenger, people: [Passenger], seat: Int) -> Bool {
+  0 <= seat < people.size and guest.resting_weight() <= people[seat].patience()
+}
+
 pub spec fn all_mind_their_manners(before: [Passenger], after: [Passenger]) -> Bool {
   after.size == before.size and every seat, host in after {
     every side: Side {
