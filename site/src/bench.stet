@@ -211,7 +211,10 @@ fn Bench.judge_loads(edit self) {
   claim every seat, person in @passengers { person.has_only_reacted(old @passengers[seat]) }
 
   loads = List.filled_by(@passengers.size, seat => (@load(seat, :left), @load(seat, :right)))
-  for seat, edit person in @passengers { person.judge(loads[seat].0, loads[seat].1) }
+  host_patience = List.filled_by(@passengers.size, seat => @host(seat)?.patience() else 0)
+  for seat, edit person in @passengers {
+    person.judge(loads[seat].0, loads[seat].1, host_patience[seat])
+  }
 }
 
 fn Bench.intents(self) -> List<Intent> {

@@ -50,6 +50,8 @@ pub type Passenger {
   pub readonly nod: F64 = 0.0,
   pub readonly breath_phase: F64,
   contact_ticks_left: Int = 0,
+  // The patience of the neighbor that they lean toward.
+  host_patience: Int = 0,
   last_fright: Fright = :nod,
   startle_ticks_left: Int = 0,
   sheepish_ticks_left: Int = 0,
@@ -91,8 +93,12 @@ pub fn Passenger.reaction(self, side: Side) -> Reaction { @shoulder(side).reacti
 // Whether their head is on the neighbor that they lean toward.
 pub fn Passenger.is_resting(self) -> Bool { @is_slack() and @contact_ticks_left > 0 }
 
+// Someone whose own head wouldn't be welcome only props their neighbor up.
 pub fn Passenger.is_leaning_back(self) -> Bool {
-  @reaction(@side) == :accepting and @stage() != :awake
+  @reaction(@side) == :accepting
+    and @stage() != :awake
+    and not @is_sheepish()
+    and @resting_weight() <= @host_patience
 }
 
 // The side on which there's a head that they've noticed and haven't accepted.
@@ -149,13 +155,14 @@ pub spec fn rests_as_felt(
 }
 
 // Each load is the weight of the head on that shoulder, if there is one.
-pub fn Passenger.judge(edit self, left_load: Weight?, right_load: Weight?) {
+pub fn Passenger.judge(edit self, left_load: Weight?, right_load: Weight?, host_patience: Int) {
   claim is_well_mannered(old @left_shoulder, @left_shoulder, left_load, @patience())
   claim is_well_mannered(old @right_shoulder, @right_shoulder, right_load, @patience())
   claim @has_only_reacted(old self)
 
   @left_shoulder.react(left_load, @patience())
   @right_shoulder.react(right_load, @patience())
+  @host_patience = host_patience
 }
 
 pub spec fn Passenger.has_only_reacted(self, before: Passenger) -> Bool {
@@ -163,6 +170,7 @@ pub spec fn Passenger.has_only_reacted(self, before: Passenger) -> Bool {
     ..before,
     left_shoulder: @left_shoulder,
     right_shoulder: @right_shoulder,
+    host_patience: @host_patience,
   })
 }
 
@@ -217,7 +225,7 @@ fn Passenger.preferred_side(self, senses: Senses) -> Side {
     return if is_tipped_over { inward } else { @side }
   }
 
-  if @is_resting() or @is_leaning_back() { return @side }
+  if @is_resting() or @reaction(@side) == :accepting { return @side }
   if @reaction(@side.opposite()) == :accepting { return @side.opposite() }
   if is_tipped_over and not @is_slack() { @side.opposite() } else { @side }
 }
