@@ -1,13 +1,14 @@
 import math { tau }
 import ./rules/sleep { Stage }
 
-// `arrows` holds each key for a second and a half, and `brisk` is nearly rough.
-pub type Hand = absent | gentle | arrows | brisk | rough
+// `faint` is nearly still, `arrows` holds each key for 1.5 seconds, and `brisk` is nearly rough.
+pub type Hand = absent | faint | gentle | arrows | brisk | rough
 
 fn Hand.pull(self, tick: Int) -> F64? {
   seconds = F64(tick) * ticks.seconds
   match self {
     :absent => none
+    :faint => 25.0 * (tau * seconds / 2.5).sin()
     :gentle => 60.0 * (tau * seconds / 2.5).sin()
     :arrows => if tick / 180 % 2 == 0 { -70.0 } else { 70.0 }
     :brisk => if tick / 84 % 2 == 0 { -70.0 } else { 70.0 }
@@ -137,6 +138,39 @@ test "all through a ride, each reaction fits the figures, and no head is kept wa
   })
 
   expect reactions.has(:accepting) and reactions.has(:shrugging)
+}
+
+// This goes by where the bodies are, and not by who counts as resting.
+fn lies_unnoticed(bench: Bench, seat: Int, side: Side) -> Bool {
+  host = bench.passengers.get(seat + side.step) else return false
+  own = bench.crowd.bodies[seat].skeleton
+  shoulder = bench.crowd.bodies[seat + side.step].skeleton.shoulder(side.opposite())
+  gap = (own.head() - shoulder).length() - own.head_radius - skeleton.shoulder_radius
+  gap < 5.0
+    and bench.passengers[seat].resting_weight() > host.patience()
+    and host.reaction(side.opposite()) == :at_ease
+}
+
+// No bearer ignores a head that's too heavy for as long as two and a half seconds.
+fn expect_heavy_heads_to_be_noticed(take bench: Bench, seconds: Int, hand: Hand) {
+  var ticks_unnoticed = Map<(Int, Side), Int>()
+  watch_ride(edit bench, seconds, hand, now => {
+    for seat in 0..now.passengers.size {
+      for side in Side.all {
+        edit unnoticed = ticks_unnoticed.get_or_insert((seat, side), 0)
+        unnoticed = if lies_unnoticed(now, seat, side) { unnoticed + 1 } else { 0 }
+        expect unnoticed < 300
+      }
+    }
+  })
+}
+
+test "a sound sleeper who turns to the middle takes their head off the other neighbor" {
+  expect_heavy_heads_to_be_noticed(on_train(1940, 4), 15, :faint)
+}
+
+test "a head that's been shrugged off isn't pushed back by a sleeper on the other side" {
+  expect_heavy_heads_to_be_noticed(on_train(1875, 4), 25, :faint)
 }
 
 test "until there's a heap, a head that's been off a shoulder for 0.6 seconds isn't resting on it" {
