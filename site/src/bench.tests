@@ -173,6 +173,17 @@ test "a head that's been shrugged off isn't pushed back by a sleeper on the othe
   expect_heavy_heads_to_be_noticed(on_train(1875, 4), 25, :faint)
 }
 
+// Faint rocking is the hardest case, since no sway lifts the head.
+test "wherever the dozers sit, no heavy head goes unnoticed" (train: Int, is_dozing: [Bool; 7]) {
+  set_time_limit(120s)
+  var people = commuters.on_train(train, 7)
+  for seat, edit person in people {
+    person.boards_as = if is_dozing[seat] { :dozing } else { :drowsy }
+  }
+
+  expect_heavy_heads_to_be_noticed(Bench(people), 25, :faint)
+}
+
 test "until there's a heap, a head that's been off a shoulder for 0.6 seconds isn't resting on it" {
   var bench = on_train(each(1842..1846), 7)
   var ticks_off = [0; 7], longest = 0
