@@ -27,8 +27,8 @@ const bolt_upright = Intent {
   haste: 16.0,
 }
 
-// This is about the least tone that keeps a spine from toppling.
-const chin_on_chest = Intent { tone: 0.3, posture: Posture { slump: 0.8, droop: 0.95 } }
+// This is enough tone to keep a spine from toppling, even with a sound sleeper lying against it.
+const chin_on_chest = Intent { tone: 0.6, posture: Posture { slump: 0.8, droop: 0.95 } }
 
 fn sleepy_intent(person: Passenger) -> Intent {
   sag = person.nod * person.nod

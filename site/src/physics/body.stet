@@ -86,7 +86,8 @@ pub fn Body.move(edit self, intent: Intent, sway: F64, pushes: [Push]) {
 
 // A body sinks over slowly at first, and straightens up as quickly as its muscles allow.
 fn crept(bend: F64, wanted: F64, tone: F64) -> F64 {
-  if wanted.abs() < bend.abs() { return eased(bend, wanted, 18.0 * tone) }
+  is_straightening = wanted.abs() < bend.abs() or wanted * bend < 0.0
+  if is_straightening { return eased(bend, wanted, 18.0 * tone) }
   furthest = (0.1 + 0.8 * bend.abs()) * ticks.seconds
   bend + (wanted - bend).clamp(-furthest, furthest)
 }
