@@ -184,6 +184,18 @@ test "wherever the dozers sit, no heavy head goes unnoticed" (train: Int, is_doz
   expect_heavy_heads_to_be_noticed(Bench(people), 25, :faint)
 }
 
+test "a head comes to rest only while it's touching a neighbor" {
+  var bench = on_train(1842, 5)
+  var is_in_the_air = [true; 5]
+  watch_ride(edit bench, 40, :brisk, now => {
+    for seat, person in now.passengers {
+      expect not (is_in_the_air[seat] and person.is_resting())
+      is_in_the_air[seat] =
+        not (person.is_resting() or now.crowd.is_head_touching(seat, person.side))
+    }
+  })
+}
+
 test "until there's a heap, a head that's been off a shoulder for 0.6 seconds isn't resting on it" {
   var bench = on_train(each(1842..1846), 7)
   var ticks_off = [0; 7], longest = 0
