@@ -147,11 +147,9 @@ pub spec fn rests_as_felt(
 ) -> Bool {
   if welcome == :shrugging and before.is_resting() { return not after.is_resting() }
   if after.side != before.side or not after.is_slack() { return not after.is_resting() }
-  if is_touching {
-    after.is_resting()
-  } else {
-    after.contact_ticks_left <= max(before.contact_ticks_left, 0)
-  }
+  if is_touching { return after.is_resting() }
+  if not before.is_resting() { return not after.is_resting() }
+  after.contact_ticks_left <= before.contact_ticks_left
 }
 
 // Each load is the weight of the head on that shoulder, if there is one.
