@@ -177,6 +177,8 @@ fn Passenger.feel_contact(edit self, senses: Senses) {
   is_settled = senses.is_in_heap and senses.welcome == :accepting
   if senses.is_head_touching {
     @contact_ticks_left = contact_memory
+  } else if not @is_resting() {
+    @contact_ticks_left = 0
   } else if not is_settled {
     @contact_ticks_left = max(@contact_ticks_left - 1, 0)
   }
