@@ -40,6 +40,17 @@ pub fn ann_and_ben(bens_temper: Int, bens_stage: Stage) -> Bench {
   ])
 }
 
+// Ann and Cy both doze onto Ben. One head is far too heavy for him, and the other only a little.
+pub fn ben_between_two(heavier: Side) -> Bench {
+  people = commuters.on_train(1, 3)
+  (anns_head, cys_head) = if heavier == :left { (5800, 4200) } else { (4200, 5800) }
+  Bench([
+    Commuter { ..people[0], name: "Ann", head_weight: anns_head, boards_as: :dozing },
+    Commuter { ..people[1], name: "Ben", temper: 3000, boards_as: :awake },
+    Commuter { ..people[2], name: "Cy", head_weight: cys_head, boards_as: :dozing },
+  ])
+}
+
 fn bens_reactions(edit bench: Bench) -> List<Reaction> {
   var seen = List<Reaction>()
   watch_ride(edit bench, 12, :absent, now => {
@@ -98,6 +109,17 @@ test "edging moves the hips away from a head, and a shrug lifts the shoulder tha
   })
 
   expect furthest > 10.0 and highest > 20.0
+}
+
+test "a shrug is no smaller for a head on the other shoulder" {
+  side = each(Side.all)
+  var bench = ben_between_two(side), highest = 0.0
+  watch_ride(edit bench, 6, :absent, now => {
+    posture = now.crowd.bodies[1].posture
+    highest = max(highest, if side == :left { posture.left_shrug } else { posture.right_shrug })
+  })
+
+  expect highest > 0.95
 }
 
 // The weight that a neighbor rests on someone with, if they do.

@@ -1,4 +1,4 @@
-import ./bench { ann_and_ben, ride, watch_ride }
+import ./bench { ann_and_ben, ben_between_two, ride, watch_ride }
 
 // All that's said about one seat over some seconds, without repeats.
 fn story(take start: Bench, seat: Int) -> List<Text> {
@@ -16,6 +16,11 @@ test "a refused head is told from both sides" {
     == ["Sinking toward Ben", "Resting on Ben", "Shrugged off", "Keeping to their seat"]
   expect story(ann_and_ben(3900, :awake), 1)[1..4]
     == ["Stiffening under Ann", "Edging away from Ann", "Shrugging off Ann"]
+}
+
+test "a shrug is told whichever shoulder it's on, though the other has a head on it too" {
+  told = story(ben_between_two(each(Side.all)), 1)
+  expect told.has("Shrugging off Ann") and told.has("Shrugging off Cy")
 }
 
 test "an accepted head is propped up by someone awake, and leaned back on by someone sleepy" {
