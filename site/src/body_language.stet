@@ -8,6 +8,13 @@ const snuggle = 12.0
 
 // `host_slide` is how far along the bench that neighbor has already crept.
 pub fn intent_of(person: Passenger, host_slide: F64) -> Intent {
+  // A shrug is full and sudden, whatever the other shoulder is doing.
+  claim every side: Side {
+    if person.reaction(side) == :shrugging and person.stage() != :sound_asleep {
+      throws_off(result, side)
+    }
+  }
+
   var intent = if person.is_startled() { bolt_upright } else { sleepy_intent(person) }
   intent.posture.breath = (1.0 + person.breath_phase.sin()) / 2.0
 
@@ -19,6 +26,11 @@ pub fn intent_of(person: Passenger, host_slide: F64) -> Intent {
   }
 
   intent
+}
+
+spec fn throws_off(intent: Intent, side: Side) -> Bool {
+  lift = if side == :left { intent.posture.left_shrug } else { intent.posture.right_shrug }
+  lift == 1.0 and intent.tone == 1.0 and intent.haste >= 16.0
 }
 
 const bolt_upright = Intent {

@@ -103,6 +103,18 @@ pub fn Passenger.is_leaning_back(self) -> Bool {
 
 // The side on which there's a head that they've noticed and haven't accepted.
 pub fn Passenger.bothered_side(self) -> Side? {
+  // A milder reaction on the other shoulder never hides a shrug, or edging away.
+  spec shown = if result is some(side) { @reaction(side) } else { Reaction.at_ease }
+  claim if @stage() != :sound_asleep {
+    every side: Side {
+      match @reaction(side) {
+        :shrugging => shown == :shrugging
+        :edging_away => shown is :edging_away | :shrugging
+        else => true
+      }
+    }
+  }
+
   if @stage() == :sound_asleep { return none }
   Side.all.first_where(side => @reaction(side) is :stiffening | :edging_away | :shrugging)
 }
