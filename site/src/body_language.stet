@@ -20,7 +20,7 @@ pub fn intent_of(person: Passenger, host_slide: F64) -> Intent {
 
   // A sound sleeper doesn't notice a head at all.
   if person.stage() != :sound_asleep {
-    for side in Side.all { show_reaction(edit intent, person, side) }
+    show_reactions(edit intent, person)
   } else if person.is_slack() {
     intent.posture.slide = (max(host_slide * person.side.sign, 0.0) + snuggle) * person.side.sign
   }
@@ -61,10 +61,15 @@ fn sleepy_intent(person: Passenger) -> Intent {
   }
 }
 
-fn show_reaction(edit intent: Intent, person: Passenger, side: Side) {
+// Each shoulder shrugs for itself, but the spine can answer only one head.
+fn show_reactions(edit intent: Intent, person: Passenger) {
+  if person.reaction(:left) == :shrugging { intent.posture.left_shrug = 1.0 }
+  if person.reaction(:right) == :shrugging { intent.posture.right_shrug = 1.0 }
+
+  side = person.bothered_side() else person.side
   match person.reaction(side) {
     :at_ease => return
-    :accepting => if person.is_leaning_back() and person.side == side {
+    :accepting => if person.is_leaning_back() {
       intent.lean = 0.25 * side.sign
       intent.tilt = 1.2 * side.sign
     }
@@ -76,7 +81,6 @@ fn show_reaction(edit intent: Intent, person: Passenger, side: Side) {
     :shrugging => {
       recoil(edit intent, side, -0.25)
       intent.haste = 16.0
-      if side == :left { intent.posture.left_shrug = 1.0 } else { intent.posture.right_shrug = 1.0 }
     }
   }
 }

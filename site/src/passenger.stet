@@ -101,7 +101,7 @@ pub fn Passenger.is_leaning_back(self) -> Bool {
     and @resting_weight() <= @host_patience
 }
 
-// The side on which there's a head that they've noticed and haven't accepted.
+// The side of the head that they object to most, if they object to either.
 pub fn Passenger.bothered_side(self) -> Side? {
   // A milder reaction on the other shoulder never hides a shrug, or edging away.
   spec shown = if result is some(side) { @reaction(side) } else { Reaction.at_ease }
@@ -116,7 +116,20 @@ pub fn Passenger.bothered_side(self) -> Side? {
   }
 
   if @stage() == :sound_asleep { return none }
-  Side.all.first_where(side => @reaction(side) is :stiffening | :edging_away | :shrugging)
+  worse: Side = if annoyance(@reaction(:right)) > annoyance(@reaction(:left)) {
+    :right
+  } else {
+    :left
+  }
+
+  if annoyance(@reaction(worse)) > 0 { worse } else { none }
+}
+
+table annoyance(reaction: Reaction) -> Int {
+  :at_ease or :accepting => 0
+  :stiffening            => 1
+  :edging_away           => 2
+  :shrugging             => 3
 }
 
 fn Passenger.is_tense(self) -> Bool { @bothered_side() is not none }
