@@ -65,6 +65,14 @@ test "the gauge shows automatic rocking as gentle, and hammering the keys as rou
   expect tab.texts(css(".gauge .current")) == ["rough"]
 }
 
+test "automatic rocking doesn't wake a dozer on a device that draws two frames a second" {
+  tab = board("/?train=1883", width: 800)
+  tab.set_frame_rate(2)
+  tab.click("Rock it for me")
+  wait(20s)
+  expect tab.texts(css(".stage"))[1] == "Dozing"
+}
+
 test "a click on a passenger pokes them, and nobody else" {
   tab = board()
   tab.click(css("[data-seat='3'] .head"))
