@@ -73,6 +73,29 @@ test "automatic rocking doesn't wake a dozer on a device that draws two frames a
   expect tab.texts(css(".stage"))[1] == "Dozing"
 }
 
+// A swing takes 2.5 of the ride's seconds, and a frame plays a tenth of one at most.
+test "automatic rocking is gentle, and keeps the ride's time, at any frame rate" {
+  set_time_limit(120s)
+  rate = each(1, 2, 3, 5, 8, 10, 24, 60)
+  tab = board(width: 800)
+  tab.set_frame_rate(rate)
+  tab.click("Rock it for me")
+
+  var path = List<F64>()
+  for _ in 0..100 {
+    wait(1s / min(rate, 10))
+    path.push(carriage_x(tab))
+  }
+
+  expect tab.texts(css(".gauge .current")) == ["gentle"]
+  var crossings = 0
+  for at in 25..100 {
+    if (path[at - 1] < 0.0) != (path[at] < 0.0) { crossings += 1 }
+  }
+
+  expect crossings == 6
+}
+
 test "a click on a passenger pokes them, and nobody else" {
   tab = board()
   tab.click(css("[data-seat='3'] .head"))
