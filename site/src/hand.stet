@@ -1,6 +1,7 @@
 // What the person is doing to the carriage. Distances are in the drawing's units.
 import math { tau }
 import ./physics/skeleton { Side }
+import ./rules/ticks
 
 const key_pull = 70.0
 const lulling_pull = 70.0
@@ -20,11 +21,12 @@ pub var is_lulling = false
 
 pub live is_dragging = @grip is not none
 
-// Where they'd like the carriage to be at this time. The pointer and the keys take over from the
-// automatic rocking for as long as they're held.
-pub fn pull(seconds: F64) -> F64? {
+// Where they'd like the carriage to be at this tick of the ride. The pointer and the keys take over
+// from the automatic rocking for as long as they're held.
+pub fn pull(tick: Int) -> F64? {
   if @grip is some(held) { return held.carriage_offset + held.x - held.from_x }
   if @held_arrows.last() is some(side) { return key_pull * side.sign }
+  seconds = F64(tick) * ticks.seconds
   if @is_lulling { lulling_pull * (tau * seconds / lulling_period).sin() } else { none }
 }
 

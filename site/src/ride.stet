@@ -28,7 +28,7 @@ pub fn poke(seat: Int) { @current.poke(seat) }
 
 task play {
   var last_frame = await Window.next_frame()
-  var ticks_due = 0.0
+  var ticks_due = 0.0, ticks_played = 0
   loop {
     now = await Window.next_frame()
 
@@ -38,7 +38,8 @@ task play {
     last_frame = now
     frame = ticks_due.round().to_int_clamped(0, ticks.most_per_frame)
     ticks_due -= F64(frame)
-    @current.advance(frame, hand.pull(now / 1000.0))
+    ticks_played += frame
+    @current.advance(frame, hand.pull(ticks_played))
     for _ in 0..frame {
       @darkness = eased(@darkness, @current.drowsiness().powi(3), 0.8)
     }
