@@ -116,6 +116,23 @@ test "a drag that starts on a passenger isn't a poke, even if it ends where it b
   expect tab.count(css(".startled")) == 1
 }
 
+test "on a phone, a tap that slips by five pixels is still a poke" {
+  tab = board(width: 360)
+  tab.finger_down(css("[data-seat='3'] .head"), 15.0, 15.0)
+  tab.finger_move(css("[data-seat='3'] .head"), 20.0, 15.0)
+  tab.finger_up()
+  expect tab.count(css("[data-seat='3'] .startled")) == 1
+}
+
+test "a press that's dragged straight down and off a passenger isn't a poke" {
+  tab = board()
+  tab.point_at(css("[data-seat='3'] .head"), 30.0, 30.0)
+  tab.pointer_down()
+  tab.point_at(css("[data-seat='3'] .head"), 30.0, 330.0)
+  tab.pointer_up()
+  expect tab.count(css(".startled")) == 0
+}
+
 test "a second finger neither takes the carriage nor drops it" {
   tab = board()
   tab.finger_down(css(".scene"), 400.0, 40.0)
