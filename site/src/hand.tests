@@ -133,6 +133,19 @@ test "a press that's dragged straight down and off a passenger isn't a poke" {
   expect tab.count(css(".startled")) == 0
 }
 
+test "a press is a poke if it stays within ten pixels, in any direction and any window" {
+  set_time_limit(120s)
+  tab = board(width: each(360, 1280))
+  (across, down) = each((1.0, 0.0), (0.0, 1.0), (-0.6, -0.8))
+  pixels = each(8.0, 12.0)
+  head = css("[data-seat='3'] .head")
+  tab.point_at(head, 15.0, 15.0)
+  tab.pointer_down()
+  tab.point_at(head, 15.0 + pixels * across, 15.0 + pixels * down)
+  tab.pointer_up()
+  expect tab.is_visible("Poked!") == (pixels < 10.0)
+}
+
 test "a second finger neither takes the carriage nor drops it" {
   tab = board()
   tab.finger_down(css(".scene"), 400.0, 40.0)
