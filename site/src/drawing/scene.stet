@@ -1,6 +1,7 @@
 // The whole picture, and the pointer's part in it.
-import ../hand
+import ../hand { Pointer }
 import ../physics/carriage { reach }
+import ../physics/vector { Vector }
 import ../ride
 import ./bubbles { Dream, Murmurs }
 import ./coach { Coach, Straps }
@@ -17,9 +18,9 @@ live night = svg.number(ride.darkness)
 live width = 2.0 * (coach.half_width(@seats) + reach * F64(@seats) / 7.0)
 
 // The picture is scaled to fit its element, and is centered there.
-fn pointer_x(event: PointerEvent) -> F64 {
+fn pointer_of(event: PointerEvent) -> Pointer {
   scale = max(@width / max(event.width, 1.0), height / max(event.height, 1.0))
-  (event.x - event.width / 2.0) * scale
+  Pointer { id: event.id, x: (event.x - event.width / 2.0) * scale, on_screen: Vector(event.client_x, event.client_y) }
 }
 
 // A passenger hears a press first, and leaves their seat here for when it bubbles up to the
@@ -29,7 +30,7 @@ var pressed_seat: Int? = none
 fn press(event: PointerEvent) {
   seat = @pressed_seat.take()
   if event.button == 0 {
-    hand.grab(event.id, pointer_x(event), ride.current.carriage.offset(), seat)
+    hand.grab(pointer_of(event), ride.current.carriage.offset(), seat)
   }
 }
 
@@ -42,7 +43,7 @@ pub view Scene(shows_x_ray: Bool) {
     role="img"
     aria-label="A train carriage with a bench of commuters"
     on.pointerdown={press(event)}
-    on.pointermove={hand.drag(event.id, pointer_x(event))}
+    on.pointermove={hand.drag(pointer_of(event))}
     on.pointerup={if hand.release(event.id) is some(seat) { ride.poke(seat) }}
     on.pointercancel={_ = hand.release(event.id)}
   >
