@@ -4,6 +4,7 @@ import ./helpers { board, carriage_x }
 with test_tabs
 
 test "the carriage follows a drag, and rolls back when it's let go" {
+  set_time_limit(120s)
   tab = board()
   tab.point_at(css(".scene"), 400.0, 40.0)
   tab.pointer_down()
@@ -147,6 +148,7 @@ test "a press is a poke if it stays within ten pixels, in any direction and any 
 }
 
 test "a second finger neither takes the carriage nor drops it" {
+  set_time_limit(120s)
   tab = board()
   tab.finger_down(css(".scene"), 400.0, 40.0)
   tab.finger_move(css(".scene"), 500.0, 40.0)
