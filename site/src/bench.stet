@@ -1,7 +1,7 @@
 // The whole simulation: a carriage, the minds on its bench and their bodies.
 import ./bench_claims {
   all_mind_their_manners, all_reactions_suit, all_who_lean_back_are_welcome, are_all_awake,
-  is_no_deeper, leaves_shoulders_alone, nobody_drops_off,
+  is_no_deeper, leaves_shoulders_alone, nobody_drops_off, shrugs_dislodge_heads,
 }
 import ./body_language { intent_of }
 import ./commuters { Commuter, Seats }
@@ -130,6 +130,7 @@ fn Bench.tick(edit self, pull: F64?) {
   claim if old @is_one_heap() and @carriage.motion() != :rough { @is_one_heap() }
   claim all_mind_their_manners(old @passengers, @passengers)
   claim all_who_lean_back_are_welcome(@passengers)
+  claim shrugs_dislodge_heads(old @passengers, @passengers)
   claim every seat, was in old @passengers {
     is_touching = old @crowd.is_head_touching(seat, was.side)
     rests_as_felt(was, @passengers[seat], is_touching, old @welcome(seat))

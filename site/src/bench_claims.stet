@@ -36,6 +36,15 @@ spec fn weight_on(people: [Passenger], seat: Int, side: Side) -> Weight? {
   if guest.is_resting() and guest.side != side { guest.resting_weight() } else { none }
 }
 
+pub spec fn shrugs_dislodge_heads(before: [Passenger], after: [Passenger]) -> Bool {
+  after.size == before.size and every seat, guest in before {
+    host = seat + guest.side.step
+    is_shrugged =
+      0 <= host < before.size and before[host].reaction(guest.side.opposite()) == :shrugging
+    if guest.is_resting() and is_shrugged { not after[seat].is_resting() } else { true }
+  }
+}
+
 // Leaning back is the other way to put a head on someone. Nobody does it who's too heavy for that
 // neighbor, or who's keeping to their seat after a shrug.
 pub spec fn all_who_lean_back_are_welcome(people: [Passenger]) -> Bool {

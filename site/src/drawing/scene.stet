@@ -20,7 +20,11 @@ live width = 2.0 * (coach.half_width(@seats) + reach * F64(@seats) / 7.0)
 // The picture is scaled to fit its element, and is centered there.
 fn pointer_of(event: PointerEvent) -> Pointer {
   scale = max(@width / max(event.width, 1.0), height / max(event.height, 1.0))
-  Pointer { id: event.id, x: (event.x - event.width / 2.0) * scale, on_screen: Vector(event.client_x, event.client_y) }
+  Pointer {
+    id: event.id,
+    x: (event.x - event.width / 2.0) * scale,
+    on_screen: Vector(event.client_x, event.client_y),
+  }
 }
 
 // A passenger hears a press first, and leaves their seat here for when it bubbles up to the

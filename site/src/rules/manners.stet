@@ -154,7 +154,22 @@ pub spec fn is_well_mannered(
     else => true
   }
 
-  after.suits(load, patience) and is_in_order and keeps_time(before, after, load)
+  after.suits(load, patience)
+    and is_in_order
+    and gives_warning(before, after, load, patience)
+    and keeps_time(before, after, load)
+}
+
+// A new head is stiffened under. One that's only a little too heavy is edged away from before it's
+// shrugged off, unless it has already waited for two seconds.
+spec fn gives_warning(before: Shoulder, after: Shoulder, load: Weight?, patience: Int) -> Bool {
+  weight = load else return true
+  if before.reaction == :at_ease and before.ticks_free == memory_ticks {
+    return after.reaction == :stiffening
+  }
+
+  is_abrupt = after.reaction == :shrugging and before.reaction is not :edging_away | :shrugging
+  not is_abrupt or weight > patience + polite_excess or before.ticks_waited >= 2 * ticks.per_second
 }
 
 // A wait ends only with an answer, or once the head has been away for long enough to be forgotten.
