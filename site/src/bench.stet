@@ -130,6 +130,7 @@ fn Bench.tick(edit self, pull: F64?) {
   claim if old @is_one_heap() and @carriage.motion() != :rough { @is_one_heap() }
   claim all_mind_their_manners(old @passengers, @passengers)
   claim all_who_lean_back_are_welcome(@passengers)
+  claim @has_passed_on(old @ripples)
   claim shrugs_dislodge_heads(old @passengers, @passengers)
   claim every seat, was in old @passengers {
     is_touching = old @crowd.is_head_touching(seat, was.side)
@@ -150,20 +151,73 @@ pub fn Bench.poke(edit self, seat: Int) {
   claim identical(@crowd, old @crowd) and identical(@carriage, old @carriage)
   claim is_no_deeper(@passengers, old @passengers)
   claim leaves_shoulders_alone(old @passengers, @passengers)
-
-  for side in Side.all {
-    var reached = seat
-    while @is_joined(reached, side) {
-      reached += side.step
-      @ripples.push(Ripple { seat: reached, ticks_left: (reached - seat).abs() * ripple_ticks })
+  claim if old @is_one_heap() {
+    every other in 0..@passengers.size {
+      other == seat or @is_due_to_wake(other, (other - seat).abs() * ripple_ticks)
     }
   }
 
+  @start_ripples(seat, :left)
+  @start_ripples(seat, :right)
   @passengers[seat].startle(:poke)
+}
+
+fn Bench.start_ripples(edit self, seat: Int, side: Side) {
+  require 0 <= seat < @passengers.size
+
+  claim identical(self, Bench { ..old self, ripples: @ripples })
+  claim every ripple in old @ripples { @is_due_to_wake(ripple.seat, ripple.ticks_left) }
+  spec is_unbroken = every other in 1..old @passengers.size { old @is_joined(other, :left) }
+  claim if is_unbroken {
+    every other in 0..@passengers.size {
+      if (other - seat) * side.step > 0 {
+        @is_due_to_wake(other, (other - seat).abs() * ripple_ticks)
+      }
+    }
+  }
+
+  var reached = seat
+  while @is_joined(reached, side) {
+    invariant 0 <= reached < @passengers.size and (reached - seat) * side.step >= 0
+    invariant every ripple in old @ripples { @is_due_to_wake(ripple.seat, ripple.ticks_left) }
+    invariant every other in min(seat, reached)..=max(seat, reached) {
+      other == seat or @is_due_to_wake(other, (other - seat).abs() * ripple_ticks)
+    }
+
+    reached += side.step
+    @ripples.push(Ripple { seat: reached, ticks_left: (reached - seat).abs() * ripple_ticks })
+  }
+}
+
+spec fn Bench.is_due_to_wake(self, seat: Int, ticks_left: Int) -> Bool {
+  any ripple in @ripples { ripple.seat == seat and ripple.ticks_left == ticks_left }
+}
+
+// Each start that was on its way has come a tick closer, or has arrived and woken someone.
+spec fn Bench.has_passed_on(self, ripples: [Ripple]) -> Bool {
+  every ripple in ripples {
+    if ripple.ticks_left == 1 {
+      0 <= ripple.seat < @passengers.size
+        and not @passengers[ripple.seat].stage().is_at_least(:dozing)
+    } else {
+      ripple.ticks_left < 1 or @is_due_to_wake(ripple.seat, ripple.ticks_left - 1)
+    }
+  }
 }
 
 fn Bench.spread_ripples(edit self) {
   claim if old @ripples.is_empty() { identical(self, old self) }
+  claim every ripple in old @ripples {
+    if ripple.ticks_left > 1 { @is_due_to_wake(ripple.seat, ripple.ticks_left - 1) }
+  }
+
+  claim every ripple in old @ripples {
+    if ripple.ticks_left == 1 {
+      0 <= ripple.seat < @passengers.size
+        and not @passengers[ripple.seat].stage().is_at_least(:nodding)
+    }
+  }
+
   claim is_no_deeper(@passengers, old @passengers)
   claim leaves_shoulders_alone(old @passengers, @passengers)
   claim every seat, person in @passengers {
