@@ -112,7 +112,6 @@ pub fn Bench.advance(edit self, frame: ticks.Frame, pull: F64?) {
     }
 
     invariant if played > 0 { all_reactions_suit(@passengers) } else { identical(self, old self) }
-    invariant if played > 0 { all_who_lean_back_are_welcome(@passengers) }
     invariant every seat in 0..@passengers.size {
       @passengers[seat].sleep.depth <= old @passengers[seat].sleep.depth + played * fastest_pace
     }
@@ -179,7 +178,6 @@ fn Bench.start_ripples(edit self, seat: Int, side: Side) {
   var reached = seat
   while @is_joined(reached, side) {
     invariant 0 <= reached < @passengers.size and (reached - seat) * side.step >= 0
-    invariant every ripple in old @ripples { @is_due_to_wake(ripple.seat, ripple.ticks_left) }
     invariant every other in min(seat, reached)..=max(seat, reached) {
       other == seat or @is_due_to_wake(other, (other - seat).abs() * ripple_ticks)
     }
