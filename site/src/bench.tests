@@ -354,6 +354,15 @@ test "a bench of impatient people still ends in a heap" {
   expect bench.is_one_heap()
 }
 
+test "two sleepers who are pressed hard together still join the heap" {
+  var bench = on_train(2758, 7)
+  for tick in 0..100 * ticks.per_second {
+    bench.advance(1, if tick / 90 % 2 == 0 { -70.0 } else { 70.0 })
+  }
+
+  expect bench.is_one_heap()
+}
+
 test "a poke anywhere unravels a heap, outward from whoever was poked" {
   var bench = heap(each(0..3), 7)
   poked = each(0..7)
