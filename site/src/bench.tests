@@ -363,6 +363,20 @@ test "two sleepers who are pressed hard together still join the heap" {
   expect bench.is_one_heap()
 }
 
+// Everyone breathes, so a skeleton that stays exactly as it was has had its move refused.
+test "no rocking freezes anyone for a tenth of a second" (train: Int, seats: Seats, hand: Hand) {
+  set_time_limit(120s)
+  var bench = on_train(train, seats)
+  var last = bench.crowd.bodies.map(body => body.skeleton), ticks_frozen = List.filled(seats, 0)
+  watch_ride(edit bench, 50, hand, now => {
+    for seat, body in now.crowd.bodies {
+      ticks_frozen[seat] = if body.skeleton == last[seat] { ticks_frozen[seat] + 1 } else { 0 }
+      last[seat] = body.skeleton
+      expect ticks_frozen[seat] < 12
+    }
+  })
+}
+
 test "a poke anywhere unravels a heap, outward from whoever was poked" {
   var bench = heap(each(0..3), 7)
   poked = each(0..7)
