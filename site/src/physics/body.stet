@@ -92,10 +92,12 @@ fn crept(bend: F64, wanted: F64, tone: F64) -> F64 {
   bend + (wanted - bend).clamp(-furthest, furthest)
 }
 
-// Stays put, because the move that would have led to `attempt` was blocked. Some of its speed is
-// kept, so that the forces on the body can still turn it round.
+// Stays put, because the move that would have led to `attempt` was blocked. The muscles go on
+// changing, and some of the speed is kept, so that the forces on the body can still turn it round.
 pub fn Body.hold_back(edit self, attempt: Body) {
   @tone = attempt.tone
+  @lean = attempt.lean
+  @tilt = attempt.tilt
   for joint in 0..bones { @speeds[joint] = attempt.speeds[joint] / 2.0 }
 }
 

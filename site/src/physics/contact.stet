@@ -7,6 +7,9 @@ import ./vector { Vector }
 const cushion = 5.0
 const cushion_stiffness = 1100.0
 
+// Past this depth it's four times as stiff, or sleepers would wedge against the hard limit.
+const soft_depth = 3.0
+
 // The pushes on each body, by seat. Only heads meet things, since one shoulder can tuck behind
 // another.
 pub fn pushes_among(skeletons: [Skeleton]) -> List<List<Push>> {
@@ -60,7 +63,8 @@ fn add_pair(edit pushes: List<List<Push>>, seat: Int, other_seat: Int, contact: 
   squeeze = contact.squeeze()
   if squeeze <= 0.0 { return }
 
-  force = (contact.at - contact.other_at).with_length(squeeze * cushion_stiffness)
+  strength = (squeeze + 3.0 * max(squeeze - soft_depth, 0.0)) * cushion_stiffness
+  force = (contact.at - contact.other_at).with_length(strength)
   pushes[seat].push(Push { bone: contact.bone, at: contact.at, force })
   pushes[other_seat].push(Push { bone: contact.other_bone, at: contact.other_at, force: -force })
 }
