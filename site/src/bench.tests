@@ -321,7 +321,7 @@ fn expect_heap_to_hold(take bench: Bench, before: Hand, after: Hand) {
     // It's a heap of bodies, and not only of minds.
     for seat, person in bench.passengers {
       if bench.crowd.is_head_touching(seat, person.side) { last_touched[seat] = now }
-      expect now - last_touched[seat] < 2 * ticks.per_second
+      expect now - last_touched[seat] < ticks.per_second
     }
   }
 }
@@ -333,9 +333,10 @@ test "a heap holds from its first moment, whether the rocking goes on or stops" 
   expect_heap_to_hold(bench, hand, each(hand, Hand.absent))
 }
 
-// Of 6,300 rides that were searched, this one lifts a head in the heap for longest.
+// Each of these lifted a head for longest in a search of thousands of rides.
 test "a heap holds while a sway keeps one head off its shoulder" {
-  expect_heap_to_hold(on_train(133, 5), :arrows, :arrows)
+  (train, seats) = each((133, 5), (5786, 4))
+  expect_heap_to_hold(on_train(train, seats), :arrows, :arrows)
 }
 
 test "sleepers who lie in separate clumps aren't a heap" {
