@@ -8,32 +8,43 @@ It's a web page of HTML and SVG, written in Stet. Stet's pages are experimental,
     stet test
     stet prove
 
+## Open questions
+
+The spec doesn't settle these.
+
+- **Should a lifted head break the heap?** It doesn't, so the heap can be announced while a head is in the air. In 12,000 simulated rides the longest lift was 0.8 seconds. Otherwise the announcement would flicker with each hard sway.
+- **Should every touch between two heads be judged?** Only a head that rests or leans back is weighed. So someone who's sitting up can stay cheek to cheek with a neighbor who hasn't the patience for them, for seven seconds in the worst ride that was found. Otherwise people would be shrugged off for being leaned on.
+- **Should hair, hats, ears and sleeves be solid?** They aren't, so they can be drawn over a neighbor. Otherwise big hair would hold a head well off the shoulder.
+
 ## How to play
 
 - **Rock** by dragging the carriage to and fro, by holding ← and → in turn, or with *Rock it for me*. Left alone, nobody sinks past nodding. Rough rocking wakes everyone.
-- **Poke** someone by tapping them, or with the button on their ticket. The start spreads to everyone in their heap.
-- **The tickets** show the weight that each person leans with, and the weight that they have patience for. Both grow with sleep. A neighbor stiffens under a head, and then accepts it, leaning back if they're sleepy and their own head is free, or else shrugs it off. If it's only a little too heavy, they try edging away first. A head that lifts off and is back within two seconds isn't stiffened under again, and its wait doesn't start over.
+- **Poke** someone by tapping them, or with the button on their ticket. A press that strays more than ten pixels is a drag. The start spreads to everyone in their heap.
+- **The tickets** show the weight that each person leans with, and the weight that they have patience for. Both grow with sleep. A neighbor stiffens under a head, and then accepts it or shrugs it off. If it's only a little too heavy, they try edging away first. Someone sleepy leans back on a head that they've accepted, if their own head is free and within that neighbor's patience. A head that lifts off and is back within two seconds isn't stiffened under again, and its wait doesn't start over.
 - **The heap** is announced once everyone has lain sound asleep on a neighbor for two seconds, with nobody leaning away from the middle. From then on a sway may lift a head, but doesn't cost it its place.
-- ***X-ray*** shows the spines and muscles. Taut muscles are thick and red, and slack ones thin and blue.
+- ***X-ray*** shows the spines and muscles. Taut muscles are thick and red, and slack ones thin and blue. Whatever the stage, they tighten at a start, under an unwelcome head, and while someone keeps to their seat after a shrug.
 - ***Next train*** brings new passengers. The train's number is their seed, and is kept in the address. A bench has four, five or seven seats, by the window's width when the train arrives.
 
 ## The rules
 
-The ride moves in ticks, 120 to a second, and a frame plays up to 12 of them. The proofs cover the functions that the page calls to board, to play a frame and to poke. They stop there: that the page passes on the time and the input, and draws and says what they work out, is only tested. Below ten frames a second, the ride's seconds are longer than the clock's.
+The ride moves in ticks, 120 to a second, and a frame plays up to 12 of them. The proofs cover the functions that the page calls to board, to play a frame and to poke. They stop there: that the page passes on the time and the input, and draws and says what they work out, is only tested. Below ten frames a second, the ride's seconds are longer than the clock's, and *Rock it for me* slows down with them.
 
 **Each passenger is in exactly one stage of sleep, and sinks only one stage at a time.** The stage is worked out from a single number, and waking may skip stages.
 
 - *Proved:* No frame takes anyone more than one stage deeper. A poke wakes its target and takes nobody deeper. Each stage's muscle tone is lower than the last's.
 - *Proved:* Nobody sinks past nodding while the ride is still, and a carriage that has never been pulled stays still. Someone who boards dozing may stay so. While the ride is rough, everyone is awake.
-- *Only tested:* Which movements count as gentle or rough, that a carriage becomes still after it's let go, and that a lower tone lets a spine sag further.
+- *Only tested:* Which movements count as gentle or rough, that gentle rocking sinks anyone at all, that a carriage becomes still after it's let go, and that a lower tone lets a spine sag further.
 
 **A neighbor accepts or shrugs off a head by its weight and their own patience.**
 
 - *Proved:* After every tick, each resting head is getting some reaction. It's accepted only if it's within its bearer's patience, and they edge away or start a shrug only if it's beyond. They catch up with a poke at the next tick.
 - *Proved:* A head is accepted or shrugged off within two and a half seconds of landing, even if it bounces or the figures change. If it's in the air just then, it's answered as it lands. Only two seconds away make it a new head.
+- *Proved:* A new head is stiffened under. One that's up to 1.2 kg too heavy is edged away from before it's shrugged off, unless it has already waited two seconds.
+- *Proved:* After every tick, nobody is leaning back on a neighbor who hasn't the patience for them, or while keeping to their seat after a shrug.
+- *Proved:* A milder reaction on the other shoulder is never picked for show in place of a shrug, and doesn't weaken what the shrug asks of the muscles.
 - *Proved:* A slack head that's found touching the neighbor that it leans toward counts as resting, no head comes to rest without that, and a shrug ends the rest.
 - *Proved:* Weight and patience both grow with each stage, and a heavier head leans with no less. The weight is the share that the neck no longer holds up, rounded down to 100 g, which for a dozer is at least three quarters of the head. A sound sleeper has patience for any head.
-- *Only tested:* Finding which heads are touching, that outside the heap a head stops resting within 0.6 seconds of lifting off, that edging away comes before a shrug, and the movement that throws a head off.
+- *Only tested:* Finding which heads are touching, that outside the heap a head stops resting within 0.6 seconds of lifting off, that no head that's too heavy lies on a shoulder unnoticed for two and a half seconds, and the movement that throws a head off.
 
 **Heads never pass through shoulders.** Heads and shoulders are the discs that the X-ray shows, measured to a hundredth of the drawing's unit. Hair, hats, ears and sleeves aren't solid.
 
@@ -41,11 +52,13 @@ The ride moves in ticks, 120 to a second, and a frame plays up to 12 of them. Th
 - *Proved:* Every body is where that check allowed. After each tick no head overlaps any shoulder, its own included, none has gone to the far side of one, even if both moved, and no disc has changed size. A short move into free space is never refused.
 - *Proved:* People fit their seats on every train, so making the bench never panics.
 - *Only tested:* That the picture matches the discs. It's read at every frame of one gentle ride, three pokes of a heap and three rough rides.
+- *Only tested:* That the check never freezes anyone for as long as a tenth of a second.
 
 **Gentle rocking ends in one heap, which holds until it's disturbed.**
 
 - *Proved:* In the heap, everyone is sound asleep and joined to each neighbor. From its first tick, only a poke or a rough ride ends it. That's about who counts as resting on whom, and not about where their bodies are.
-- *Only tested:* That a heap forms at all, with smooth rocking or the arrow keys, that no head in it is out of touch for two seconds, that it breathes in step, and that a poke in any seat unravels it.
+- *Proved:* A poke in any seat of the heap sends a start to every other. It takes a third of a second for each seat, and leaves nobody dozing when it reaches them.
+- *Only tested:* That a heap forms at all, with smooth rocking or the arrow keys, that no head in it is out of touch for a second, that it breathes in step, and that everyone sits up after a poke.
 
 Everything else is only tested: the nodding, the pointer and the keys, the words and figures on the page, and that playing a frame never panics.
 
