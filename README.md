@@ -39,12 +39,12 @@ The ride moves in ticks, 120 to a second, and a frame plays up to 12 of them. Th
 
 - *Proved:* After every tick, each resting head is getting some reaction. It's accepted only if it's within its bearer's patience, and they edge away or start a shrug only if it's beyond. They catch up with a poke at the next tick.
 - *Proved:* A head is accepted or shrugged off within two and a half seconds of landing, even if it bounces or the figures change. If it's in the air just then, it's answered as it lands. Only two seconds away make it a new head.
-- *Proved:* A new head is stiffened under. One that's up to 1.2 kg too heavy is edged away from before it's shrugged off, unless it has already waited two seconds.
+- *Proved:* A new head is stiffened under, though a sound sleeper doesn't show it. One that's only a little too heavy is edged away from before it's shrugged off, unless it has already waited two seconds.
 - *Proved:* After every tick, nobody is leaning back on a neighbor who hasn't the patience for them, or while keeping to their seat after a shrug.
-- *Proved:* A milder reaction on the other shoulder is never picked for show in place of a shrug, and doesn't weaken what the shrug asks of the muscles.
+- *Proved:* For anyone who isn't sound asleep, a milder reaction on the other shoulder is never picked for show in place of a shrug, and doesn't weaken what the shrug asks of the muscles.
 - *Proved:* A slack head that's found touching the neighbor that it leans toward counts as resting, no head comes to rest without that, and a shrug ends the rest.
 - *Proved:* Weight and patience both grow with each stage, and a heavier head leans with no less. The weight is the share that the neck no longer holds up, rounded down to 100 g, which for a dozer is at least three quarters of the head. A sound sleeper has patience for any head.
-- *Only tested:* Finding which heads are touching, that outside the heap a head stops resting within 0.6 seconds of lifting off, that no head that's too heavy lies on a shoulder unnoticed for two and a half seconds, and the movement that throws a head off.
+- *Only tested:* Finding which heads are touching, that "a little" is up to 1.2 kg, that anyone leans back at all, that outside the heap a head stops resting within 0.6 seconds of lifting off, that no head that's too heavy lies on a shoulder unnoticed for two and a half seconds, and the movement that throws a head off.
 
 **Heads never pass through shoulders.** Heads and shoulders are the discs that the X-ray shows, measured to a hundredth of the drawing's unit. Hair, hats, ears and sleeves aren't solid.
 
@@ -57,8 +57,8 @@ The ride moves in ticks, 120 to a second, and a frame plays up to 12 of them. Th
 **Gentle rocking ends in one heap, which holds until it's disturbed.**
 
 - *Proved:* In the heap, everyone is sound asleep and joined to each neighbor. From its first tick, only a poke or a rough ride ends it. That's about who counts as resting on whom, and not about where their bodies are.
-- *Proved:* A poke in any seat of the heap sends a start to every other. It takes a third of a second for each seat, and leaves nobody dozing when it reaches them.
-- *Only tested:* That a heap forms at all, with smooth rocking or the arrow keys, that no head in it is out of touch for a second, that it breathes in step, and that everyone sits up after a poke.
+- *Proved:* A poke in any seat of the heap sends a start to every other, the nearest first. Whoever it reaches is then no deeper than nodding.
+- *Only tested:* That a heap forms at all, with smooth rocking or the arrow keys, that no head in it is out of touch for a second, that it breathes in step, and that a poke's start takes a third of a second a seat and sits everyone up.
 
 Everything else is only tested: the nodding, the pointer and the keys, the words and figures on the page, and that playing a frame never panics.
 
