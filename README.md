@@ -8,14 +8,6 @@ It's a web page of HTML and SVG, written in Stet. Stet's pages are experimental,
     stet test
     stet prove
 
-## Open questions
-
-The spec doesn't settle these.
-
-- **Should a lifted head break the heap?** It doesn't, so the heap can be announced while a head is in the air. In 12,000 simulated rides the longest lift was 0.8 seconds. Otherwise the announcement would flicker with each hard sway.
-- **Should every touch between two heads be judged?** Only a head that rests or leans back is weighed. So someone who's sitting up can stay cheek to cheek with a neighbor who hasn't the patience for them, for seven seconds in the worst ride that was found. Otherwise people would be shrugged off for being leaned on.
-- **Should hair, hats, ears and sleeves be solid?** They aren't, so they can be drawn over a neighbor. Otherwise big hair would hold a head well off the shoulder.
-
 ## How to play
 
 - **Rock** by dragging the carriage to and fro, by holding ← and → in turn, or with *Rock it for me*. Left alone, nobody sinks past nodding. Rough rocking wakes everyone.
@@ -24,6 +16,17 @@ The spec doesn't settle these.
 - **The heap** is announced once everyone has lain sound asleep on a neighbor for two seconds, with nobody leaning away from the middle. From then on a sway may lift a head, but doesn't cost it its place.
 - ***X-ray*** shows the spines and muscles. Taut muscles are thick and red, and slack ones thin and blue. Whatever the stage, they tighten at a start, under an unwelcome head, and while someone keeps to their seat after a shrug.
 - ***Next train*** brings new passengers. The train's number is their seed, and is kept in the address. A bench has four, five or seven seats, by the window's width when the train arrives.
+
+## The journey
+
+*Start a journey* boards the same train afresh, with the same number of seats, even in mid-journey. The aim is to make people sleep through their stops. *Next train* goes back to the ride that has no stations.
+
+- **The route** is Yawnley, Napford, Dozewell, Snorbury and the terminus, Land of Nod. Each leg takes 25 seconds of the ride's time. The train's number seeds the stops and the newcomers. Those who start are bound for the first four stations, at least one for each.
+- **Braking.** The warning comes at 20 seconds, and the brakes at 22. The stop is soft if, all through the last second, the ride isn't rough and the carriage is at least 40 units left of the middle. Hold ←, or drag the carriage's pointer onto the mark. A soft stop rouses nobody, and a hard one rouses everyone who's deeper than nodding to nodding. The brakes move bodies and straps, but the gauge and sinking go by the rocking alone.
+- **Getting off.** The doors open for four seconds. Someone is due at their own stop and at each station after it. If they're no deeper than nodding at any moment of those seconds, they get off. Otherwise their ticket says "Missed" and their own stop. From the moment that they start to stand, their seat is empty, and they can't be poked or leaned on.
+- **The gap.** Whoever was resting on them is roused to nodding at once, and topples into the gap for a second and a half. If they're due too, they get off when they've caught themselves, or when the four seconds end. A bench with an empty seat is no heap.
+- **Getting on.** Then a newcomer walks to each empty seat, awake, and bound for a later station. Their name is new to the journey, and their coat differs from those on the bench and those leaving it. Anyone slumped in the way is roused to nodding and sits up. The train leaves full, between 4 and 12 seconds after halting.
+- **The end.** Nobody gets off or on at the terminus. The card counts those who missed their stop, once each, out of everyone whose stop was one of the first four.
 
 ## The rules
 
@@ -35,7 +38,7 @@ The ride moves in ticks, 120 to a second, and a frame plays up to 12 of them. Th
 - *Proved:* Nobody sinks past nodding while the ride is still, and a carriage that has never been pulled stays still. Someone who boards dozing may stay so. While the ride is rough, everyone is awake.
 - *Only tested:* Which movements count as gentle or rough, that gentle rocking sinks anyone at all, that a carriage becomes still after it's let go, and that a lower tone lets a spine sag further.
 
-**A neighbor accepts or shrugs off a head by its weight and their own patience.**
+**A neighbor accepts or shrugs off a head by its weight and their own patience.** Only a head that rests or leans back is weighed, so nobody is shrugged off for being leaned on. Someone who's sitting up can stay cheek to cheek with a neighbor who hasn't the patience for them.
 
 - *Proved:* After every tick, each resting head is getting some reaction. It's accepted only if it's within its bearer's patience, and they edge away or start a shrug only if it's beyond. They catch up with a poke at the next tick.
 - *Proved:* A head is accepted or shrugged off within two and a half seconds of landing, even if it bounces or the figures change. If it's in the air just then, it's answered as it lands. Only two seconds away make it a new head.
@@ -46,7 +49,7 @@ The ride moves in ticks, 120 to a second, and a frame plays up to 12 of them. Th
 - *Proved:* Weight and patience both grow with each stage, and a heavier head leans with no less. The weight is the share that the neck no longer holds up, rounded down to 100 g, which for a dozer is at least three quarters of the head. A sound sleeper has patience for any head.
 - *Only tested:* Finding which heads are touching, that "a little" is up to 1.2 kg, that anyone leans back at all, that outside the heap a head stops resting within 0.6 seconds of lifting off, that no head that's too heavy lies on a shoulder unnoticed for two and a half seconds, and the movement that throws a head off.
 
-**Heads never pass through shoulders.** Heads and shoulders are the discs that the X-ray shows, measured to a hundredth of the drawing's unit. Hair, hats, ears and sleeves aren't solid.
+**Heads never pass through shoulders.** Heads and shoulders are the discs that the X-ray shows, measured to a hundredth of the drawing's unit. Hair, hats, ears and sleeves aren't solid, and can be drawn over a neighbor. People are solid while they stand up and sit down. Those who walk in the aisle pass in front of the bench.
 
 - *Checked on every move:* The physics proposes each move, and a check refuses any that would break the rule.
 - *Proved:* Every body is where that check allowed. After each tick no head overlaps any shoulder, its own included, none has gone to the far side of one, even if both moved, and no disc has changed size. A short move into free space is never refused.
@@ -54,11 +57,13 @@ The ride moves in ticks, 120 to a second, and a frame plays up to 12 of them. Th
 - *Only tested:* That the picture matches the discs. It's read at every frame of one gentle ride, three pokes of a heap and three rough rides.
 - *Only tested:* That the check never freezes anyone for as long as a tenth of a second.
 
-**Gentle rocking ends in one heap, which holds until it's disturbed.**
+**Gentle rocking ends in one heap, which only a poke, a rough ride or a hard stop ends.** A lifted head doesn't break the heap, so it can be announced while a head is in the air.
 
 - *Proved:* In the heap, everyone is sound asleep and joined to each neighbor. From its first tick, only a poke or a rough ride ends it. That's about who counts as resting on whom, and not about where their bodies are.
 - *Proved:* A poke in any seat of the heap sends a start to every other, the nearest first. Whoever it reaches is then no deeper than nodding.
 - *Only tested:* That a heap forms at all, with smooth rocking or the arrow keys, that no head in it is out of touch for a second, that it breathes in step, and that a poke's start takes a third of a second a seat and sits everyone up.
+
+**Nobody gets off early, between stations, or while dozing or deeper. Everyone who has boarded is either aboard, just once, or has got off.**
 
 Everything else is only tested: the nodding, the pointer and the keys, the words and figures on the page, and that playing a frame never panics.
 
