@@ -1,7 +1,8 @@
 // The whole simulation: a carriage, the minds on its bench and their bodies.
 import ./bench_claims {
   all_mind_their_manners, all_reactions_suit, all_who_lean_back_are_welcome, are_all_awake,
-  is_no_deeper, leaves_shoulders_alone, nobody_drops_off, shrugs_dislodge_heads,
+  all_keep_their_seats, depth_of, stage_of, is_no_deeper, leaves_shoulders_alone, nobody_drops_off,
+  shrugs_dislodge_heads,
 }
 import ./body_language { intent_of }
 import ./commuters { Commuter, Seats }
@@ -28,7 +29,8 @@ data Ripple { seat: Int, ticks_left: Int }
 
 pub type Bench {
   pub readonly carriage: Carriage,
-  pub readonly passengers: List<Passenger>,
+  // An empty seat has none.
+  pub readonly passengers: List<Passenger?>,
   pub readonly crowd: Crowd,
   ripples: List<Ripple> = [],
   ticks_settled: Int = 0,
@@ -41,7 +43,7 @@ pub fn Bench.new(people: [Commuter]) -> Bench {
   claim never panics
   claim result.passengers.size == people.size and result.carriage.is_at_rest()
 
-  var passengers = List<Passenger>(), builds = List<Build>()
+  var passengers = List<Passenger?>(), builds = List<Build>()
   for seat, person in people {
     invariant passengers.size == seat and builds.size == seat
     invariant every other in 0..seat { builds[other].seat_x == seat_x(other, people.size) }
@@ -78,11 +80,11 @@ fn build_of(person: Commuter, x: F64) -> Build {
 
 // Plays one frame. `pull` is where a hand is dragging the carriage to, if one is.
 pub fn Bench.advance(edit self, frame: ticks.Frame, pull: F64?) {
-  claim @passengers.size == old @passengers.size
+  claim all_keep_their_seats(old @passengers, @passengers)
 
   // From one picture to the next, nobody sinks by more than one stage.
   claim every seat in 0..@passengers.size {
-    Int(@passengers[seat].stage()) <= Int(old @passengers[seat].stage()) + 1
+    Int(stage_of(@passengers[seat])) <= Int(stage_of(old @passengers[seat])) + 1
   }
 
   // Left alone, nobody sinks past nodding, and while the gauge shows rough, everyone's awake.
@@ -113,7 +115,7 @@ pub fn Bench.advance(edit self, frame: ticks.Frame, pull: F64?) {
 
     invariant if played > 0 { all_reactions_suit(@passengers) } else { identical(self, old self) }
     invariant every seat in 0..@passengers.size {
-      @passengers[seat].sleep.depth <= old @passengers[seat].sleep.depth + played * fastest_pace
+      depth_of(@passengers[seat]) <= depth_of(old @passengers[seat]) + played * fastest_pace
     }
 
     @tick(pull)
@@ -131,10 +133,8 @@ fn Bench.tick(edit self, pull: F64?) {
   claim all_who_lean_back_are_welcome(@passengers)
   claim @has_passed_on(old @ripples)
   claim shrugs_dislodge_heads(old @passengers, @passengers)
-  claim every seat, was in old @passengers {
-    is_touching = old @crowd.is_head_touching(seat, was.side)
-    rests_as_felt(was, @passengers[seat], is_touching, old @welcome(seat))
-  }
+  claim all_keep_their_seats(old @passengers, @passengers)
+  claim every seat in 0..@passengers.size { @rests_as_felt_on(old self, seat) }
 
   @carriage.tick(pull)
   @spread_ripples()
@@ -144,9 +144,15 @@ fn Bench.tick(edit self, pull: F64?) {
   @crowd.tick(@intents(), @carriage.sway())
 }
 
+spec fn Bench.rests_as_felt_on(self, before: Bench, seat: Int) -> Bool {
+  (some(was), some(now)) = (before.passengers[seat], @passengers[seat]) else return true
+  is_touching = before.host(seat) is not none and before.crowd.is_head_touching(seat, was.side)
+  rests_as_felt(was, now, is_touching, before.welcome(seat))
+}
+
 // Wakes someone, and then one by one everybody in the same heap.
 pub fn Bench.poke(edit self, seat: Int) {
-  claim @passengers[seat].stage() == :awake
+  claim stage_of(@passengers[seat]) == :awake
   claim identical(@crowd, old @crowd) and identical(@carriage, old @carriage)
   claim is_no_deeper(@passengers, old @passengers)
   claim leaves_shoulders_alone(old @passengers, @passengers)
@@ -158,7 +164,7 @@ pub fn Bench.poke(edit self, seat: Int) {
 
   @start_ripples(seat, :left)
   @start_ripples(seat, :right)
-  @passengers[seat].startle(:poke)
+  if edit @passengers[seat] is some(person) { person.startle(:poke) }
 }
 
 fn Bench.start_ripples(edit self, seat: Int, side: Side) {
@@ -196,7 +202,7 @@ spec fn Bench.has_passed_on(self, ripples: [Ripple]) -> Bool {
   every ripple in ripples {
     if ripple.ticks_left == 1 {
       0 <= ripple.seat < @passengers.size
-        and not @passengers[ripple.seat].stage().is_at_least(:dozing)
+        and not stage_of(@passengers[ripple.seat]).is_at_least(:dozing)
     } else {
       ripple.ticks_left < 1 or @is_due_to_wake(ripple.seat, ripple.ticks_left - 1)
     }
@@ -212,19 +218,20 @@ fn Bench.spread_ripples(edit self) {
   claim every ripple in old @ripples {
     if ripple.ticks_left == 1 {
       0 <= ripple.seat < @passengers.size
-        and not @passengers[ripple.seat].stage().is_at_least(:nodding)
+        and not stage_of(@passengers[ripple.seat]).is_at_least(:nodding)
     }
   }
 
   claim is_no_deeper(@passengers, old @passengers)
   claim leaves_shoulders_alone(old @passengers, @passengers)
   claim every seat, person in @passengers {
-    identical(person, old @passengers[seat]) or not person.stage().is_at_least(:nodding)
+    identical(person, old @passengers[seat]) or not stage_of(person).is_at_least(:nodding)
   }
 
   for edit ripple in @ripples {
     ripple.ticks_left -= 1
-    if ripple.ticks_left == 0 { @passengers[ripple.seat].startle(:neighbor) }
+    if ripple.ticks_left > 0 { continue }
+    if edit @passengers[ripple.seat] is some(person) { person.startle(:neighbor) }
   }
 
   @ripples.retain(ripple => ripple.ticks_left > 0)
@@ -238,19 +245,19 @@ fn Bench.tick_minds(edit self) {
     every seat in 0..@passengers.size { @has_settled(seat) }
   }
 
-  claim every seat, was in old @passengers {
-    is_touching = old @crowd.is_head_touching(seat, was.side)
-    rests_as_felt(was, @passengers[seat], is_touching, old @welcome(seat))
-  }
+  claim all_keep_their_seats(old @passengers, @passengers)
+  claim every seat in 0..@passengers.size { @rests_as_felt_on(old self, seat) }
 
   claim leaves_shoulders_alone(old @passengers, @passengers)
   claim every seat in 0..@passengers.size {
-    @passengers[seat].sleep.depth <= old @passengers[seat].sleep.depth + fastest_pace
+    depth_of(@passengers[seat]) <= depth_of(old @passengers[seat]) + fastest_pace
   }
 
   is_in_heap = @is_one_heap()
   senses = List.filled_by(@passengers.size, seat => @senses(seat, is_in_heap))
-  for seat, edit person in @passengers { person.tick(senses[seat]) }
+  for seat, edit occupant in @passengers {
+    if edit occupant is some(person) { person.tick(senses[seat]) }
+  }
 }
 
 // This comes after everyone has sunk or turned, so that each reaction fits the figures on show.
@@ -261,20 +268,30 @@ fn Bench.judge_loads(edit self) {
 
   claim all_mind_their_manners(old @passengers, @passengers)
   claim all_who_lean_back_are_welcome(@passengers)
-  claim every seat, person in @passengers { person.has_only_reacted(old @passengers[seat]) }
+  claim all_keep_their_seats(old @passengers, @passengers)
+  claim every seat, person in @passengers {
+    if old @passengers[seat] is some(was) and person is some(now) { now.has_only_reacted(was) }
+  }
 
   loads = List.filled_by(@passengers.size, seat => (@load(seat, :left), @load(seat, :right)))
   host_patience = List.filled_by(@passengers.size, seat => @host(seat)?.patience() else 0)
-  for seat, edit person in @passengers {
-    person.judge(loads[seat].0, loads[seat].1, host_patience[seat])
+  for seat, edit occupant in @passengers {
+    if edit occupant is some(person) {
+      person.judge(loads[seat].0, loads[seat].1, host_patience[seat])
+    }
   }
 }
 
 fn Bench.intents(self) -> List<Intent> {
-  List.filled_by(@passengers.size, seat => {
-    host_body = @crowd.bodies.get(seat + @passengers[seat].side.step)
-    intent_of(@passengers[seat], host_body?.posture.slide else 0.0)
+  List.filled_by(@passengers.size, seat => match @passengers[seat] {
+    some(person) => intent_of(person, @crowd.body(seat + person.side.step)?.posture.slide else 0.0)
+    none => Intent { tone: 1.0 }
   })
+}
+
+// This is none for an empty seat, and beyond the ends of the bench.
+pub fn Bench.passenger(self, seat: Int) -> read Passenger? {
+  if 0 <= seat < @passengers.size and @passengers[seat] is some(person) { person } else { none }
 }
 
 fn Bench.senses(self, seat: Int, is_in_heap: Bool) -> Senses {
@@ -283,7 +300,9 @@ fn Bench.senses(self, seat: Int, is_in_heap: Bool) -> Senses {
     sway: @carriage.sway(),
     only_side: Side.all.first_where(side => @passengers.get(seat - side.step) is none),
     inward: inward(seat, @passengers.size),
-    is_head_touching: @crowd.is_head_touching(seat, @passengers[seat].side),
+    is_head_touching: @passengers[seat] is some(person)
+      and @host(seat) is not none
+      and @crowd.is_head_touching(seat, person.side),
     is_in_heap,
     welcome: @welcome(seat),
     host_breath_phase: @host(seat)?.breath_phase else 0.0,
@@ -298,29 +317,32 @@ fn inward(seat: Int, seats: Int) -> Side? {
 
 // The neighbor that someone leans toward.
 fn Bench.host(self, seat: Int) -> read Passenger? {
-  @passengers.get(seat + @passengers[seat].side.step)
+  guest = try @passenger(seat)
+  @passenger(seat + guest.side.step)
 }
 
 fn Bench.welcome(self, seat: Int) -> Reaction {
+  guest = @passenger(seat) else return :at_ease
   host = @host(seat) else return :at_ease
-  host.reaction(@passengers[seat].side.opposite())
+  host.reaction(guest.side.opposite())
 }
 
 // The weight of the head on one of someone's shoulders.
 fn Bench.load(self, seat: Int, side: Side) -> Weight? {
-  guest = try @passengers.get(seat + side.step)
+  guest = try @passenger(seat + side.step)
   if guest.is_resting() and guest.side == side.opposite() { guest.resting_weight() } else { none }
 }
 
 // Whether either of two neighbors has accepted the other's head.
 pub fn Bench.is_joined(self, seat: Int, side: Side) -> Bool {
-  neighbor = @passengers.get(seat + side.step) else return false
-  @passengers[seat].reaction(side) == :accepting or neighbor.reaction(side.opposite()) == :accepting
+  person = @passenger(seat) else return false
+  neighbor = @passenger(seat + side.step) else return false
+  person.reaction(side) == :accepting or neighbor.reaction(side.opposite()) == :accepting
 }
 
 pub fn Bench.is_one_heap(self) -> Bool {
   claim if result {
-    every person in @passengers { person.stage() == :sound_asleep }
+    every person in @passengers { stage_of(person) == :sound_asleep }
   }
 
   claim if result {
@@ -342,7 +364,7 @@ fn Bench.has_everyone_settled(self) -> Bool {
 
 // Someone who leans away from the middle hasn't settled, since the next sway will roll them over.
 fn Bench.has_settled(self, seat: Int) -> Bool {
-  person = @passengers[seat]
+  person = @passengers[seat] else return false
   person.stage() == :sound_asleep
     and person.is_resting()
     and @welcome(seat) == :accepting
@@ -351,5 +373,5 @@ fn Bench.has_settled(self, seat: Int) -> Bool {
 
 // This is 0 when everyone is wide awake, and 1 when everyone is sound asleep.
 pub fn Bench.drowsiness(self) -> F64 {
-  F64(@passengers.sum(person => person.sleep.depth)) / F64(@passengers.size * deepest)
+  F64(@passengers.sum(person => person?.sleep.depth else 0)) / F64(@passengers.size * deepest)
 }

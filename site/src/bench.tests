@@ -1,4 +1,5 @@
 import math { tau }
+import ./physics/body { Body }
 import ./rules/sleep { Stage }
 
 // `faint` is nearly still, `arrows` holds each key for 1.5 seconds, and `brisk` is nearly rough.
@@ -28,7 +29,15 @@ pub fn ride(edit bench: Bench, seconds: Int, hand: Hand) {
   watch_ride(edit bench, seconds, hand, _ => {})
 }
 
-fn stages(bench: Bench) -> List<Stage> { bench.passengers.map(person => person.stage()) }
+fn Bench.every_body(self) -> List<Body> {
+  @crowd.bodies.map(body => body else panic("a seat is empty"))
+}
+
+fn Bench.everyone(self) -> List<Passenger> {
+  @passengers.map(person => person else panic("a seat is empty"))
+}
+
+fn stages(bench: Bench) -> List<Stage> { bench.everyone().map(person => person.stage()) }
 
 // Ann is dozing, and is about to put 4 kg of her head on Ben.
 pub fn ann_and_ben(bens_temper: Int, bens_stage: Stage) -> Bench {
@@ -54,7 +63,7 @@ pub fn ben_between_two(heavier: Side) -> Bench {
 fn bens_reactions(edit bench: Bench) -> List<Reaction> {
   var seen = List<Reaction>()
   watch_ride(edit bench, 12, :absent, now => {
-    reaction = now.passengers[1].reaction(:left)
+    reaction = now.everyone()[1].reaction(:left)
     if seen.last() != reaction { seen.push(reaction) }
   })
 
@@ -70,21 +79,21 @@ test "any train boards, with nobody touching a neighbor" (train: Int, seats: Sea
 
 test "a dozer takes a second or more to sink onto a shoulder" {
   var bench = ann_and_ben(4000, :awake)
-  watch_ride(edit bench, 1, :absent, now => { expect not now.passengers[0].is_resting() })
+  watch_ride(edit bench, 1, :absent, now => { expect not now.everyone()[0].is_resting() })
   ride(edit bench, 3, :absent)
-  expect bench.passengers[0].is_resting()
+  expect bench.everyone()[0].is_resting()
 }
 
 test "a patient neighbor stiffens, and then lets a head stay" {
   var bench = ann_and_ben(4000, :awake)
   expect bens_reactions(edit bench) == [:at_ease, :stiffening, :accepting]
-  expect bench.passengers[0].stage() == :dozing and not bench.passengers[1].is_leaning_back()
+  expect bench.everyone()[0].stage() == :dozing and not bench.everyone()[1].is_leaning_back()
 }
 
 test "a sleepy neighbor has more patience, and leans back" {
   var bench = ann_and_ben(3200, :nodding)
   expect bens_reactions(edit bench) == [:at_ease, :stiffening, :accepting]
-  expect bench.passengers[1].is_leaning_back() and bench.crowd.bodies[1].skeleton.head_angle < -0.3
+  expect bench.everyone()[1].is_leaning_back() and bench.every_body()[1].skeleton.head_angle < -0.3
 }
 
 test "a neighbor who's just short of patience edges away before shrugging" {
@@ -95,14 +104,14 @@ test "a neighbor who's just short of patience edges away before shrugging" {
 test "a shrug throws a head off, and half wakes its owner" {
   var bench = ann_and_ben(1000, :awake)
   expect bens_reactions(edit bench) == [:at_ease, :stiffening, :shrugging, :at_ease]
-  expect bench.passengers[0].stage() == :nodding and not bench.crowd.is_head_touching(0, :right)
+  expect bench.everyone()[0].stage() == :nodding and not bench.crowd.is_head_touching(0, :right)
 }
 
 test "edging moves the hips away from a head, and a shrug lifts the shoulder that's under it" {
   var bench = ann_and_ben(3900, :awake)
   var furthest = 0.0, highest = 0.0
   watch_ride(edit bench, 6, :absent, now => {
-    ben = now.crowd.bodies[1].skeleton
+    ben = now.every_body()[1].skeleton
     across = (ben.right_shoulder - ben.left_shoulder).turned(-ben.chest_angle)
     furthest = max(furthest, ben.hips().x)
     highest = max(highest, across.y)
@@ -115,7 +124,7 @@ test "a shrug is no smaller for a head on the other shoulder" {
   side = each(Side.all)
   var bench = ben_between_two(side), highest = 0.0
   watch_ride(edit bench, 6, :absent, now => {
-    posture = now.crowd.bodies[1].posture
+    posture = now.every_body()[1].posture
     highest = max(highest, if side == :left { posture.left_shrug } else { posture.right_shrug })
   })
 
@@ -124,7 +133,7 @@ test "a shrug is no smaller for a head on the other shoulder" {
 
 // The weight that a neighbor rests on someone with, if they do.
 fn weight_on(bench: Bench, seat: Int, side: Side) -> Int? {
-  guest = try bench.passengers.get(seat + side.step)
+  guest = try bench.everyone().get(seat + side.step)
   if guest.is_resting() and guest.side != side { guest.resting_weight() } else { none }
 }
 
@@ -135,7 +144,7 @@ test "all through a ride, each reaction fits the figures, and no head is kept wa
   var reactions = Set<Reaction>()
   watch_ride(edit bench, 40, each(Hand.gentle, :arrows, :brisk), now => {
     tick += 1
-    for seat, host in now.passengers {
+    for seat, host in now.everyone() {
       for side in Side.all {
         shoulder = (seat, side)
         reaction = host.reaction(side)
@@ -164,12 +173,12 @@ test "all through a ride, each reaction fits the figures, and no head is kept wa
 
 // This goes by where the bodies are, and not by who counts as resting.
 fn lies_unnoticed(bench: Bench, seat: Int, side: Side) -> Bool {
-  host = bench.passengers.get(seat + side.step) else return false
-  own = bench.crowd.bodies[seat].skeleton
-  shoulder = bench.crowd.bodies[seat + side.step].skeleton.shoulder(side.opposite())
+  host = bench.everyone().get(seat + side.step) else return false
+  own = bench.every_body()[seat].skeleton
+  shoulder = bench.every_body()[seat + side.step].skeleton.shoulder(side.opposite())
   gap = (own.head() - shoulder).length() - own.head_radius - skeleton.shoulder_radius
   gap < 5.0
-    and bench.passengers[seat].resting_weight() > host.patience()
+    and bench.everyone()[seat].resting_weight() > host.patience()
     and host.reaction(side.opposite()) == :at_ease
 }
 
@@ -210,7 +219,7 @@ test "a head comes to rest only while it's touching a neighbor" {
   var bench = on_train(1842, 5)
   var is_in_the_air = [true; 5]
   watch_ride(edit bench, 40, :brisk, now => {
-    for seat, person in now.passengers {
+    for seat, person in now.everyone() {
       expect not (is_in_the_air[seat] and person.is_resting())
       is_in_the_air[seat] =
         not (person.is_resting() or now.crowd.is_head_touching(seat, person.side))
@@ -222,7 +231,7 @@ test "until there's a heap, a head that's been off a shoulder for 0.6 seconds is
   var bench = on_train(each(1842..1846), 7)
   var ticks_off = [0; 7], longest = 0
   watch_ride(edit bench, 40, :brisk, now => {
-    for seat, person in now.passengers {
+    for seat, person in now.everyone() {
       is_off = person.is_resting() and not now.crowd.is_head_touching(seat, person.side)
       ticks_off[seat] = if is_off and not now.is_one_heap() { ticks_off[seat] + 1 } else { 0 }
       longest = max(longest, ticks_off[seat])
@@ -236,7 +245,7 @@ test "a nodding head droops slowly and jerks upright" {
   var bench =
     Bench(commuters.on_train(1, 3).map(person => Commuter { ..person, boards_as: :nodding }))
   var heights = List<F64>()
-  watch_ride(edit bench, 5, :absent, now => heights.push(-now.crowd.bodies[1].skeleton.head().y))
+  watch_ride(edit bench, 5, :absent, now => heights.push(-now.every_body()[1].skeleton.head().y))
 
   // These are the changes over each fifth of a second.
   rises = List.filled_by(heights.size - 24, i => heights[i + 24] - heights[i])
@@ -299,7 +308,7 @@ test "any bench can be rocked into one heap, which holds, and breathes as one" {
   watch_ride(edit bench, 10, :absent, now => { expect now.is_one_heap() })
 
   watch_ride(edit bench, 5, :absent, now => {
-    breaths = now.crowd.bodies.map(body => body.posture.breath).sorted()
+    breaths = now.every_body().map(body => body.posture.breath).sorted()
     expect breaths[breaths.size - 1] - breaths[0] < 0.2
   })
 }
@@ -319,7 +328,7 @@ fn expect_heap_to_hold(take bench: Bench, before: Hand, after: Hand) {
     expect bench.is_one_heap()
 
     // It's a heap of bodies, and not only of minds.
-    for seat, person in bench.passengers {
+    for seat, person in bench.everyone() {
       if bench.crowd.is_head_touching(seat, person.side) { last_touched[seat] = now }
       expect now - last_touched[seat] < ticks.per_second
     }
@@ -368,9 +377,9 @@ test "two sleepers who are pressed hard together still join the heap" {
 test "no rocking freezes anyone for a tenth of a second" (train: Int, seats: Seats, hand: Hand) {
   set_time_limit(120s)
   var bench = on_train(train, seats)
-  var last = bench.crowd.bodies.map(body => body.skeleton), ticks_frozen = List.filled(seats, 0)
+  var last = bench.every_body().map(body => body.skeleton), ticks_frozen = List.filled(seats, 0)
   watch_ride(edit bench, 50, hand, now => {
-    for seat, body in now.crowd.bodies {
+    for seat, body in now.every_body() {
       ticks_frozen[seat] = if body.skeleton == last[seat] { ticks_frozen[seat] + 1 } else { 0 }
       last[seat] = body.skeleton
       expect ticks_frozen[seat] < 12
@@ -391,7 +400,7 @@ test "a poke anywhere unravels a heap, outward from whoever was poked" {
     }
   })
 
-  for seat, body in bench.crowd.bodies {
+  for seat, body in bench.every_body() {
     expect ticks_asleep[seat] == max(40 * (seat - poked).abs() - 1, 0)
     expect stages(bench)[seat] == if seat == poked { Stage.awake } else { Stage.drowsy }
     expect (body.skeleton.hips().x - seat_x(seat, 7)).abs() < 0.1
@@ -428,7 +437,7 @@ test "no mischief tangles the bench for good" (train: u8, mischief: [Mischief; 6
 
   for seat in 0..4 { bench.poke(seat) }
   ride(edit bench, 3, :absent)
-  for seat, body in bench.crowd.bodies {
+  for seat, body in bench.every_body() {
     expect (body.skeleton.head().x - seat_x(seat, 4)).abs() < 10.0
   }
 }
@@ -437,7 +446,7 @@ test "shaking throws even wide-awake passengers about, but not as far as the car
   var bench = on_train(each(0..5), 7)
   var furthest = 0.0
   watch_ride(edit bench, 6, :rough, now => {
-    furthest = max(furthest, now.crowd.bodies[6].skeleton.head().x - seat_x(6, 7))
+    furthest = max(furthest, now.every_body()[6].skeleton.head().x - seat_x(6, 7))
   })
 
   expect 20.0 < furthest < 90.0

@@ -7,12 +7,12 @@ import ./words
 
 pub view Roster() {
   <ul class="roster" aria-label="The passengers, from left to right">
-    for seat, person in ride.current.passengers key seat {
-      <Ticket
-        person={person}
-        activity={words.activity(ride.current, seat)}
-        on.poke={ride.poke(seat)}
-      />
+    for seat, occupant in ride.current.passengers key seat {
+      activity = words.activity(ride.current, seat)
+      match occupant {
+        some(person) => <Ticket person={person} activity={activity} on.poke={ride.poke(seat)}/>
+        none => <li class="ticket vacant">{activity}</li>
+      }
     }
   </ul>
 }

@@ -10,7 +10,7 @@ pub fn kilograms(grams: Int) -> Text { "{(F64(grams) / 1000.0).to_fixed(1)} kg" 
 // What to try next.
 pub fn advice(bench: Bench) -> Str {
   if bench.is_one_heap() { return "One breathing heap. Now poke somebody." }
-  is_all_asleep = bench.passengers.all(person => person.stage() == :sound_asleep)
+  is_all_asleep = bench.passengers.all(person => person?.stage() == :sound_asleep)
   match bench.carriage.motion() {
     :still => "Rock slowly, and see if they'll fall into one heap."
     :gentle if is_all_asleep => "All sound asleep. Keep rocking to roll them together."
@@ -21,7 +21,7 @@ pub fn advice(bench: Bench) -> Str {
 
 // The most interesting thing that someone is doing.
 pub fn activity(bench: Bench, seat: Int) -> Text {
-  person = bench.passengers[seat]
+  person = bench.passengers[seat] else return "Empty"
   if person.fright() is some(fright) { return startled_by(fright) }
   if person.bothered_side() is some(side) {
     return "{objection(person.reaction(side))} {neighbor(bench, seat, side)}"
@@ -45,7 +45,8 @@ pub fn activity(bench: Bench, seat: Int) -> Text {
 }
 
 fn neighbor(bench: Bench, seat: Int, side: Side) -> Text {
-  bench.passengers.get(seat + side.step)?.commuter.name else "the wall"
+  occupant = bench.passengers.get(seat + side.step) else return "the wall"
+  occupant?.commuter.name else "the gap"
 }
 
 table startled_by(fright: Fright) -> Str {

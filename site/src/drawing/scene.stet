@@ -58,7 +58,9 @@ pub view Scene(shows_x_ray: Bool) {
       <People/>
       if shows_x_ray {
         <path class="x-ray-plate" d={coach.room(@seats)}/>
-        for seat, body in ride.current.crowd.bodies key seat { <XRay body={body}/> }
+        for seat, body in ride.current.crowd.bodies key seat {
+          if body is some(solid) { <XRay body={solid}/> }
+        }
       }
       <Overhead/>
     </g>
@@ -70,24 +72,29 @@ pub view Scene(shows_x_ray: Bool) {
 
 // Heads come after all the bodies, so that no coat hides a face.
 view People() {
-  for seat, person in ride.current.passengers key seat {
-    body = ride.current.crowd.bodies[seat]
+  for seat in 0..@seats {
+    person = ride.current.passengers[seat] else continue
+    body = ride.current.crowd.bodies[seat] else continue
     <g class="passenger" data-seat={seat} on.pointerdown={@pressed_seat = seat}>
       <Torso look={person.commuter.look} frame={body.skeleton}/>
       <Legs look={person.commuter.look} body={body}/>
       <Arms look={person.commuter.look} body={body}/>
     </g>
   }
-  for seat, person in ride.current.passengers key seat {
+  for seat in 0..@seats {
+    person = ride.current.passengers[seat] else continue
+    body = ride.current.crowd.bodies[seat] else continue
     <g class="passenger" data-seat={seat} on.pointerdown={@pressed_seat = seat}>
-      <Head person={person} body={ride.current.crowd.bodies[seat]}/>
+      <Head person={person} body={body}/>
     </g>
   }
 }
 
 view Overhead() {
-  for seat, person in ride.current.passengers key seat {
-    <Murmurs person={person} seat={seat} frame={ride.current.crowd.bodies[seat].skeleton}/>
+  for seat in 0..@seats {
+    person = ride.current.passengers[seat] else continue
+    body = ride.current.crowd.bodies[seat] else continue
+    <Murmurs person={person} seat={seat} frame={body.skeleton}/>
   }
   if ride.current.is_one_heap() { <Dream/> }
 }

@@ -12,14 +12,19 @@ const soft_depth = 3.0
 
 // The pushes on each body, by seat. Only heads meet things, since one shoulder can tuck behind
 // another.
-pub fn pushes_among(skeletons: [Skeleton]) -> List<List<Push>> {
+pub fn pushes_among(skeletons: [Skeleton?]) -> List<List<Push>> {
   var pushes = List.filled(skeletons.size, List<Push>())
-  for seat, own in skeletons {
+  for seat, skeleton in skeletons {
+    own = skeleton else continue
     for side in Side.all {
       add_pair(edit pushes, seat, seat, head_meets(own, own.shoulder(side), shoulder_radius, chest))
-      neighbor = skeletons.get(seat + side.step) else continue
+
+      // Two who slump into the same gap meet there.
+      other_seat =
+        seat + side.step * (if skeletons.get(seat + side.step) is some(none) { 2 } else { 1 })
+      some(some(neighbor)) = skeletons.get(other_seat) else continue
       for contact in head_contacts(own, neighbor, side) {
-        add_pair(edit pushes, seat, seat + side.step, contact)
+        add_pair(edit pushes, seat, other_seat, contact)
       }
     }
   }

@@ -1,5 +1,5 @@
 // The bodies on the bench, moving together.
-import ../rules/clearance { Outline, Row, is_short_move, nothing_passes_through }
+import ../rules/clearance { Outline, Row, is_no_leap, nothing_passes_through }
 import ./body { Body, Intent, Push }
 import ./contact
 import ./skeleton { Build, Side, keeps_to_seat }
@@ -10,10 +10,10 @@ const foresight = 0.01
 // People fit side by side in seats of this width, whatever their build.
 const narrowest_seat = 130.0
 
-pub type Crowd { pub readonly bodies: List<Body>, row: Row }
+pub type Crowd { pub readonly bodies: List<Body?>, row: Row }
   // Each body is just where the row has allowed it to be, so the row's claims hold of the bodies.
   claim @bodies.size == @row.outlines.size
-  claim every seat in 0..@bodies.size { @bodies[seat].skeleton.outline() == @row.outlines[seat] }
+  claim every seat in 0..@bodies.size { @bodies[seat]?.skeleton.outline() == @row.outlines[seat] }
 
 pub fn Crowd.new(builds: [Build]) -> Crowd {
   proved require every right in 0..builds.size {
@@ -21,9 +21,9 @@ pub fn Crowd.new(builds: [Build]) -> Crowd {
   }
 
   claim never panics
-  claim result.bodies.size == builds.size
+  claim result.bodies.size == builds.size and every body in result.bodies { body is not none }
 
-  var bodies = List<Body>(), outlines = List<Outline>()
+  var bodies = List<Body?>(), outlines = List<Outline>()
   for seat, build in builds {
     invariant bodies.size == seat and outlines.size == seat
     invariant every other in 0..seat { keeps_to_seat(outlines[other], builds[other].seat_x) }
@@ -48,18 +48,19 @@ pub fn Crowd.new(builds: [Build]) -> Crowd {
   Crowd { bodies, row }
 }
 
-pub spec fn Crowd.outlines(self) -> [Outline] { @row.outlines }
+pub spec fn Crowd.outlines(self) -> [Outline?] { @row.outlines }
 
 pub fn Crowd.tick(edit self, intents: [Intent], sway: F64) {
   claim @bodies.size == old @bodies.size
+  claim every seat, body in @bodies { (body is none) == (old @bodies[seat] is none) }
   claim nothing_passes_through(old @outlines(), @outlines())
 
-  pushes = contact.pushes_among(@bodies.map(body => body.skeleton_after(foresight)))
+  pushes = contact.pushes_among(@bodies.map(body => body?.skeleton_after(foresight)))
   for seat, intent in intents {
     // Nobody moves twice.
     invariant every other, outline in @row.outlines {
       if other < seat {
-        is_short_move(old @row.outlines[other], outline)
+        is_no_leap(old @row.outlines[other], outline)
       } else {
         outline == old @row.outlines[other]
       }
@@ -75,14 +76,23 @@ pub fn Crowd.tick(edit self, intents: [Intent], sway: F64) {
 }
 
 fn Crowd.try_move(edit self, seat: Int, intent: Intent, sway: F64, pushes: [Push]) -> Bool {
-  var attempt = @bodies[seat]
+  var attempt = @bodies[seat] else return false
   attempt.move(intent, sway, pushes)
   is_allowed = @row.try_move(seat, attempt.skeleton.outline())
-  if is_allowed { @bodies[seat] = attempt } else { @bodies[seat].hold_back(attempt) }
+  if edit @bodies[seat] is some(body) {
+    if is_allowed { body = attempt } else { body.hold_back(attempt) }
+  }
+
   is_allowed
 }
 
+// This is none for an empty seat, and beyond the ends of the bench.
+pub fn Crowd.body(self, seat: Int) -> read Body? {
+  if 0 <= seat < @bodies.size and @bodies[seat] is some(body) { body } else { none }
+}
+
 pub fn Crowd.is_head_touching(self, seat: Int, side: Side) -> Bool {
-  neighbor = @bodies.get(seat + side.step) else return false
-  contact.is_head_touching(@bodies[seat].skeleton, neighbor.skeleton, side)
+  own = @body(seat) else return false
+  neighbor = @body(seat + side.step) else return false
+  contact.is_head_touching(own.skeleton, neighbor.skeleton, side)
 }

@@ -1,5 +1,7 @@
 import ./skeleton { Posture, shoulder_radius }
 
+fn Crowd.every_body(self) -> List<Body> { @bodies.map(body => body else panic("a seat is empty")) }
+
 fn three_abreast() -> Crowd {
   Crowd([-132.0, 0.0, 132.0].map(seat_x => Build {
     seat_x,
@@ -12,8 +14,8 @@ fn three_abreast() -> Crowd {
 // This is measured on the skeletons, which are what's drawn, and not on the row's outlines.
 fn narrowest_gap(crowd: Crowd) -> F64 {
   var narrowest = F64.infinity()
-  for a in crowd.bodies {
-    for b in crowd.bodies {
+  for a in crowd.every_body() {
+    for b in crowd.every_body() {
       for side in Side.all {
         apart = (a.skeleton.head() - b.skeleton.shoulder(side)).length()
         narrowest = min(narrowest, apart - a.skeleton.head_radius - shoulder_radius)
@@ -30,11 +32,11 @@ test "a slack body topples until its head comes to rest on a neighbor" {
   intents = [upright, Intent { tone: 0.2, lean: 1.2, tilt: 1.2 }, upright]
   for _ in 0..1000 { crowd.tick(intents, 0.0) }
 
-  resting_at = crowd.bodies[1].skeleton.head()
+  resting_at = crowd.every_body()[1].skeleton.head()
   for _ in 0..100 {
     crowd.tick(intents, 0.0)
     expect crowd.is_head_touching(1, :right) and not crowd.is_head_touching(1, :left)
-    expect (crowd.bodies[1].skeleton.head() - resting_at).length() < 0.1
+    expect (crowd.every_body()[1].skeleton.head() - resting_at).length() < 0.1
   }
 }
 

@@ -14,16 +14,18 @@ pub data Disc { x: Coordinate, y: Coordinate, radius: Radius }
 // The solid parts of one passenger.
 pub data Outline { head: Disc, left_shoulder: Disc, right_shoulder: Disc }
 
-pub type Row { pub readonly outlines: List<Outline> }
+// An empty seat has no outline.
+pub type Row { pub readonly outlines: List<Outline?> }
   // No head overlaps any shoulder, not even one of its own.
   claim every a in 0..@outlines.size {
-    every b in 0..@outlines.size { is_clear(@outlines[a].head, @outlines[b]) }
+    every b in 0..@outlines.size { is_head_clear(@outlines[a], @outlines[b]) }
   }
 
 pub fn Row.new(outlines: [Outline]) -> Row? {
-  claim if result is some(row) { row.outlines == outlines }
+  claim if result is some(row) { row.outlines == outlines.map(outline => some(outline)) }
 
-  if outlines.all(a => outlines.all(b => is_clear(a.head, b))) { Row { outlines } } else { none }
+  if not outlines.all(a => outlines.all(b => is_clear(a.head, b))) { return none }
+  Row { outlines: outlines.map(outline => some(outline)) }
 }
 
 // Moves one passenger, unless that would put a head in a shoulder, could jump it over one, or would
@@ -33,25 +35,38 @@ pub fn Row.try_move(edit self, seat: Int, moved: Outline) -> Bool {
 
   spec before = old @outlines[seat]
   claim @outlines.size == old @outlines.size
-  claim @outlines[seat] == if result { moved } else { before }
+  claim @outlines[seat] == if result { some(moved) } else { before }
   claim every i in 0..@outlines.size { i == seat or @outlines[i] == old @outlines[i] }
 
   // A short move into free space is never refused.
   spec is_free = every i, other in old @outlines { i == seat or fit_together(moved, other) }
-  claim result == (is_free and is_clear(moved.head, moved) and is_short_move(before, moved))
+  spec is_short = before is some(from) and is_short_move(from, moved)
+  claim result == (is_free and is_clear(moved.head, moved) and is_short)
 
   claim nothing_passes_through(old @outlines, @outlines)
 
-  if not is_short_move(@outlines[seat], moved) or not is_clear(moved.head, moved) { return false }
-  for i, other in @outlines {
-    if i != seat and not fit_together(moved, other) { return false }
-  }
-
+  from = @outlines[seat] else return false
+  if not is_short_move(from, moved) or not @has_room(seat, moved) { return false }
   @outlines[seat] = moved
   true
 }
 
-fn fit_together(a: Outline, b: Outline) -> Bool { is_clear(a.head, b) and is_clear(b.head, a) }
+fn Row.has_room(self, seat: Int, outline: Outline) -> Bool {
+  for i, other in @outlines {
+    if i != seat and not fit_together(outline, other) { return false }
+  }
+
+  is_clear(outline.head, outline)
+}
+
+fn fit_together(a: Outline, other: Outline?) -> Bool {
+  b = other else return true
+  is_clear(a.head, b) and is_clear(b.head, a)
+}
+
+spec fn is_head_clear(owner: Outline?, other: Outline?) -> Bool {
+  if owner is some(a) and other is some(b) { is_clear(a.head, b) } else { true }
+}
 
 pub fn is_clear(head: Disc, body: Outline) -> Bool {
   are_apart(head, body.left_shoulder) and are_apart(head, body.right_shoulder)
@@ -76,11 +91,10 @@ fn is_near(from: Disc, to: Disc) -> Bool {
 }
 
 // Nothing has changed size, and every head is clear of every shoulder, and on the same side of it.
-pub spec fn nothing_passes_through(before: [Outline], after: [Outline]) -> Bool {
+pub spec fn nothing_passes_through(before: [Outline?], after: [Outline?]) -> Bool {
   after.size == before.size and every a in 0..after.size {
     keeps_sizes(before[a], after[a]) and every b in 0..after.size {
-      is_clear(after[a].head, after[b])
-        and keeps_sides(before[a].head, before[b], after[a].head, after[b])
+      is_head_clear(after[a], after[b]) and keeps_sides(before[a], before[b], after[a], after[b])
     }
   }
 }
@@ -88,18 +102,25 @@ pub spec fn nothing_passes_through(before: [Outline], after: [Outline]) -> Bool 
 // That's still so when a head and a shoulder both move, and toward each other.
 pub proof fn one_move_each_is_safe(before: Row, after: Row) {
   require after.outlines.size == before.outlines.size
-  require every seat, moved in after.outlines { is_short_move(before.outlines[seat], moved) }
+  require every seat, moved in after.outlines { is_no_leap(before.outlines[seat], moved) }
 
   claim nothing_passes_through(before.outlines, after.outlines)
 }
 
-spec fn keeps_sizes(before: Outline, after: Outline) -> Bool {
+pub spec fn is_no_leap(before: Outline?, after: Outline?) -> Bool {
+  if before is some(from) and after is some(to) { is_short_move(from, to) } else { true }
+}
+
+spec fn keeps_sizes(earlier: Outline?, later: Outline?) -> Bool {
+  (some(before), some(after)) = (earlier, later) else return true
   after.head.radius == before.head.radius
     and after.left_shoulder.radius == before.left_shoulder.radius
     and after.right_shoulder.radius == before.right_shoulder.radius
 }
 
-spec fn keeps_sides(head: Disc, body: Outline, new_head: Disc, new_body: Outline) -> Bool {
+spec fn keeps_sides(a: Outline?, b: Outline?, new_a: Outline?, new_b: Outline?) -> Bool {
+  (some(head), some(body), some(new_head), some(new_body)) =
+    (a?.head, b, new_a?.head, new_b) else return true
   keeps_side(head, body.left_shoulder, new_head, new_body.left_shoulder)
     and keeps_side(head, body.right_shoulder, new_head, new_body.right_shoulder)
 }
