@@ -1,13 +1,13 @@
 // The whole simulation: a carriage, the minds on its bench and their bodies.
 import ./bench_claims {
   all_mind_their_manners, all_reactions_suit, all_who_lean_back_are_welcome, are_all_awake,
-  all_keep_their_seats, depth_of, stage_of, is_no_deeper, leaves_shoulders_alone, nobody_drops_off,
-  shrugs_dislodge_heads,
+  all_keep_their_seats, all_rest_on_someone, is_resting_on, is_same_person, depth_of, stage_of,
+  is_no_deeper, leaves_shoulders_alone, nobody_drops_off, shrugs_dislodge_heads,
 }
 import ./body_language { intent_of }
 import ./commuters { Commuter, Seats }
 import ./passenger { Passenger, Senses, rests_as_felt }
-import ./physics/body { Intent }
+import ./physics/body { Body, Intent, standing }
 import ./physics/carriage { Carriage }
 import ./physics/crowd { Crowd }
 import ./physics/skeleton { Build, Side }
@@ -29,13 +29,16 @@ data Ripple { seat: Int, ticks_left: Int }
 
 pub type Bench {
   pub readonly carriage: Carriage,
-  // An empty seat has none.
+  // An empty seat has none. Someone who's standing up has left it, though their body is still
+  // there.
   pub readonly passengers: List<Passenger?>,
   pub readonly crowd: Crowd,
   ripples: List<Ripple> = [],
   ticks_settled: Int = 0,
 }
   claim @passengers.size == @crowd.bodies.size
+  claim every seat, person in @passengers { person is none or @crowd.bodies[seat] is not none }
+  claim all_rest_on_someone(@passengers)
 
 pub fn Bench.new(people: [Commuter]) -> Bench {
   require people.size <= commuters.most_seats
@@ -150,9 +153,52 @@ spec fn Bench.rests_as_felt_on(self, before: Bench, seat: Int) -> Bool {
   rests_as_felt(was, now, is_touching, before.welcome(seat))
 }
 
+// Someone leaves their seat, and whoever was resting on them topples into the gap. Their body rises
+// in the row, and stays solid until it steps out.
+pub fn Bench.stand_up(edit self, seat: Int) {
+  require 0 <= seat < @passengers.size
+
+  claim identical(@crowd, old @crowd) and identical(@carriage, old @carriage)
+  claim is_no_deeper(@passengers, old @passengers)
+  claim every other, person in @passengers {
+    if other == seat {
+      person is none
+    } else if is_resting_on(old @passengers, other, seat) {
+      is_same_person(old @passengers[other], person)
+        and person is some(guest)
+        and guest.is_toppling()
+        and guest.stage() == :nodding
+    } else {
+      identical(person, old @passengers[other])
+    }
+  }
+
+  for side in Side.all {
+    if @load(seat, side) is not none and edit @passengers[seat + side.step] is some(guest) {
+      guest.topple()
+    }
+  }
+
+  @passengers[seat] = none
+
+  // A start that was on its way to them isn't kept for the next person.
+  @ripples.retain(ripple => ripple.seat != seat)
+}
+
+// Hands over the body of someone who has stood up.
+pub fn Bench.step_out(edit self, seat: Int) -> Body {
+  require @passengers[seat] is none and @crowd.bodies[seat] is not none
+
+  claim identical(self, Bench { ..old self, crowd: @crowd })
+
+  @crowd.step_out(seat)
+}
+
 // Wakes someone, and then one by one everybody in the same heap.
 pub fn Bench.poke(edit self, seat: Int) {
   claim stage_of(@passengers[seat]) == :awake
+  claim if old @passengers[seat] is none { identical(self, old self) }
+  claim all_keep_their_seats(old @passengers, @passengers)
   claim identical(@crowd, old @crowd) and identical(@carriage, old @carriage)
   claim is_no_deeper(@passengers, old @passengers)
   claim leaves_shoulders_alone(old @passengers, @passengers)
@@ -285,7 +331,7 @@ fn Bench.judge_loads(edit self) {
 fn Bench.intents(self) -> List<Intent> {
   List.filled_by(@passengers.size, seat => match @passengers[seat] {
     some(person) => intent_of(person, @crowd.body(seat + person.side.step)?.posture.slide else 0.0)
-    none => Intent { tone: 1.0 }
+    none => standing
   })
 }
 

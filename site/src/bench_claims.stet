@@ -14,6 +14,17 @@ pub spec fn is_taken(people: [Passenger?], seat: Int) -> Bool {
   0 <= seat < people.size and people[seat] is not none
 }
 
+pub spec fn is_resting_on(people: [Passenger?], seat: Int, host: Int) -> Bool {
+  people[seat] is some(guest) and guest.is_resting() and seat + guest.side.step == host
+}
+
+// Nobody rests on an empty seat, or on the wall.
+pub spec fn all_rest_on_someone(people: [Passenger?]) -> Bool {
+  every seat, person in people {
+    if person is some(guest) and guest.is_resting() { is_taken(people, seat + guest.side.step) }
+  }
+}
+
 pub spec fn is_same_person(before: Passenger?, after: Passenger?) -> Bool {
   match (before, after) {
     (some(was), some(now)) => identical(was.commuter, now.commuter)

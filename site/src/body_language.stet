@@ -15,7 +15,14 @@ pub fn intent_of(person: Passenger, host_slide: F64) -> Intent {
     }
   }
 
-  var intent = if person.is_startled() { bolt_upright } else { sleepy_intent(person) }
+  var intent = if person.is_toppling() {
+    limp
+  } else if person.is_startled() {
+    bolt_upright
+  } else {
+    sleepy_intent(person)
+  }
+
   intent.posture.breath = (1.0 + person.breath_phase.sin()) / 2.0
 
   // A sound sleeper doesn't notice a head at all.
@@ -23,6 +30,12 @@ pub fn intent_of(person: Passenger, host_slide: F64) -> Intent {
     show_reactions(edit intent, person)
   } else if person.is_slack() {
     intent.posture.slide = (max(host_slide * person.side.sign, 0.0) + snuggle) * person.side.sign
+  }
+
+  // No start and no reaction stops a fall.
+  if person.is_toppling() {
+    intent.lean = 3.8 * person.side.sign
+    intent.tilt = 3.0 * person.side.sign
   }
 
   intent
@@ -38,6 +51,8 @@ const bolt_upright = Intent {
   posture: Posture { left_shrug: 0.25, right_shrug: 0.25 },
   haste: 16.0,
 }
+
+const limp = Intent { tone: 0.06, posture: Posture { slump: 1.0, droop: 0.6 } }
 
 // This is enough tone to keep a spine from toppling, even with a sound sleeper lying against it.
 const chin_on_chest = Intent { tone: 0.6, posture: Posture { slump: 0.8, droop: 0.95 } }

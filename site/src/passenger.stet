@@ -4,7 +4,7 @@ import ./commuters { Commuter }
 import ./physics/carriage { Motion }
 import ./physics/skeleton { Side }
 import ./rules/manners { Reaction, Shoulder, Weight, is_well_mannered }
-import ./rules/sleep { Pace, Sleep, Stage, fastest_pace }
+import ./rules/sleep { Pace, Sleep, Stage, fastest_pace, stage_depth }
 import ./rules/ticks
 
 // A head that lifts off a shoulder for fewer ticks than this is still resting on it.
@@ -14,6 +14,7 @@ const contact_memory = 70
 pub table Fright | rouses_to: Stage | duration: Int {
   nod            | :nodding         | 55
   shrug          | :nodding         | 150
+  gap            | :nodding         | 150
   neighbor       | :drowsy          | 150
   poke           | :awake           | 190
   jolt           | :awake           | 150
@@ -23,6 +24,9 @@ pub table Fright | rouses_to: Stage | duration: Int {
 // for this long after. Otherwise two impatient neighbors could take turns waking each other
 // forever.
 const sheepish_ticks = 6 * ticks.per_second
+
+// How long someone falls into a gap before they catch themselves.
+const topple_ticks = 180
 
 // What a passenger notices in one tick, besides the heads on their shoulders.
 pub data Senses {
@@ -55,7 +59,10 @@ pub type Passenger {
   last_fright: Fright = :nod,
   startle_ticks_left: Int = 0,
   sheepish_ticks_left: Int = 0,
+  topple_ticks_left: Int = 0,
 }
+  // Nobody drops off again in mid-fall.
+  claim if @topple_ticks_left > 0 { @sleep.depth <= Int(Stage.nodding) * stage_depth }
 
 pub fn Passenger.new(take commuter: Commuter, seat: Int) -> Passenger {
   side: Side = if seat % 2 == 0 { :right } else { :left }
@@ -70,6 +77,7 @@ pub fn Passenger.fright(self) -> Fright? {
   if @is_startled() { @last_fright } else { none }
 }
 
+pub fn Passenger.is_toppling(self) -> Bool { @topple_ticks_left > 0 }
 pub fn Passenger.is_sheepish(self) -> Bool { @sheepish_ticks_left > 0 }
 pub fn Passenger.is_slack(self) -> Bool { @stage().is_at_least(:dozing) and not @is_sheepish() }
 
@@ -145,6 +153,7 @@ pub fn Passenger.tick(edit self, senses: Senses) {
   @feel_contact(senses)
   @drift(senses)
   @turn_to(senses.only_side else @preferred_side(senses))
+  @keep_toppling()
   @keep_nodding()
   @breathe(senses.host_breath_phase)
 }
@@ -217,7 +226,7 @@ fn Passenger.drift(edit self, senses: Senses) {
     if @stage() != :sound_asleep { @startle(:shrug) }
     @sheepish_ticks_left = sheepish_ticks
     @turn_to(@side.opposite())
-  } else if not @is_tense() {
+  } else if not @is_tense() and not @is_toppling() {
     depth_before = @sleep.depth
     @sleep.sink(@pace(senses.motion))
     if @sleep.depth == depth_before { @sheepish_ticks_left = max(@sheepish_ticks_left - 1, 0) }
@@ -240,6 +249,21 @@ pub fn Passenger.startle(edit self, fright: Fright) {
   if fright == :nod { return }
   @sleep.rouse_to(fright.rouses_to)
   @sheepish_ticks_left = 0
+  if fright == :poke { @topple_ticks_left = 0 }
+}
+
+// The shoulder that they were resting on has gone.
+pub fn Passenger.topple(edit self) {
+  claim @is_toppling() and Int(@stage()) == min(Int(old @stage()), Int(Stage.nodding))
+
+  @sleep.rouse_to(Fright.gap.rouses_to)
+  @topple_ticks_left = topple_ticks
+}
+
+fn Passenger.keep_toppling(edit self) {
+  if not @is_toppling() { return }
+  @topple_ticks_left -= 1
+  if not @is_toppling() { @startle(:gap) }
 }
 
 fn Passenger.preferred_side(self, senses: Senses) -> Side {
@@ -250,7 +274,7 @@ fn Passenger.preferred_side(self, senses: Senses) -> Side {
     return if is_tipped_over { inward } else { @side }
   }
 
-  if @is_resting() or @reaction(@side) == :accepting { return @side }
+  if @is_resting() or @is_toppling() or @reaction(@side) == :accepting { return @side }
   if @reaction(@side.opposite()) == :accepting { return @side.opposite() }
   if is_tipped_over and not @is_slack() { @side.opposite() } else { @side }
 }

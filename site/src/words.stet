@@ -22,8 +22,11 @@ pub fn advice(bench: Bench) -> Str {
 // The most interesting thing that someone is doing.
 pub fn activity(bench: Bench, seat: Int) -> Text {
   person = bench.passengers[seat] else return "Empty"
+  if person.is_toppling() { return "Toppling into the gap" }
   if person.fright() is some(fright) { return startled_by(fright) }
-  if person.bothered_side() is some(side) {
+
+  // A shrug plays out after a head has gone, even if its owner has too.
+  if person.bothered_side() is some(side) and bench.passenger(seat + side.step) is not none {
     return "{objection(person.reaction(side))} {neighbor(bench, seat, side)}"
   }
 
@@ -52,6 +55,7 @@ fn neighbor(bench: Bench, seat: Int, side: Side) -> Text {
 table startled_by(fright: Fright) -> Str {
   :nod      => "Jerking upright"
   :shrug    => "Shrugged off"
+  :gap      => "Roused by a fall"
   :neighbor => "Woken by a neighbor"
   :poke     => "Poked!"
   :jolt     => "Hanging on"
@@ -74,6 +78,7 @@ pub fn remark(person: Passenger, seat: Int) -> Text? {
   lines: [Str] = match person.fright() {
     some(:poke) => ["Oi!", "My stop?!", "I'm awake!"]
     some(:shrug) => ["Sorry!", "Oh! Pardon.", "So sorry."]
+    some(:gap) => ["Whoops!", "Wah!", "Oh!"]
     some(:neighbor) => ["Wha…?", "Hm?!", "Mmf!"]
     some(:jolt) => ["Whoa!", "Steady on!", "Oof!"]
     some(:nod) => return none

@@ -1,4 +1,4 @@
-import ./bench { ann_and_ben, ben_between_two, ride, watch_ride }
+import ./bench { ann_and_ben, ann_on_ben, ben_between_two, ride, watch_ride }
 
 // All that's said about one seat over some seconds, without repeats.
 fn story(take start: Bench, seat: Int) -> List<Text> {
@@ -27,6 +27,14 @@ test "an accepted head is propped up by someone awake, and leaned back on by som
   expect story(ann_and_ben(4000, :awake), 1).last() == "Propping up Ann"
   expect story(ann_and_ben(4000, :drowsy), 1)
     == ["Fighting it", "Stiffening under Ann", "Leaning back on Ann"]
+}
+
+test "a topple is told, and an empty seat says so" {
+  var left = ann_on_ben(:dozing)
+  expect activity(left, 0) == "Resting on Ben"
+  left.stand_up(1)
+  expect story(left, 0)[..3] == ["Toppling into the gap", "Roused by a fall", "Drooping"]
+  expect story(left, 1) == ["Empty"]
 }
 
 test "the advice follows the rocking" {

@@ -6,6 +6,7 @@ pub type Expression = blank | heavy | shut | content | snoring | wary | cross | 
 
 pub fn expression_of(person: Passenger) -> Expression {
   if person.is_startled() { return :startled }
+  if person.is_toppling() { return :shut }
   if person.bothered_side() is some(side) {
     return if person.reaction(side) == :stiffening { :wary } else { :cross }
   }

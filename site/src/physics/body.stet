@@ -13,6 +13,10 @@ const fastest_bend = 5.0
 // How fast the hips can slide, for each unit of haste.
 const slide_speed = 9.0
 
+// How fast they can rise or drop, as a share of the whole way. It's slow enough that a shoulder
+// presses into the cushion round a head, and so lifts it, before the hard limit stops the move.
+const rise_speed = 2.4
+
 // `range` is the bend at which a joint's ligaments take hold. `burden` is the mass that it holds up
 // times that mass's height, and its muscles and ligaments are sized to match.
 data Bone { mass: F64, inertia: F64, burden: F64, range: F64 }
@@ -34,6 +38,8 @@ pub data Intent {
   posture: Posture = Posture {},
   haste: F64 = 2.5,
 }
+
+pub const standing = Intent { tone: 1.0, posture: Posture { rise: 1.0 }, haste: 10.0 }
 
 pub data Push { bone: Int, at: Vector, force: Vector }
 
@@ -80,6 +86,12 @@ pub fn Body.move(edit self, intent: Intent, sway: F64, pushes: [Push]) {
   @bends = @bends_after(ticks.seconds)
   var change = (intent.posture - @posture) * intent.haste
   change.slide = change.slide.clamp(-slide_speed * intent.haste, slide_speed * intent.haste)
+
+  // However sleepy someone is, they don't hang in the air over their seat.
+  if change.rise != 0.0 {
+    change.rise = (14.0 * (intent.posture.rise - @posture.rise)).clamp(-rise_speed, rise_speed)
+  }
+
   @posture += change * ticks.seconds
   @skeleton = Skeleton(@build, @bends, @posture)
 }

@@ -86,6 +86,19 @@ fn Crowd.try_move(edit self, seat: Int, intent: Intent, sway: F64, pushes: [Push
   is_allowed
 }
 
+// Takes a body out of the row.
+pub fn Crowd.step_out(edit self, seat: Int) -> Body {
+  require @body(seat) is not none
+
+  claim @bodies.size == old @bodies.size
+  claim every i, body in @bodies {
+    if i == seat { body is none } else { identical(body, old @bodies[i]) }
+  }
+
+  @row.leave(seat)
+  @bodies[seat].take() else panic("the seat is empty")
+}
+
 // This is none for an empty seat, and beyond the ends of the bench.
 pub fn Crowd.body(self, seat: Int) -> read Body? {
   if 0 <= seat < @bodies.size and @bodies[seat] is some(body) { body } else { none }

@@ -22,6 +22,9 @@ pub const skull = 4
 pub const shoulder_radius = 20.0
 const shoulder_span = 38.0
 
+// How far the hips are above the seat when someone is standing.
+const standing_height = 72.0
+
 pub type BackLength = F64 where 114.0 <= it <= 134.0
 
 pub data Build {
@@ -35,6 +38,7 @@ pub data Build {
 // rest run from 0 to 1.
 pub data Posture {
   slide: F64 = 0.0,
+  rise: F64 = 0.0,
   slump: F64 = 0.0,
   droop: F64 = 0.0,
   left_shrug: F64 = 0.0,
@@ -56,7 +60,7 @@ pub data Skeleton {
 
 // Each bend is the angle between a bone and the one below it.
 pub fn Skeleton.new(build: Build, bends: [F64; 5], posture: Posture) -> Skeleton {
-  var joints = [Vector(build.seat_x + posture.slide, 0.0); 6]
+  var joints = [Vector(build.seat_x + posture.slide, 0.0 - standing_height * posture.rise); 6]
   var angle = 0.0
   for bone in 0..bones {
     angle += bends[bone]

@@ -51,6 +51,16 @@ pub fn Row.try_move(edit self, seat: Int, moved: Outline) -> Bool {
   true
 }
 
+// Someone steps out into the aisle, which is in front of the row.
+pub fn Row.leave(edit self, seat: Int) {
+  claim @outlines.size == old @outlines.size
+  claim every i, outline in @outlines {
+    outline == if i == seat { none } else { old @outlines[i] }
+  }
+
+  @outlines[seat] = none
+}
+
 fn Row.has_room(self, seat: Int, outline: Outline) -> Bool {
   for i, other in @outlines {
     if i != seat and not fit_together(outline, other) { return false }
