@@ -13,7 +13,7 @@ import ./physics/crowd { Crowd }
 import ./physics/skeleton { Build, Side }
 import ./rules/clearance { nothing_passes_through }
 import ./rules/manners { Reaction, Weight }
-import ./rules/sleep { deepest, fastest_pace }
+import ./rules/sleep { Stage, deepest, fastest_pace }
 import ./rules/ticks
 
 pub const seat_width = 132.0
@@ -72,7 +72,7 @@ pub fn seat_x(seat: Int, seats: Int) -> F64 {
   (F64(seat) - (F64(seats) - 1.0) / 2.0) * seat_width
 }
 
-fn build_of(person: Commuter, x: F64) -> Build {
+pub fn build_of(person: Commuter, x: F64) -> Build {
   Build {
     seat_x: x,
     back_length: person.back_length,
@@ -192,6 +192,53 @@ pub fn Bench.step_out(edit self, seat: Int) -> Body {
   claim identical(self, Bench { ..old self, crowd: @crowd })
 
   @crowd.step_out(seat)
+}
+
+// Rouses anyone who's slumped where someone wants to sit.
+pub fn Bench.make_room(edit self, seat: Int) {
+  claim identical(self, Bench { ..old self, passengers: @passengers })
+  claim all_keep_their_seats(old @passengers, @passengers)
+  claim is_no_deeper(@passengers, old @passengers)
+  claim every other, person in @passengers {
+    if old @is_in_the_way(other, seat) {
+      Int(stage_of(person)) == min(Int(stage_of(old @passengers[other])), Int(Stage.nodding))
+    } else {
+      identical(person, old @passengers[other])
+    }
+  }
+
+  is_in_the_way = List.filled_by(@passengers.size, other => @is_in_the_way(other, seat))
+  for other, edit occupant in @passengers {
+    if is_in_the_way[other] and edit occupant is some(person) { person.startle(:newcomer) }
+  }
+}
+
+fn Bench.is_in_the_way(self, other: Int, seat: Int) -> Bool {
+  body = @crowd.body(other) else return false
+  other != seat and body.skeleton.is_in_the_way_at(seat_x(seat, @passengers.size))
+}
+
+// Someone who's standing at an empty seat starts to sit down, if there's room.
+pub fn Bench.try_seat(edit self, seat: Int, commuter: Commuter, body: Body) -> Bool {
+  require 0 <= seat < @passengers.size and commuter.boards_as == :awake
+
+  claim identical(@carriage, old @carriage) and @passengers.size == old @passengers.size
+  claim if result { old @passengers[seat] is none } else { identical(@passengers, old @passengers) }
+  claim every other, person in @passengers {
+    if result and other == seat {
+      person is some(newcomer) and identical(newcomer.commuter, commuter) and depth_of(person) == 0
+    } else {
+      identical(person, old @passengers[other])
+    }
+  }
+
+  for other in 0..@passengers.size {
+    if @is_in_the_way(other, seat) { return false }
+  }
+
+  if not @crowd.try_step_in(seat, body) { return false }
+  @passengers[seat] = Passenger(commuter, seat)
+  true
 }
 
 // Wakes someone, and then one by one everybody in the same heap.

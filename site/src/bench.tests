@@ -1,4 +1,5 @@
 import math { tau }
+import random
 import ./physics/body { Body }
 import ./physics/vector { Vector }
 import ./rules/sleep { Stage }
@@ -523,4 +524,32 @@ test "nobody pokes or leans on someone who's standing up" {
   // His body stays where it is, while she drops off again and sinks against it.
   watch_ride(edit bench, 20, :gentle, now => { expect now.load(1, :left) is none })
   expect bench.passengers[0]?.stage() == :sound_asleep and bench.crowd.is_head_touching(0, :right)
+}
+
+test "a newcomer waits for a sleeper who's slumped in the way, who is roused and sits up" {
+  var bench = ann_on_ben(:sound_asleep)
+  watch_ben_leave(edit bench, :absent, _ => {})
+  ride(edit bench, 25, :gentle)
+  expect bench.passengers[0]?.stage() == :sound_asleep and head_of(bench, 0).x > -50.0
+
+  var rng = random.new(1)
+  dee = commuters.newcomer(edit rng, [], [])
+  on_foot = body.standing_at(build_of(dee, 0.0), 0.0)
+  expect not bench.try_seat(1, dee, on_foot)
+
+  bench.make_room(1)
+  expect bench.passengers[0]?.stage() == :nodding
+  ride(edit bench, 1, :absent)
+  expect bench.try_seat(1, dee, on_foot) and not bench.try_seat(1, dee, on_foot)
+  ride(edit bench, 1, :absent)
+  expect bench.everyone()[1].commuter == dee and stages(bench)[1] == :awake
+  expect bench.every_body()[1].skeleton.hips().length() < 0.1
+}
+
+test "making room doesn't rouse a sleeper who leans the other way" {
+  var bench = ann_on_ben(:sound_asleep)
+  bench.stand_up(2)
+  before = bench
+  bench.make_room(2)
+  expect bench == before
 }

@@ -16,3 +16,20 @@ test "a shorter bench has the same people, as far as it goes" (number: Int, seat
     expect person == Commuter { ..everyone[seat], boards_as: person.boards_as }
   }
 }
+
+test "there's a newcomer for every seat, though the whole bench leaves at every station" (
+  number: Int,
+) {
+  var rng = random.new(number), met = on_train(number, 7)
+  for _ in 0..4 {
+    leaving = met.size - 7
+    for _ in 0..7 {
+      worn = met[leaving..].map(person => person.look.coat)
+      met.push(newcomer(edit rng, met.map(person => person.name), worn))
+    }
+
+    expect Set.of(met[leaving..].map(person => person.look.coat)).size == 14
+  }
+
+  expect Set.of(met.map(person => person.name)).size == 35
+}

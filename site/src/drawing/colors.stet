@@ -5,4 +5,5 @@ pub const trousers: [Literal] = ["#35406b", "#45404f", "#55708f", "#4f5b45"]
 
 pub const coats: [Literal] = [
   "#e2604f", "#f0ad3d", "#6f9be0", "#9c78c9", "#8fb862", "#ef94ad", "#d9cdb8", "#5cc2c0",
+  "#f2e56b", "#c8479b", "#3c9160", "#5560cf", "#8b93a3", "#96603f",
 ]

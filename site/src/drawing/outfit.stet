@@ -1,12 +1,12 @@
 // The trimmings on a coat.
-import ../commuters { Look }
+import ../commuters { Look, first_coats }
 import ../physics/skeleton { Skeleton, neck }
 import ./colors
 import ./svg
 
 pub view Trimmings(look: Look, frame: Skeleton) {
   live coat = colors.coats[look.coat]
-  live accent = colors.coats[(look.coat + 2) % colors.coats.size]
+  live accent = colors.coats[(look.coat + 2) % first_coats]
 
   // The fastening follows the spine, so it shows how the back is bending.
   if look.outfit != :stripes {

@@ -17,6 +17,8 @@ const slide_speed = 9.0
 // presses into the cushion round a head, and so lifts it, before the hard limit stops the move.
 const rise_speed = 2.4
 
+const walking_speed = 220.0
+
 // `range` is the bend at which a joint's ligaments take hold. `burden` is the mass that it holds up
 // times that mass's height, and its muscles and ligaments are sized to match.
 data Bone { mass: F64, inertia: F64, burden: F64, range: F64 }
@@ -68,6 +70,25 @@ pub fn Body.new(build: Build) -> Body {
     speeds: [0.0; 5],
   }
 }
+
+// Someone who's on their feet at `x`, and not yet at their seat.
+pub fn standing_at(build: Build, x: F64) -> Body {
+  posture = Posture { ..standing.posture, slide: x - build.seat_x }
+  var body = Body(build)
+  body.posture = posture
+  body.skeleton = Skeleton(build, body.bends, posture)
+  body
+}
+
+// Plays one tick in the aisle, where people brace themselves against most of the sway.
+pub fn Body.walk_toward(edit self, x: F64, sway: F64) {
+  stride = walking_speed * ticks.seconds
+  @posture.slide += (x - @skeleton.hips().x).clamp(-stride, stride)
+  posture = Posture { ..standing.posture, slide: @posture.slide }
+  @move(Intent { ..standing, posture }, sway / 3.0, [])
+}
+
+pub fn Body.distance_to(self, x: F64) -> F64 { (x - @skeleton.hips().x).abs() }
 
 // Plays one tick.
 pub fn Body.move(edit self, intent: Intent, sway: F64, pushes: [Push]) {

@@ -86,6 +86,19 @@ fn Crowd.try_move(edit self, seat: Int, intent: Intent, sway: F64, pushes: [Push
   is_allowed
 }
 
+// Puts a body into the row, if there's room for it.
+pub fn Crowd.try_step_in(edit self, seat: Int, body: Body) -> Bool {
+  claim if result { old @bodies[seat] is none }
+  claim @bodies.size == old @bodies.size
+  claim every i, now in @bodies {
+    if result and i == seat { identical(now, some(body)) } else { identical(now, old @bodies[i]) }
+  }
+
+  is_allowed = @row.try_enter(seat, body.skeleton.outline())
+  if is_allowed { @bodies[seat] = body }
+  is_allowed
+}
+
 // Takes a body out of the row.
 pub fn Crowd.step_out(edit self, seat: Int) -> Body {
   require @body(seat) is not none

@@ -104,6 +104,11 @@ pub fn Skeleton.elbow(self, side: Side) -> Vector {
   @shoulder(side).toward(beside_hip, 0.72)
 }
 
+// Whether the head is where the shoulders of someone who sat at `x` would be.
+pub fn Skeleton.is_in_the_way_at(self, x: F64) -> Bool {
+  (@head().x - x).abs() < shoulder_span + shoulder_radius + @head_radius
+}
+
 pub fn Skeleton.outline(self) -> Outline {
   claim is_disc_at(result.head, @head(), @head_radius)
   claim is_disc_at(result.left_shoulder, @left_shoulder, shoulder_radius)

@@ -51,6 +51,23 @@ pub fn Row.try_move(edit self, seat: Int, moved: Outline) -> Bool {
   true
 }
 
+// Someone steps in from the aisle, unless the seat is taken or that would put a head in a shoulder.
+pub fn Row.try_enter(edit self, seat: Int, outline: Outline) -> Bool {
+  require 0 <= seat < @outlines.size
+
+  claim @outlines.size == old @outlines.size
+  claim every i, now in @outlines {
+    now == if result and i == seat { some(outline) } else { old @outlines[i] }
+  }
+
+  spec is_free = every other in old @outlines { fit_together(outline, other) }
+  claim result == (old @outlines[seat] is none and is_free and is_clear(outline.head, outline))
+
+  if @outlines[seat] is not none or not @has_room(seat, outline) { return false }
+  @outlines[seat] = outline
+  true
+}
+
 // Someone steps out into the aisle, which is in front of the row.
 pub fn Row.leave(edit self, seat: Int) {
   claim @outlines.size == old @outlines.size

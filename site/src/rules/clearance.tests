@@ -50,3 +50,12 @@ test "no move changes the size of a head or a shoulder" {
 
   expect not row.try_move(0, resized)
 }
+
+test "nobody steps into a seat that's taken, or into a head, and nobody moves in an empty one" {
+  var row = Row([with_head_at(7000, -4000), upright(14_000)]) else panic("they fit")
+  expect not row.try_enter(1, upright(14_000))
+  row.leave(1)
+  expect not row.try_move(1, upright(14_000))
+  expect not row.try_enter(1, upright(13_999))
+  expect row.try_enter(1, upright(14_000)) and row.outlines[1] == upright(14_000)
+}
