@@ -82,7 +82,8 @@ pub fn build_of(person: Commuter, x: F64) -> Build {
 }
 
 // Plays one frame. `pull` is where a hand is dragging the carriage to, if one is.
-pub fn Bench.advance(edit self, frame: ticks.Frame, pull: F64?) {
+// `braking` is a push to the right, which moves bodies and not minds.
+pub fn Bench.advance(edit self, frame: ticks.Frame, pull: F64?, braking: F64 = 0.0) {
   claim all_keep_their_seats(old @passengers, @passengers)
 
   // From one picture to the next, nobody sinks by more than one stage.
@@ -121,11 +122,11 @@ pub fn Bench.advance(edit self, frame: ticks.Frame, pull: F64?) {
       depth_of(@passengers[seat]) <= depth_of(old @passengers[seat]) + played * fastest_pace
     }
 
-    @tick(pull)
+    @tick(pull, braking)
   }
 }
 
-fn Bench.tick(edit self, pull: F64?) {
+fn Bench.tick(edit self, pull: F64?, braking: F64) {
   claim nothing_passes_through(old @crowd.outlines(), @crowd.outlines())
   claim @carriage.can_follow(old @carriage)
   claim if pull is none and old @carriage.is_at_rest() { @carriage.is_at_rest() }
@@ -139,18 +140,31 @@ fn Bench.tick(edit self, pull: F64?) {
   claim all_keep_their_seats(old @passengers, @passengers)
   claim every seat in 0..@passengers.size { @rests_as_felt_on(old self, seat) }
 
-  @carriage.tick(pull)
+  @carriage.tick(pull, braking: braking)
   @spread_ripples()
   @tick_minds()
   @judge_loads()
   @ticks_settled = if @has_everyone_settled() { min(@ticks_settled + 1, settling_ticks) } else { 0 }
-  @crowd.tick(@intents(), @carriage.sway())
+  @crowd.tick(@intents(), @carriage.sway() + braking)
 }
 
 spec fn Bench.rests_as_felt_on(self, before: Bench, seat: Int) -> Bool {
   (some(was), some(now)) = (before.passengers[seat], @passengers[seat]) else return true
   is_touching = before.host(seat) is not none and before.crowd.is_head_touching(seat, was.side)
   rests_as_felt(was, now, is_touching, before.welcome(seat))
+}
+
+pub fn Bench.stop_hard(edit self) {
+  claim identical(self, Bench { ..old self, passengers: @passengers })
+  claim all_keep_their_seats(old @passengers, @passengers)
+  claim is_no_deeper(@passengers, old @passengers)
+  claim every seat, person in @passengers {
+    Int(stage_of(person)) == min(Int(stage_of(old @passengers[seat])), Int(Stage.nodding))
+  }
+
+  for edit occupant in @passengers {
+    if edit occupant is some(person) { person.startle(:brakes) }
+  }
 }
 
 // Someone leaves their seat, and whoever was resting on them topples into the gap. Their body rises

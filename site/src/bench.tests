@@ -3,6 +3,7 @@ import random
 import ./physics/body { Body }
 import ./physics/vector { Vector }
 import ./rules/sleep { Stage }
+import ./rules/timetable { Timetable }
 
 // `faint` is nearly still, `arrows` holds each key for 1.5 seconds, and `brisk` is nearly rough.
 pub type Hand = absent | faint | gentle | arrows | brisk | rough
@@ -552,4 +553,51 @@ test "making room doesn't rouse a sleeper who leans the other way" {
   before = bench
   bench.make_room(2)
   expect bench == before
+}
+
+// Plays the last three seconds of a leg.
+fn watch_braking(edit bench: Bench, watch: fn(Bench)) {
+  var clock = Timetable()
+  while not clock.is_halted {
+    clock.tick(false)
+    if not clock.is_braking() { continue }
+    bench.advance(1, none, braking: clock.braking())
+    watch(bench)
+  }
+}
+
+test "the brakes throw everyone to the right, but the ride stays still" {
+  var bench = on_train(each(1842..1845), 7)
+  ride(edit bench, 20, :absent)
+  before = bench
+  var furthest = [0.0; 7]
+  watch_braking(edit bench, now => {
+    expect now.carriage.agitation == 0.0
+    for seat in 0..7 {
+      furthest[seat] = max(furthest[seat], head_of(now, seat).x - head_of(before, seat).x)
+    }
+  })
+
+  expect furthest.all(distance => distance > 15.0) and bench.carriage.swing() > 0.0
+}
+
+test "a heap holds under the brakes, until a hard stop rouses it to nodding" {
+  set_time_limit(120s)
+  var bench = heap(each(0..4), each(4, 5, 7))
+  var ticks_off = [0; 7]
+  watch_braking(edit bench, now => {
+    expect now.is_one_heap()
+    for seat, person in now.everyone() {
+      ticks_off[seat] = if now.crowd.is_head_touching(seat, person.side) {
+        0
+      } else {
+        ticks_off[seat] + 1
+      }
+
+      expect ticks_off[seat] < ticks.per_second
+    }
+  })
+
+  bench.stop_hard()
+  expect not bench.is_one_heap() and stages(bench).all(stage => stage == :nodding)
 }

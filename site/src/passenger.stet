@@ -15,6 +15,7 @@ pub table Fright | rouses_to: Stage | duration: Int {
   nod            | :nodding         | 55
   shrug          | :nodding         | 150
   gap            | :nodding         | 150
+  brakes         | :nodding         | 110
   newcomer       | :nodding         | 110
   neighbor       | :drowsy          | 150
   poke           | :awake           | 190

@@ -56,6 +56,7 @@ table startled_by(fright: Fright) -> Str {
   :nod      => "Jerking upright"
   :shrug    => "Shrugged off"
   :gap      => "Roused by a fall"
+  :brakes   => "Jolted by the stop"
   :newcomer => "Making room"
   :neighbor => "Woken by a neighbor"
   :poke     => "Poked!"
@@ -80,6 +81,7 @@ pub fn remark(person: Passenger, seat: Int) -> Text? {
     some(:poke) => ["Oi!", "My stop?!", "I'm awake!"]
     some(:shrug) => ["Sorry!", "Oh! Pardon.", "So sorry."]
     some(:gap) => ["Whoops!", "Wah!", "Oh!"]
+    some(:brakes) => ["Oof!", "Ow!", "Are we there?"]
     some(:newcomer) => ["All yours.", "Oh, sorry.", "Do sit."]
     some(:neighbor) => ["Wha…?", "Hm?!", "Mmf!"]
     some(:jolt) => ["Whoa!", "Steady on!", "Oof!"]

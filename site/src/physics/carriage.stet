@@ -57,7 +57,8 @@ pub spec fn Carriage.can_follow(self, before: Carriage) -> Bool {
 }
 
 // `pull` is where a hand would like the carriage to be. With none, it drifts back to the middle.
-pub fn Carriage.tick(edit self, pull: F64?) {
+// The push of the brakes swings the straps, but is no part of the rocking.
+pub fn Carriage.tick(edit self, pull: F64?, braking: F64 = 0.0) {
   claim @can_follow(old self)
   claim if pull is none and old @is_at_rest() { @is_at_rest() }
 
@@ -75,5 +76,5 @@ pub fn Carriage.tick(edit self, pull: F64?) {
     max(@rough_ticks_left - 1, 0)
   }
 
-  @straps.chase(0.9 * @sway(), 30.0, 1.6)
+  @straps.chase(0.9 * (@sway() + braking), 30.0, 1.6)
 }
