@@ -8,6 +8,8 @@ import ./rules/timetable { Timetable }
 // `faint` is nearly still, `arrows` holds each key for 1.5 seconds, and `brisk` is nearly rough.
 pub type Hand = absent | faint | gentle | arrows | brisk | rough
 
+pub fn pull_of(hand: Hand, tick: Int) -> F64? { hand.pull(tick) }
+
 fn Hand.pull(self, tick: Int) -> F64? {
   seconds = F64(tick) * ticks.seconds
   match self {
