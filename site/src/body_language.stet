@@ -8,10 +8,11 @@ const snuggle = 12.0
 
 // `host_slide` is how far along the bench that neighbor has already crept.
 pub fn intent_of(person: Passenger, host_slide: F64) -> Intent {
-  // A shrug is full and sudden, whatever the other shoulder is doing.
+  // A shrug is full and sudden, whatever the other shoulder is doing. The back is behind it too,
+  // unless they're falling.
   claim every side: Side {
     if person.reaction(side) == :shrugging and person.stage() != :sound_asleep {
-      throws_off(result, side)
+      throws_off(result, side) and (result.tone == 1.0 or person.is_toppling())
     }
   }
 
@@ -32,8 +33,9 @@ pub fn intent_of(person: Passenger, host_slide: F64) -> Intent {
     intent.posture.slide = (max(host_slide * person.side.sign, 0.0) + snuggle) * person.side.sign
   }
 
-  // No start and no reaction stops a fall.
+  // No start and no reaction stops a fall. Taut muscles would pin down whoever is standing up.
   if person.is_toppling() {
+    intent.tone = limp.tone
     intent.lean = 3.8 * person.side.sign
     intent.tilt = 3.0 * person.side.sign
   }
@@ -43,7 +45,7 @@ pub fn intent_of(person: Passenger, host_slide: F64) -> Intent {
 
 spec fn throws_off(intent: Intent, side: Side) -> Bool {
   lift = if side == :left { intent.posture.left_shrug } else { intent.posture.right_shrug }
-  lift == 1.0 and intent.tone == 1.0 and intent.haste >= 16.0
+  lift == 1.0 and intent.haste >= 16.0
 }
 
 const bolt_upright = Intent {

@@ -248,6 +248,11 @@ fn expect_a_fair_stop(edit journey: Journey, play: Play, pokes: [(u8, u8)]) -> I
     expect stood <= 12 * 120
     expect stood >= 4 * 120 or journey.riders.size == boarded
     expect_no_overlap(journey)
+
+    // Nobody is pinned down, and so has to finish rising through a head.
+    for rider in journey.riders {
+      if rider.place is :walking_off(body) { expect body.posture.rise > 0.9 }
+    }
   }
 
   expect stood >= 4 * 120

@@ -41,7 +41,7 @@ pub data Intent {
   haste: F64 = 2.5,
 }
 
-pub const standing = Intent { tone: 1.0, posture: Posture { rise: 1.0 }, haste: 10.0 }
+pub const standing = Intent { tone: 1.0, posture: Posture { rise: 1.0 } }
 
 pub data Push { bone: Int, at: Vector, force: Vector }
 
