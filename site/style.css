@@ -4,6 +4,7 @@
 @import "./styles/people.css";
 @import "./styles/bubbles.css";
 @import "./styles/roster.css";
+@import "./styles/route.css";
 
 @palette { color: #e9b44c }
 
@@ -34,7 +35,7 @@ main > header {
   gap: 0.2rem 2rem;
 }
 
-main > header, .controls, .roster {
+main > header, .route, .controls, .roster {
   width: 100%;
   max-width: 78rem;
   margin: 0 auto;
@@ -72,6 +73,7 @@ main > header p { margin: 0; color: var(--haze) }
 }
 
 .advice { flex: 1 1 18rem; margin: 0; font: italic 1.15rem/1.3 var(--font-heading) }
+.advice.urgent { font-weight: 700; color: var(--brass) }
 
 button { background: #34355e; color: var(--cream) }
 button:hover { background: #45467a }

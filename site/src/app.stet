@@ -4,6 +4,7 @@ import ./hand
 import ./physics/skeleton { Side }
 import ./ride
 import ./roster { Roster }
+import ./route { Route }
 
 table arrow(key: Str) -> Side? {
   "ArrowLeft"  => Side.left
@@ -41,9 +42,11 @@ view Page(edit train: Int = ride.first_train) at "/" {
         <span class="wide-only">", or hold ← and → in turn"</span> ". Tap a passenger to poke them."
       </p>
     </header>
+    if ride.journey is some(journey) { <Route journey={journey}/> }
     <Scene shows_x_ray={@shows_x_ray}/>
     <Controls
       shows_x_ray={edit @shows_x_ray}
+      on.start_journey={ride.start_journey(@train)}
       on.next_train={@train = @train.checked_add(1) else 1}
     />
     <Roster/>

@@ -1,12 +1,10 @@
 import test_tabs { BrowserTab, becomes_true, css, open_blank_tab, wait }
-import ./helpers { board, rock_by_keys, watch_frames }
+import ./helpers { board, column, rock_by_keys, watch_frames }
 
 with test_tabs
 
 const heap_advice = "One breathing heap. Now poke somebody."
 const stage_order: List<Text> = ["Awake", "Drowsy", "Nodding", "Dozing", "Sound asleep"]
-
-fn column(tab: BrowserTab, selector: Str) -> Text { tab.texts(css(selector)).join(", ") }
 
 // On the first train, the heads weigh 5.1, 5.5, 4.2, 5.2, 5.3, 5.7 and 4.4 kg, and the tempers are
 // 1.4, 1.3, 1.9, 3.7, 3.4, 4.3 and 4.0 kg.

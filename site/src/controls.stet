@@ -5,10 +5,17 @@ import ./physics/carriage { Motion, gentle_from, rough_from }
 import ./ride
 import ./words
 
-pub view Controls(edit shows_x_ray: Bool, on.next_train) {
+pub view Controls(edit shows_x_ray: Bool, on.start_journey, on.next_train) {
+  live advice = match ride.journey {
+    some(journey) => words.journey_advice(journey)
+    none => words.advice(ride.current)
+  }
+
   <div class="controls">
     <Gauge/>
-    <p class="advice" role="status">{words.advice(ride.current)}</p>
+    <p class="advice" class.urgent={ride.journey?.timetable.is_warning() == true} role="status">
+      {@advice}
+    </p>
     <div class="row">
       <button aria-pressed={hand.is_lulling} on.click={hand.toggle_lulling()}>
         <Icon name={icons.rocking_chair}/>"Rock it for me"
@@ -16,6 +23,7 @@ pub view Controls(edit shows_x_ray: Bool, on.next_train) {
       <button aria-pressed={@shows_x_ray} on.click={@shows_x_ray = not @shows_x_ray}>
         <Icon name={icons.bone}/>"X-ray"
       </button>
+      <button on.click={on.start_journey()}><Icon name={icons.route}/>"Start a journey"</button>
       <button on.click={on.next_train()}><Icon name={icons.train_front}/>"Next train"</button>
     </div>
   </div>

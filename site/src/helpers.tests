@@ -1,4 +1,4 @@
-import test_tabs { BrowserTab, css, open_blank_tab, wait }
+import test_tabs { BrowserTab, becomes_true, css, open_blank_tab, wait }
 
 // Ten frames a second is the slowest at which the ride keeps up with the clock.
 pub fn board(address: Str = "/", width: Int = 1280) -> BrowserTab {
@@ -8,6 +8,22 @@ pub fn board(address: Str = "/", width: Int = 1280) -> BrowserTab {
   tab.set_frame_rate(10)
   tab
 }
+
+pub fn start_journey(width: Int = 800) -> BrowserTab {
+  tab = board(width: width)
+  tab.click("Start a journey")
+  tab
+}
+
+// Holds ← from the next warning until the halt.
+pub fn stop_softly(tab: BrowserTab) {
+  expect becomes_true(40s, () => column(tab, ".advice").contains("Hold ←"))
+  tab.key_down("left")
+  expect becomes_true(6s, () => column(tab, ".advice").starts_with("A soft stop"))
+  tab.key_up("left")
+}
+
+pub fn column(tab: BrowserTab, selector: Str) -> Text { tab.texts(css(selector)).join(", ") }
 
 // Reads a transform that begins "translate(X Y)".
 pub fn position(tab: BrowserTab, selector: Str) -> (F64, F64) {

@@ -1,13 +1,23 @@
-// The page's state: the bench that's being rocked, and the loop that plays it.
+// The page's state: the bench that's being rocked, any journey it's on, and the loop that plays it.
 import ./bench { Bench }
 import ./commuters
 import ./hand
+import ./journey as journeys { Journey }
 import ./physics/easing { eased }
 import ./rules/ticks
 
 pub const first_train = 1842
 
-pub var current = bench_on(first_train)
+type Ride = endless(Bench) | journey(Journey)
+
+var ride = Ride.endless(bench_on(first_train))
+
+pub live current: Bench = match @ride {
+  :endless(bench) => bench
+  :journey(journey) => journey.bench
+}
+
+pub live journey: Journey? = if @ride is :journey(journey) { journey } else { none }
 
 // Night falls as the bench falls asleep. It lags behind, so that a jolt doesn't make the sky flash.
 pub var darkness = 0.0
@@ -21,10 +31,28 @@ fn bench_on(train: Int) -> Bench {
 
 pub fn board(train: Int) {
   hand.let_go()
-  @current = bench_on(train)
+  @ride = :endless(bench_on(train))
 }
 
-pub fn poke(seat: Int) { @current.poke(seat) }
+// It's the same train, so it has as many seats, even if the window has changed.
+pub fn start_journey(train: Int) {
+  hand.let_go()
+  @ride = :journey(journeys.on_train(train, @current.passengers.size))
+}
+
+pub fn poke(seat: Int) {
+  match edit @ride {
+    :endless(bench) => bench.poke(seat)
+    :journey(journey) => journey.poke(seat)
+  }
+}
+
+fn advance(frame: ticks.Frame, pull: F64?) {
+  match edit @ride {
+    :endless(bench) => bench.advance(frame, pull)
+    :journey(journey) => journey.advance(frame, pull)
+  }
+}
 
 task play {
   var last_frame = await Window.next_frame()
@@ -39,7 +67,7 @@ task play {
     frame = ticks_due.round().to_int_clamped(0, ticks.most_per_frame)
     ticks_due -= F64(frame)
     ticks_played += frame
-    @current.advance(frame, hand.pull(ticks_played))
+    advance(frame, hand.pull(ticks_played))
     for _ in 0..frame {
       @darkness = eased(@darkness, @current.drowsiness().powi(3), 0.8)
     }

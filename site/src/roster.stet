@@ -2,6 +2,7 @@
 import ./drawing/colors
 import ./passenger { Passenger }
 import ./ride
+import ./rider { Rider }
 import ./rules/sleep { Stage }
 import ./words
 
@@ -10,14 +11,19 @@ pub view Roster() {
     for seat, occupant in ride.current.passengers key seat {
       activity = words.activity(ride.current, seat)
       match occupant {
-        some(person) => <Ticket person={person} activity={activity} on.poke={ride.poke(seat)}/>
+        some(person) => <Ticket
+          person={person}
+          activity={activity}
+          rider={ride.journey?.rider_in(seat)}
+          on.poke={ride.poke(seat)}
+        />
         none => <li class="ticket vacant">{activity}</li>
       }
     }
   </ul>
 }
 
-view Ticket(person: Passenger, activity: Str, on.poke) {
+view Ticket(person: Passenger, activity: Str, rider: Rider?, on.poke) {
   live stage = person.stage()
 
   <li class="ticket" style.--coat={colors.coats[person.commuter.look.coat]}>
@@ -27,6 +33,15 @@ view Ticket(person: Passenger, activity: Str, on.poke) {
         "Poke"
       </button>
     </div>
+    if rider is some(bound) {
+      <p
+        class="stop"
+        class.missed={bound.has_missed}
+        class.due={ride.journey?.timetable.station == bound.stop}
+      >
+        {words.stop(bound)}
+      </p>
+    }
     <p class="stage">
       {@stage.label}
       <span class="pips">

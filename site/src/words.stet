@@ -1,9 +1,12 @@
 // What the page says about the bench.
 import ./bench { Bench }
+import ./journey { Journey, Score }
 import ./passenger { Fright, Passenger }
 import ./physics/skeleton { Side }
+import ./rider { Rider }
 import ./rules/manners { Reaction }
 import ./rules/sleep { Stage }
+import ./rules/timetable { Station, door_ticks }
 
 pub fn kilograms(grams: Int) -> Text { "{(F64(grams) / 1000.0).to_fixed(1)} kg" }
 
@@ -18,6 +21,49 @@ pub fn advice(bench: Bench) -> Str {
     :rough => "Too rough! Nobody can sleep through that."
   }
 }
+
+pub fn journey_advice(journey: Journey) -> Text {
+  (bench, timetable) = (journey.bench, journey.timetable)
+  station = timetable.station.label
+  if timetable.is_warning() {
+    lead = if timetable.is_braking() { "Braking for {station}!" } else { "Brakes coming!" }
+    return "{lead} Hold ←, or drag left to the mark and hold."
+  }
+
+  if timetable.is_halted {
+    if timetable.has_ended() and timetable.elapsed >= door_ticks { return advice(bench) }
+    return "A {timetable.halts[Int(timetable.station)].name} stop at {station}. {at_the_station(journey)}"
+  }
+
+  if bench.is_one_heap() {
+    return "One breathing heap. Now bring it softly into {station}."
+  }
+
+  if bench.carriage.motion() == :still {
+    "Rock slowly, so that they sleep through {station}."
+  } else {
+    advice(bench)
+  }
+}
+
+fn at_the_station(journey: Journey) -> Str {
+  if journey.timetable.has_ended() { return "It's the end of the line." }
+  if journey.timetable.are_doors_open() {
+    "The doors are open."
+  } else {
+    "Newcomers are getting on."
+  }
+}
+
+pub fn stop(rider: Rider) -> Text {
+  if rider.has_missed { "Missed {rider.stop.label}" } else { "To {rider.stop.label}" }
+}
+
+pub fn carried_past(score: Score) -> Text {
+  "Carried past their stop: {score.carried_past} of {score.out_of}"
+}
+
+pub fn soft_stops(score: Score) -> Text { "Soft stops: {score.soft_stops} of {Station.all.size}" }
 
 // The most interesting thing that someone is doing.
 pub fn activity(bench: Bench, seat: Int) -> Text {

@@ -20,6 +20,19 @@
 .ticket :is(.heading, .stage) { display: flex; align-items: center; justify-content: space-between }
 .ticket .stage { margin-top: 0.3rem; font-weight: 700 }
 
+.ticket .stop { margin-top: 0.15rem; white-space: nowrap; color: var(--haze) }
+.ticket .stop.due { font-weight: 700; color: #7fd6c3 }
+.ticket .stop.missed { font-weight: 700; color: #f59a93 }
+
+.ticket.vacant {
+  display: grid;
+  place-items: center;
+  border: 2px dashed #41426b;
+  background: none;
+  font: italic 1.1rem var(--font-heading);
+  color: var(--haze);
+}
+
 /* This stays on one line, so that the picture above doesn't jump as the words change. */
 .activity {
   overflow: hidden;
