@@ -1,6 +1,7 @@
 @import "stet/look";
 @import "./styles/landscape.css";
 @import "./styles/coach.css";
+@import "./styles/station.css";
 @import "./styles/people.css";
 @import "./styles/bubbles.css";
 @import "./styles/roster.css";

@@ -32,6 +32,10 @@ pub data Rider {
 pub fn Rider.is_on_bench(self) -> Bool { @place is :sitting_down(_) | :seated }
 pub fn Rider.is_on_foot(self) -> Bool { @place is not :seated | :gone }
 
+pub fn Rider.body_in_aisle(self) -> read Body? {
+  if @place is :walking_on(body) | :walking_off(body) { body } else { none }
+}
+
 // Someone is due at their own stop, and at each station after it.
 pub fn Rider.is_due_at(self, station: Station) -> Bool {
   @is_on_bench() and Int(@stop) <= Int(station)

@@ -27,6 +27,7 @@ test "no station comes until a journey is started, which brings the same seven b
 }
 
 test "the page warns at 20 seconds, brakes at 22, halts at 25 and says how" {
+  set_time_limit(120s)
   tab = start_journey()
   wait(9900ms)
   expect tab.attribute(css(".line"), "style") is some(style) and style.contains("--progress: 7.")

@@ -11,6 +11,7 @@
 .cord { fill: none; stroke: #fbf3e2 }
 .stripes { fill: none; stroke: #fbf3e2; stroke-width: 7; stroke-opacity: 0.8 }
 .sleeve { stroke-linecap: butt }
+.shadow { fill: #2a1f2d66 }
 .shoe { fill: #4a2f2c; stroke: var(--ink); stroke-width: 2.5 }
 
 .feature { fill: none; stroke: var(--ink); stroke-width: 2.2 }

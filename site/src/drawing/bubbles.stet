@@ -25,7 +25,7 @@ pub view Murmurs(person: Passenger, seat: Int, frame: Skeleton) {
   }
 }
 
-view Remark(text: Str) {
+pub view Remark(text: Str) {
   live width = 36.0 + 8.0 * F64(text.char_count())
 
   <g class="remark">

@@ -27,12 +27,12 @@ fn windows(seats: Int) -> Text {
 }
 
 // The lights are turned down as `night` goes from 0 to 1.
-pub view Coach(seats: Int, night: F64) {
+pub view Coach(seats: Int, night: F64, traveled: F64) {
   live half = half_width(seats)
   live wall = room(seats) + windows(seats)
 
-  <Bogie x={-@half + 135.0}/>
-  <Bogie x={@half - 135.0}/>
+  <Bogie x={-@half + 135.0} traveled={traveled}/>
+  <Bogie x={@half - 135.0} traveled={traveled}/>
   <rect
     class="roof"
     x={-@half + 22.0}
@@ -106,12 +106,16 @@ view Seating(seats: Int) {
   />
 }
 
-view Bogie(x: F64) {
+view Bogie(x: F64, traveled: F64) {
   <g transform="translate({x} 152)">
     for axle in [-48, 48] {
       <g transform="translate({axle} 0)">
         <circle class="wheel" r="26"/>
-        <path class="spokes" d="M -22 0 H 22 M -11 -19 L 11 19 M 11 -19 L -11 19"/>
+        <path
+          class="spokes"
+          style.animation-delay="{-traveled}s"
+          d="M -22 0 H 22 M -11 -19 L 11 19 M 11 -19 L -11 19"
+        />
       </g>
     }
     <path class="iron" d="M -58 7 v -14 l 30 -14 h 56 l 30 14 v 14 Z"/>

@@ -1,12 +1,11 @@
 // A passenger's flesh and clothes, hung on their skeleton.
 import ../commuters { Look }
-import ../passenger { Passenger }
 import ../physics/body { Body }
 import ../physics/skeleton { Side, Skeleton, chest, neck, shoulder_radius }
 import ../physics/vector { Vector }
 import ./belongings { Held }
 import ./colors
-import ./face { Face }
+import ./face { Expression, Face }
 import ./hair { BackHair, FrontHair }
 import ./outfit { Trimmings }
 import ./svg
@@ -17,23 +16,39 @@ view Limb(path: Str, color: Literal, width: F64) {
   <path d={path} fill="none" stroke={color} stroke-width={width}/>
 }
 
-// Knees fall open with sleep.
-fn knee(body: Body, side: Side) -> Vector {
-  body.skeleton.hips() + Vector(side.sign * (20.0 + 7.0 * body.posture.slump), 20.0)
+// Steps go by the distance walked, so the feet are together at the seat.
+fn gait(body: Body) -> F64 { body.posture.slide / 20.0 }
+
+// From -1, when the legs are crossed, to 1, when they're furthest apart.
+pub fn stride(body: Body) -> F64 { gait(body).sin() * body.posture.rise }
+
+// How far a foot is from where it stands. The one that's swinging forward is off the floor.
+fn step(body: Body, side: Side) -> Vector {
+  lift = max(gait(body).cos() * side.sign, 0.0) * min(gait(body).abs(), 1.0) * body.posture.rise
+  Vector(24.0 * stride(body) * side.sign, -14.0 * lift)
 }
 
-pub view Legs(look: Look, body: Body) {
+// Knees fall open with sleep, and straighten as someone stands.
+fn knee(body: Body, side: Side) -> Vector {
+  body.skeleton.hips()
+    + Vector(side.sign * (20.0 + 7.0 * body.posture.slump), 20.0 + 55.0 * body.posture.rise)
+    + step(body, side) * 0.6
+}
+
+// A walker's shoes both point the way of their `heading`, which is -1 or 1.
+pub view Legs(look: Look, body: Body, heading: F64? = none) {
   live cloth = colors.trousers[look.trousers]
   live hips = body.skeleton.hips()
 
   for side in Side.all {
-    // Feet trail behind when the hips slide.
-    foot = Vector(@hips.x - 0.22 * body.posture.slide + side.sign * 18.0, 84.0)
+    // Feet trail behind when the hips slide along the bench.
+    trail = 0.22 * body.posture.slide * (1.0 - body.posture.rise)
+    foot = Vector(@hips.x - trail + side.sign * 18.0, 84.0) + step(body, side)
     <Limb path={svg.line_through([foot, knee(body, side)])} color={@cloth} width={25.0}/>
     <path
       class="shoe"
       d="M -15 16 v -8 q 0 -11 15 -11 q 20 1 22 19 Z"
-      transform="translate({svg.point(foot)}) scale({side.sign} 1)"
+      transform="translate({svg.point(foot)}) scale({heading else side.sign} 1)"
     />
   }
 
@@ -102,8 +117,7 @@ pub view Arms(look: Look, body: Body) {
   </g>
 }
 
-pub view Head(person: Passenger, body: Body) {
-  live look = person.commuter.look
+pub view Head(look: Look, body: Body, expression: Expression, gaze: F64) {
   live frame = body.skeleton
 
   // As a head tips forward, its face slides down and more of its hair shows.
@@ -113,21 +127,21 @@ pub view Head(person: Passenger, body: Body) {
     class="head"
     transform="{svg.placed(@frame.head(), angle: @frame.head_angle)} scale({(@frame.head_radius / 30.0).round_to(4)})"
   >
-    <BackHair look={@look} tilt={@frame.head_angle}/>
+    <BackHair look={look} tilt={@frame.head_angle}/>
     for side in Side.all {
-      <circle class="inked" cx={29.0 * side.sign} cy="3" r="5.5" fill={colors.skins[@look.skin]}/>
+      <circle class="inked" cx={29.0 * side.sign} cy="3" r="5.5" fill={colors.skins[look.skin]}/>
     }
-    <circle class="inked" r="30" fill={colors.skins[@look.skin]}/>
+    <circle class="inked" r="30" fill={colors.skins[look.skin]}/>
     <g transform="translate(0 {@dip}) scale(1 {svg.number(1.0 - @dip / 50.0)})">
       <Face
-        expression={face.expression_of(person)}
-        gaze={person.bothered_side()?.sign else 0.0}
+        expression={expression}
+        gaze={gaze}
         breath={body.posture.breath}
-        has_glasses={@look.has_glasses}
+        has_glasses={look.has_glasses}
       />
     </g>
     <g transform="translate(0 -32) scale(1 {svg.number(1.0 + @dip / 35.0)}) translate(0 32)">
-      <FrontHair look={@look}/>
+      <FrontHair look={look}/>
     </g>
   </g>
 }

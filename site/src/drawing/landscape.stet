@@ -23,8 +23,8 @@ fn scattered_stars() -> Text {
   path
 }
 
-// `night` runs from 0, at sunset, to 1.
-pub view Landscape(night: F64) {
+// `night` runs from 0, at sunset, to 1. `traveled` winds the strips on by that many seconds.
+pub view Landscape(night: F64, traveled: F64) {
   <defs>
     <Sky id="sunset" top="#3b3670" middle="#d9788a" horizon="#ffc978"/>
     <Sky id="midnight" top="#14152b" middle="#35489a" horizon="#8f93dc"/>
@@ -36,18 +36,25 @@ pub view Landscape(night: F64) {
     <path class="stars" d={stars}/>
   </g>
   <Strip
+    traveled={traveled}
     layer="mountains"
     shape="v -110 q 70 -10 150 -50 q 30 -14 60 0 q 110 56 220 28 q 70 -20 150 8 q 90 22 200 -46 q 30 -16 60 0 q 130 74 240 52 q 60 -10 121 8 v 310 h -1201 Z"
   />
   <Strip
+    traveled={traveled}
     layer="hills"
     shape="q 150 -90 330 -40 t 330 0 q 150 -44 300 16 q 140 60 241 24 v 200 h -1201 Z"
   />
   <Strip
+    traveled={traveled}
     layer="woods"
     shape="m 0 130 h 90 l 30 -110 l 30 90 l 24 -64 l 26 84 h 200 q -10 -70 50 -66 q 30 -50 70 -4 q 56 0 44 70 h 190 v -44 l 40 -32 l 40 32 v 44 h 130 l 28 -96 l 28 96 h 181 v 70 h -1201 Z"
   />
-  <Strip layer="poles" shape="m 0 180 v -430 m -26 16 h 52 m -26 0 q 600 80 1200 0"/>
+  <Strip
+    traveled={traveled}
+    layer="poles"
+    shape="m 0 180 v -430 m -26 16 h 52 m -26 0 q 600 80 1200 0"
+  />
   <g fill-opacity={svg.number(0.4 * night)}><Backdrop fill="#0c1436"/></g>
   <path
     class="moon"
@@ -55,7 +62,7 @@ pub view Landscape(night: F64) {
     d="M 300 -250 a 24 24 0 1 0 26 32 a 21 21 0 0 1 -26 -32 Z"
   />
   <rect class="ground" x={-extent} y="180" width={2 * extent} height={extent}/>
-  <path class="sleepers" d="M {-extent} 191 H {extent}"/>
+  <path class="sleepers" style.animation-delay="{-traveled}s" d="M {-extent} 191 H {extent}"/>
   <path class="rail" d="M {-extent} 183 H {extent}"/>
 }
 
@@ -71,6 +78,10 @@ view Backdrop(fill: Literal) {
   <rect fill={fill} x={-extent} y={-extent} width={2 * extent} height={extent + 200}/>
 }
 
-view Strip(layer: Literal, shape: Str) {
-  <path class="strip {layer}" d={tiles.map(tile => "M {tile * tile_width} 0 {shape}").join(" ")}/>
+view Strip(layer: Literal, shape: Str, traveled: F64) {
+  <path
+    class="strip {layer}"
+    style.animation-delay="{-traveled}s"
+    d={tiles.map(tile => "M {tile * tile_width} 0 {shape}").join(" ")}
+  />
 }

@@ -3,11 +3,15 @@ import ../hand { Pointer }
 import ../physics/carriage { reach }
 import ../physics/vector { Vector }
 import ../ride
+import ../rider { Rider }
 import ./bubbles { Dream, Murmurs }
 import ./coach { Coach, Straps }
+import ./face
 import ./figure { Arms, Head, Legs, Torso }
 import ./landscape { Landscape }
+import ./station { Canopy, Doors, Mark, Platform }
 import ./svg
+import ./walker { Walker }
 import ./x_ray { XRay }
 
 const top = -365.0
@@ -16,6 +20,18 @@ const height = 570.0
 live seats = ride.current.passengers.size
 live night = svg.number(ride.darkness)
 live width = 2.0 * (coach.half_width(@seats) + reach * F64(@seats) / 7.0)
+
+live riders: List<Rider> = ride.journey?.riders else []
+live timetable = ride.journey?.timetable
+live traveled = (@timetable.map(station.distance_traveled) else 0.0).round_to(3)
+
+live platform = if @timetable is some(timetable) {
+  station.platform_in_sight(timetable)
+} else {
+  none
+}
+
+live door_opening = @timetable.map(station.door_opening) else 0.0
 
 // The picture is scaled to fit its element, and is centered there.
 fn pointer_of(event: PointerEvent) -> Pointer {
@@ -41,6 +57,7 @@ fn press(event: PointerEvent) {
 pub view Scene(shows_x_ray: Bool) {
   <svg
     class="scene"
+    class.on-journey={@timetable is not none}
     class.dragging={hand.is_dragging}
     viewBox="{-@width / 2.0} {top} {@width} {height}"
     preserveAspectRatio="xMidYMax meet"
@@ -51,21 +68,35 @@ pub view Scene(shows_x_ray: Bool) {
     on.pointerup={if hand.release(event.id) is some(seat) { ride.poke(seat) }}
     on.pointercancel={_ = hand.release(event.id)}
   >
-    <Landscape night={@night}/>
+    <Landscape night={@night} traveled={@traveled}/>
+    if @platform is some(sighting) { <Canopy x={sighting.x} seats={@seats}/> }
     <g class="carriage" transform="translate({svg.number(ride.current.carriage.offset())} 0)">
-      <Coach seats={@seats} night={@night}/>
+      <Coach seats={@seats} night={@night} traveled={@traveled}/>
+      if @door_opening > 0.0 { <Doors seats={@seats} opening={@door_opening}/> }
       <Straps seats={@seats} swing={ride.current.carriage.swing()}/>
       <People/>
       if shows_x_ray {
+        <Walkers/>
         <path class="x-ray-plate" d={coach.room(@seats)}/>
         for seat, body in ride.current.crowd.bodies key seat {
           if body is some(solid) { <XRay body={solid}/> }
         }
+        for index, rider in @riders key index {
+          if rider.body_in_aisle() is some(body) { <XRay body={body} is_solid={false}/> }
+        }
       }
       <Overhead/>
+
+      // Walkers pass in front of the remarks, which are as high as their faces.
+      if not shows_x_ray { <Walkers/> }
     </g>
-    if ride.current.carriage.motion() == :still and not ride.current.is_one_heap() {
-      <text class="cue" y="164">"← drag →"</text>
+    if @platform is some(sighting) { <Platform sighting={sighting} seats={@seats}/> }
+    if ride.journey is some(journey) and journey.timetable.is_warning() {
+      <Mark offset={journey.bench.carriage.offset()} is_steady={journey.is_steady()}/>
+    } else if ride.current.carriage.motion() == :still and not ride.current.is_one_heap() {
+      <text class="cue" y={if @platform is none { 164 } else { 180 }}>
+        "← drag →"
+      </text>
     }
   </svg>
 }
@@ -85,8 +116,24 @@ view People() {
     person = ride.current.passengers[seat] else continue
     body = ride.current.crowd.bodies[seat] else continue
     <g class="passenger" data-seat={seat} on.pointerdown={@pressed_seat = seat}>
-      <Head person={person} body={body}/>
+      <Head
+        look={person.commuter.look}
+        body={body}
+        expression={face.expression_of(person)}
+        gaze={person.bothered_side()?.sign else 0.0}
+      />
     </g>
+  }
+}
+
+view Walkers() {
+  for index, rider in @riders key index {
+    body = if rider.place is :standing_up(_) {
+      ride.current.crowd.body(rider.seat)
+    } else {
+      rider.body_in_aisle()
+    }
+    if body is some(walking) { <Walker rider={rider} body={walking} seats={@seats}/> }
   }
 }
 

@@ -4,19 +4,22 @@ import ../physics/skeleton { Side, Skeleton, neck, shoulder_radius, skull }
 import ../physics/vector { Vector }
 import ./svg
 
-pub view XRay(body: Body) {
+// Someone in the aisle is in front of the row, and so has no solid parts.
+pub view XRay(body: Body, is_solid: Bool = true) {
   live frame = body.skeleton
 
   <g class="x-ray">
-    <circle
-      class="skull"
-      cx={svg.number(@frame.head().x)}
-      cy={svg.number(@frame.head().y)}
-      r={svg.number(@frame.head_radius)}
-    />
-    for side in Side.all {
-      at = @frame.shoulder(side)
-      <circle class="shoulder" cx={svg.number(at.x)} cy={svg.number(at.y)} r={shoulder_radius}/>
+    if is_solid {
+      <circle
+        class="skull"
+        cx={svg.number(@frame.head().x)}
+        cy={svg.number(@frame.head().y)}
+        r={svg.number(@frame.head_radius)}
+      />
+      for side in Side.all {
+        at = @frame.shoulder(side)
+        <circle class="shoulder" cx={svg.number(at.x)} cy={svg.number(at.y)} r={shoulder_radius}/>
+      }
     }
 
     // Taut muscles are thick and red, and slack ones are thin and blue.
