@@ -21,7 +21,7 @@ It's a web page of HTML and SVG, written in Stet. Stet's pages are experimental,
 
 *Start a journey* boards the same train afresh, with the same number of seats, even in mid-journey. The aim is to make people sleep through their stops. *Next train* goes back to the ride that has no stations.
 
-- **The route** is Yawnley, Napford, Dozewell, Snorbury and the terminus, Land of Nod. Each leg takes 25 seconds of the ride's time. The train's number seeds the stops and the newcomers. Those who start are bound for the first four stations, at least one for each.
+- **The route** is Yawnley, Napford, Dozewell, Snorbury and the terminus, Nod End. Each leg takes 25 seconds of the ride's time. The train's number seeds the stops and the newcomers. Those who start are bound for the first four stations, at least one for each.
 - **Braking.** The warning comes at 20 seconds, and the brakes at 22. The stop is soft if, all through the last second, the ride isn't rough and the carriage is at least 40 units left of the middle. Hold ←, or drag the carriage's pointer onto the mark. A soft stop rouses nobody, and a hard one rouses everyone who's deeper than nodding to nodding. The brakes move bodies and straps, but the gauge and sinking go by the rocking alone.
 - **Getting off.** The doors open for four seconds. Someone is due at their own stop and at each station after it. If they're no deeper than nodding at any moment of those seconds, they get off. Otherwise their ticket says "Missed" and their own stop. From the moment that they start to stand, their seat is empty, and they can't be poked or leaned on.
 - **The gap.** Whoever was resting on them is roused to nodding at once, and topples into the gap for a second and a half. If they're due too, they get off when they've caught themselves, or when the four seconds end. A bench with an empty seat is no heap.

@@ -74,6 +74,9 @@ main > header p { margin: 0; color: var(--haze) }
 }
 
 .advice { flex: 1 1 18rem; margin: 0; font: italic 1.15rem/1.3 var(--font-heading) }
+
+/* A journey's advice is longer, and the picture mustn't jump under a finger as it changes. */
+.route ~ .controls .advice { align-content: center; min-height: 2.7em }
 .advice.urgent { font-weight: 700; color: var(--brass) }
 
 button { background: #34355e; color: var(--cream) }
@@ -109,11 +112,39 @@ button[aria-pressed="true"] { background: var(--brass); color: var(--ink) }
 
 @media (width < 700px) {
   h1 { font-size: 1.5rem }
+  main:has(.route) > header p { display: none }
   .scene { min-height: 68vw }
   .controls { gap: 0.5rem }
   .gauge, .controls .row { width: 100% }
-  .controls button { flex: auto; padding-inline: 0.4rem }
+  .controls .row { display: grid; grid-template-columns: 1fr 1fr }
+  .controls button { padding-inline: 0.4rem }
 
   /* There's always room for two lines, so that the picture doesn't jump as the advice changes. */
+  .advice { align-content: center; min-height: 2.6em; font-size: 1rem; text-align: center }
+}
+
+/* On a phone that's on its side, the picture is beside everything but the tickets. */
+@media (height < 500px) and (width >= 560px) {
+  main {
+    display: grid;
+    grid-template:
+      "scene header" auto
+      "scene route" auto
+      "scene controls" 1fr
+      "roster roster" auto
+      / 1fr 20.5rem;
+  }
+
+  main > header { grid-area: header; padding-block: 0.4rem 0 }
+  main > header p { font-size: 0.8rem; line-height: 1.3 }
+  main:has(.route) > header p { display: none }
+  h1 { font-size: 1.25rem }
+  .scene { grid-area: scene; height: 100dvh; min-height: 100% }
+  .route { grid-area: route; padding-bottom: 0 }
+  .roster { grid-area: roster }
+  .controls { grid-area: controls; align-content: space-between; gap: 0.3rem }
+  .gauge, .controls .row { width: 100% }
+  .controls .row { display: grid; grid-template-columns: 1fr 1fr }
+  .controls button { padding-inline: 0.4rem }
   .advice { align-content: center; min-height: 2.6em; font-size: 1rem; text-align: center }
 }

@@ -23,7 +23,7 @@ test "no station comes until a journey is started, which brings the same seven b
   expect column(tab, ".stage") == boarding and boarding.starts_with("Dozing")
   expect column(tab, ".stop")
     == "To Dozewell, To Dozewell, To Napford, To Napford, To Yawnley, To Yawnley, To Snorbury"
-  expect column(tab, ".route .name") == "Yawnley, Napford, Dozewell, Snorbury, Land of Nod"
+  expect column(tab, ".route .name") == "Yawnley, Napford, Dozewell, Snorbury, Nod End"
 }
 
 test "the page warns at 20 seconds, brakes at 22, halts at 25 and says how" {
@@ -62,9 +62,9 @@ test "left alone, the gauge says still, every stop is hard and the card says 0 o
   // Robin and Remy got off too. Those who are left were all bound for the terminus.
   expect column(tab, ".result > *") == "Carried past their stop: 0 of 6, Soft stops: 0 of 5"
   expect column(tab, ".route small") == "hard, hard, hard, hard, hard"
-  expect column(tab, ".advice") == "A hard stop at Land of Nod. It's the end of the line."
+  expect column(tab, ".advice") == "A hard stop at Nod End. It's the end of the line."
   expect column(tab, "h2") == "Amari, Lou, Cleo, Kai"
-  expect tab.texts(css(".stop")) == ["To Land of Nod"; 4]
+  expect tab.texts(css(".stop")) == ["To Nod End"; 4]
 
   wait(5s)
   expect column(tab, ".advice").starts_with("Rock slowly, and see")
@@ -112,4 +112,45 @@ test "a journey keeps its train's seats, though the window has changed" {
   tab.resize(1280, 800)
   tab.click("Start a journey")
   watch_frames(2, () => { expect column(tab, ".stop") == first_stops })
+}
+
+// On a phone held either way, each part is wholly in the window, and none is over the picture.
+fn expect_to_fit_a_phone(tab: BrowserTab, parts: [Str]) {
+  for (width, height) in [(844, 390), (390, 800)] {
+    tab.resize(width, height)
+    expect not tab.overflows_horizontally(css("html"))
+    scene = tab.bounding_box(css(".scene"))
+    expect scene.y >= 0.0 and scene.y + scene.height <= F64(height) and scene.height > 260.0
+    for part in [".gauge", ".advice", ".controls .row"] + parts {
+      box = tab.bounding_box(css(part))
+      expect box.x >= 0.0 and box.x + box.width <= F64(width)
+      expect box.y >= 0.0 and box.y + box.height <= F64(height)
+      expect box.x >= scene.x + scene.width
+        or box.y >= scene.y + scene.height
+        or box.y + box.height <= scene.y
+    }
+  }
+}
+
+test "on a phone, the carriage, route, gauge, advice and buttons show together to the end" {
+  set_time_limit(480s)
+  tab = board(width: 390)
+  expect_to_fit_a_phone(tab, [])
+  tab.click("Start a journey")
+  expect_to_fit_a_phone(tab, [".route", ".score"])
+  wait(23s)
+  expect_to_fit_a_phone(tab, [".route", ".score"])
+  wait(140s)
+  expect_to_fit_a_phone(tab, [".route", ".result"])
+}
+
+test "the picture stays where it is through a warning and a stop" {
+  set_time_limit(240s)
+  tab = start_journey(width: each(390, 1280))
+  before = tab.bounding_box(css(".scene"))
+  wait(18s)
+  for _ in 0..6 {
+    wait(2500ms)
+    expect tab.bounding_box(css(".scene")) == before
+  }
 }

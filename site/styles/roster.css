@@ -27,6 +27,7 @@
 .ticket.vacant {
   display: grid;
   place-items: center;
+  min-height: 9rem;
   border: 2px dashed #41426b;
   background: none;
   font: italic 1.1rem var(--font-heading);

@@ -2,7 +2,9 @@
   display: flex;
   flex-wrap: wrap;
   align-items: center;
-  gap: 0.3rem 1.5rem;
+  justify-content: center;
+  gap: 0 1.5rem;
+  padding-block: 0.3rem;
   overflow-x: clip;
 }
 
@@ -71,7 +73,7 @@
 
 .result {
   display: grid;
-  padding: 0.3rem 1rem;
+  padding: 0.2rem 1rem 0.3rem;
   border-radius: 0.5rem;
   outline: 1px dashed var(--livery);
   outline-offset: -4px;
@@ -83,3 +85,9 @@
 }
 
 .result strong { font: italic 700 1.15rem/1.3 var(--font-heading); color: var(--livery) }
+
+@media (width < 700px), (height < 500px) {
+  .line { flex-basis: 100%; margin-right: 1.6rem }
+  .line li { font-size: 0.7rem }
+  .score { line-height: 1.2 }
+}

@@ -21,7 +21,15 @@
 .mark.steady { --mark: #7fd6c3 }
 .mark rect { fill: var(--mark); fill-opacity: 0.45; stroke: var(--mark); stroke-width: 4 }
 .mark .pointer { fill: var(--cream) }
-.mark text { fill: var(--mark); font: italic 700 32px var(--font-heading); text-anchor: end }
+
+.mark text {
+  fill: var(--mark);
+  stroke: var(--night);
+  stroke-width: 12;
+  paint-order: stroke;
+  font: italic 700 32px var(--font-heading);
+  text-anchor: end;
+}
 
 .doorway { fill: #ffe9a8 }
 .leaf { fill: var(--livery); stroke: #6b1f2c; stroke-width: 3 }

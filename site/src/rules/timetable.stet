@@ -6,7 +6,7 @@ pub table Station | label: Str {
   napford         | "Napford"
   dozewell        | "Dozewell"
   snorbury        | "Snorbury"
-  terminus        | "Land of Nod"
+  terminus        | "Nod End"
 }
 
 pub type Halt = soft | hard
