@@ -1,8 +1,8 @@
 // The whole simulation: a carriage, the minds on its bench and their bodies.
 import ./bench_claims {
   all_mind_their_manners, all_reactions_suit, all_who_lean_back_are_welcome, are_all_awake,
-  all_keep_their_seats, all_rest_on_someone, is_resting_on, is_same_person, depth_of, stage_of,
-  is_no_deeper, leaves_shoulders_alone, nobody_drops_off, shrugs_dislodge_heads,
+  all_keep_their_seats, all_rest_on_someone, is_resting_on, is_same_person, is_taken, depth_of,
+  stage_of, is_no_deeper, leaves_shoulders_alone, nobody_drops_off, shrugs_dislodge_heads,
 }
 import ./body_language { intent_of }
 import ./commuters { Commuter, Seats }
@@ -11,9 +11,9 @@ import ./physics/body { Body, Intent, standing }
 import ./physics/carriage { Carriage }
 import ./physics/crowd { Crowd }
 import ./physics/skeleton { Build, Side }
-import ./rules/clearance { nothing_passes_through }
+import ./rules/clearance { nobody_steps_in, nobody_steps_out, nothing_passes_through }
 import ./rules/manners { Reaction, Weight }
-import ./rules/sleep { Stage, deepest, fastest_pace }
+import ./rules/sleep { Stage, deepest, fastest_pace, stage_depth }
 import ./rules/ticks
 
 pub const seat_width = 132.0
@@ -82,8 +82,7 @@ pub fn build_of(person: Commuter, x: F64) -> Build {
 }
 
 // Plays one frame. `pull` is where a hand is dragging the carriage to, if one is.
-// `braking` is a push to the right, which moves bodies and not minds.
-pub fn Bench.advance(edit self, frame: ticks.Frame, pull: F64?, braking: F64 = 0.0) {
+pub fn Bench.advance(edit self, frame: ticks.Frame, pull: F64?) {
   claim all_keep_their_seats(old @passengers, @passengers)
 
   // From one picture to the next, nobody sinks by more than one stage.
@@ -122,11 +121,18 @@ pub fn Bench.advance(edit self, frame: ticks.Frame, pull: F64?, braking: F64 = 0
       depth_of(@passengers[seat]) <= depth_of(old @passengers[seat]) + played * fastest_pace
     }
 
-    @tick(pull, braking)
+    @tick(pull, 0.0)
   }
 }
 
-fn Bench.tick(edit self, pull: F64?, braking: F64) {
+// `braking` is a push to the right, which moves bodies and not minds.
+pub fn Bench.tick(edit self, pull: F64?, braking: F64) {
+  claim every seat, body in @crowd.bodies { (body is none) == (old @crowd.bodies[seat] is none) }
+  claim every seat in 0..@passengers.size {
+    depth_of(@passengers[seat]) <= depth_of(old @passengers[seat]) + fastest_pace
+  }
+
+  claim all_reactions_suit(@passengers)
   claim nothing_passes_through(old @crowd.outlines(), @crowd.outlines())
   claim @carriage.can_follow(old @carriage)
   claim if pull is none and old @carriage.is_at_rest() { @carriage.is_at_rest() }
@@ -155,6 +161,12 @@ spec fn Bench.rests_as_felt_on(self, before: Bench, seat: Int) -> Bool {
 }
 
 pub fn Bench.stop_hard(edit self) {
+  claim every seat, person in @passengers {
+    depth_of(person) <= Int(Stage.nodding) * stage_depth
+      and person?.is_toppling() == old @passengers[seat]?.is_toppling()
+  }
+
+  claim leaves_shoulders_alone(old @passengers, @passengers)
   claim identical(self, Bench { ..old self, passengers: @passengers })
   claim all_keep_their_seats(old @passengers, @passengers)
   claim is_no_deeper(@passengers, old @passengers)
@@ -174,6 +186,7 @@ pub fn Bench.stand_up(edit self, seat: Int) {
 
   claim identical(@crowd, old @crowd) and identical(@carriage, old @carriage)
   claim is_no_deeper(@passengers, old @passengers)
+  claim leaves_shoulders_alone(old @passengers, @passengers)
   claim every other, person in @passengers {
     if other == seat {
       person is none
@@ -204,12 +217,14 @@ pub fn Bench.step_out(edit self, seat: Int) -> Body {
   require @passengers[seat] is none and @crowd.bodies[seat] is not none
 
   claim identical(self, Bench { ..old self, crowd: @crowd })
+  claim nobody_steps_in(old @crowd.outlines(), @crowd.outlines())
 
   @crowd.step_out(seat)
 }
 
 // Rouses anyone who's slumped where someone wants to sit.
 pub fn Bench.make_room(edit self, seat: Int) {
+  claim leaves_shoulders_alone(old @passengers, @passengers)
   claim identical(self, Bench { ..old self, passengers: @passengers })
   claim all_keep_their_seats(old @passengers, @passengers)
   claim is_no_deeper(@passengers, old @passengers)
@@ -237,6 +252,7 @@ pub fn Bench.try_seat(edit self, seat: Int, commuter: Commuter, body: Body) -> B
   require 0 <= seat < @passengers.size and commuter.boards_as == :awake
 
   claim identical(@carriage, old @carriage) and @passengers.size == old @passengers.size
+  claim nobody_steps_out(old @crowd.outlines(), @crowd.outlines())
   claim if result { old @passengers[seat] is none } else { identical(@passengers, old @passengers) }
   claim every other, person in @passengers {
     if result and other == seat {
@@ -365,6 +381,27 @@ fn Bench.tick_minds(edit self) {
   for seat, edit occupant in @passengers {
     if edit occupant is some(person) { person.tick(senses[seat]) }
   }
+
+  prove all_keep_their_seats(old @passengers, @passengers)
+  prove every seat, person in @passengers {
+    if person is some(now) and now.is_resting() { is_taken(old @passengers, seat + now.side.step) }
+  }
+
+  prove all_rest_on_someone(@passengers)
+  prove if is_in_heap and @carriage.motion() != :rough {
+    every seat in 0..@passengers.size {
+      old @has_settled(seat)
+        and old @passengers[seat] is some(was)
+        and @passengers[seat] is some(now)
+        and senses[seat].is_restful(was.side)
+        and now.sleeps_on(was.side)
+    }
+  }
+
+  prove leaves_shoulders_alone(old @passengers, @passengers)
+  prove if is_in_heap and @carriage.motion() != :rough {
+    every seat in 0..@passengers.size { @welcome(seat) == old @welcome(seat) }
+  }
 }
 
 // This comes after everyone has sunk or turned, so that each reaction fits the figures on show.
@@ -386,6 +423,23 @@ fn Bench.judge_loads(edit self) {
     if edit occupant is some(person) {
       person.judge(loads[seat].0, loads[seat].1, host_patience[seat])
     }
+  }
+
+  prove all_keep_their_seats(old @passengers, @passengers)
+  prove every seat, person in @passengers {
+    if old @passengers[seat] is some(was) and person is some(now) { now.has_only_reacted(was) }
+  }
+
+  prove every seat in 0..@passengers.size {
+    loads[seat].0 == bench_claims.weight_on(@passengers, seat, :left)
+  }
+
+  prove every seat in 0..@passengers.size {
+    loads[seat].1 == bench_claims.weight_on(@passengers, seat, :right)
+  }
+
+  prove every seat in 0..@passengers.size {
+    host_patience[seat] == (@host(seat)?.patience() else 0)
   }
 }
 

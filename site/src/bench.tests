@@ -563,7 +563,7 @@ fn watch_braking(edit bench: Bench, watch: fn(Bench)) {
   while not clock.is_halted {
     clock.tick(false)
     if not clock.is_braking() { continue }
-    bench.advance(1, none, braking: clock.braking())
+    bench.tick(none, clock.braking())
     watch(bench)
   }
 }

@@ -64,7 +64,7 @@ pub spec fn all_reactions_suit(people: [Passenger?]) -> Bool {
 }
 
 // What the tickets say is on a shoulder: the weight of a neighbor who's resting on that seat.
-spec fn weight_on(people: [Passenger?], seat: Int, side: Side) -> Weight? {
+pub spec fn weight_on(people: [Passenger?], seat: Int, side: Side) -> Weight? {
   beside = if side == :left { seat - 1 } else { seat + 1 }
   if beside < 0 or beside >= people.size { return none }
   guest = try people[beside]

@@ -92,6 +92,8 @@ pub fn newcomer(edit rng: Rng, taken_names: [Text], taken_coats: [Int]) -> Commu
 }
 
 fn someone(edit rng: Rng, name: Str, boards_as: Stage, look: Look) -> Commuter {
+  claim never panics
+
   Commuter {
     name,
     head_weight: 4200 + 100 * rng.below(17),

@@ -1,8 +1,18 @@
 // A ride that calls at stations, where people get off or sleep through their stops.
 import random { Rng }
 import ./bench { Bench, seat_x }
+import ./bench_claims {
+  all_reactions_suit, all_who_lean_back_are_welcome, are_all_awake, depth_of, is_no_deeper,
+  nobody_drops_off, stage_of,
+}
 import ./commuters { Seats }
+import ./journey_claims {
+  are_misses_right, have_only_walked, is_due, can_be_told_from, is_light, is_listed,
+  is_where_listed, nobody_is_lost, share_a_seat,
+}
 import ./rider { Rider, rising_ticks }
+import ./rules/clearance { nobody_steps_in, nobody_steps_out, nothing_passes_through }
+import ./rules/sleep { fastest_pace }
 import ./rules/ticks
 import ./rules/timetable { Halt, Station, Timetable }
 
@@ -16,10 +26,32 @@ pub type Journey {
   pub readonly riders: List<Rider>,
   rng: Rng,
 }
+  // Everyone who has boarded is either aboard, just once, or has got off.
+  claim every rider in @riders { is_where_listed(rider, @bench.passengers) }
+  claim every seat, person in @bench.passengers { person is none or is_listed(@riders, seat) }
+  claim every a in 0..@riders.size {
+    every b in 0..@riders.size { a == b or not share_a_seat(@riders[a], @riders[b]) }
+  }
+  // Nobody gets off early, or at the terminus.
+  claim every rider in @riders {
+    if rider.got_off_at is some(at) {
+      Int(rider.stop) <= Int(at) <= Int(@timetable.station) and at != :terminus
+    }
+  }
+  // Between stations, every seat is filled and nobody is on their feet.
+  claim if not @timetable.is_calling() {
+    (every person in @bench.passengers { person is not none })
+      and every rider in @riders { not rider.is_on_foot() }
+  }
+  claim every rider in @riders {
+    rider.place is not :walking_on(_) or @timetable.is_boarding()
+  }
 
 // Each of the first four stations needs someone who's bound for it.
 pub fn on_train(number: Int, seats: Seats) -> Journey {
   require seats >= calls.size
+
+  claim result.riders.size == seats and are_misses_right(result.riders, result.timetable)
 
   // The stops have a stream of their own, so that the bench is the same as without a journey.
   var rng = random.stream(number, 1)
@@ -32,6 +64,9 @@ pub fn on_train(number: Int, seats: Seats) -> Journey {
 }
 
 fn with_stops(take bench: Bench, stops: [Station], take rng: Rng) -> Journey {
+  claim result.riders.size == old bench.passengers.size
+    and are_misses_right(result.riders, result.timetable)
+
   riders = List.filled_by(bench.passengers.size, seat => Rider {
     commuter: bench.passengers[seat]?.commuter else panic("a journey starts with a full bench"),
     seat,
@@ -41,43 +76,231 @@ fn with_stops(take bench: Bench, stops: [Station], take rng: Rng) -> Journey {
   Journey { bench, riders, rng }
 }
 
-pub fn Journey.poke(edit self, seat: Int) { @bench.poke(seat) }
+pub fn Journey.poke(edit self, seat: Int) {
+  claim identical(self, Journey { ..old self, bench: @bench })
+  claim Bench.poke.calls.size == 1
+
+  @bench.poke(seat)
+}
 
 // Plays one frame.
 pub fn Journey.advance(edit self, frame: ticks.Frame, pull: F64?) {
-  for _ in 0..frame { @tick(pull) }
+  claim Journey.tick.calls.size == frame
+  claim nobody_is_lost(old @riders, @riders)
+  claim if are_misses_right(old @riders, old @timetable) { are_misses_right(@riders, @timetable) }
+
+  // The bench's claims about a frame hold on a journey too.
+  claim @bench.passengers.size == old @bench.passengers.size
+  claim every seat, person in @bench.passengers {
+    Int(stage_of(person)) <= Int(stage_of(old @bench.passengers[seat])) + 1
+  }
+
+  claim if pull is none and old @bench.carriage.is_at_rest() {
+    @bench.carriage.is_at_rest() and nobody_drops_off(old @bench.passengers, @bench.passengers)
+  }
+
+  claim if frame > 0 and @bench.carriage.motion() == :rough { are_all_awake(@bench.passengers) }
+  claim if frame > 0 {
+    all_reactions_suit(@bench.passengers) and all_who_lean_back_are_welcome(@bench.passengers)
+  } else {
+    identical(self, old self)
+  }
+
+  // Besides a poke, only a rough ride or a hard stop ends a heap.
+  spec was_heap = old @bench.is_one_heap() and old @bench.carriage.motion() != :rough
+  claim if was_heap and @timetable.hard_stops() == old @timetable.hard_stops() {
+    @bench.is_one_heap() or @bench.carriage.motion() == :rough
+  }
+
+  for played in 0..frame {
+    invariant nobody_is_lost(old @riders, @riders)
+    invariant if are_misses_right(old @riders, old @timetable) {
+      are_misses_right(@riders, @timetable)
+    }
+
+    invariant @timetable.hard_stops() >= old @timetable.hard_stops()
+    invariant if was_heap and @timetable.hard_stops() == old @timetable.hard_stops() {
+      if @bench.carriage.motion() == :rough {
+        @bench.carriage.stays_rough_for(frame - played)
+      } else {
+        @bench.is_one_heap()
+      }
+    }
+
+    invariant if played > 0 {
+      all_reactions_suit(@bench.passengers) and all_who_lean_back_are_welcome(@bench.passengers)
+    } else {
+      identical(self, old self)
+    }
+
+    invariant if played > 0 and @bench.carriage.motion() == :rough {
+      are_all_awake(@bench.passengers)
+    }
+
+    invariant @bench.passengers.size == old @bench.passengers.size
+    invariant if pull is none and old @bench.carriage.is_at_rest() {
+      @bench.carriage.is_at_rest() and nobody_drops_off(old @bench.passengers, @bench.passengers)
+    }
+
+    invariant every seat, person in @bench.passengers {
+      depth_of(person) <= depth_of(old @bench.passengers[seat]) + played * fastest_pace
+    }
+
+    @tick(pull)
+  }
 }
 
 // The bench goes last, so that its reactions have caught up with whoever came or went.
 fn Journey.tick(edit self, pull: F64?) {
+  claim Bench.tick.calls.size == 1
+  claim nobody_is_lost(old @riders, @riders)
+  claim if are_misses_right(old @riders, old @timetable) { are_misses_right(@riders, @timetable) }
+  claim nothing_passes_through(old @bench.crowd.outlines(), @bench.crowd.outlines())
+
+  // People get off only while the doors are open, if they're due and no deeper than nodding.
+  spec station = old @timetable.station
+  claim every index, was in old @riders {
+    if was.got_off_at is none and @riders[index].got_off_at is some(at) {
+      at == station
+        and @had_doors_open(old self)
+        and is_due(was, station)
+        and (@has_stopped_hard(old self) or is_light(old @bench.passengers[was.seat]))
+    }
+  }
+
+  // All such people do get off. Someone who's toppling may wait, but stays awake enough to go.
+  claim every index, was in old @riders {
+    if @had_doors_open(old self)
+        and is_due(was, station)
+        and is_light(old @bench.passengers[was.seat]) {
+      @riders[index].got_off_at == station
+        or (old @bench.passengers[was.seat]?.is_toppling() == true
+          and @timetable.are_doors_open()
+          and is_light(@bench.passengers[was.seat]))
+    }
+  }
+
+  // A hard stop leaves nobody deeper than nodding, and no other stop jolts anyone.
+  claim if @has_stopped_hard(old self) {
+    every person in @bench.passengers { is_light(person) }
+  } else {
+    Bench.stop_hard never called
+  }
+
+  // No train leaves before its four seconds are up.
+  claim if @timetable.station != station {
+    old @timetable.is_calling() and old @timetable.elapsed + 1 >= 4 * ticks.per_second
+  }
+
+  claim @timetable.hard_stops() >= old @timetable.hard_stops()
+  claim if old @bench.is_one_heap()
+      and not @has_stopped_hard(old self)
+      and @bench.carriage.motion() != :rough {
+    @bench.is_one_heap()
+  }
+
+  claim @bench.carriage.can_follow(old @bench.carriage)
+  claim if pull is none and old @bench.carriage.is_at_rest() {
+    @bench.carriage.is_at_rest() and nobody_drops_off(old @bench.passengers, @bench.passengers)
+  }
+
+  claim if @bench.carriage.motion() == :rough { are_all_awake(@bench.passengers) }
+  claim all_reactions_suit(@bench.passengers) and all_who_lean_back_are_welcome(@bench.passengers)
+  claim @bench.passengers.size == old @bench.passengers.size
+  claim every seat, person in @bench.passengers {
+    depth_of(person) <= depth_of(old @bench.passengers[seat]) + fastest_pace
+  }
+
   @timetable.tick(@is_steady())
   if @timetable.has_just_halted() and @timetable.halts.last() == Halt.hard { @bench.stop_hard() }
-  if @timetable.is_calling() { @call() }
-  @bench.advance(1, pull, braking: @timetable.braking())
+  spec halted = @bench
+  prove is_no_deeper(halted.passengers, old @bench.passengers)
+  prove every seat, person in halted.passengers {
+    person?.is_toppling() == old @bench.passengers[seat]?.is_toppling()
+  }
+
+  if @timetable.are_doors_open() or @timetable.is_last_call() { @let_off() }
+  prove every index, was in old @riders {
+    if @had_doors_open(old self)
+        and is_due(was, station)
+        and is_light(old @bench.passengers[was.seat]) {
+      @riders[index].got_off_at == station
+        or (old @bench.passengers[was.seat]?.is_toppling() == true and @timetable.are_doors_open())
+    }
+  }
+
+  if @timetable.is_last_call() {
+    @mark_missed()
+    @call_newcomers()
+  }
+
+  if @timetable.is_boarding() { @let_on() }
+  if @timetable.is_calling() { @see_off() }
+  if @timetable.is_boarding() and @is_everyone_seated() { @timetable.depart() }
+  spec ready = @bench
+  prove is_no_deeper(ready.passengers, halted.passengers)
+  prove is_no_deeper(ready.passengers, old @bench.passengers)
+  prove if @has_stopped_hard(old self) {
+    every person in ready.passengers { depth_of(person) <= 2 * sleep.stage_depth }
+  }
+
+  @bench.tick(pull, @timetable.braking())
+  prove if @bench.carriage.is_at_rest() { nobody_drops_off(ready.passengers, @bench.passengers) }
+  prove every seat, person in old @bench.passengers {
+    if person?.is_toppling() == true { is_light(@bench.passengers[seat]) }
+  }
+}
+
+// These are about the tick that led here from `before`.
+spec fn Journey.had_doors_open(self, before: Journey) -> Bool {
+  before.timetable.are_doors_open() or @timetable.are_doors_open()
+}
+
+spec fn Journey.has_stopped_hard(self, before: Journey) -> Bool {
+  @timetable.hard_stops() > before.timetable.hard_stops()
 }
 
 pub fn Journey.is_steady(self) -> Bool {
   timetable.is_steady(@bench.carriage.offset(), @bench.carriage.motion() == :rough)
 }
 
-// Plays one tick at a station.
-fn Journey.call(edit self) {
-  for index in 0..@riders.size { @walk(index) }
-  if @timetable.are_doors_open() or @timetable.is_last_call() { @let_off() }
-  if @timetable.is_last_call() {
-    @mark_missed()
-    @call_newcomers()
-  }
+fn Journey.is_everyone_seated(self) -> Bool {
+  @bench.passengers.all(person => person is not none)
+    and not @riders.any(rider => rider.is_on_foot())
+}
 
-  if @timetable.is_boarding() and not @riders.any(rider => rider.is_on_foot()) {
-    @timetable.depart()
-  }
+// What stays true of the bench as people come and go.
+spec fn Journey.has_only_roused(self, before: Journey) -> Bool {
+  identical(@timetable, before.timetable)
+    and identical(@bench.carriage, before.bench.carriage)
+    and is_no_deeper(@bench.passengers, before.bench.passengers)
+    and if before.bench.is_one_heap() { identical(@bench, before.bench) }
 }
 
 // Everyone decides before anyone stands, so the order of the seats makes no difference.
 fn Journey.let_off(edit self) {
+  proved require @timetable.is_calling()
+
+  claim @has_only_roused(old self) and identical(@bench.crowd, old @bench.crowd)
+  claim @riders.size == old @riders.size
+  claim every index, was in old @riders {
+    identical(
+      @riders[index],
+      if old @is_ready_to_leave(was) { was.risen_at(@timetable.station) } else { was },
+    )
+  }
+
   is_leaving = @riders.map(rider => @is_ready_to_leave(rider))
   for index in 0..@riders.size {
+    invariant @has_only_roused(old self) and identical(@bench.crowd, old @bench.crowd)
+    invariant @riders.size == old @riders.size
+    invariant every other, was in old @riders {
+      identical(
+        @riders[other],
+        if other < index and is_leaving[other] { was.risen_at(@timetable.station) } else { was },
+      )
+    }
+
     if is_leaving[index] { @stand_up(index) }
   }
 }
@@ -91,33 +314,87 @@ fn Journey.is_ready_to_leave(self, rider: Rider) -> Bool {
 }
 
 fn Journey.stand_up(edit self, index: Int) {
+  proved require 0 <= index < @riders.size and @timetable.is_calling()
+  proved require @riders[index].is_due_at(@timetable.station)
+
+  claim identical(@timetable, old @timetable) and identical(@bench.carriage, old @bench.carriage)
+  claim is_no_deeper(@bench.passengers, old @bench.passengers)
+  claim identical(@bench.crowd, old @bench.crowd) and @riders.size == old @riders.size
+  claim every other, was in old @riders {
+    identical(@riders[other], if other == index { was.risen_at(@timetable.station) } else { was })
+  }
+
   @bench.stand_up(@riders[index].seat)
-  @riders[index].place = :standing_up(rising_ticks)
-  @riders[index].got_off_at = @timetable.station
+  @riders[index] = @riders[index].risen_at(@timetable.station)
 }
 
 fn Journey.mark_missed(edit self) {
+  proved require @timetable.is_calling()
+
+  claim identical(self, Journey { ..old self, riders: @riders })
+    and @riders.size == old @riders.size
+  claim every index, was in old @riders {
+    identical(@riders[index], Rider {
+      ..was,
+      has_missed: was.has_missed or is_due(was, @timetable.station),
+    })
+  }
+
   for edit rider in @riders {
     if rider.is_due_at(@timetable.station) { rider.has_missed = true }
   }
 }
 
+spec fn Journey.has_only_called(self, before: Journey) -> Bool {
+  identical(@bench, before.bench)
+    and identical(@timetable, before.timetable)
+    and @riders.size >= before.riders.size
+    and every index, rider in @riders {
+      if index < before.riders.size {
+        identical(rider, before.riders[index])
+      } else {
+        rider.place is :walking_on(_)
+          and Int(rider.stop) > Int(@timetable.station)
+          and not rider.has_missed
+      }
+    }
+}
+
 fn Journey.call_newcomers(edit self) {
-  seats = @bench.passengers.size
-  for seat in 0..seats {
-    if @bench.passengers[seat] is not none { continue }
+  proved require @timetable.is_boarding()
+  proved require every rider in @riders { rider.place is not :walking_on(_) }
 
-    in_sight =
-      @riders.filter(other => other.got_off_at is none or other.got_off_at == @timetable.station)
-    commuter = commuters.newcomer(
-      edit @rng,
-      @riders.map(other => other.commuter.name),
-      in_sight.map(other => other.commuter.look.coat),
-    )
+  claim @has_only_called(old self)
 
-    stop = Station.all[@rng.between(Int(@timetable.station) + 1, Int(Station.terminus))]
-    @riders.push(rider.newcomer(commuter, seat, seats, stop, @empty_seats_beyond(seat)))
+  for seat in 0..@bench.passengers.size {
+    invariant @has_only_called(old self)
+    invariant every rider in @riders { rider.place is not :walking_on(_) or rider.seat < seat }
+
+    if @bench.passengers[seat] is none { @call_newcomer(seat) }
   }
+}
+
+fn Journey.call_newcomer(edit self, seat: Int) {
+  proved require @timetable.is_boarding() and 0 <= seat < @bench.passengers.size
+  proved require every rider in @riders { rider.got_off_at is not none or rider.seat != seat }
+
+  claim @has_only_called(old self) and @riders.size == old @riders.size + 1
+  claim @riders[old @riders.size].seat == seat
+  claim every other in old @riders {
+    can_be_told_from(@riders[old @riders.size], other, @timetable.station)
+  }
+
+  in_sight =
+    @riders.filter(other => other.got_off_at is none or other.got_off_at == @timetable.station)
+  commuter = commuters.newcomer(
+    edit @rng,
+    @riders.map(other => other.commuter.name),
+    in_sight.map(other => other.commuter.look.coat),
+  )
+
+  stop = Station.all[@rng.between(Int(@timetable.station) + 1, Int(Station.terminus))]
+  ahead = @empty_seats_beyond(seat)
+  @riders.push(rider.newcomer(commuter, seat, @bench.passengers.size, stop, ahead))
 }
 
 // Those with furthest to go are first through each door.
@@ -136,30 +413,81 @@ fn Journey.empty_seats_beyond(self, seat: Int) -> Int {
 // Neighbors make room for a newcomer who's this close, so they're upright when they're needed.
 const nearby = 170.0
 
-// Plays one tick for someone who may be on their feet.
-fn Journey.walk(edit self, index: Int) {
-  (seat, seats, sway) = (@riders[index].seat, @bench.passengers.size, @bench.carriage.sway())
+spec fn Journey.has_only_let_on(self, before: Journey) -> Bool {
+  @has_only_roused(before)
+    and have_only_walked(before.riders, @riders)
+    and nobody_steps_out(before.bench.crowd.outlines(), @bench.crowd.outlines())
+}
+
+fn Journey.let_on(edit self) {
+  claim @has_only_let_on(old self)
+
+  for index in 0..@riders.size {
+    invariant @has_only_let_on(old self)
+
+    @walk_on(index)
+  }
+}
+
+// Plays one tick for someone who may be getting on.
+fn Journey.walk_on(edit self, index: Int) {
+  proved require 0 <= index < @riders.size
+
+  claim @has_only_let_on(old self)
+
+  (seat, seats) = (@riders[index].seat, @bench.passengers.size)
   @riders[index].place = match copy @riders[index].place {
     :walking_on(before) => {
+      prove @bench.passengers[seat] is none
+      prove not @bench.is_one_heap()
       var body = before
-      body.walk_toward(seat_x(seat, seats), sway)
+      body.walk_toward(seat_x(seat, seats), @bench.carriage.sway())
       distance = body.distance_to(seat_x(seat, seats))
       if distance < nearby { @bench.make_room(seat) }
       is_in = distance < 0.5 and @bench.try_seat(seat, @riders[index].commuter, body)
       if is_in { :sitting_down(rising_ticks) } else { :walking_on(body) }
     }
-    :sitting_down(ticks_left) => {
-      @bench.make_room(seat)
-      if ticks_left > 1 { :sitting_down(ticks_left - 1) } else { :seated }
+    :sitting_down(ticks_left) => if ticks_left > 1 {
+      :sitting_down(ticks_left - 1)
+    } else {
+      :seated
     }
-    :standing_up(ticks_left) if ticks_left > 1 => :standing_up(ticks_left - 1)
+    else => return
+  }
+}
+
+spec fn Journey.has_only_seen_off(self, before: Journey) -> Bool {
+  @has_only_roused(before)
+    and have_only_walked(before.riders, @riders)
+    and nobody_steps_in(before.bench.crowd.outlines(), @bench.crowd.outlines())
+}
+
+fn Journey.see_off(edit self) {
+  claim @has_only_seen_off(old self)
+
+  for index in 0..@riders.size {
+    invariant @has_only_seen_off(old self)
+
+    @walk_off(index)
+  }
+}
+
+// Plays one tick for someone who may be getting off.
+fn Journey.walk_off(edit self, index: Int) {
+  proved require 0 <= index < @riders.size
+
+  claim @has_only_seen_off(old self)
+
+  (seat, seats) = (@riders[index].seat, @bench.passengers.size)
+  @riders[index].place = match copy @riders[index].place {
+    :standing_up(ticks_left) if ticks_left > 0 => :standing_up(ticks_left - 1)
     :standing_up(_) => :walking_off(@bench.step_out(seat))
     :walking_off(before) => {
       var body = before
-      body.walk_toward(rider.outside(seat, seats), sway)
+      body.walk_toward(rider.outside(seat, seats), @bench.carriage.sway())
       if body.distance_to(rider.outside(seat, seats)) < 0.5 { :gone } else { :walking_off(body) }
     }
-    :seated | :gone => return
+    else => return
   }
 }
 

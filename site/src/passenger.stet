@@ -165,7 +165,7 @@ pub spec fn Passenger.sleeps_on(self, side: Side) -> Bool {
 }
 
 // Whether there's nothing to move a sleeper in the heap who leans that way.
-spec fn Senses.is_restful(self, side: Side) -> Bool {
+pub spec fn Senses.is_restful(self, side: Side) -> Bool {
   @is_in_heap
     and @welcome == :accepting
     and @motion != :rough

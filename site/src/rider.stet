@@ -41,6 +41,10 @@ pub fn Rider.is_due_at(self, station: Station) -> Bool {
   @is_on_bench() and Int(@stop) <= Int(station)
 }
 
+pub fn Rider.risen_at(self, station: Station) -> Rider {
+  Rider { ..self, place: :standing_up(rising_ticks), got_off_at: station }
+}
+
 // There's a door in each end of the carriage, this far from the middle.
 pub fn door_distance(seats: Int) -> F64 { F64(seats) * seat_width / 2.0 + 70.0 }
 

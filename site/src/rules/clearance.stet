@@ -126,6 +126,15 @@ pub spec fn nothing_passes_through(before: [Outline?], after: [Outline?]) -> Boo
   }
 }
 
+// In each of these, whoever stays in the row stays where they are.
+pub spec fn nobody_steps_in(before: [Outline?], after: [Outline?]) -> Bool {
+  after.size == before.size and every seat, now in after { now is none or now == before[seat] }
+}
+
+pub spec fn nobody_steps_out(before: [Outline?], after: [Outline?]) -> Bool {
+  nobody_steps_in(after, before)
+}
+
 // That's still so when a head and a shoulder both move, and toward each other.
 pub proof fn one_move_each_is_safe(before: Row, after: Row) {
   require after.outlines.size == before.outlines.size

@@ -68,11 +68,14 @@ pub fn Timetable.depart(edit self) {
   require @is_boarding()
 
   claim Int(@station) == Int(old @station) + 1 and not @is_halted and @elapsed == 0
+  claim @halts == old @halts
 
   @station = Station.all[Int(@station) + 1]
   @is_halted = false
   @elapsed = 0
 }
+
+pub spec fn Timetable.hard_stops(self) -> Int { @halts.count(halt => halt == :hard) }
 
 // From the warning until the halt.
 pub fn Timetable.is_warning(self) -> Bool { not @is_halted and @elapsed >= warning_at }

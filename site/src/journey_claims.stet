@@ -1,0 +1,69 @@
+// The terms in which journey.stet states its claims about those who have boarded.
+import ./bench_claims { stage_of }
+import ./passenger { Passenger }
+import ./rider { Rider }
+import ./rules/timetable { Station, Timetable }
+
+// Each rider has one place, so nobody is both aboard and off. These say that the bench agrees:
+// whoever counts as on it is in their seat, it has nobody else, and no seat is promised twice.
+pub spec fn is_where_listed(rider: Rider, people: [Passenger?]) -> Bool {
+  0 <= rider.seat < people.size
+    and (rider.got_off_at is none) == (rider.place is :walking_on(_) | :sitting_down(_) | :seated)
+    and if rider.is_on_bench() {
+      people[rider.seat] is some(person) and identical(person.commuter, rider.commuter)
+    }
+}
+
+pub spec fn is_listed(riders: [Rider], seat: Int) -> Bool {
+  any index in 0..riders.size { riders[index].is_on_bench() and riders[index].seat == seat }
+}
+
+pub spec fn share_a_seat(a: Rider, b: Rider) -> Bool {
+  a.got_off_at is none and b.got_off_at is none and a.seat == b.seat
+}
+
+pub spec fn is_same_rider(was: Rider, now: Rider) -> Bool {
+  identical(was.commuter, now.commuter) and was.seat == now.seat and was.stop == now.stop
+}
+
+// Nobody drops off the list, and nobody who has got off comes back.
+pub spec fn nobody_is_lost(before: [Rider], after: [Rider]) -> Bool {
+  before.size <= after.size and every index, was in before {
+    is_same_rider(was, after[index])
+      and (was.got_off_at is none or after[index].got_off_at == was.got_off_at)
+  }
+}
+
+// Nobody has come, got off or missed a stop, though they may have walked or sat down.
+pub spec fn have_only_walked(before: [Rider], after: [Rider]) -> Bool {
+  after.size == before.size and every index, was in before {
+    identical(after[index], Rider { ..was, place: after[index].place })
+  }
+}
+
+pub spec fn is_light(person: Passenger?) -> Bool { stage_of(person) is :awake | :drowsy | :nodding }
+
+pub spec fn is_due(rider: Rider, station: Station) -> Bool {
+  rider.is_on_bench() and station != :terminus and Int(rider.stop) <= Int(station)
+}
+
+// The doors have been open at a station for all of their four seconds.
+pub spec fn is_past(timetable: Timetable, station: Station) -> Bool {
+  Int(station) < Int(timetable.station)
+    or (station == timetable.station and timetable.is_boarding())
+}
+
+// Someone has missed their stop just if it's past, and they didn't get off there.
+pub spec fn are_misses_right(riders: [Rider], timetable: Timetable) -> Bool {
+  every rider in riders {
+    rider.has_missed == (is_past(timetable, rider.stop) and rider.got_off_at != rider.stop)
+  }
+}
+
+// A newcomer's name is new, and so is their coat, unless its other wearer left at an earlier
+// station.
+pub spec fn can_be_told_from(newcomer: Rider, other: Rider, station: Station) -> Bool {
+  is_in_sight = other.got_off_at is none or other.got_off_at == station
+  newcomer.commuter.name != other.commuter.name
+    and not (is_in_sight and newcomer.commuter.look.coat == other.commuter.look.coat)
+}
