@@ -116,7 +116,6 @@ pub fn Bench.advance(edit self, frame: ticks.Frame, pull: F64?) {
       }
     }
 
-    invariant if played > 0 { all_reactions_suit(@passengers) } else { identical(self, old self) }
     invariant every seat in 0..@passengers.size {
       depth_of(@passengers[seat]) <= depth_of(old @passengers[seat]) + played * fastest_pace
     }

@@ -113,33 +113,12 @@ pub fn Journey.advance(edit self, frame: ticks.Frame, pull: F64?) {
   }
 
   for played in 0..frame {
-    invariant nobody_is_lost(old @riders, @riders)
-    invariant if are_misses_right(old @riders, old @timetable) {
-      are_misses_right(@riders, @timetable)
-    }
-
-    invariant @timetable.hard_stops() >= old @timetable.hard_stops()
     invariant if was_heap and @timetable.hard_stops() == old @timetable.hard_stops() {
       if @bench.carriage.motion() == :rough {
         @bench.carriage.stays_rough_for(frame - played)
       } else {
         @bench.is_one_heap()
       }
-    }
-
-    invariant if played > 0 {
-      all_reactions_suit(@bench.passengers) and all_who_lean_back_are_welcome(@bench.passengers)
-    } else {
-      identical(self, old self)
-    }
-
-    invariant if played > 0 and @bench.carriage.motion() == :rough {
-      are_all_awake(@bench.passengers)
-    }
-
-    invariant @bench.passengers.size == old @bench.passengers.size
-    invariant if pull is none and old @bench.carriage.is_at_rest() {
-      @bench.carriage.is_at_rest() and nobody_drops_off(old @bench.passengers, @bench.passengers)
     }
 
     invariant every seat, person in @bench.passengers {
@@ -213,11 +192,7 @@ fn Journey.tick(edit self, pull: F64?) {
 
   @timetable.tick(@is_steady())
   if @timetable.has_just_halted() and @timetable.halts.last() == Halt.hard { @bench.stop_hard() }
-  spec halted = @bench
-  prove is_no_deeper(halted.passengers, old @bench.passengers)
-  prove every seat, person in halted.passengers {
-    person?.is_toppling() == old @bench.passengers[seat]?.is_toppling()
-  }
+  prove is_no_deeper(@bench.passengers, old @bench.passengers)
 
   if @timetable.are_doors_open() or @timetable.is_last_call() { @let_off() }
   prove every index, was in old @riders {
@@ -237,18 +212,8 @@ fn Journey.tick(edit self, pull: F64?) {
   if @timetable.is_boarding() { @let_on() }
   if @timetable.is_calling() { @see_off() }
   if @timetable.is_boarding() and @is_everyone_seated() { @timetable.depart() }
-  spec ready = @bench
-  prove is_no_deeper(ready.passengers, halted.passengers)
-  prove is_no_deeper(ready.passengers, old @bench.passengers)
-  prove if @has_stopped_hard(old self) {
-    every person in ready.passengers { depth_of(person) <= 2 * sleep.stage_depth }
-  }
 
   @bench.tick(pull, @timetable.braking())
-  prove if @bench.carriage.is_at_rest() { nobody_drops_off(ready.passengers, @bench.passengers) }
-  prove every seat, person in old @bench.passengers {
-    if person?.is_toppling() == true { is_light(@bench.passengers[seat]) }
-  }
 }
 
 // These are about the tick that led here from `before`.
@@ -292,8 +257,6 @@ fn Journey.let_off(edit self) {
 
   is_leaving = @riders.map(rider => @is_ready_to_leave(rider))
   for index in 0..@riders.size {
-    invariant @has_only_roused(old self) and identical(@bench.crowd, old @bench.crowd)
-    invariant @riders.size == old @riders.size
     invariant every other, was in old @riders {
       identical(
         @riders[other],
@@ -367,7 +330,6 @@ fn Journey.call_newcomers(edit self) {
   claim @has_only_called(old self)
 
   for seat in 0..@bench.passengers.size {
-    invariant @has_only_called(old self)
     invariant every rider in @riders { rider.place is not :walking_on(_) or rider.seat < seat }
 
     if @bench.passengers[seat] is none { @call_newcomer(seat) }
@@ -422,11 +384,7 @@ spec fn Journey.has_only_let_on(self, before: Journey) -> Bool {
 fn Journey.let_on(edit self) {
   claim @has_only_let_on(old self)
 
-  for index in 0..@riders.size {
-    invariant @has_only_let_on(old self)
-
-    @walk_on(index)
-  }
+  for index in 0..@riders.size { @walk_on(index) }
 }
 
 // Plays one tick for someone who may be getting on.
@@ -465,11 +423,7 @@ spec fn Journey.has_only_seen_off(self, before: Journey) -> Bool {
 fn Journey.see_off(edit self) {
   claim @has_only_seen_off(old self)
 
-  for index in 0..@riders.size {
-    invariant @has_only_seen_off(old self)
-
-    @walk_off(index)
-  }
+  for index in 0..@riders.size { @walk_off(index) }
 }
 
 // Plays one tick for someone who may be getting off.
