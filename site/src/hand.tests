@@ -1,5 +1,5 @@
 import test_tabs { css, wait }
-import ./helpers { board, carriage_x }
+import ./helpers { board, carriage_x, start_journey }
 
 with test_tabs
 
@@ -177,4 +177,19 @@ test "a press on one train doesn't poke a passenger on the next" {
   tab.press_in("Next train", "enter")
   tab.pointer_up()
   expect tab.is_visible("No. 1843") and tab.count(css(".startled")) == 0
+}
+
+test "a drag goes on though the passenger that it began on has got off" {
+  set_time_limit(240s)
+  tab = start_journey(width: 390)
+  wait(24s)
+  tab.finger_down(css("[data-seat='1'] .head"), 15.0, 15.0)
+  tab.finger_move(css("[data-seat='1'] .head"), 60.0, 15.0)
+  wait(3s)
+  expect tab.count(css("[data-seat='1']")) == 0 and carriage_x(tab) > 50.0
+  tab.finger_move(css(".scene"), -200.0, -150.0)
+  wait(1s)
+  expect carriage_x(tab) < -50.0
+  tab.finger_up()
+  expect tab.count(css(".dragging")) == 0
 }

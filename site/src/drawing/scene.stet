@@ -11,7 +11,7 @@ import ./figure { Arms, Head, Legs, Torso }
 import ./landscape { Landscape }
 import ./station { Canopy, Doors, Mark, Platform }
 import ./svg
-import ./walker { Walker }
+import ./walker { OnFoot, Walker }
 import ./x_ray { XRay }
 
 const top = -365.0
@@ -82,7 +82,9 @@ pub view Scene(shows_x_ray: Bool) {
           if body is some(solid) { <XRay body={solid}/> }
         }
         for index, rider in @riders key index {
-          if rider.body_in_aisle() is some(body) { <XRay body={body} is_solid={false}/> }
+          if rider.body_in_aisle() is some(body) {
+            <OnFoot rider={rider} body={body} seats={@seats}><XRay body={body} is_solid={false}/></OnFoot>
+          }
         }
       }
       <Overhead/>

@@ -1,5 +1,5 @@
 import test_tabs { BrowserTab, becomes_true, css, wait }
-import ../helpers { board, position, watch_frames }
+import ../helpers { board, position, start_journey, watch_frames }
 import ../physics/vector { Vector }
 
 with test_tabs
@@ -113,6 +113,26 @@ test "no head is drawn in a shoulder while rough rocking wakes a heap" {
 
   expect tab.texts(css(".gauge .current")) == ["rough"]
   expect tab.texts(css(".stage")).all(stage => stage == "Awake")
+}
+
+test "no head is drawn in a shoulder as a newcomer sits down, however the carriage is rocked" {
+  set_time_limit(240s)
+  frames_each = each(12, 60)
+  tab = start_journey()
+  wait(29s)
+  tab.set_frame_rate(60)
+  var picture = List<Bearing>()
+  for frame in 0..300 {
+    key = if frame / frames_each % 2 == 0 { "left" } else { "right" }
+    tab.key_down(key)
+    wait(16ms)
+    tab.key_up(key)
+    if tab.count(css("[data-seat] .head")) < 4 { continue }
+    if picture.is_empty() { picture = drawn_bearings(tab) }
+    expect_clear_picture(tab, edit picture)
+  }
+
+  expect not picture.is_empty() and tab.count(css(".door")) == 0
 }
 
 test "heads and shoulders are drawn as large as the X-ray's discs" {
