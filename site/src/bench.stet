@@ -45,6 +45,7 @@ pub fn Bench.new(people: [Commuter]) -> Bench {
 
   claim never panics
   claim result.passengers.size == people.size and result.carriage.is_at_rest()
+  claim every person in result.passengers { person is not none }
 
   var passengers = List<Passenger?>(), builds = List<Build>()
   for seat, person in people {

@@ -7,3 +7,6 @@ pub const coats: [Literal] = [
   "#e2604f", "#f0ad3d", "#6f9be0", "#9c78c9", "#8fb862", "#ef94ad", "#d9cdb8", "#5cc2c0",
   "#f2e56b", "#c8479b", "#3c9160", "#5560cf", "#8b93a3", "#96603f",
 ]
+
+// There's a coat for everyone on two benches, one leaving and one arriving.
+expect Set.of(coats.map(color => "{color}")).size == 14
