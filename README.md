@@ -1,6 +1,6 @@
 # The Nodding Carriage
 
-Rock a train carriage until its commuters fall asleep on each other. Each has a jointed spine, held up by muscles that weaken through five stages: awake, drowsy, nodding, dozing and sound asleep. About a minute of gentle rocking leaves the whole bench in one breathing heap, and one poke unravels it.
+Rock a train carriage until its commuters fall asleep on each other. Each has a jointed spine, held up by muscles that weaken through five stages: awake, drowsy, nodding, dozing and sound asleep. About a minute of gentle rocking leaves the whole bench in one breathing heap, and one poke unravels it. On a journey, the aim is to carry them past their stops.
 
 It's a web page of HTML and SVG, written in Stet. Stet's pages are experimental, and this one has only been tried in Chromium.
 
@@ -8,13 +8,20 @@ It's a web page of HTML and SVG, written in Stet. Stet's pages are experimental,
     stet test
     stet prove
 
+## Open questions
+
+The ticket for journeys doesn't settle these.
+
+- **May a walker be drawn over someone who's seated?** They are. People are solid while they stand up and sit down, but the aisle is in front of the bench, so a walker hides whoever they pass. There's no other way to a middle seat.
+- **Which station does a ticket name after a second miss?** It keeps the passenger's own stop, which is the one that the score counts.
+
 ## How to play
 
 - **Rock** by dragging the carriage to and fro, by holding ← and → in turn, or with *Rock it for me*. Left alone, nobody sinks past nodding. Rough rocking wakes everyone.
 - **Poke** someone by tapping them, or with the button on their ticket. A press that strays more than ten pixels is a drag. The start spreads to everyone in their heap.
 - **The tickets** show the weight that each person leans with, and the weight that they have patience for. Both grow with sleep. A neighbor stiffens under a head, and then accepts it or shrugs it off. If it's only a little too heavy, they try edging away first. Someone sleepy leans back on a head that they've accepted, if their own head is free and within that neighbor's patience. A head that lifts off and is back within two seconds isn't stiffened under again, and its wait doesn't start over.
 - **The heap** is announced once everyone has lain sound asleep on a neighbor for two seconds, with nobody leaning away from the middle. From then on a sway may lift a head, but doesn't cost it its place.
-- ***X-ray*** shows the spines and muscles. Taut muscles are thick and red, and slack ones thin and blue. Whatever the stage, they tighten at a start, under an unwelcome head, and while someone keeps to their seat after a shrug.
+- ***X-ray*** shows the spines and muscles. Taut muscles are thick and red, and slack ones thin and blue. Whatever the stage, they tighten at a start, under an unwelcome head, and while someone keeps to their seat after a shrug. Someone who's toppling into a gap stays limp.
 - ***Next train*** brings new passengers. The train's number is their seed, and is kept in the address. A bench has four, five or seven seats, by the window's width when the train arrives.
 
 ## The journey
@@ -25,12 +32,12 @@ It's a web page of HTML and SVG, written in Stet. Stet's pages are experimental,
 - **Braking.** The warning comes at 20 seconds, and the brakes at 22. The stop is soft if, all through the last second, the ride isn't rough and the carriage is at least 40 units left of the middle. Hold ←, or drag the carriage's pointer onto the mark. A soft stop rouses nobody, and a hard one rouses everyone who's deeper than nodding to nodding. The brakes move bodies and straps, but the gauge and sinking go by the rocking alone.
 - **Getting off.** The doors open for four seconds. Someone is due at their own stop and at each station after it. If they're no deeper than nodding at any moment of those seconds, they get off. Otherwise their ticket says "Missed" and their own stop. From the moment that they start to stand, their seat is empty, and they can't be poked or leaned on.
 - **The gap.** Whoever was resting on them is roused to nodding at once, and topples into the gap for a second and a half. If they're due too, they get off when they've caught themselves, or when the four seconds end. A bench with an empty seat is no heap.
-- **Getting on.** Then a newcomer walks to each empty seat, awake, and bound for a later station. Their name is new to the journey, and their coat differs from those on the bench and those leaving it. Anyone slumped in the way is roused to nodding and sits up. The train leaves full, between 4 and 12 seconds after halting.
+- **Getting on.** Then a newcomer walks to each empty seat, awake, and bound for a later station. Their name is new to the journey, and their coat differs from those on the bench and those leaving it. Anyone slumped in the way is roused to nodding and sits up. The doors stay open for those on foot, and the train leaves full, between 4 and 12 seconds after halting.
 - **The end.** Nobody gets off or on at the terminus. The card counts those who missed their stop, once each, out of everyone whose stop was one of the first four.
 
 ## The rules
 
-The ride moves in ticks, 120 to a second, and a frame plays up to 12 of them. The proofs cover the functions that the page calls to board, to play a frame and to poke. They stop there: that the page passes on the time and the input, and draws and says what they work out, is only tested. Below ten frames a second, the ride's seconds are longer than the clock's, and *Rock it for me* slows down with them.
+The ride moves in ticks, 120 to a second, and a frame plays up to 12 of them. The proofs cover the functions that the page calls to board, to play a frame and to poke, on a journey or not. They stop there: that the page passes on the time and the input, and draws and says what they work out, is only tested. Below ten frames a second, the ride's seconds are longer than the clock's, and *Rock it for me* slows down with them.
 
 **Each passenger is in exactly one stage of sleep, and sinks only one stage at a time.** The stage is worked out from a single number, and waking may skip stages.
 
@@ -44,28 +51,39 @@ The ride moves in ticks, 120 to a second, and a frame plays up to 12 of them. Th
 - *Proved:* A head is accepted or shrugged off within two and a half seconds of landing, even if it bounces or the figures change. If it's in the air just then, it's answered as it lands. Only two seconds away make it a new head.
 - *Proved:* A new head is stiffened under, though a sound sleeper doesn't show it. One that's only a little too heavy is edged away from before it's shrugged off, unless it has already waited two seconds.
 - *Proved:* After every tick, nobody is leaning back on a neighbor who hasn't the patience for them, or while keeping to their seat after a shrug.
-- *Proved:* For anyone who isn't sound asleep, a milder reaction on the other shoulder is never picked for show in place of a shrug, and doesn't weaken what the shrug asks of the muscles.
+- *Proved:* For anyone who isn't sound asleep, a milder reaction on the other shoulder is never picked for show in place of a shrug, and doesn't weaken what the shrug asks of the muscles. Someone who's toppling shrugs with the shoulder alone.
 - *Proved:* A slack head that's found touching the neighbor that it leans toward counts as resting, no head comes to rest without that, and a shrug ends the rest.
+- *Proved:* Nobody rests on an empty seat, or on someone who has started to stand.
 - *Proved:* Weight and patience both grow with each stage, and a heavier head leans with no less. The weight is the share that the neck no longer holds up, rounded down to 100 g, which for a dozer is at least three quarters of the head. A sound sleeper has patience for any head.
 - *Only tested:* Finding which heads are touching, that "a little" is up to 1.2 kg, that anyone leans back at all, that outside the heap a head stops resting within 0.6 seconds of lifting off, that no head that's too heavy lies on a shoulder unnoticed for two and a half seconds, and the movement that throws a head off.
 
-**Heads never pass through shoulders.** Heads and shoulders are the discs that the X-ray shows, measured to a hundredth of the drawing's unit. Hair, hats, ears and sleeves aren't solid, and can be drawn over a neighbor. People are solid while they stand up and sit down. Those who walk in the aisle pass in front of the bench.
+**Heads never pass through shoulders.** Heads and shoulders are the discs that the X-ray shows, measured to a hundredth of the drawing's unit. Hair, hats, ears and sleeves aren't solid, and can be drawn over a neighbor. People are solid while they stand up and sit down. Those who walk in the aisle pass in front of the bench, and have no discs.
 
-- *Checked on every move:* The physics proposes each move, and a check refuses any that would break the rule.
+- *Checked on every move:* The physics proposes each move, and a check refuses any that would break the rule. It also refuses a newcomer who wouldn't fit.
 - *Proved:* Every body is where that check allowed. After each tick no head overlaps any shoulder, its own included, none has gone to the far side of one, even if both moved, and no disc has changed size. A short move into free space is never refused.
 - *Proved:* People fit their seats on every train, so making the bench never panics.
-- *Only tested:* That the picture matches the discs. It's read at every frame of one gentle ride, three pokes of a heap and three rough rides.
-- *Only tested:* That the check never freezes anyone for as long as a tenth of a second.
+- *Only tested:* That the picture matches the discs. It's read at every frame of one gentle ride, three pokes of a heap, three rough rides and two newcomers sitting down.
+- *Only tested:* That the check never freezes anyone for as long as a tenth of a second on a full bench, and that whoever gets off is on their feet before they step into the aisle.
 
 **Gentle rocking ends in one heap, which only a poke, a rough ride or a hard stop ends.** A lifted head doesn't break the heap, so it can be announced while a head is in the air.
 
-- *Proved:* In the heap, everyone is sound asleep and joined to each neighbor. From its first tick, only a poke or a rough ride ends it. That's about who counts as resting on whom, and not about where their bodies are.
+- *Proved:* In the heap, everyone is sound asleep and joined to each neighbor. No seat is empty. From its first tick, only a poke, a rough ride or a hard stop ends it. That's about who counts as resting on whom, and not about where their bodies are.
 - *Proved:* A poke in any seat of the heap sends a start to every other, the nearest first. Whoever it reaches is then no deeper than nodding.
 - *Only tested:* That a heap forms at all, with smooth rocking or the arrow keys, that no head in it is out of touch for a second, that it breathes in step, and that a poke's start takes a third of a second a seat and sits everyone up.
 
 **Nobody gets off early, between stations, or while dozing or deeper. Everyone who has boarded is either aboard, just once, or has got off.**
 
-Everything else is only tested: the nodding, the pointer and the keys, the words and figures on the page, and that playing a frame never panics.
+- *Proved:* Someone gets off only at their own stop or a later one, never at the terminus, and only in the doors' four seconds. They were no deeper than nodding, or a hard stop had just roused them.
+- *Proved:* Everyone who's due and no deeper than nodding in those seconds does get off. Only someone who's toppling waits, and not beyond the four seconds.
+- *Proved:* Nobody drops off the list of those who have boarded, or comes back after getting off. The bench holds just those who are listed as on it, and no seat is given to two people.
+- *Proved:* Someone counts as having missed their stop just if its four seconds are over and they didn't get off there.
+- *Proved:* A leg takes 25 seconds, and its stop is soft just if the carriage was reported steady for each tick of the last second. A hard stop leaves nobody deeper than nodding, and a soft one gives no jolt. No train leaves a station in under four seconds, with an empty seat, or with anyone on their feet.
+- *Proved:* Whoever was resting on someone who stands is left nodding and toppling, and nobody else is disturbed by it. A poke of an empty seat does nothing.
+- *Proved:* A newcomer is bound for a later station and sits down awake. Nobody else on the journey has had their name, and nobody on the bench or leaving at that station has their coat.
+- *Only tested:* That a newcomer finds room, and so that the train leaves within 12 seconds. In 12,000 simulated stops, with every kind of shaking, the longest took 8.5.
+- *Only tested:* That the journey reports the carriage's steadiness rightly, that holding ← makes a stop soft, that the brakes move everyone and leave the gauge alone, that a topple can be seen, that each of the first four stations is on a ticket, that a train always brings the same newcomers, and the sums on the card.
+
+Everything else is only tested: the nodding, the pointer and the keys, the words and figures on the page, that it fits a phone, and that playing a frame never panics.
 
 ## The code
 
@@ -73,11 +91,12 @@ In site/src:
 
 | | |
 |-|-|
-| rules/ | The three rules: `sleep`, `manners` and `clearance` |
+| rules/ | The three rules, `sleep`, `manners` and `clearance`, and a journey's `timetable` |
 | physics/ | The carriage, the spines and their contacts |
 | `commuters`, `passenger`, `body_language`, `bench` | Who they are, what's on their minds, and how that moves them |
-| `bench_claims` | The terms that the bench's claims use |
+| `rider`, `journey` | Where each is bound, and getting off and on |
+| `bench_claims`, `journey_claims` | The terms that their claims use |
 | `hand`, `ride` | The page's state: the input and the frame loop |
-| drawing/, `app`, `controls`, `roster`, `words` | What the page shows and says |
+| drawing/, `app`, `controls`, `roster`, `route`, `words` | What the page shows and says |
 
-It uses Stet's look and icons, and leaves three parts that might have fitted. extra/data_table sorts and filters rows, but the tickets have to stay side by side in the order of the seats. widgets/shortcuts runs a command when a key is pressed, but the arrows here are held. extra/gestures pans and zooms with any number of fingers, but the carriage follows just one, sideways, and leaves the page free to scroll.
+It uses Stet's look and icons, and leaves four parts that might have fitted. extra/data_table sorts and filters rows, but the tickets have to stay side by side in the order of the seats. widgets/shortcuts runs a command when a key is pressed, but the arrows here are held. extra/gestures pans and zooms with any number of fingers, but the carriage follows just one, sideways, and leaves the page free to scroll. widgets/dialog would cover the bench and take its input, which the card at the end mustn't.
