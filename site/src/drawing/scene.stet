@@ -83,7 +83,9 @@ pub view Scene(shows_x_ray: Bool) {
         }
         for index, rider in @riders key index {
           if rider.body_in_aisle() is some(body) {
-            <OnFoot rider={rider} body={body} seats={@seats}><XRay body={body} is_solid={false}/></OnFoot>
+            <OnFoot rider={rider} body={body} seats={@seats}>
+              <XRay body={body} is_solid={false}/>
+            </OnFoot>
           }
         }
       }
