@@ -311,3 +311,25 @@ test "each stop of a long journey is fair" {
     _ = expect_a_fair_stop(edit journey, play, [(1, 79), (2, 100)])
   }
 }
+
+// Sums up how deep everyone is and where their head is, over every tick of a journey.
+fn fingerprint(train: Int, seats: Berths, play: Play) -> (Int, Int) {
+  var journey = on_train(train, seats), depths = 0, heads = 0.0
+  while not journey.timetable.has_ended() {
+    journey.play_tick(play)
+    depths += journey.bench.passengers.sum(person => person?.sleep.depth else 0)
+    for body in journey.bench.crowd.bodies { heads += body?.skeleton.head().y else 0.0 }
+  }
+
+  (depths, heads.round().to_int() else panic("a head is nowhere"))
+}
+
+// The figures are from before there was a hush.
+test "a journey on which nobody is hushed goes just as it always has" {
+  set_time_limit(120s)
+  shaken = Play { ..skillful, at_the_station: :rough }
+  expect fingerprint(1842, 7, idle) == (1046047258, -19248307)
+  expect fingerprint(1842, 7, skillful) == (3543836173, -15435295)
+  expect fingerprint(3, 5, lulling) == (1851798239, -12711325)
+  expect fingerprint(-9, 4, shaken) == (787804012, -10609641)
+}
