@@ -271,6 +271,16 @@ pub fn Bench.try_seat(edit self, seat: Int, commuter: Commuter, body: Body) -> B
   true
 }
 
+pub fn Bench.can_hush(self, seat: Int) -> Bool {
+  person = @passenger(seat) else return false
+  @carriage.motion() == :gentle and person.stage() != :sound_asleep
+}
+
+// Sets someone sinking quickly, though still a stage at a time.
+pub fn Bench.hush(edit self, seat: Int) {
+  if @can_hush(seat) and edit @passengers[seat] is some(person) { person.hush() }
+}
+
 // Wakes someone, and then one by one everybody in the same heap.
 pub fn Bench.poke(edit self, seat: Int) {
   claim stage_of(@passengers[seat]) == :awake

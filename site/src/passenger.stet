@@ -4,7 +4,7 @@ import ./commuters { Commuter }
 import ./physics/carriage { Motion }
 import ./physics/skeleton { Side }
 import ./rules/manners { Reaction, Shoulder, Weight, is_well_mannered }
-import ./rules/sleep { Pace, Sleep, Stage, fastest_pace, stage_depth }
+import ./rules/sleep { Sleep, Stage, fastest_pace, hushed_pace, stage_depth }
 import ./rules/ticks
 
 // A head that lifts off a shoulder for fewer ticks than this is still resting on it.
@@ -29,6 +29,8 @@ const sheepish_ticks = 6 * ticks.per_second
 
 // How long someone falls into a gap before they catch themselves.
 const topple_ticks = 180
+
+const hush_ticks = 2 * ticks.per_second
 
 // What a passenger notices in one tick, besides the heads on their shoulders.
 pub data Senses {
@@ -62,6 +64,7 @@ pub type Passenger {
   startle_ticks_left: Int = 0,
   sheepish_ticks_left: Int = 0,
   topple_ticks_left: Int = 0,
+  hush_ticks_left: Int = 0,
 }
   // Nobody drops off again in mid-fall.
   claim if @topple_ticks_left > 0 { @sleep.depth <= Int(Stage.nodding) * stage_depth }
@@ -80,6 +83,7 @@ pub fn Passenger.fright(self) -> Fright? {
 }
 
 pub fn Passenger.is_toppling(self) -> Bool { @topple_ticks_left > 0 }
+pub fn Passenger.is_hushed(self) -> Bool { @hush_ticks_left > 0 }
 pub fn Passenger.is_sheepish(self) -> Bool { @sheepish_ticks_left > 0 }
 pub fn Passenger.is_slack(self) -> Bool { @stage().is_at_least(:dozing) and not @is_sheepish() }
 
@@ -152,6 +156,7 @@ pub fn Passenger.tick(edit self, senses: Senses) {
   claim if old @sleeps_on(old @side) and senses.is_restful(old @side) { @sleeps_on(old @side) }
 
   @startle_ticks_left = max(@startle_ticks_left - 1, 0)
+  @hush_ticks_left = max(@hush_ticks_left - 1, 0)
   @feel_contact(senses)
   @drift(senses)
   @turn_to(senses.only_side else @preferred_side(senses))
@@ -228,17 +233,24 @@ fn Passenger.drift(edit self, senses: Senses) {
     if @stage() != :sound_asleep { @startle(:shrug) }
     @sheepish_ticks_left = sheepish_ticks
     @turn_to(@side.opposite())
-  } else if not @is_tense() and not @is_toppling() {
+  } else if @is_hushed() or (not @is_tense() and not @is_toppling()) {
     depth_before = @sleep.depth
     @sleep.sink(@pace(senses.motion))
     if @sleep.depth == depth_before { @sheepish_ticks_left = max(@sheepish_ticks_left - 1, 0) }
   }
 }
 
-// Boredom is enough to set someone nodding, but only rocking takes them further.
-fn Passenger.pace(self, motion: Motion) -> Pace {
-  if motion == :gentle { return @commuter.sleepiness }
+// Boredom is enough to set someone nodding, but only rocking takes them further, hushed or not.
+fn Passenger.pace(self, motion: Motion) -> Int {
+  if motion == :gentle { return if @is_hushed() { hushed_pace } else { @commuter.sleepiness } }
   if @stage().is_at_least(:nodding) { 0 } else { 2 }
+}
+
+// Nobody sleeps bolt upright or in mid-fall, so this ends a start or a topple.
+pub fn Passenger.hush(edit self) {
+  @hush_ticks_left = hush_ticks
+  @startle_ticks_left = 0
+  @topple_ticks_left = 0
 }
 
 pub fn Passenger.startle(edit self, fright: Fright) {
@@ -251,6 +263,7 @@ pub fn Passenger.startle(edit self, fright: Fright) {
   if fright == :nod { return }
   @sleep.rouse_to(fright.rouses_to)
   @sheepish_ticks_left = 0
+  @hush_ticks_left = 0
   if fright == :poke { @topple_ticks_left = 0 }
 }
 
@@ -260,6 +273,7 @@ pub fn Passenger.topple(edit self) {
 
   @sleep.rouse_to(Fright.gap.rouses_to)
   @topple_ticks_left = topple_ticks
+  @hush_ticks_left = 0
 }
 
 fn Passenger.keep_toppling(edit self) {
@@ -288,7 +302,7 @@ fn Passenger.turn_to(edit self, side: Side) {
 
 // A heavier head sinks sooner.
 fn Passenger.keep_nodding(edit self) {
-  if @stage() != :nodding or @is_startled() or @is_tense() or @is_leaning_back() {
+  if @stage() != :nodding or @is_hushed() or @is_startled() or @is_tense() or @is_leaning_back() {
     @nod = 0.0
     return
   }

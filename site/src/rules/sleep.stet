@@ -23,12 +23,15 @@ pub const stage_depth = 8000
 pub const deepest = 4 * stage_depth
 pub const fastest_pace = 12
 
-// How much deeper someone sinks in one tick.
+// Only a hush sinks anyone faster. It's brisk, so that the ride seldom goes still before it's done.
+pub const hushed_pace = 640
+
+// How much deeper someone sinks in one tick, unless they're hushed.
 pub type Pace = Int where 0 <= it <= fastest_pace
 pub type Depth = Int where 0 <= it <= deepest
 
 // No frame is long enough for a whole stage to go by unseen.
-claim fastest_pace * ticks.most_per_frame < stage_depth
+claim max(fastest_pace, hushed_pace) * ticks.most_per_frame < stage_depth
 
 // The stage is worked out from one number, so nobody can be in two stages, or in none.
 pub type Sleep { pub readonly depth: Depth }
@@ -51,7 +54,9 @@ pub fn Sleep.stage(self) -> Stage {
   }
 }
 
-pub fn Sleep.sink(edit self, pace: Pace) {
+pub fn Sleep.sink(edit self, pace: Int) {
+  proved require 0 <= pace <= hushed_pace
+
   claim @depth == min(old @depth + pace, deepest)
   claim 0 <= Int(@stage()) - Int(old @stage()) <= 1
 
