@@ -24,6 +24,8 @@ pub type Journey {
   pub readonly timetable: Timetable = Timetable(),
   // Everyone who has boarded, including those who have since got off.
   pub readonly riders: List<Rider>,
+  // Whether anyone has been hushed since the train last set off.
+  pub readonly is_hush_used: Bool = false,
   rng: Rng,
 }
   // Everyone who has boarded is either aboard, just once, or has got off.
@@ -81,6 +83,16 @@ pub fn Journey.poke(edit self, seat: Int) {
   claim Bench.poke.calls.size == 1
 
   @bench.poke(seat)
+}
+
+pub fn Journey.can_hush(self, seat: Int) -> Bool {
+  (not @is_hush_used or @timetable.has_ended()) and @bench.can_hush(seat)
+}
+
+pub fn Journey.hush(edit self, seat: Int) {
+  if not @can_hush(seat) { return }
+  @bench.hush(seat)
+  @is_hush_used = true
 }
 
 // Plays one frame.
@@ -211,7 +223,10 @@ fn Journey.tick(edit self, pull: F64?) {
 
   if @timetable.is_boarding() { @let_on() }
   if @timetable.is_calling() { @see_off() }
-  if @timetable.is_boarding() and @is_everyone_seated() { @timetable.depart() }
+  if @timetable.is_boarding() and @is_everyone_seated() {
+    @timetable.depart()
+    @is_hush_used = false
+  }
 
   @bench.tick(pull, @timetable.braking())
 }

@@ -225,8 +225,13 @@ fn expect_no_overlap(journey: Journey) {
 }
 
 // Plays a stop from its halt, and checks it against the rules as a player would see them. Each poke
-// is a seat and a twentieth of a second. Returns how many ticks the train stood for.
-fn expect_a_fair_stop(edit journey: Journey, play: Play, pokes: [(u8, u8)]) -> Int {
+// and hush is a seat and a twentieth of a second. Returns how many ticks the train stood for.
+fn expect_a_fair_stop(
+  edit journey: Journey,
+  play: Play,
+  pokes: [(u8, u8)],
+  hushes: [(u8, u8)] = [],
+) -> Int {
   (station, seats) = (journey.timetable.station, journey.bench.passengers.size)
   aboard = journey.riders.filter(rider => rider.place != :gone).map(rider => rider.commuter)
   boarded = journey.riders.size
@@ -234,6 +239,10 @@ fn expect_a_fair_stop(edit journey: Journey, play: Play, pokes: [(u8, u8)]) -> I
   while journey.timetable.is_halted {
     for (seat, when) in pokes {
       if stood == 6 * Int(when) { journey.poke(Int(seat) % seats) }
+    }
+
+    for (seat, when) in hushes {
+      if stood == 6 * Int(when) { journey.hush(Int(seat) % seats) }
     }
 
     for index, rider in journey.riders[..boarded] {
@@ -284,6 +293,7 @@ test "any stop is fair, whoever is asleep or due, and whatever the player does" 
   riders: [(Stage, Bool); 7],
   play: Play,
   pokes: [(u8, u8); 3],
+  hushes: [(u8, u8); 2],
 ) {
   set_time_limit(240s)
   var people = commuters.on_train(train, seats)
@@ -291,7 +301,7 @@ test "any stop is fair, whoever is asleep or due, and whatever the player does" 
   stops = riders.map(((_, is_due)) => if is_due { Station.yawnley } else { Station.napford })
   var journey = with_stops(Bench(people), stops, random.new(train))
   journey.play_to_halt(play)
-  _ = expect_a_fair_stop(edit journey, play, pokes)
+  _ = expect_a_fair_stop(edit journey, play, pokes, hushes: hushes)
 }
 
 test "a whole bench can change hands, though it's shaken or rocked for the whole stop" {
@@ -310,6 +320,72 @@ test "each stop of a long journey is fair" {
     journey.play_to_halt(play)
     _ = expect_a_fair_stop(edit journey, play, [(1, 79), (2, 100)])
   }
+}
+
+fn Journey.hushed_seats(self) -> List<Int> {
+  [0, 1, 2, 3, 4, 5, 6].filter(seat => @bench.passenger(seat)?.is_hushed() == true)
+}
+
+test "however often it's tried, there's one hush from each departure, and no limit at the end" {
+  set_time_limit(120s)
+  var journey = on_train(1842, each(4, 7)), hushed_before = List<Station>()
+  saves_until = each(Station.yawnley, :dozewell)
+  while not journey.timetable.has_ended() {
+    for seat in 0..journey.bench.passengers.size {
+      if Int(journey.timetable.station) < Int(saves_until) { continue }
+      journey.hush(seat)
+      if journey.hushed_seats().is_empty() { continue }
+      hushed_before.push(journey.timetable.station)
+      journey.poke(seat)
+    }
+
+    journey.play_tick(lulling)
+  }
+
+  expect hushed_before == Station.all[Int(saves_until)..]
+  for seat in 0..3 { journey.hush(seat) }
+  expect journey.hushed_seats() == [0, 1, 2]
+}
+
+test "a hush that's refused isn't spent" {
+  var shaken = on_train(1842, 4)
+  shaken.play_ticks(120, Play { on_the_way: :rough })
+  before = each(on_train(1842, 4), shaken, heap_at_yawnley(calls))
+  var journey = copy before
+  journey.hush(0)
+  expect journey.bench == before.bench and not journey.is_hush_used
+}
+
+test "a hush before a soft stop carries someone past, who'd have got off without it" {
+  is_hushed = each(false, true)
+  var journey = on_train(1842, 4)
+  journey.play_ticks(18 * 120, skillful)
+  journey.poke(1)
+  if is_hushed { journey.hush(1) }
+  journey.play_to_halt(skillful)
+  journey.play_to_departure(skillful)
+  expect journey.riders[1].stop == :yawnley and journey.riders[1].has_missed == is_hushed
+}
+
+test "once someone who's due has been awake or toppling at open doors, no hush keeps them aboard" {
+  (seat, delay) = each((1, 0), (0, 1), (0, 10), (0, 170))
+  var journey = heap_at_yawnley([:yawnley, :yawnley, :dozewell, :snorbury])
+  journey.play_ticks(120, skillful)
+  journey.poke(1)
+  journey.play_ticks(delay, skillful)
+  journey.hush(seat)
+  expect journey.hushed_seats() == [seat]
+  journey.play_to_departure(skillful)
+  expect journey.leavers()[..2] == [some(Station.yawnley); 2] and journey.score().carried_past == 0
+}
+
+test "a stop is fair whenever a toppling sleeper is hushed" {
+  set_time_limit(120s)
+  (leaver, toppler) = each((1, 0), (2, 3))
+  stops = [0, 1, 2, 3].map(seat => if seat == leaver { Station.yawnley } else { Station.napford })
+  var journey = heap_at_yawnley(stops)
+  hush = (u8(toppler), u8(each(21, 23, 26, 35)))
+  _ = expect_a_fair_stop(edit journey, skillful, [(u8(leaver), 20)], hushes: [hush])
 }
 
 // Sums up how deep everyone is and where their head is, over every tick of a journey.
