@@ -80,7 +80,7 @@ main > header p { margin: 0; color: var(--haze) }
 .advice.urgent { font-weight: 700; color: var(--brass) }
 
 button { background: #34355e; color: var(--cream) }
-button:hover { background: #45467a }
+button:hover:where(:enabled) { background: #45467a }
 button[aria-pressed="true"] { background: var(--brass); color: var(--ink) }
 
 .gauge {

@@ -25,6 +25,21 @@ pub fn stop_softly(tab: BrowserTab) {
 
 pub fn column(tab: BrowserTab, selector: Str) -> Text { tab.texts(css(selector)).join(", ") }
 
+// What one seat's ticket says in some of its parts.
+pub fn ticket(tab: BrowserTab, seat: Int, parts: Str) -> Text {
+  column(tab, ".ticket:nth-child({seat + 1}) :is({parts})")
+}
+
+// For each passenger, whether their Hush can be pressed.
+pub fn can_hush(tab: BrowserTab) -> List<Bool> {
+  tab.texts(css("h2")).map(name => tab.is_enabled("Hush {name}"))
+}
+
+pub fn rock_until_gentle(tab: BrowserTab) {
+  tab.click("Rock it for me")
+  expect becomes_true(3s, () => column(tab, ".gauge .current") == "gentle")
+}
+
 // Reads a transform that begins "translate(X Y)".
 pub fn position(tab: BrowserTab, selector: Str) -> (F64, F64) {
   transform = tab.attribute(css(selector), "transform") else panic("there's no transform")

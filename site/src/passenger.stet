@@ -242,7 +242,10 @@ fn Passenger.drift(edit self, senses: Senses) {
 
 // Boredom is enough to set someone nodding, but only rocking takes them further, hushed or not.
 fn Passenger.pace(self, motion: Motion) -> Int {
-  if motion == :gentle { return if @is_hushed() { hushed_pace } else { @commuter.sleepiness } }
+  if motion == :gentle {
+    return if @is_hushed() { hushed_pace } else { @commuter.sleepiness }
+  }
+
   if @stage().is_at_least(:nodding) { 0 } else { 2 }
 }
 

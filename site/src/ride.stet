@@ -47,6 +47,20 @@ pub fn poke(seat: Int) {
   }
 }
 
+pub fn can_hush(seat: Int) -> Bool {
+  match @ride {
+    :endless(bench) => bench.can_hush(seat)
+    :journey(journey) => journey.can_hush(seat)
+  }
+}
+
+pub fn hush(seat: Int) {
+  match edit @ride {
+    :endless(bench) => bench.hush(seat)
+    :journey(journey) => journey.hush(seat)
+  }
+}
+
 fn advance(frame: ticks.Frame, pull: F64?) {
   match edit @ride {
     :endless(bench) => bench.advance(frame, pull)

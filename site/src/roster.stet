@@ -1,4 +1,4 @@
-// A ticket for each passenger, which says how they are and has a button to poke them.
+// A ticket for each passenger, which says how they are and has buttons to poke and hush them.
 import ./drawing/colors
 import ./passenger { Passenger }
 import ./ride
@@ -15,7 +15,9 @@ pub view Roster() {
           person={person}
           activity={activity}
           rider={ride.journey?.rider_in(seat)}
+          can_hush={ride.can_hush(seat)}
           on.poke={ride.poke(seat)}
+          on.hush={ride.hush(seat)}
         />
         none => <li class="ticket vacant">{activity}</li>
       }
@@ -23,7 +25,7 @@ pub view Roster() {
   </ul>
 }
 
-view Ticket(person: Passenger, activity: Str, rider: Rider?, on.poke) {
+view Ticket(person: Passenger, activity: Str, rider: Rider?, can_hush: Bool, on.poke, on.hush) {
   live stage = person.stage()
 
   <li class="ticket" style.--coat={colors.coats[person.commuter.look.coat]}>
@@ -31,6 +33,14 @@ view Ticket(person: Passenger, activity: Str, rider: Rider?, on.poke) {
       <h2>{person.commuter.name}</h2>
       <button class="small" aria-label="Poke {person.commuter.name}" on.click={on.poke()}>
         "Poke"
+      </button>
+      <button
+        class="small"
+        aria-label="Hush {person.commuter.name}"
+        disabled={not can_hush}
+        on.click={on.hush()}
+      >
+        "Hush"
       </button>
     </div>
     if rider is some(bound) {

@@ -68,6 +68,7 @@ pub fn soft_stops(score: Score) -> Text { "Soft stops: {score.soft_stops} of {St
 // The most interesting thing that someone is doing.
 pub fn activity(bench: Bench, seat: Int) -> Text {
   person = bench.passengers[seat] else return "Empty"
+  if person.is_hushed() { return "Hushed" }
   if person.is_toppling() { return "Toppling into the gap" }
   if person.fright() is some(fright) { return startled_by(fright) }
 

@@ -1,9 +1,18 @@
-.remark, .snore, .dream { pointer-events: none }
+.remark, .snore, .notes, .dream { pointer-events: none }
 
 .remark { animation: pop 0.18s ease-out }
 .remark text { fill: var(--ink); font: italic 700 18px var(--font-heading); text-anchor: middle }
 
 .snore { fill: none; stroke: white; stroke-width: 2.6; animation: snore 4.2s linear infinite }
+
+.notes { animation: appear 0.2s ease-out }
+
+.note {
+  fill: var(--brass);
+  stroke: var(--ink);
+  stroke-width: 1.8;
+  animation: float 0.6s ease-in-out infinite alternate;
+}
 
 .dream { animation: appear 1.5s ease-out }
 .cloud { fill: #cfd8ff; stroke: var(--ink); stroke-width: 2.5 }
@@ -22,6 +31,7 @@
 
 @keyframes pop { from { scale: 0.5; opacity: 0 } }
 @keyframes appear { from { opacity: 0 } }
+@keyframes float { to { translate: 3px -9px } }
 @keyframes beckon { from { translate: -14px } to { translate: 14px } }
 
 @keyframes snore {

@@ -7,7 +7,7 @@
 
 .ticket {
   margin: 0;
-  padding: 0.45rem 0.65rem 0.55rem;
+  padding: 0.45rem 0.5rem 0.55rem;
   border-top: 4px solid var(--coat);
   border-radius: 0.5rem;
   background: #202140;
@@ -16,9 +16,13 @@
 }
 
 .ticket :is(h2, p, dl, dd) { margin: 0 }
-.ticket h2 { font-size: 1.1rem; color: var(--cream) }
+.ticket h2 { flex: 1; font-size: 1rem; color: var(--cream) }
 .ticket :is(.heading, .stage) { display: flex; align-items: center; justify-content: space-between }
 .ticket .stage { margin-top: 0.3rem; font-weight: 700 }
+
+/* The name and both buttons share a line, since a phone has no height to spare. */
+.ticket .heading { flex-wrap: wrap; gap: 0.2rem }
+.ticket button { width: min(27%, 3.25rem); min-width: max-content; padding-inline: 0.2rem }
 
 .ticket .stop { margin-top: 0.15rem; white-space: nowrap; color: var(--haze) }
 .ticket .stop.due { font-weight: 700; color: #7fd6c3 }

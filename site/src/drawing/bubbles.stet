@@ -1,4 +1,4 @@
-// What floats above the bench: remarks, snores and the heap's one dream.
+// What floats above the bench: remarks, snores, notes of music and the heap's one dream.
 import ../passenger { Passenger }
 import ../physics/skeleton { Skeleton }
 import ../physics/vector { Vector }
@@ -23,6 +23,20 @@ pub view Murmurs(person: Passenger, seat: Int, frame: Skeleton) {
       }
     </g>
   }
+  if person.is_hushed() { <Notes over={frame.head()}/> }
+}
+
+// They keep to the left, since snores drift to the right.
+view Notes(over: Vector) {
+  <g class="notes" transform={svg.placed(over)}>
+    for index, (x, y) in [(-42, -48), (-22, -66), (2, -76)] key index {
+      <path
+        class="note"
+        d="M {x} {y} a 6.5 5 0 1 1 -4 -4.6 v -19 h 4 q 1 4 7 7 q 3 4 0 9 q 0 -6 -7 -8 Z"
+        style.animation-delay="{-400 * index}ms"
+      />
+    }
+  </g>
 }
 
 pub view Remark(text: Str) {

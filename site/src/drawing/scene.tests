@@ -85,7 +85,7 @@ test "no head is drawn in a shoulder while a poke unravels a heap" {
   tab = board_a_heap(train, window)
   var picture = drawn_bearings(tab)
   tab.set_frame_rate(60)
-  tab.click(css(".ticket:nth-child({seat + 1}) button"))
+  tab.click(css(".ticket:nth-child({seat + 1}) button", text: "Poke"))
   for _ in 0..180 {
     wait(16ms)
     expect_clear_picture(tab, edit picture)
