@@ -1,4 +1,5 @@
-// The strip that shows how far a journey has got, and the card at its end.
+// The strip that shows how far a journey has got and whether its hush is ready, and the card at its
+// end.
 import ./journey { Journey }
 import ./rules/timetable { Station, Timetable, leg_ticks }
 import ./words
@@ -28,6 +29,9 @@ pub view Route(journey: Journey) {
         <span>{words.soft_stops(@score)}</span>
       </div>
     } else {
+      <p class="hush" class.used={journey.is_hush_used} role="status">
+        if journey.is_hush_used { "Hush used" } else { "Hush ready" }
+      </p>
       <p class="score">"Carried past " <strong>{@score.carried_past}</strong></p>
     }
   </section>

@@ -1,5 +1,7 @@
 import test_tabs { BrowserTab, becomes_true, css, wait }
-import ./helpers { board, column, start_journey, stop_softly, watch_frames }
+import ./helpers {
+  board, can_hush, column, rock_until_gentle, start_journey, ticket, stop_softly, watch_frames,
+}
 
 with test_tabs
 
@@ -14,7 +16,7 @@ test "no station comes until a journey is started, which brings the same seven b
   tab.click("Rock it for me")
   for _ in 0..36 {
     wait(5s)
-    expect tab.count(css(".route, .stop, .platform, .mark")) == 0
+    expect tab.count(css(".route, .hush, .stop, .platform, .mark")) == 0
   }
 
   expect column(tab, ".advice") == "One breathing heap. Now poke somebody."
@@ -44,6 +46,7 @@ test "the page warns at 20 seconds, brakes at 22, halts at 25 and says how" {
   wait(400ms)
   expect column(tab, ".advice") == "A hard stop at Yawnley. The doors are open."
   expect tab.texts(css(".ticket"))[1] == "Empty" and column(tab, "h2") == "Wren, Alex, Eden"
+  expect tab.count(css(".vacant button")) == 0 and tab.count(css(".ticket button")) == 6
   wait(4s)
   expect column(tab, ".advice") == "A hard stop at Yawnley. Newcomers are getting on."
   wait(4s)
@@ -107,6 +110,103 @@ test "a poke saves a due sleeper two seconds after the halt, but not five" {
   expect tab.texts(css(".stop"))[4].starts_with(if delay == 5s { "Missed Yawnley" } else { "To " })
 }
 
+fn hush_kiran_on_a_journey() -> BrowserTab {
+  tab = start_journey(width: 1280)
+  tab.click("Rock it for me")
+  expect becomes_true(15s, () => ticket(tab, 6, ".stage") == "Dozing")
+  expect column(tab, ".hush") == "Hush ready"
+  tab.click("Hush Kiran")
+  tab
+}
+
+// Returns once the train has left the station.
+fn expect_no_hush_until_after(tab: BrowserTab, station: Str) {
+  var were_doors_open = false
+  expect becomes_true(40s, () => {
+    if column(tab, "[aria-current] .name") != station { return true }
+    expect column(tab, ".hush") == "Hush used" and not can_hush(tab).has(true)
+    if column(tab, ".advice").ends_with("The doors are open.") { were_doors_open = true }
+    false
+  })
+
+  expect were_doors_open and column(tab, ".hush") == "Hush ready" and can_hush(tab).has(true)
+}
+
+test "once the hush is used, every Hush is grayed out until the train leaves Yawnley" {
+  set_time_limit(120s)
+  expect_no_hush_until_after(hush_kiran_on_a_journey(), "Yawnley")
+}
+
+test "a poke undoes a hush, which stays spent until a journey is started" {
+  set_time_limit(120s)
+  tab = hush_kiran_on_a_journey()
+  expect becomes_true(1s, () => ticket(tab, 6, ".stage") == "Sound asleep")
+  expect tab.is_visible("Hushed") and tab.count(css(".notes")) == 1
+  tab.click("Poke Kiran")
+  expect ticket(tab, 6, ".stage") == "Awake"
+  expect not tab.is_visible("Hushed") and tab.count(css(".notes")) == 0
+
+  // Rocking takes even the sleepiest more than five seconds a stage.
+  wait(5s)
+  expect ticket(tab, 6, ".stage") == "Awake" and column(tab, ".hush") == "Hush used"
+  expect becomes_true(6s, () => ticket(tab, 6, ".stage") == "Drowsy")
+  tab.click("Start a journey")
+  expect column(tab, ".hush") == "Hush ready"
+}
+
+fn hush_a_dozer(tab: BrowserTab) {
+  expect becomes_true(20s, () => tab.texts(css(".stage")).has("Dozing"))
+  dozer = tab.texts(css(".stage")).find("Dozing") else panic("there was one")
+  tab.click("Hush {tab.texts(css("h2"))[dozer]}")
+}
+
+test "unused hushes don't add up, and after the halt at Nod End there's no limit" {
+  set_time_limit(480s)
+  tab = start_journey(width: 1280)
+  tab.click("Rock it for me")
+  expect becomes_true(80s, () => column(tab, "[aria-current] .name") == "Dozewell")
+  hush_a_dozer(tab)
+  expect_no_hush_until_after(tab, "Dozewell")
+
+  expect becomes_true(40s, () => column(tab, "[aria-current] .name") == "Nod End")
+  hush_a_dozer(tab)
+  expect column(tab, ".hush") == "Hush used"
+  expect becomes_true(30s, () => tab.count(css(".result")) == 1)
+  expect tab.count(css(".hush")) == 0 and can_hush(tab) == [true; 7]
+  expect becomes_true(20s, () => tab.texts(css(".stage")).count(stage => stage == "Dozing") >= 2)
+  for _ in 0..2 {
+    hush_a_dozer(tab)
+    wait(200ms)
+  }
+
+  expect tab.count(css(".notes")) == 2
+}
+
+test "left alone, train 1842's seven seats still make 0 of 15, with the hush ready throughout" {
+  set_time_limit(480s)
+  tab = start_journey(width: 1280)
+  while tab.count(css(".result")) == 0 {
+    expect column(tab, ".hush") == "Hush ready" and not can_hush(tab).has(true)
+    wait(5s)
+  }
+
+  expect column(tab, ".result > *") == "Carried past their stop: 0 of 15, Soft stops: 0 of 5"
+}
+
+test "using the hush moves nothing, and a journey's tickets show as far down as they did" {
+  set_time_limit(120s)
+  (width, tickets_in_sight) = each((390, 2), (1280, 7))
+  tab = start_journey(width: width)
+  rock_until_gentle(tab)
+  parts = css(".line, .score, .scene, .ticket")
+  before = tab.bounding_boxes(parts)
+  tab.click("Hush Wren")
+  expect column(tab, ".hush") == "Hush used" and tab.bounding_boxes(parts) == before
+  cards = tab.bounding_boxes(css(".ticket"))
+  expect cards.count(card => card.y + card.height <= 800.0) == tickets_in_sight
+  expect tab.bounding_boxes(css(".ticket button")).all(box => box.y + box.height <= 800.0)
+}
+
 test "a journey keeps its train's seats, though the window has changed" {
   tab = board(width: 800)
   tab.resize(1280, 800)
@@ -137,9 +237,9 @@ test "on a phone, the carriage, route, gauge, advice and buttons show together t
   tab = board(width: 390)
   expect_to_fit_a_phone(tab, [])
   tab.click("Start a journey")
-  expect_to_fit_a_phone(tab, [".route", ".score"])
+  expect_to_fit_a_phone(tab, [".route", ".hush", ".score"])
   wait(23s)
-  expect_to_fit_a_phone(tab, [".route", ".score"])
+  expect_to_fit_a_phone(tab, [".route", ".hush", ".score"])
   wait(140s)
   expect_to_fit_a_phone(tab, [".route", ".result"])
 }

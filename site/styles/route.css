@@ -68,8 +68,12 @@
 .line .halt-soft { --dot: #5fb8a5 }
 .line .halt-hard { --dot: #ea7a72 }
 
-.score { margin: 0; font: italic 1rem var(--font-heading); color: var(--haze) }
+.hush, .score { align-self: baseline; margin: 0; font: italic 1rem var(--font-heading); color: var(--haze) }
 .score strong { font-size: 1.5rem; font-style: normal; color: var(--brass) }
+
+/* It has room for either wording, so that the line beside it doesn't jump. */
+.hush { min-width: 5.5rem; white-space: nowrap }
+.hush:not(.used) { color: var(--brass) }
 
 .result {
   display: grid;
