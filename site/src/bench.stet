@@ -3,6 +3,7 @@ import ./bench_claims {
   all_mind_their_manners, all_reactions_suit, all_who_lean_back_are_welcome, are_all_awake,
   all_keep_their_seats, all_rest_on_someone, is_resting_on, is_same_person, is_taken, depth_of,
   stage_of, is_no_deeper, leaves_shoulders_alone, nobody_drops_off, shrugs_dislodge_heads,
+  all_follow_their_hushes, is_hushed, nobody_is_newly_hushed, only_rousing_ends_a_hush, top_pace,
 }
 import ./body_language { intent_of }
 import ./commuters { Commuter, Seats }
@@ -13,7 +14,7 @@ import ./physics/crowd { Crowd }
 import ./physics/skeleton { Build, Side }
 import ./rules/clearance { nobody_steps_in, nobody_steps_out, nothing_passes_through }
 import ./rules/manners { Reaction, Weight }
-import ./rules/sleep { Stage, deepest, fastest_pace, stage_depth }
+import ./rules/sleep { Stage, deepest, stage_depth }
 import ./rules/ticks
 
 pub const seat_width = 132.0
@@ -45,7 +46,7 @@ pub fn Bench.new(people: [Commuter]) -> Bench {
 
   claim never panics
   claim result.passengers.size == people.size and result.carriage.is_at_rest()
-  claim every person in result.passengers { person is not none }
+  claim every person in result.passengers { person is not none and not is_hushed(person) }
 
   var passengers = List<Passenger?>(), builds = List<Build>()
   for seat, person in people {
@@ -85,6 +86,7 @@ pub fn build_of(person: Commuter, x: F64) -> Build {
 // Plays one frame. `pull` is where a hand is dragging the carriage to, if one is.
 pub fn Bench.advance(edit self, frame: ticks.Frame, pull: F64?) {
   claim all_keep_their_seats(old @passengers, @passengers)
+  claim nobody_is_newly_hushed(old @passengers, @passengers)
 
   // From one picture to the next, nobody sinks by more than one stage.
   claim every seat in 0..@passengers.size {
@@ -118,7 +120,8 @@ pub fn Bench.advance(edit self, frame: ticks.Frame, pull: F64?) {
     }
 
     invariant every seat in 0..@passengers.size {
-      depth_of(@passengers[seat]) <= depth_of(old @passengers[seat]) + played * fastest_pace
+      depth_of(@passengers[seat])
+        <= depth_of(old @passengers[seat]) + played * top_pace(old @passengers[seat])
     }
 
     @tick(pull, 0.0)
@@ -129,9 +132,10 @@ pub fn Bench.advance(edit self, frame: ticks.Frame, pull: F64?) {
 pub fn Bench.tick(edit self, pull: F64?, braking: F64) {
   claim every seat, body in @crowd.bodies { (body is none) == (old @crowd.bodies[seat] is none) }
   claim every seat in 0..@passengers.size {
-    depth_of(@passengers[seat]) <= depth_of(old @passengers[seat]) + fastest_pace
+    depth_of(@passengers[seat]) <= depth_of(old @passengers[seat]) + top_pace(old @passengers[seat])
   }
 
+  claim all_follow_their_hushes(old @passengers, @passengers, @carriage.motion())
   claim all_reactions_suit(@passengers)
   claim nothing_passes_through(old @crowd.outlines(), @crowd.outlines())
   claim @carriage.can_follow(old @carriage)
@@ -149,6 +153,8 @@ pub fn Bench.tick(edit self, pull: F64?, braking: F64) {
   @carriage.tick(pull, braking: braking)
   @spread_ripples()
   @tick_minds()
+  prove all_keep_their_seats(old @passengers, @passengers)
+  prove all_follow_their_hushes(old @passengers, @passengers, @carriage.motion())
   @judge_loads()
   @ticks_settled = if @has_everyone_settled() { min(@ticks_settled + 1, settling_ticks) } else { 0 }
   @crowd.tick(@intents(), @carriage.sway() + braking)
@@ -161,6 +167,7 @@ spec fn Bench.rests_as_felt_on(self, before: Bench, seat: Int) -> Bool {
 }
 
 pub fn Bench.stop_hard(edit self) {
+  claim only_rousing_ends_a_hush(old @passengers, @passengers)
   claim every seat, person in @passengers {
     depth_of(person) <= Int(Stage.nodding) * stage_depth
       and person?.is_toppling() == old @passengers[seat]?.is_toppling()
@@ -186,6 +193,7 @@ pub fn Bench.stand_up(edit self, seat: Int) {
 
   claim identical(@crowd, old @crowd) and identical(@carriage, old @carriage)
   claim is_no_deeper(@passengers, old @passengers)
+  claim only_rousing_ends_a_hush(old @passengers, @passengers)
   claim leaves_shoulders_alone(old @passengers, @passengers)
   claim every other, person in @passengers {
     if other == seat {
@@ -224,6 +232,7 @@ pub fn Bench.step_out(edit self, seat: Int) -> Body {
 
 // Rouses anyone who's slumped where someone wants to sit.
 pub fn Bench.make_room(edit self, seat: Int) {
+  claim only_rousing_ends_a_hush(old @passengers, @passengers)
   claim leaves_shoulders_alone(old @passengers, @passengers)
   claim identical(self, Bench { ..old self, passengers: @passengers })
   claim all_keep_their_seats(old @passengers, @passengers)
@@ -253,6 +262,7 @@ pub fn Bench.try_seat(edit self, seat: Int, commuter: Commuter, body: Body) -> B
 
   claim identical(@carriage, old @carriage) and @passengers.size == old @passengers.size
   claim nobody_steps_out(old @crowd.outlines(), @crowd.outlines())
+  claim only_rousing_ends_a_hush(old @passengers, @passengers)
   claim if result { old @passengers[seat] is none } else { identical(@passengers, old @passengers) }
   claim every other, person in @passengers {
     if result and other == seat {
@@ -272,12 +282,31 @@ pub fn Bench.try_seat(edit self, seat: Int, commuter: Commuter, body: Body) -> B
 }
 
 pub fn Bench.can_hush(self, seat: Int) -> Bool {
+  claim result
+    == (@carriage.motion() == :gentle
+      and is_taken(@passengers, seat)
+      and stage_of(@passengers[seat]) != :sound_asleep)
+
   person = @passenger(seat) else return false
   @carriage.motion() == :gentle and person.stage() != :sound_asleep
 }
 
 // Sets someone sinking quickly, though still a stage at a time.
 pub fn Bench.hush(edit self, seat: Int) {
+  claim identical(self, Bench { ..old self, passengers: @passengers })
+  claim all_keep_their_seats(old @passengers, @passengers)
+  claim every other, person in @passengers {
+    if other == seat and old @can_hush(seat) {
+      person is some(now) and old @passengers[seat] is some(was) and now.has_only_been_hushed(was)
+    } else {
+      identical(person, old @passengers[other])
+    }
+  }
+
+  // It neither wakes anyone nor makes them skip a stage, and it can't disturb a heap.
+  claim every other, person in @passengers { depth_of(person) == depth_of(old @passengers[other]) }
+  claim if old @is_one_heap() { identical(@passengers, old @passengers) }
+
   if @can_hush(seat) and edit @passengers[seat] is some(person) { person.hush() }
 }
 
@@ -289,6 +318,7 @@ pub fn Bench.poke(edit self, seat: Int) {
   claim identical(@crowd, old @crowd) and identical(@carriage, old @carriage)
   claim is_no_deeper(@passengers, old @passengers)
   claim leaves_shoulders_alone(old @passengers, @passengers)
+  claim only_rousing_ends_a_hush(old @passengers, @passengers)
   claim if old @is_one_heap() {
     every other in 0..@passengers.size {
       other == seat or @is_due_to_wake(other, (other - seat).abs() * ripple_ticks)
@@ -357,8 +387,10 @@ fn Bench.spread_ripples(edit self) {
 
   claim is_no_deeper(@passengers, old @passengers)
   claim leaves_shoulders_alone(old @passengers, @passengers)
+  claim only_rousing_ends_a_hush(old @passengers, @passengers)
   claim every seat, person in @passengers {
-    identical(person, old @passengers[seat]) or not stage_of(person).is_at_least(:nodding)
+    identical(person, old @passengers[seat])
+      or (person is some(now) and now.is_newly_woken_by_neighbor())
   }
 
   for edit ripple in @ripples {
@@ -383,7 +415,14 @@ fn Bench.tick_minds(edit self) {
 
   claim leaves_shoulders_alone(old @passengers, @passengers)
   claim every seat in 0..@passengers.size {
-    depth_of(@passengers[seat]) <= depth_of(old @passengers[seat]) + fastest_pace
+    depth_of(@passengers[seat]) <= depth_of(old @passengers[seat]) + top_pace(old @passengers[seat])
+  }
+
+  claim all_follow_their_hushes(old @passengers, @passengers, @carriage.motion())
+  claim every seat, person in @passengers {
+    if old @passengers[seat] is some(was) and was.is_newly_woken_by_neighbor() {
+      person is some(now) and now.is_roused()
+    }
   }
 
   is_in_heap = @is_one_heap()

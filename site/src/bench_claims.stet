@@ -1,12 +1,22 @@
 // The terms in which bench.stet states its claims about a row of seats, some of which may be empty.
-import ./passenger { Passenger }
+import ./passenger { Passenger, follows_hush }
+import ./physics/carriage { Motion }
 import ./physics/skeleton { Side }
 import ./rules/manners { Weight, is_well_mannered }
-import ./rules/sleep { Stage }
+import ./rules/sleep { Stage, fastest_pace, hushed_pace }
 
 // An empty seat counts as wide awake, so whoever takes it has to start from there.
 pub spec fn depth_of(person: Passenger?) -> Int { person?.sleep.depth else 0 }
 pub spec fn stage_of(person: Passenger?) -> Stage { person?.stage() else Stage.awake }
+
+pub spec fn is_hushed(person: Passenger?) -> Bool {
+  person is some(sleeper) and sleeper.is_hushed()
+}
+
+// The most that someone can sink in a tick.
+pub spec fn top_pace(person: Passenger?) -> Int {
+  if is_hushed(person) { hushed_pace } else { fastest_pace }
+}
 
 pub spec fn is_resting(person: Passenger?) -> Bool { person is some(guest) and guest.is_resting() }
 
@@ -40,6 +50,34 @@ pub spec fn all_keep_their_seats(before: [Passenger?], after: [Passenger?]) -> B
 pub spec fn is_no_deeper(now: [Passenger?], before: [Passenger?]) -> Bool {
   now.size == before.size
     and every seat in 0..now.size { depth_of(now[seat]) <= depth_of(before[seat]) }
+}
+
+pub spec fn nobody_is_newly_hushed(before: [Passenger?], after: [Passenger?]) -> Bool {
+  after.size == before.size
+    and every seat, person in after { not is_hushed(person) or is_hushed(before[seat]) }
+}
+
+// No hush starts, and whoever is hushed is either left alone or roused, if they keep their seat.
+pub spec fn only_rousing_ends_a_hush(before: [Passenger?], after: [Passenger?]) -> Bool {
+  after.size == before.size and every seat, person in after {
+    if is_hushed(person) {
+      identical(person, before[seat])
+    } else if is_hushed(before[seat]) and person is some(now) {
+      now.is_roused()
+    } else {
+      true
+    }
+  }
+}
+
+pub spec fn all_follow_their_hushes(
+  before: [Passenger?],
+  after: [Passenger?],
+  motion: Motion,
+) -> Bool {
+  after.size == before.size and every seat, person in after {
+    if before[seat] is some(was) and person is some(now) { follows_hush(was, now, motion) }
+  }
 }
 
 // Anyone who's past nodding was at least as deep before.

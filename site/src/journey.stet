@@ -2,8 +2,8 @@
 import random { Rng }
 import ./bench { Bench, seat_x }
 import ./bench_claims {
-  all_reactions_suit, all_who_lean_back_are_welcome, are_all_awake, depth_of, is_no_deeper,
-  nobody_drops_off, stage_of,
+  all_reactions_suit, all_who_lean_back_are_welcome, are_all_awake, depth_of, is_hushed,
+  is_no_deeper, nobody_drops_off, nobody_is_newly_hushed, stage_of, top_pace,
 }
 import ./commuters { Seats }
 import ./journey_claims {
@@ -12,7 +12,6 @@ import ./journey_claims {
 }
 import ./rider { Rider, rising_ticks }
 import ./rules/clearance { nobody_steps_in, nobody_steps_out, nothing_passes_through }
-import ./rules/sleep { fastest_pace }
 import ./rules/ticks
 import ./rules/timetable { Halt, Station, Timetable }
 
@@ -54,6 +53,7 @@ pub fn on_train(number: Int, seats: Seats) -> Journey {
   require seats >= calls.size
 
   claim result.riders.size == seats and are_misses_right(result.riders, result.timetable)
+  claim not result.is_hush_used
 
   // The stops have a stream of their own, so that the bench is the same as without a journey.
   var rng = random.stream(number, 1)
@@ -81,6 +81,7 @@ fn with_stops(take bench: Bench, stops: [Station], take rng: Rng) -> Journey {
 pub fn Journey.poke(edit self, seat: Int) {
   claim identical(self, Journey { ..old self, bench: @bench })
   claim Bench.poke.calls.size == 1
+  claim nobody_is_newly_hushed(old @bench.passengers, @bench.passengers)
 
   @bench.poke(seat)
 }
@@ -90,6 +91,21 @@ pub fn Journey.can_hush(self, seat: Int) -> Bool {
 }
 
 pub fn Journey.hush(edit self, seat: Int) {
+  claim identical(self, Journey { ..old self, bench: @bench, is_hush_used: @is_hush_used })
+  spec is_at_the_end = old @timetable.is_halted and old @timetable.station == :terminus
+  claim if old @bench.can_hush(seat) and (is_at_the_end or not old @is_hush_used) {
+    Bench.hush.calls.size == 1
+      and @is_hush_used
+      and @bench.passengers[seat] is some(person)
+      and person.is_newly_hushed()
+  } else {
+    identical(self, old self)
+  }
+
+  // Nobody is hushed for free, and no hush is spent on nobody.
+  claim @is_hush_used or identical(@bench, old @bench)
+  claim @is_hush_used == old @is_hush_used or any person in @bench.passengers { is_hushed(person) }
+
   if not @can_hush(seat) { return }
   @bench.hush(seat)
   @is_hush_used = true
@@ -100,6 +116,10 @@ pub fn Journey.advance(edit self, frame: ticks.Frame, pull: F64?) {
   claim Journey.tick.calls.size == frame
   claim nobody_is_lost(old @riders, @riders)
   claim if are_misses_right(old @riders, old @timetable) { are_misses_right(@riders, @timetable) }
+
+  // Only `hush` hushes anyone, and it comes back just when the train leaves a station.
+  claim nobody_is_newly_hushed(old @bench.passengers, @bench.passengers)
+  claim @is_hush_used == (old @is_hush_used and @timetable.station == old @timetable.station)
 
   // The bench's claims about a frame hold on a journey too.
   claim @bench.passengers.size == old @bench.passengers.size
@@ -133,8 +153,10 @@ pub fn Journey.advance(edit self, frame: ticks.Frame, pull: F64?) {
       }
     }
 
+    invariant Int(@timetable.station) >= Int(old @timetable.station)
     invariant every seat, person in @bench.passengers {
-      depth_of(person) <= depth_of(old @bench.passengers[seat]) + played * fastest_pace
+      depth_of(person)
+        <= depth_of(old @bench.passengers[seat]) + played * top_pace(old @bench.passengers[seat])
     }
 
     @tick(pull)
@@ -183,6 +205,10 @@ fn Journey.tick(edit self, pull: F64?) {
     old @timetable.is_calling() and old @timetable.elapsed + 1 >= 4 * ticks.per_second
   }
 
+  claim Int(@timetable.station) >= Int(station)
+  claim @is_hush_used == (old @is_hush_used and @timetable.station == station)
+  claim nobody_is_newly_hushed(old @bench.passengers, @bench.passengers)
+
   claim @timetable.hard_stops() >= old @timetable.hard_stops()
   claim if old @bench.is_one_heap()
       and not @has_stopped_hard(old self)
@@ -199,7 +225,8 @@ fn Journey.tick(edit self, pull: F64?) {
   claim all_reactions_suit(@bench.passengers) and all_who_lean_back_are_welcome(@bench.passengers)
   claim @bench.passengers.size == old @bench.passengers.size
   claim every seat, person in @bench.passengers {
-    depth_of(person) <= depth_of(old @bench.passengers[seat]) + fastest_pace
+    depth_of(person)
+      <= depth_of(old @bench.passengers[seat]) + top_pace(old @bench.passengers[seat])
   }
 
   @timetable.tick(@is_steady())
@@ -252,6 +279,8 @@ fn Journey.is_everyone_seated(self) -> Bool {
 // What stays true of the bench as people come and go.
 spec fn Journey.has_only_roused(self, before: Journey) -> Bool {
   identical(@timetable, before.timetable)
+    and @is_hush_used == before.is_hush_used
+    and nobody_is_newly_hushed(before.bench.passengers, @bench.passengers)
     and identical(@bench.carriage, before.bench.carriage)
     and is_no_deeper(@bench.passengers, before.bench.passengers)
     and if before.bench.is_one_heap() { identical(@bench, before.bench) }
@@ -297,6 +326,8 @@ fn Journey.stand_up(edit self, index: Int) {
 
   claim identical(@timetable, old @timetable) and identical(@bench.carriage, old @bench.carriage)
   claim is_no_deeper(@bench.passengers, old @bench.passengers)
+  claim @is_hush_used == old @is_hush_used
+  claim nobody_is_newly_hushed(old @bench.passengers, @bench.passengers)
   claim identical(@bench.crowd, old @bench.crowd) and @riders.size == old @riders.size
   claim every other, was in old @riders {
     identical(@riders[other], if other == index { was.risen_at(@timetable.station) } else { was })
@@ -326,6 +357,7 @@ fn Journey.mark_missed(edit self) {
 spec fn Journey.has_only_called(self, before: Journey) -> Bool {
   identical(@bench, before.bench)
     and identical(@timetable, before.timetable)
+    and @is_hush_used == before.is_hush_used
     and @riders.size >= before.riders.size
     and every index, rider in @riders {
       if index < before.riders.size {

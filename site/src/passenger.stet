@@ -4,7 +4,7 @@ import ./commuters { Commuter }
 import ./physics/carriage { Motion }
 import ./physics/skeleton { Side }
 import ./rules/manners { Reaction, Shoulder, Weight, is_well_mannered }
-import ./rules/sleep { Sleep, Stage, fastest_pace, hushed_pace, stage_depth }
+import ./rules/sleep { Sleep, Stage, deepest, fastest_pace, hushed_pace, stage_depth }
 import ./rules/ticks
 
 // A head that lifts off a shoulder for fewer ticks than this is still resting on it.
@@ -68,6 +68,9 @@ pub type Passenger {
 }
   // Nobody drops off again in mid-fall.
   claim if @topple_ticks_left > 0 { @sleep.depth <= Int(Stage.nodding) * stage_depth }
+  // A hush lasts two seconds at most, and nobody is hushed and roused at once.
+  claim 0 <= @hush_ticks_left <= 2 * ticks.per_second
+  claim if @hush_ticks_left > 0 { @startle_ticks_left <= 0 and @topple_ticks_left <= 0 }
 
 pub fn Passenger.new(take commuter: Commuter, seat: Int) -> Passenger {
   side: Side = if seat % 2 == 0 { :right } else { :left }
@@ -149,7 +152,10 @@ table annoyance(reaction: Reaction) -> Int {
 fn Passenger.is_tense(self) -> Bool { @bothered_side() is not none }
 
 pub fn Passenger.tick(edit self, senses: Senses) {
-  claim @sleep.depth <= old @sleep.depth + fastest_pace
+  claim @sleep.depth
+    <= old @sleep.depth + (if old @is_hushed() { hushed_pace } else { fastest_pace })
+  claim follows_hush(old self, self, senses.motion)
+  claim if old @is_newly_woken_by_neighbor() { @is_roused() }
   claim if senses.motion == :still { Int(@stage()) <= max(Int(old @stage()), Int(Stage.nodding)) }
   claim if senses.motion == :rough { @stage() == :awake }
   claim rests_as_felt(old self, self, senses.is_head_touching, senses.welcome)
@@ -164,6 +170,50 @@ pub fn Passenger.tick(edit self, senses: Senses) {
   @keep_nodding()
   @breathe(senses.host_breath_phase)
 }
+
+pub spec fn Passenger.is_roused(self) -> Bool {
+  not @stage().is_at_least(:dozing)
+    and (@is_toppling() or (@is_startled() and @last_fright != :nod))
+}
+
+pub spec fn Passenger.is_newly_woken_by_neighbor(self) -> Bool {
+  @last_fright == :neighbor
+    and @startle_ticks_left == Fright.neighbor.duration
+    and not @stage().is_at_least(:nodding)
+}
+
+// Over one tick, a hush runs down and sinks its passenger, unless they're roused. None starts.
+pub spec fn follows_hush(before: Passenger, after: Passenger, motion: Motion) -> Bool {
+  if not after.is_hushed() { return before.hush_ticks_left <= 1 or after.is_roused() }
+  after.hush_ticks_left == before.hush_ticks_left - 1
+    and after.sleep.depth >= before.sleep.depth
+    and (motion != :gentle or after.sleep.depth == min(before.sleep.depth + hushed_pace, deepest))
+}
+
+// A passenger at the end of a tick, and how the ride felt.
+pub spec data Snapshot { person: Passenger, motion: Motion }
+
+// This is what those ticks add up to. Someone who has just been hushed, and isn't roused, stays
+// hushed for just two seconds, and is sound asleep once the ride has been gentle for half a second.
+pub proof fn a_hush_works(story: [Snapshot], at: Int) {
+  require 0 <= at < story.size and at <= 2 * ticks.per_second
+  require story[0].person.is_newly_hushed()
+  require every tick in 1..story.size {
+    follows_hush(story[tick - 1].person, story[tick].person, story[tick].motion)
+      and not story[tick].person.is_roused()
+  }
+
+  spec now = story[at].person
+  spec gentle_ticks = story[1..at + 1].count(snapshot => snapshot.motion == :gentle)
+  claim now.is_hushed() == (at < 2 * ticks.per_second)
+  claim if now.is_hushed() and 2 * gentle_ticks >= ticks.per_second { now.stage() == :sound_asleep }
+  claim now.hush_ticks_left == 2 * ticks.per_second - at
+  claim if now.is_hushed() { now.sleep.depth >= min(gentle_ticks * hushed_pace, deepest) }
+
+  if at > 0 { a_hush_works(story, at - 1) }
+}
+
+pub spec fn Passenger.is_newly_hushed(self) -> Bool { @hush_ticks_left == 2 * ticks.per_second }
 
 pub spec fn Passenger.sleeps_on(self, side: Side) -> Bool {
   @stage() == :sound_asleep and @is_resting() and @side == side
@@ -251,12 +301,25 @@ fn Passenger.pace(self, motion: Motion) -> Int {
 
 // Nobody sleeps bolt upright or in mid-fall, so this ends a start or a topple.
 pub fn Passenger.hush(edit self) {
+  claim @has_only_been_hushed(old self)
+
   @hush_ticks_left = hush_ticks
   @startle_ticks_left = 0
   @topple_ticks_left = 0
 }
 
+pub spec fn Passenger.has_only_been_hushed(self, before: Passenger) -> Bool {
+  @is_newly_hushed() and identical(self, Passenger {
+    ..before,
+    hush_ticks_left: @hush_ticks_left,
+    startle_ticks_left: 0,
+    topple_ticks_left: 0,
+  })
+}
+
 pub fn Passenger.startle(edit self, fright: Fright) {
+  proved require fright != :nod or not @is_hushed()
+
   claim @sleep.depth <= old @sleep.depth
 
   @last_fright = fright
