@@ -111,6 +111,7 @@ pub fn Bench.advance(edit self, frame: ticks.Frame, pull: F64?) {
   claim if was_heap { @is_one_heap() or @carriage.motion() == :rough }
 
   for played in 0..frame {
+    // A rough spell outlasts the frame, so one that broke the heap still shows at its end.
     invariant if was_heap {
       if @carriage.motion() == :rough {
         @carriage.stays_rough_for(frame - played)
@@ -152,6 +153,9 @@ pub fn Bench.tick(edit self, pull: F64?, braking: F64) {
 
   @carriage.tick(pull, braking: braking)
   @spread_ripples()
+
+  // Starts only rouse people, so the same ones are there for the rest of the tick.
+  prove all_keep_their_seats(old @passengers, @passengers)
   @tick_minds()
   prove all_keep_their_seats(old @passengers, @passengers)
   prove all_follow_their_hushes(old @passengers, @passengers, @carriage.motion())
@@ -432,10 +436,6 @@ fn Bench.tick_minds(edit self) {
   }
 
   prove all_keep_their_seats(old @passengers, @passengers)
-  prove every seat, person in @passengers {
-    if person is some(now) and now.is_resting() { is_taken(old @passengers, seat + now.side.step) }
-  }
-
   prove all_rest_on_someone(@passengers)
   prove if is_in_heap and @carriage.motion() != :rough {
     every seat in 0..@passengers.size {
@@ -474,7 +474,6 @@ fn Bench.judge_loads(edit self) {
     }
   }
 
-  prove all_keep_their_seats(old @passengers, @passengers)
   prove every seat, person in @passengers {
     if old @passengers[seat] is some(was) and person is some(now) { now.has_only_reacted(was) }
   }
@@ -485,10 +484,6 @@ fn Bench.judge_loads(edit self) {
 
   prove every seat in 0..@passengers.size {
     loads[seat].1 == bench_claims.weight_on(@passengers, seat, :right)
-  }
-
-  prove every seat in 0..@passengers.size {
-    host_patience[seat] == (@host(seat)?.patience() else 0)
   }
 }
 

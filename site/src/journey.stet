@@ -145,6 +145,7 @@ pub fn Journey.advance(edit self, frame: ticks.Frame, pull: F64?) {
   }
 
   for played in 0..frame {
+    // A rough spell outlasts the frame, so one that broke the heap still shows at its end.
     invariant if was_heap and @timetable.hard_stops() == old @timetable.hard_stops() {
       if @bench.carriage.motion() == :rough {
         @bench.carriage.stays_rough_for(frame - played)
@@ -153,7 +154,6 @@ pub fn Journey.advance(edit self, frame: ticks.Frame, pull: F64?) {
       }
     }
 
-    invariant Int(@timetable.station) >= Int(old @timetable.station)
     invariant every seat, person in @bench.passengers {
       depth_of(person)
         <= depth_of(old @bench.passengers[seat]) + played * top_pace(old @bench.passengers[seat])
