@@ -40,12 +40,12 @@ The ticket for hushing doesn't settle these.
 
 ## The rules
 
-The ride moves in ticks, 120 to a second, and a frame plays up to 12 of them. The proofs cover the functions that the page calls to board, to play a frame and to poke, on a journey or not. They stop there: that the page passes on the time and the input, and draws and says what they work out, is only tested. Below ten frames a second, the ride's seconds are longer than the clock's, and *Rock it for me* slows down with them.
+The ride moves in ticks, 120 to a second, and a frame plays up to 12 of them. The proofs cover the functions that the page calls to board, to play a frame, to poke and to hush, on a journey or not. They stop there: that the page passes on the time and the input, and draws and says what they work out, is only tested. Below ten frames a second, the ride's seconds are longer than the clock's, and *Rock it for me* slows down with them.
 
 **Each passenger is in exactly one stage of sleep, and sinks only one stage at a time.** The stage is worked out from a single number, and waking may skip stages.
 
-- *Proved:* No frame takes anyone more than one stage deeper. A poke wakes its target and takes nobody deeper. Each stage's muscle tone is lower than the last's.
-- *Proved:* Nobody sinks past nodding while the ride is still, and a carriage that has never been pulled stays still. Someone who boards dozing may stay so. While the ride is rough, everyone is awake.
+- *Proved:* No frame takes anyone more than one stage deeper, hushed or not. A poke wakes its target and takes nobody deeper. Each stage's muscle tone is lower than the last's.
+- *Proved:* Nobody sinks past nodding while the ride is still, even in mid-hush, and a carriage that has never been pulled stays still. Someone who boards dozing may stay so. While the ride is rough, everyone is awake.
 - *Only tested:* Which movements count as gentle or rough, that gentle rocking sinks anyone at all, that a carriage becomes still after it's let go, and that a lower tone lets a spine sag further.
 
 **A neighbor accepts or shrugs off a head by its weight and their own patience.** Only a head that rests or leans back is weighed, so nobody is shrugged off for being leaned on. Someone who's sitting up can stay cheek to cheek with a neighbor who hasn't the patience for them.
@@ -85,6 +85,14 @@ The ride moves in ticks, 120 to a second, and a frame plays up to 12 of them. Th
 - *Proved:* A newcomer is bound for a later station and sits down awake. Nobody else on the journey has had their name, and nobody on the bench or leaving at that station has their coat.
 - *Only tested:* That a newcomer finds room, and so that the train leaves within 12 seconds. In 12,000 simulated stops, with every kind of shaking, the longest took 8.5.
 - *Only tested:* That the journey reports the carriage's steadiness rightly, that holding ← makes a stop soft, that the brakes move everyone and leave the gauge alone, that a topple can be seen, that each of the first four stations is on a ticket, that a train always brings the same newcomers, and the sums on the card.
+
+**On a journey, there's never more than one hush between setting off and the next departure, or the halt at the terminus. A ride in which nobody is hushed goes as it would without the button.**
+
+- *Proved:* A journey starts with its hush. A hush that's given spends it, one that's refused changes nothing, and it comes back just when the train leaves a station. While it's spent, every hush is refused until the halt at the terminus. No frame and no poke hushes anyone.
+- *Proved:* Otherwise a hush is given just if the ride is gentle, and the seat has someone who isn't sound asleep. It changes nobody else, and can't disturb a heap.
+- *Proved:* Unless they're roused or leave their seat, they stay hushed for just two seconds, and are sound asleep once half a second of that has been gentle. Nobody is hushed while they're startled or toppling. Everything that's proved above holds for someone who's hushed.
+- *Proved:* Nobody who isn't hushed sinks faster than the sleepiest passenger can be rocked down.
+- *Only tested:* That a ride without a hush goes exactly as it did before there was one, which is checked on four whole journeys. Also that the buttons are grayed out just when a hush would be refused, and that they fit a ticket.
 
 Everything else is only tested: the nodding, the pointer and the keys, the words and figures on the page, that it fits a phone, and that playing a frame never panics.
 

@@ -102,6 +102,10 @@ pub fn Journey.hush(edit self, seat: Int) {
     identical(self, old self)
   }
 
+  claim every other, person in @bench.passengers {
+    other == seat or identical(person, old @bench.passengers[other])
+  }
+
   // Nobody is hushed for free, and no hush is spent on nobody.
   claim @is_hush_used or identical(@bench, old @bench)
   claim @is_hush_used == old @is_hush_used or any person in @bench.passengers { is_hushed(person) }
