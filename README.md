@@ -19,7 +19,7 @@ The ticket for hushing doesn't settle these.
 
 - **Rock** by dragging the carriage to and fro, by holding ← and → in turn, or with *Rock it for me*. Left alone, nobody sinks past nodding. Rough rocking wakes everyone.
 - **Poke** someone by tapping them, or with the button on their ticket. A press that strays more than ten pixels is a drag. The start spreads to everyone in their heap.
-- **Hush** someone with the button beside *Poke*. It works while the gauge says gentle, for anyone who isn't sound asleep, and is grayed out otherwise. They sink through each stage in turn, and are sound asleep within a second unless something rouses them first. For two seconds, or until they're roused, their ticket says "Hushed" and notes float over them. They're an ordinary sound sleeper, and a hush doesn't spread to their neighbors.
+- **Hush** someone with the button beside *Poke*. It works while the gauge says gentle, for anyone who isn't sound asleep, and is grayed out otherwise. They sink through each stage in turn, and are sound asleep within a second, unless something rouses them or the ride goes still first. For two seconds, or until they're roused, their ticket says "Hushed" and notes float over them. They're an ordinary sound sleeper, and a hush doesn't spread to their neighbors.
 - **The tickets** show the weight that each person leans with, and the weight that they have patience for. Both grow with sleep. A neighbor stiffens under a head, and then accepts it or shrugs it off. If it's only a little too heavy, they try edging away first. Someone sleepy leans back on a head that they've accepted, if their own head is free and within that neighbor's patience. A head that lifts off and is back within two seconds isn't stiffened under again, and its wait doesn't start over.
 - **The heap** is announced once everyone has lain sound asleep on a neighbor for two seconds, with nobody leaning away from the middle. From then on a sway may lift a head, but doesn't cost it its place.
 - ***X-ray*** shows the spines and muscles. Taut muscles are thick and red, and slack ones thin and blue. Whatever the stage, they tighten at a start, under an unwelcome head, and while someone keeps to their seat after a shrug. Someone who's toppling into a gap stays limp.
@@ -40,7 +40,13 @@ The ticket for hushing doesn't settle these.
 
 ## The rules
 
-The ride moves in ticks, 120 to a second, and a frame plays up to 12 of them. The proofs cover the functions that the page calls to board, to play a frame, to poke and to hush, on a journey or not. They stop there: that the page passes on the time and the input, and draws and says what they work out, is only tested. Below ten frames a second, the ride's seconds are longer than the clock's, and *Rock it for me* slows down with them.
+The ride moves in ticks, 120 to a second, and a frame plays up to 12 of them. Below ten frames a second, the ride's seconds are longer than the clock's, and *Rock it for me* slows down with them.
+
+The proofs are about the simulation, on a journey or not. These gaps are shared by all the rules, and are only tested:
+
+- That the time, the rocking and each poke reach the simulation rightly. On a journey, that includes which seat is poked.
+- That the page draws and says what the simulation works out.
+- That nobody outside a heap is roused without a cause, whether or not they're hushed.
 
 **Each passenger is in exactly one stage of sleep, and sinks only one stage at a time.** The stage is worked out from a single number, and waking may skip stages.
 
@@ -48,17 +54,18 @@ The ride moves in ticks, 120 to a second, and a frame plays up to 12 of them. Th
 - *Proved:* Nobody sinks past nodding while the ride is still, even in mid-hush, and a carriage that has never been pulled stays still. Someone who boards dozing may stay so. While the ride is rough, everyone is awake.
 - *Only tested:* Which movements count as gentle or rough, that gentle rocking sinks anyone at all, that a carriage becomes still after it's let go, and that a lower tone lets a spine sag further.
 
-**A neighbor accepts or shrugs off a head by its weight and their own patience.** Only a head that rests or leans back is weighed, so nobody is shrugged off for being leaned on. Someone who's sitting up can stay cheek to cheek with a neighbor who hasn't the patience for them.
+**A neighbor accepts or shrugs off a head by its weight and their own patience.** Only a head that counts as resting or leaning back is weighed, so nobody is shrugged off for being leaned on. Someone who's sitting up can stay cheek to cheek with a neighbor who hasn't the patience for them.
 
-- *Proved:* After every tick, each resting head is getting some reaction. It's accepted only if it's within its bearer's patience, and they edge away or start a shrug only if it's beyond. They catch up with a poke at the next tick.
+- *Proved:* After every tick, each resting head is getting some reaction. It's accepted only if it's within its bearer's patience, and they edge away or start a shrug only if it's beyond. When a poke changes the figures, the reaction follows a tick later.
 - *Proved:* A head is accepted or shrugged off within two and a half seconds of landing, even if it bounces or the figures change. If it's in the air just then, it's answered as it lands. Only two seconds away make it a new head.
 - *Proved:* A new head is stiffened under, though a sound sleeper doesn't show it. One that's only a little too heavy is edged away from before it's shrugged off, unless it has already waited two seconds.
 - *Proved:* After every tick, nobody is leaning back on a neighbor who hasn't the patience for them, or while keeping to their seat after a shrug.
-- *Proved:* For anyone who isn't sound asleep, a milder reaction on the other shoulder is never picked for show in place of a shrug, and doesn't weaken what the shrug asks of the muscles. Someone who's toppling shrugs with the shoulder alone.
-- *Proved:* A slack head that's found touching the neighbor that it leans toward counts as resting, no head comes to rest without that, and a shrug ends the rest.
+- *Proved:* Unless the bearer is sound asleep, a head on their other shoulder never hides a shrug, or weakens the effort behind it. Someone who's toppling shrugs with the shoulder alone.
+- *Proved:* A slack head counts as resting once it's found touching the neighbor that it leans toward. No head comes to rest in any other way, and a shrug ends the rest.
 - *Proved:* Nobody rests on an empty seat, or on someone who has started to stand.
 - *Proved:* Weight and patience both grow with each stage, and a heavier head leans with no less. The weight is the share that the neck no longer holds up, rounded down to 100 g, which for a dozer is at least three quarters of the head. A sound sleeper has patience for any head.
-- *Only tested:* Finding which heads are touching, that "a little" is up to 1.2 kg, that anyone leans back at all, that outside the heap a head stops resting within 0.6 seconds of lifting off, that no head that's too heavy lies on a shoulder unnoticed for two and a half seconds, and the movement that throws a head off.
+- *Only tested:* Finding which heads are touching, that "a little" is up to 1.2 kg, that anyone leans back at all, that outside the heap a head stops resting within 0.6 seconds of lifting off, and the movement that throws a head off.
+- *Only tested, and broken on rare rides (see REVIEWS.md):* No head that's too heavy lies on a shoulder unnoticed for two and a half seconds.
 
 **Heads never pass through shoulders.** Heads and shoulders are the discs that the X-ray shows, measured to a hundredth of the drawing's unit. Hair, hats, ears and sleeves aren't solid, and can be drawn over a neighbor. People are solid while they stand up and sit down. Those who walk in the aisle pass in front of the bench, and have no discs.
 
@@ -72,7 +79,8 @@ The ride moves in ticks, 120 to a second, and a frame plays up to 12 of them. Th
 
 - *Proved:* In the heap, everyone is sound asleep and joined to each neighbor. No seat is empty. From its first tick, only a poke, a rough ride or a hard stop ends it. That's about who counts as resting on whom, and not about where their bodies are.
 - *Proved:* A poke in any seat of the heap sends a start to every other, the nearest first. Whoever it reaches is then no deeper than nodding.
-- *Only tested:* That a heap forms at all, with smooth rocking or the arrow keys, that no head in it is out of touch for a second, that it breathes in step, and that a poke's start takes a third of a second a seat and sits everyone up.
+- *Only tested:* That a heap forms at all, with smooth rocking or the arrow keys, and that it breathes in step. That a poke's start takes a third of a second a seat, sits everyone up, and goes on spreading after someone stands up to get off.
+- *Only tested, and broken on rare rides (see REVIEWS.md):* No head in the heap is out of touch for a second.
 
 **Nobody gets off early, between stations, or while dozing or deeper. Everyone who has boarded is either aboard, just once, or has got off.**
 
@@ -80,17 +88,17 @@ The ride moves in ticks, 120 to a second, and a frame plays up to 12 of them. Th
 - *Proved:* Everyone who's due and no deeper than nodding in those seconds does get off. Only someone who's toppling waits, and not beyond the four seconds.
 - *Proved:* Nobody drops off the list of those who have boarded, or comes back after getting off. The bench holds just those who are listed as on it, and no seat is given to two people.
 - *Proved:* Someone counts as having missed their stop just if its four seconds are over and they didn't get off there.
-- *Proved:* A leg takes 25 seconds, and its stop is soft just if the carriage was reported steady for each tick of the last second. A hard stop leaves nobody deeper than nodding, and a soft one gives no jolt. No train leaves a station in under four seconds, with an empty seat, or with anyone on their feet.
+- *Proved:* By the timetable's clock, a leg takes 25 seconds. Its stop is soft just if the timetable was told, all through the last second, that the carriage was on the mark and the ride wasn't rough. A hard stop leaves nobody deeper than nodding, and a soft one gives no jolt. No train leaves a station in under four seconds, with an empty seat, or with anyone on their feet.
 - *Proved:* Whoever was resting on someone who stands is left nodding and toppling, and nobody else is disturbed by it. A poke of an empty seat does nothing.
 - *Proved:* A newcomer is bound for a later station and sits down awake. Nobody else on the journey has had their name, and nobody on the bench or leaving at that station has their coat.
 - *Only tested:* That a newcomer finds room, and so that the train leaves within 12 seconds. In 12,000 simulated stops, with every kind of shaking, the longest took 8.5.
-- *Only tested:* That the journey reports the carriage's steadiness rightly, that holding ← makes a stop soft, that the brakes move everyone and leave the gauge alone, that a topple can be seen, that each of the first four stations is on a ticket, that a train always brings the same newcomers, and the sums on the card.
+- *Only tested:* That the timetable's clock keeps the ride's time, that it's told rightly about the carriage, that holding ← makes a stop soft, that the brakes move everyone and leave the gauge alone, that a topple can be seen, that each of the first four stations is on a ticket, that a train always brings the same newcomers, and the sums on the card.
 
 **On a journey, there's never more than one hush between setting off and the next departure, or the halt at the terminus. A ride in which nobody is hushed goes as it would without the button.**
 
 - *Proved:* A journey starts with its hush. A hush that's given spends it, one that's refused changes nothing, and it comes back just when the train leaves a station. While it's spent, every hush is refused until the halt at the terminus. No frame and no poke hushes anyone.
 - *Proved:* Otherwise a hush is given just if the ride is gentle, and the seat has someone who isn't sound asleep. It changes nobody else, and can't disturb a heap.
-- *Proved:* Unless they're roused or leave their seat, they stay hushed for just two seconds, and are sound asleep once half a second of that has been gentle. Nobody is hushed while they're startled or toppling. Everything that's proved above holds for someone who's hushed.
+- *Proved:* Unless they're roused or leave their seat, they stay hushed for just two seconds, and are sound asleep once half a second of that has been gentle. A hush ends a start or a topple. Everything that's proved above holds for someone who's hushed.
 - *Proved:* Nobody who isn't hushed sinks faster than the sleepiest passenger can be rocked down.
 - *Only tested:* That a ride without a hush goes exactly as it did before there was one, which is checked on four whole journeys. Also that the buttons are grayed out just when a hush would be refused, and that they fit a ticket.
 
