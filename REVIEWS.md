@@ -32,3 +32,30 @@ Both were then seen in page tests. Timing matters, so press the buttons as soon 
 2. ***Hush* is offered for a toppler who's due, though it can't keep them aboard.** On train 1860 at 1280x800 and 10 frames a second, rock and stop softly at Yawnley, poke Quinn, and hush Charlie, who's toppling. The strip says "Hush used", and Charlie gets off at once. This is README.md's second open question.
 3. **On a touch screen, *Hush* and *Poke* ignore a second finger.** At 390x800, rock with one finger and tap *Hush* with another. The button is lit, but nothing happens, since Chromium sends no click. Lifting the first finger leaves about two seconds of gentle ride in which to tap.
 4. **At 844x390, every *Hush* is below the fold.** Scrolling down to the tickets hides the gauge and the route strip, with its "Hush ready".
+
+## 2027-01-08, a second look, of 02f315e
+
+One small new bug. The code hasn't changed since the review above, so its two bugs are still open.
+
+### What was tried
+
+That review looked mostly at the hush and at gentle rides, so this one looked at the browser around the page, and at rougher play.
+
+- **Input, in Chromium:** Back and Forward, 300 quick presses of *Next train*, the other mouse buttons, a drag that leaves the window or whose passenger gets off, a *Poke* that loses its ticket while ← is held, and a click on each face in a heap with the X-ray on.
+- **Screens:** whole journeys at 15 sizes from 320x568 to 1280x800, watching for jumps and cut-off words. Also tickets on touch screens, large type, forced colors with reduced motion, and a leg at 50, 75, 144 and 240 frames a second, which took 25 seconds each time. Starting 300 journeys didn't grow the page.
+- **Without the page:** 2,000 benches had a minute of uneven rocking with many pokes and hushes. Each was then a heap within 71 seconds of gentle rocking, and sat up after a poke. 2,000 journeys were rocked, poked and hushed at their stations. Holding ← made every stop soft, and the longest took 8.3 seconds. In both, nobody froze for more than three ticks, no heads changed places, and outside the heap no lifted head counted as resting for more than 0.6 seconds.
+
+### Bugs
+
+**1. An arrow that's held while leaving the page is still held on coming back.**
+
+- *Input:* Come to `/?train=1842` from another page, at 1280x800, and press *Rock it for me*. Hold ←, press the mouse's Back button, let go of ←, and press Forward.
+- *Right:* No key is down, so the carriage should rock by itself again. It does if the key is held while changing tabs.
+- *Seen:* The carriage stays 62 units left of the middle. *Rock it for me* is lit, but the gauge says still for as long as it was watched, which was nine seconds. Holding → moves the carriage, but it goes back to the left afterward. Pressing ← once more frees it.
+
+### For the owner to decide
+
+1. **Holding a finger on "hold here" makes a hard stop.** At 390x800, press *Rock it for me* and *Start a journey*. Half a second after the warning, press the box beside "hold here" and keep still. That pins the carriage where it was, 37 units to the right, and the stop is hard. The advice does say to drag, but the label reads like a place to press.
+2. **A train's newcomers depend on how it's played.** README.md says that "a train always brings the same newcomers". Their names came in the same order, but not their coats or stops. On train 1860 at 1280x800 with *Rock it for me*, Indy boards in green for Snorbury if every stop is hard, and in gray for Nod End if only Napford is soft. Some of that can't be helped, so the sentence may be what should change.
+3. **A dozer can stay cheek to cheek with a neighbor who hasn't the patience for them.** README.md says this only of someone who's sitting up. On train 2027 at 1280x800, press *Rock it for me* and *Start a journey*, and hold ← from the warning. For about four seconds Bo (3.4 kg) is pushed against Yuki (patience for 3.1 kg), who doesn't react, while Bo's ticket says "Leaning back on Lou", on the other side. Yuki is resting on Bo, so this may be meant. A slack head that's too heavy touched a neighbor unnoticed for 2.5 seconds in 25 of the 4,000 rides.
+4. **Large type doesn't fit a phone.** At 390x800 with the browser's font at 24 pixels, *X-ray* and *Next train* run off the right edge, and the stations' names run together. At 22 pixels nothing runs off.
