@@ -15,6 +15,26 @@ pub fn start_journey(width: Int = 800) -> BrowserTab {
   tab
 }
 
+// Opens a train, and presses Rock it for me and Start a journey at once.
+pub fn play(train: Int, width: Int, frame_rate: Int) -> BrowserTab {
+  tab = board("/?train={train}", width: width)
+  tab.set_frame_rate(frame_rate)
+  tab.click("Rock it for me")
+  tab.click("Start a journey")
+  tab
+}
+
+// Plays a tenth of a second, with ← held from each warning until the halt.
+pub fn play_on(tab: BrowserTab) {
+  was_warned = tab.count(css(".urgent")) == 1
+  wait(100ms)
+  match (was_warned, tab.count(css(".urgent")) == 1) {
+    (false, true) => tab.key_down("left")
+    (true, false) => tab.key_up("left")
+    else => {}
+  }
+}
+
 // Holds ← from the next warning until the halt.
 pub fn stop_softly(tab: BrowserTab) {
   expect becomes_true(40s, () => column(tab, ".advice").contains("Hold ←"))

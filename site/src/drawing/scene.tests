@@ -1,5 +1,5 @@
 import test_tabs { BrowserTab, becomes_true, css, wait }
-import ../helpers { board, position, start_journey, watch_frames }
+import ../helpers { board, column, play, play_on, position, start_journey, ticket, watch_frames }
 import ../physics/vector { Vector }
 
 with test_tabs
@@ -133,6 +133,34 @@ test "no head is drawn in a shoulder as a newcomer sits down, however the carria
   }
 
   expect not picture.is_empty() and tab.count(css(".door")) == 0
+}
+
+// Whether a head is drawn within 5 units of a neighbor's head, or of the top of their shoulders.
+fn is_drawn_touching(tab: BrowserTab, seat: Int, neighbor: Int) -> Bool {
+  ((head, radius), (other, other_radius)) = (drawn_head(tab, seat), drawn_head(tab, neighbor))
+  shoulders = drawn_shoulders(tab, neighbor)
+  across = shoulders[1] - shoulders[0]
+  along = ((head - shoulders[0]).dot(across) / across.dot(across)).clamp(0.0, 1.0)
+  (head - shoulders[0] - across * along).length() - radius - 20.0 <= 5.0
+    or (head - other).length() - radius - other_radius <= 5.0
+}
+
+test "Toni's head, which is too heavy for Sasha, doesn't lie on Sasha unnoticed" {
+  set_time_limit(480s)
+  tab = play(1902, 800, each(60, 30))
+  var tenths_unnoticed = 0, longest = 0
+  while not column(tab, ".advice").starts_with("A soft stop at Napford") {
+    play_on(tab)
+    is_unnoticed = tab.count(css("[data-seat] .head")) == 4
+      and ticket(tab, 2, "h2, .weight") == "Toni, 5.2 kg"
+      and ticket(tab, 3, "h2, .patience") == "Sasha, 4.2 kg"
+      and not ticket(tab, 3, ".activity").ends_with("Toni")
+      and is_drawn_touching(tab, 2, 3)
+    tenths_unnoticed = if is_unnoticed { tenths_unnoticed + 1 } else { 0 }
+    longest = max(longest, tenths_unnoticed)
+  }
+
+  expect 0 < longest < 25
 }
 
 test "heads and shoulders are drawn as large as the X-ray's discs" {
