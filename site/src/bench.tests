@@ -176,29 +176,43 @@ test "all through a ride, each reaction fits the figures, and no head is kept wa
   expect reactions.has(:accepting) and reactions.has(:shrugging)
 }
 
-// This goes by where the bodies are, and not by who counts as resting.
+// This goes by where the bodies are, and not by who counts as resting. Any head counts on a
+// shoulder, and a slack one counts wherever it touches, unless that neighbor is resting on its
+// owner.
 fn lies_unnoticed(bench: Bench, seat: Int, side: Side) -> Bool {
-  host = bench.everyone().get(seat + side.step) else return false
-  own = bench.every_body()[seat].skeleton
-  shoulder = bench.every_body()[seat + side.step].skeleton.shoulder(side.opposite())
-  gap = (own.head() - shoulder).length() - own.head_radius - skeleton.shoulder_radius
-  gap < 5.0
-    and bench.everyone()[seat].resting_weight() > host.patience()
-    and host.reaction(side.opposite()) == :at_ease
+  guest = bench.passenger(seat) else return false
+  host = bench.passenger(seat + side.step) else return false
+  if guest.resting_weight() <= host.patience() or host.reaction(side.opposite()) != :at_ease {
+    return false
+  }
+
+  (some(own), some(other)) = (bench.crowd.body(seat), bench.crowd.body(seat + side.step)) else {
+    panic("whoever is seated has a body")
+  }
+
+  distance = (own.skeleton.head() - other.skeleton.shoulder(side.opposite())).length()
+  if distance - own.skeleton.head_radius - skeleton.shoulder_radius < 5.0 { return true }
+  is_rested_on = host.is_resting() and host.side != side
+  guest.is_slack() and not is_rested_on and bench.crowd.is_head_touching(seat, side)
 }
 
+// Times each head for as long as it's somewhere that it mustn't stay.
+pub data Stopwatch { ticks_unnoticed: Map<(Int, Side), Int> = Map() }
+
 // No bearer ignores a head that's too heavy for as long as two and a half seconds.
-fn expect_heavy_heads_to_be_noticed(take bench: Bench, seconds: Int, hand: Hand) {
-  var ticks_unnoticed = Map<(Int, Side), Int>()
-  watch_ride(edit bench, seconds, hand, now => {
-    for seat in 0..now.passengers.size {
-      for side in Side.all {
-        edit unnoticed = ticks_unnoticed.get_or_insert((seat, side), 0)
-        unnoticed = if lies_unnoticed(now, seat, side) { unnoticed + 1 } else { 0 }
-        expect unnoticed < 300
-      }
+pub fn Stopwatch.expect_heads_in_place(edit self, bench: Bench, ticks_passed: Int = 1) {
+  for seat in 0..bench.passengers.size {
+    for side in Side.all {
+      edit unnoticed = @ticks_unnoticed.get_or_insert((seat, side), 0)
+      unnoticed = if lies_unnoticed(bench, seat, side) { unnoticed + ticks_passed } else { 0 }
+      expect unnoticed < 300
     }
-  })
+  }
+}
+
+fn expect_heavy_heads_to_be_noticed(take bench: Bench, seconds: Int, hand: Hand) {
+  var stopwatch = Stopwatch {}
+  watch_ride(edit bench, seconds, hand, now => stopwatch.expect_heads_in_place(now))
 }
 
 test "a sound sleeper who turns to the middle takes their head off the other neighbor" {
@@ -558,12 +572,12 @@ test "making room doesn't rouse a sleeper who leans the other way" {
 }
 
 // Plays the last three seconds of a leg.
-fn watch_braking(edit bench: Bench, watch: fn(Bench)) {
+fn watch_braking(edit bench: Bench, watch: fn(Bench), pull: F64? = none) {
   var clock = Timetable()
   while not clock.is_halted {
     clock.tick(false)
     if not clock.is_braking() { continue }
-    bench.tick(none, clock.braking())
+    bench.tick(pull, clock.braking())
     watch(bench)
   }
 }
@@ -602,6 +616,29 @@ test "a heap holds under the brakes, until a hard stop rouses it to nodding" {
 
   bench.stop_hard()
   expect not bench.is_one_heap() and stages(bench).all(stage => stage == :nodding)
+}
+
+// Those up to the middle are sound asleep, so the last of them has all the others' weight behind
+// them.
+test "no heavy head goes unnoticed when the brakes throw sleepers at someone who's awake" (
+  train: Int,
+  hand: Hand,
+) {
+  set_time_limit(120s)
+  var people = commuters.on_train(train, each(4, 5, 7))
+  for seat, edit person in people {
+    person.boards_as = if seat <= people.size / 2 { :sound_asleep } else { :awake }
+  }
+
+  var bench = Bench(people), stopwatch = Stopwatch {}
+  watch_ride(edit bench, each(1..=4), hand, now => stopwatch.expect_heads_in_place(now))
+  for _ in 0..2 * ticks.per_second {
+    bench.advance(1, -70.0)
+    stopwatch.expect_heads_in_place(bench)
+  }
+
+  watch_braking(edit bench, now => stopwatch.expect_heads_in_place(now), pull: -70.0)
+  watch_ride(edit bench, 2, hand, now => stopwatch.expect_heads_in_place(now))
 }
 
 fn hushed(bench: Bench) -> List<Bool> { bench.everyone().map(person => person.is_hushed()) }
