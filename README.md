@@ -22,7 +22,7 @@ The ticket for hushing doesn't settle these.
 - **Hush** someone with the button beside *Poke*. It works while the gauge says gentle, for anyone who isn't sound asleep, and is grayed out otherwise. They sink through each stage in turn, and are sound asleep within a second, unless something rouses them or the ride goes still first. For two seconds, or until they're roused, their ticket says "Hushed" and notes float over them. They're an ordinary sound sleeper, and a hush doesn't spread to their neighbors.
 - **The tickets** show the weight that each person leans with, and the weight that they have patience for. Both grow with sleep. A neighbor stiffens under a head, and then accepts it or shrugs it off. If it's only a little too heavy, they try edging away first. Someone sleepy leans back on a head that they've accepted, if their own head is free and within that neighbor's patience. A head that lifts off and is back within two seconds isn't stiffened under again, and its wait doesn't start over.
 - **The heap** is announced once everyone has lain sound asleep on a neighbor for two seconds, with nobody leaning away from the middle. From then on a sway may lift a head, but doesn't cost it its place.
-- ***X-ray*** shows the spines and muscles. Taut muscles are thick and red, and slack ones thin and blue. Whatever the stage, they tighten at a start, under an unwelcome head, and while someone keeps to their seat after a shrug. Someone who's toppling into a gap stays limp.
+- ***X-ray*** shows the spines and muscles. Taut muscles are thick and red, and slack ones thin and blue. Whatever the stage, they tighten at a start, under an unwelcome head, while someone keeps to their seat after a shrug, and to bring back a head that's been pushed out of place. Someone who's toppling into a gap stays limp.
 - ***Next train*** brings new passengers. The train's number is their seed, and is kept in the address. A bench has four, five or seven seats, by the window's width when the train arrives.
 
 ## The journey
@@ -54,7 +54,7 @@ The proofs are about the simulation, on a journey or not. These gaps are shared 
 - *Proved:* Nobody sinks past nodding while the ride is still, even in mid-hush, and a carriage that has never been pulled stays still. Someone who boards dozing may stay so. While the ride is rough, everyone is awake.
 - *Only tested:* Which movements count as gentle or rough, that gentle rocking sinks anyone at all, that a carriage becomes still after it's let go, and that a lower tone lets a spine sag further.
 
-**A neighbor accepts or shrugs off a head by its weight and their own patience.** Only a head that counts as resting or leaning back is weighed, so nobody is shrugged off for being leaned on. Someone who's sitting up can stay cheek to cheek with a neighbor who hasn't the patience for them.
+**A neighbor accepts or shrugs off a head by its weight and their own patience.** Only a head that counts as resting or leaning back is weighed, so nobody is shrugged off for being leaned on. A slack head can still be pushed onto the other neighbor. If it's too heavy for them, then after a second its owner strains to take it off, without waking. Someone who's resting on a neighbor doesn't object to that neighbor's head, and someone who's holding their own head up can stay cheek to cheek with a neighbor who hasn't the patience for them.
 
 - *Proved:* After every tick, each resting head is getting some reaction. It's accepted only if it's within its bearer's patience, and they edge away or start a shrug only if it's beyond. When a poke changes the figures, the reaction follows a tick later.
 - *Proved:* A head is accepted or shrugged off within two and a half seconds of landing, even if it bounces or the figures change. If it's in the air just then, it's answered as it lands. Only two seconds away make it a new head.
@@ -65,7 +65,7 @@ The proofs are about the simulation, on a journey or not. These gaps are shared 
 - *Proved:* Nobody rests on an empty seat, or on someone who has started to stand.
 - *Proved:* Weight and patience both grow with each stage, and a heavier head leans with no less. The weight is the share that the neck no longer holds up, rounded down to 100 g, which for a dozer is at least three quarters of the head. A sound sleeper has patience for any head.
 - *Only tested:* Finding which heads are touching, that "a little" is up to 1.2 kg, that anyone leans back at all, that outside the heap a head stops resting within 0.6 seconds of lifting off, and the movement that throws a head off.
-- *Only tested, and broken on rare rides (see REVIEWS.md):* No head that's too heavy lies on a shoulder unnoticed for two and a half seconds.
+- *Only tested:* No slack head that's too heavy lies on a neighbor unnoticed for two and a half seconds, unless that neighbor is resting on its owner.
 
 **Heads never pass through shoulders.** Heads and shoulders are the discs that the X-ray shows, measured to a hundredth of the drawing's unit. Hair, hats, ears and sleeves aren't solid, and can be drawn over a neighbor. People are solid while they stand up and sit down. Those who walk in the aisle pass in front of the bench, and have no discs.
 

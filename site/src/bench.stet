@@ -508,10 +508,22 @@ fn Bench.senses(self, seat: Int, is_in_heap: Bool) -> Senses {
     is_head_touching: @passengers[seat] is some(person)
       and @host(seat) is not none
       and @crowd.is_head_touching(seat, person.side),
+    is_head_imposing: @is_head_imposing(seat),
     is_in_heap,
     welcome: @welcome(seat),
     host_breath_phase: @host(seat)?.breath_phase else 0.0,
   }
+}
+
+// A head can be pushed onto the neighbor that its owner leans away from, where it isn't weighed. A
+// neighbor who's resting on its owner doesn't mind.
+fn Bench.is_head_imposing(self, seat: Int) -> Bool {
+  person = @passenger(seat) else return false
+  behind = person.side.opposite()
+  neighbor = @passenger(seat + behind.step) else return false
+  person.resting_weight() > neighbor.patience()
+    and @load(seat, behind) is none
+    and @crowd.is_head_touching(seat, behind)
 }
 
 fn inward(seat: Int, seats: Int) -> Side? {

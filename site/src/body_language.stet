@@ -59,6 +59,9 @@ const limp = Intent { tone: 0.06, posture: Posture { slump: 1.0, droop: 0.6 } }
 // This is enough tone to keep a spine from toppling, even with a sound sleeper lying against it.
 const chin_on_chest = Intent { tone: 0.6, posture: Posture { slump: 0.8, droop: 0.95 } }
 
+// This is enough to lean into other sleepers and the brakes together.
+const straining_tone = 0.4
+
 fn sleepy_intent(person: Passenger) -> Intent {
   sag = person.nod * person.nod
   (lean, tilt, slump, droop) = match person.stage() {
@@ -71,7 +74,7 @@ fn sleepy_intent(person: Passenger) -> Intent {
   }
 
   Intent {
-    tone: F64(person.stage().tone) / 100.0,
+    tone: if person.is_straining { straining_tone } else { F64(person.stage().tone) / 100.0 },
     lean: lean * person.side.sign,
     tilt: tilt * person.side.sign,
     posture: Posture { slump, droop },

@@ -10,6 +10,10 @@ import ./rules/ticks
 // A head that lifts off a shoulder for fewer ticks than this is still resting on it.
 const contact_memory = 70
 
+// Someone strains against whatever has pushed their head out of place, once it's been there this
+// long. Most heads fall back by themselves before then.
+const imposing_ticks = ticks.per_second
+
 // What can startle someone, the stage that it rouses them to, and how long they stay bolt upright.
 pub table Fright | rouses_to: Stage | duration: Int {
   nod            | :nodding         | 55
@@ -41,6 +45,8 @@ pub data Senses {
   // The way to the middle of the bench, for anyone who isn't there.
   inward: Side?,
   is_head_touching: Bool,
+  // Whether their head is on the neighbor behind them, who hasn't the patience for it.
+  is_head_imposing: Bool,
   is_in_heap: Bool,
   // What the shoulder that they lean toward is doing.
   welcome: Reaction,
@@ -58,6 +64,9 @@ pub type Passenger {
   pub readonly nod: F64 = 0.0,
   pub readonly breath_phase: F64,
   contact_ticks_left: Int = 0,
+  ticks_astray: Int = 0,
+  // Whether they've tightened their muscles, to bring their head back to the side that they lean.
+  pub readonly is_straining: Bool = false,
   // The patience of the neighbor that they lean toward.
   host_patience: Int = 0,
   last_fright: Fright = :nod,
@@ -164,6 +173,7 @@ pub fn Passenger.tick(edit self, senses: Senses) {
   @startle_ticks_left = max(@startle_ticks_left - 1, 0)
   @hush_ticks_left = max(@hush_ticks_left - 1, 0)
   @feel_contact(senses)
+  @feel_astray(senses)
   @drift(senses)
   @turn_to(senses.only_side else @preferred_side(senses))
   @keep_toppling()
@@ -273,6 +283,13 @@ fn Passenger.feel_contact(edit self, senses: Senses) {
   } else if not is_settled {
     @contact_ticks_left = max(@contact_ticks_left - 1, 0)
   }
+}
+
+// The count runs back down, so that a head can't start it over by bouncing.
+fn Passenger.feel_astray(edit self, senses: Senses) {
+  is_astray = @is_slack() and senses.is_head_imposing
+  @ticks_astray = if is_astray { @ticks_astray + 1 } else { max(@ticks_astray - 1, 0) }
+  @is_straining = @is_slack() and @ticks_astray >= imposing_ticks
 }
 
 fn Passenger.drift(edit self, senses: Senses) {
