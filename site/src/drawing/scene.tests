@@ -163,6 +163,47 @@ test "Toni's head, which is too heavy for Sasha, doesn't lie on Sasha unnoticed"
   expect 0 < longest < 25
 }
 
+// Says how long it's been, in tenths of a second, since each head in a heap was drawn touching the
+// neighbor that its ticket names.
+fn time_hanging_heads(tab: BrowserTab, edit tenths: List<Int>) {
+  if tab.count(css(".dream")) == 0 { return tenths.fill(0) }
+  (names, activities) = (tab.texts(css("h2")), tab.texts(css(".activity")))
+  for seat, activity in activities {
+    host = names.find_where(name => activity == "Resting on {name}") else panic("it's a heap")
+    tenths[seat] = if is_drawn_touching(tab, seat, host) { 0 } else { tenths[seat] + 1 }
+  }
+}
+
+test "Wren's head doesn't hang over Eden for a second, as the heap brakes for Napford" {
+  set_time_limit(480s)
+  tab = play(2179, 800, 60)
+  for _ in 0..90 { play_on(tab) }
+  tab.click("Hush Alex")
+  var tenths_hanging = List.filled(4, 0)
+  while not column(tab, ".advice").starts_with("A soft stop at Napford") {
+    play_on(tab)
+    time_hanging_heads(tab, edit tenths_hanging)
+    expect tenths_hanging.all(tenths => tenths < 10)
+  }
+
+  expect tab.count(css(".dream")) == 1
+    and ticket(tab, 2, "h2, .activity") == "Wren, Resting on Eden"
+}
+
+test "Charlie's head isn't off Amari for a second, in a heap that's only rocked" {
+  set_time_limit(480s)
+  tab = board("/?train=4497", width: 1024)
+  tab.set_frame_rate(60)
+  tab.click("Rock it for me")
+  var tenths_hanging = List.filled(5, 0)
+  watch_frames(900, () => {
+    time_hanging_heads(tab, edit tenths_hanging)
+    expect tenths_hanging.all(tenths => tenths < 10)
+  })
+
+  expect tab.count(css(".dream")) == 1
+}
+
 test "heads and shoulders are drawn as large as the X-ray's discs" {
   tab = board()
   tab.click("X-ray")
