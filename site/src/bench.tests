@@ -197,16 +197,22 @@ fn lies_unnoticed(bench: Bench, seat: Int, side: Side) -> Bool {
 }
 
 // Times each head for as long as it's somewhere that it mustn't stay.
-pub data Stopwatch { ticks_unnoticed: Map<(Int, Side), Int> = Map() }
+data Stopwatch { ticks_unnoticed: Map<(Int, Side), Int> = Map(), ticks_hanging: [Int; 7] = [0; 7] }
 
-// No bearer ignores a head that's too heavy for as long as two and a half seconds.
-pub fn Stopwatch.expect_heads_in_place(edit self, bench: Bench, ticks_passed: Int = 1) {
-  for seat in 0..bench.passengers.size {
+// No bearer ignores a head that's too heavy for as long as two and a half seconds, and no head in
+// the heap is out of touch for one. This is called after each tick.
+fn Stopwatch.expect_heads_in_place(edit self, bench: Bench) {
+  for seat, occupant in bench.passengers {
+    person = occupant else continue
     for side in Side.all {
       edit unnoticed = @ticks_unnoticed.get_or_insert((seat, side), 0)
-      unnoticed = if lies_unnoticed(bench, seat, side) { unnoticed + ticks_passed } else { 0 }
+      unnoticed = if lies_unnoticed(bench, seat, side) { unnoticed + 1 } else { 0 }
       expect unnoticed < 300
     }
+
+    is_hanging = bench.is_one_heap() and not bench.crowd.is_head_touching(seat, person.side)
+    @ticks_hanging[seat] = if is_hanging { @ticks_hanging[seat] + 1 } else { 0 }
+    expect @ticks_hanging[seat] < ticks.per_second
   }
 }
 
@@ -332,15 +338,21 @@ test "any bench can be rocked into one heap, which holds, and breathes as one" {
   })
 }
 
-// Rocks until the very tick at which there's a heap, and then goes on for ten seconds with `after`.
-fn expect_heap_to_hold(take bench: Bench, before: Hand, after: Hand) {
+// Rocks until the very tick at which there's a heap, and returns it.
+fn rock_into_heap(edit bench: Bench, hand: Hand) -> Int {
   var tick = 0
   while not bench.is_one_heap() {
     expect tick < 100 * ticks.per_second
-    bench.advance(1, before.pull(tick))
+    bench.advance(1, hand.pull(tick))
     tick += 1
   }
 
+  tick
+}
+
+// Makes a heap with `before`, and then goes on for ten seconds with `after`.
+fn expect_heap_to_hold(take bench: Bench, before: Hand, after: Hand) {
+  tick = rock_into_heap(edit bench, before)
   var last_touched = List.filled(bench.passengers.size, tick)
   for now in tick..tick + 10 * ticks.per_second {
     bench.advance(1, after.pull(now))
@@ -639,6 +651,27 @@ test "no heavy head goes unnoticed when the brakes throw sleepers at someone who
 
   watch_braking(edit bench, now => stopwatch.expect_heads_in_place(now), pull: -70.0)
   watch_ride(edit bench, 2, hand, now => stopwatch.expect_heads_in_place(now))
+}
+
+// A heap is at its loosest when it's new, and people who are patient make one soonest.
+test "no head hangs for a second when the brakes come on just as a heap forms" (
+  train: Int,
+  is_dozing: [Bool; 7],
+  uses_arrows: Bool,
+) {
+  set_time_limit(120s)
+  var people = commuters.on_train(train, each(4, 5, 7))
+  for seat, edit person in people {
+    person.temper = 4500
+    person.boards_as = if is_dozing[seat] { :dozing } else { :sound_asleep }
+  }
+
+  hand: Hand = if uses_arrows { :arrows } else { :gentle }
+  var bench = Bench(people), stopwatch = Stopwatch {}
+  _ = rock_into_heap(edit bench, hand)
+  watch_braking(edit bench, now => stopwatch.expect_heads_in_place(now), pull: -70.0)
+  watch_ride(edit bench, 1, hand, now => stopwatch.expect_heads_in_place(now))
+  expect bench.is_one_heap()
 }
 
 fn hushed(bench: Bench) -> List<Bool> { bench.everyone().map(person => person.is_hushed()) }
