@@ -21,7 +21,7 @@ The ticket for hushing doesn't settle these.
 - **Poke** someone by tapping them, or with the button on their ticket. A press that strays more than ten pixels is a drag. The start spreads to everyone in their heap.
 - **Hush** someone with the button beside *Poke*. It works while the gauge says gentle, for anyone who isn't sound asleep, and is grayed out otherwise. They sink through each stage in turn, and are sound asleep within a second, unless something rouses them or the ride goes still first. For two seconds, or until they're roused, their ticket says "Hushed" and notes float over them. They're an ordinary sound sleeper, and a hush doesn't spread to their neighbors.
 - **The tickets** show the weight that each person leans with, and the weight that they have patience for. Both grow with sleep. A neighbor stiffens under a head, and then accepts it or shrugs it off. If it's only a little too heavy, they try edging away first. Someone sleepy leans back on a head that they've accepted, if their own head is free and within that neighbor's patience. A head that lifts off and is back within two seconds isn't stiffened under again, and its wait doesn't start over.
-- **The heap** is announced once everyone has lain sound asleep on a neighbor for two seconds, with nobody leaning away from the middle. From then on a sway may lift a head, but doesn't cost it its place.
+- **The heap** is announced once everyone has lain sound asleep on a neighbor for two seconds, with nobody leaning away from the middle. From then on a sway may lift a head, but doesn't cost it its place. If it hangs for 0.4 seconds, its owner strains to put it back.
 - ***X-ray*** shows the spines and muscles. Taut muscles are thick and red, and slack ones thin and blue. Whatever the stage, they tighten at a start, under an unwelcome head, while someone keeps to their seat after a shrug, and to bring back a head that's been pushed out of place. Someone who's toppling into a gap stays limp.
 - ***Next train*** brings new passengers. The train's number is their seed, and is kept in the address. A bench has four, five or seven seats, by the window's width when the train arrives.
 
@@ -80,7 +80,7 @@ The proofs are about the simulation, on a journey or not. These gaps are shared 
 - *Proved:* In the heap, everyone is sound asleep and joined to each neighbor. No seat is empty. From its first tick, only a poke, a rough ride or a hard stop ends it. That's about who counts as resting on whom, and not about where their bodies are.
 - *Proved:* A poke in any seat of the heap sends a start to every other, the nearest first. Whoever it reaches is then no deeper than nodding.
 - *Only tested:* That a heap forms at all, with smooth rocking or the arrow keys, and that it breathes in step. That a poke's start takes a third of a second a seat, sits everyone up, and goes on spreading after someone stands up to get off.
-- *Only tested, and broken on rare rides (see REVIEWS.md):* No head in the heap is out of touch for a second.
+- *Only tested:* No head in the heap is out of touch for a second.
 
 **Nobody gets off early, between stations, or while dozing or deeper. Everyone who has boarded is either aboard, just once, or has got off.**
 

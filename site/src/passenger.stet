@@ -10,9 +10,10 @@ import ./rules/ticks
 // A head that lifts off a shoulder for fewer ticks than this is still resting on it.
 const contact_memory = 70
 
-// Someone strains against whatever has pushed their head out of place, once it's been there this
-// long. Most heads fall back by themselves before then.
-const imposing_ticks = ticks.per_second
+// Someone strains to bring their head back once it has imposed on a neighbor, or hung over the
+// heap, for this long. Most heads fall back by themselves before then.
+const imposing_ticks = 120
+const hanging_ticks = 48
 
 // What can startle someone, the stage that it rouses them to, and how long they stay bolt upright.
 pub table Fright | rouses_to: Stage | duration: Int {
@@ -287,9 +288,14 @@ fn Passenger.feel_contact(edit self, senses: Senses) {
 
 // The count runs back down, so that a head can't start it over by bouncing.
 fn Passenger.feel_astray(edit self, senses: Senses) {
-  is_astray = @is_slack() and senses.is_head_imposing
+  (is_astray, grace) = if senses.is_in_heap {
+    (not senses.is_head_touching, hanging_ticks)
+  } else {
+    (@is_slack() and senses.is_head_imposing, imposing_ticks)
+  }
+
   @ticks_astray = if is_astray { @ticks_astray + 1 } else { max(@ticks_astray - 1, 0) }
-  @is_straining = @is_slack() and @ticks_astray >= imposing_ticks
+  @is_straining = @is_slack() and @ticks_astray >= grace
 }
 
 fn Passenger.drift(edit self, senses: Senses) {
