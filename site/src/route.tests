@@ -1,6 +1,7 @@
-import test_tabs { BrowserTab, becomes_true, css, wait }
+import test_tabs { BrowserTab, becomes_true, css, in_row, wait }
 import ./helpers {
-  board, can_hush, column, rock_until_gentle, start_journey, ticket, stop_softly, watch_frames,
+  board, can_hush, column, play, play_on, rock_until_gentle, start_journey, ticket, stop_softly,
+  watch_frames,
 }
 
 with test_tabs
@@ -152,6 +153,38 @@ test "a poke undoes a hush, which stays spent until a journey is started" {
   expect becomes_true(6s, () => ticket(tab, 6, ".stage") == "Drowsy")
   tab.click("Start a journey")
   expect column(tab, ".hush") == "Hush ready"
+}
+
+// Where someone's ticket says that they're bound, how deep they are and what they're doing.
+fn status_of(tab: BrowserTab, name: Str) -> Text {
+  tab.texts(in_row(name, css(".stop, .stage, .activity"))).join(", ")
+}
+
+test "a toppler who has to get off can't be hushed, and one who's going further can" {
+  set_time_limit(480s)
+  tab = play(1860, 1280, 60)
+  while not column(tab, ".advice").starts_with("A soft stop at Yawnley") { play_on(tab) }
+  expect becomes_true(1s, () => status_of(tab, "Pat").ends_with("Resting on Quinn"))
+  tab.click("Poke Quinn")
+  wait(100ms)
+  expect not tab.is_visible("Quinn")
+  expect status_of(tab, "Charlie") == "To Yawnley, Nodding, Toppling into the gap"
+  expect status_of(tab, "Pat") == "To Snorbury, Nodding, Toppling into the gap"
+  expect tab.is_enabled("Hush Pat") and tab.is_disabled("Hush Charlie")
+
+  tab.hover("Hush Charlie")
+  tab.pointer_down()
+  tab.pointer_up()
+  expect column(tab, ".hush") == "Hush ready"
+
+  tab.click("Hush Pat")
+  wait(1s)
+  expect status_of(tab, "Pat") == "To Snorbury, Sound asleep, Hushed"
+  expect column(tab, ".hush") == "Hush used"
+  wait(300ms)
+  expect status_of(tab, "Charlie") == "To Yawnley, Nodding, Toppling into the gap"
+  wait(200ms)
+  expect not tab.is_visible("Charlie")
 }
 
 fn hush_a_dozer(tab: BrowserTab) {
