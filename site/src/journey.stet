@@ -7,8 +7,8 @@ import ./bench_claims {
 }
 import ./commuters { Seats }
 import ./journey_claims {
-  are_misses_right, have_only_walked, is_due, can_be_told_from, is_light, is_listed,
-  is_where_listed, nobody_is_lost, share_a_seat,
+  are_misses_right, have_only_walked, is_bound_to_leave, is_due, can_be_told_from, is_light,
+  is_listed, is_where_listed, nobody_is_lost, share_a_seat,
 }
 import ./rider { Rider, rising_ticks }
 import ./rules/clearance { nobody_steps_in, nobody_steps_out, nothing_passes_through }
@@ -109,6 +109,13 @@ pub fn Journey.hush(edit self, seat: Int) {
   // Nobody is hushed for free, and no hush is spent on nobody.
   claim @is_hush_used or identical(@bench, old @bench)
   claim @is_hush_used == old @is_hush_used or any person in @bench.passengers { is_hushed(person) }
+
+  // None is spent on someone who already has to get off.
+  claim every rider in old @riders {
+    if rider.seat == seat and is_bound_to_leave(rider, old @bench.passengers, old @timetable) {
+      identical(self, old self)
+    }
+  }
 
   if not @can_hush(seat) { return }
   @bench.hush(seat)

@@ -47,6 +47,11 @@ pub spec fn is_due(rider: Rider, station: Station) -> Bool {
   rider.is_on_bench() and station != :terminus and Int(rider.stop) <= Int(station)
 }
 
+// Someone who's due has been caught no deeper than nodding, with the doors open.
+pub spec fn is_bound_to_leave(rider: Rider, people: [Passenger?], timetable: Timetable) -> Bool {
+  timetable.are_doors_open() and is_due(rider, timetable.station) and is_light(people[rider.seat])
+}
+
 // The doors have been open at a station for all of their four seconds.
 pub spec fn is_past(timetable: Timetable, station: Station) -> Bool {
   Int(station) < Int(timetable.station)
