@@ -13,13 +13,12 @@ It's a web page of HTML and SVG, written in Stet. Stet's pages are experimental,
 The ticket for hushing doesn't settle these.
 
 - **What if the ride goes still in the middle of a hush?** The ticket has them sound asleep within a second, but nobody sinks past nodding while the ride is still, and that rule is kept. The hush waits, and goes on if the ride is gentle again within its two seconds. It needs 0.1 seconds of gentle ride for a dozer, and 0.4 for someone who's awake.
-- **What does a hush do to someone who's toppling?** It ends the fall, as a poke does, since nobody drops off in mid-fall. If they're due they then get off at once, because they were nodding while the doors were open.
 
 ## How to play
 
 - **Rock** by dragging the carriage to and fro, by holding ← and → in turn, or with *Rock it for me*. Left alone, nobody sinks past nodding. Rough rocking wakes everyone.
 - **Poke** someone by tapping them, or with the button on their ticket. A press that strays more than ten pixels is a drag. The start spreads to everyone in their heap.
-- **Hush** someone with the button beside *Poke*. It works while the gauge says gentle, for anyone who isn't sound asleep, and is grayed out otherwise. They sink through each stage in turn, and are sound asleep within a second, unless something rouses them or the ride goes still first. For two seconds, or until they're roused, their ticket says "Hushed" and notes float over them. They're an ordinary sound sleeper, and a hush doesn't spread to their neighbors.
+- **Hush** someone with the button beside *Poke*. It works while the gauge says gentle, for anyone who isn't sound asleep and doesn't already have to get off, and is grayed out otherwise. They sink through each stage in turn, and are sound asleep within a second, unless something rouses them or the ride goes still first. For two seconds, or until they're roused, their ticket says "Hushed" and notes float over them. They're an ordinary sound sleeper, and a hush doesn't spread to their neighbors.
 - **The tickets** show the weight that each person leans with, and the weight that they have patience for. Both grow with sleep. A neighbor stiffens under a head, and then accepts it or shrugs it off. If it's only a little too heavy, they try edging away first. Someone sleepy leans back on a head that they've accepted, if their own head is free and within that neighbor's patience. A head that lifts off and is back within two seconds isn't stiffened under again, and its wait doesn't start over.
 - **The heap** is announced once everyone has lain sound asleep on a neighbor for two seconds, with nobody leaning away from the middle. From then on a sway may lift a head, but doesn't cost it its place. If it hangs for 0.4 seconds, its owner strains to put it back.
 - ***X-ray*** shows the spines and muscles. Taut muscles are thick and red, and slack ones thin and blue. Whatever the stage, they tighten at a start, under an unwelcome head, while someone keeps to their seat after a shrug, and to bring back a head that's been pushed out of place. Someone who's toppling into a gap stays limp.
@@ -31,7 +30,7 @@ The ticket for hushing doesn't settle these.
 
 - **The route** is Yawnley, Napford, Dozewell, Snorbury and the terminus, Nod End. Each leg takes 25 seconds of the ride's time. The train's number seeds the stops and the newcomers. Those who start are bound for the first four stations, at least one for each.
 - **Braking.** The warning comes at 20 seconds, and the brakes at 22. The stop is soft if, all through the last second, the ride isn't rough and the carriage is at least 40 units left of the middle. Hold ←, or drag the carriage's pointer onto the mark. A soft stop rouses nobody, and a hard one rouses everyone who's deeper than nodding to nodding. The brakes move bodies and straps, but the gauge and sinking go by the rocking alone.
-- **The hush.** A journey starts with one, which comes back each time the train leaves a station. Unused ones don't add up, and one is spent even if the sleeper is roused straight away. The route strip says "Hush ready" or "Hush used". From the halt at the terminus, and without a journey, there's no limit.
+- **The hush.** A journey starts with one, which comes back each time the train leaves a station. Unused ones don't add up, and one is spent even if the sleeper is roused straight away. It can't be spent on someone who already has to get off, because they're due and no deeper than nodding while the doors are open. Hushing any other toppler ends their fall. The route strip says "Hush ready" or "Hush used". From the halt at the terminus, and without a journey, there's no limit.
 - **Getting off.** The doors open for four seconds. Someone is due at their own stop and at each station after it. If they're no deeper than nodding at any moment of those seconds, they get off. Otherwise their ticket says "Missed" and their own stop, which it keeps naming however many more they miss. From the moment that they start to stand, their seat is empty, and they can't be poked or leaned on.
 - **The gap.** Whoever was resting on them is roused to nodding at once, and topples into the gap for a second and a half. If they're due too, they get off when they've caught themselves, or when the four seconds end. A bench with an empty seat is no heap.
 - **Getting on.** Then a newcomer walks to each empty seat, awake, and bound for a later station. Their name is new to the journey, and their coat differs from those on the bench and those leaving it. Anyone slumped in the way is roused to nodding and sits up. The doors stay open for those on foot, and the train leaves full, between 4 and 12 seconds after halting.
@@ -97,6 +96,7 @@ The proofs are about the simulation, on a journey or not. These gaps are shared 
 **On a journey, there's never more than one hush between setting off and the next departure, or the halt at the terminus. A ride in which nobody is hushed goes as it would without the button.**
 
 - *Proved:* A journey starts with its hush. A hush that's given spends it, one that's refused changes nothing, and it comes back just when the train leaves a station. While it's spent, every hush is refused until the halt at the terminus. No frame and no poke hushes anyone.
+- *Proved:* A hush is refused for anyone who's due and no deeper than nodding while the doors are open.
 - *Proved:* Otherwise a hush is given just if the ride is gentle, and the seat has someone who isn't sound asleep. It changes nobody else, and can't disturb a heap.
 - *Proved:* Unless they're roused or leave their seat, they stay hushed for just two seconds, and are sound asleep once half a second of that has been gentle. A hush ends a start or a topple. Everything that's proved above holds for someone who's hushed.
 - *Proved:* Nobody who isn't hushed sinks faster than the sleepiest passenger can be rocked down.

@@ -87,13 +87,29 @@ pub fn Journey.poke(edit self, seat: Int) {
 }
 
 pub fn Journey.can_hush(self, seat: Int) -> Bool {
-  (not @is_hush_used or @timetable.has_ended()) and @bench.can_hush(seat)
+  (not @is_hush_used or @timetable.has_ended())
+    and @bench.can_hush(seat)
+    and not @must_get_off(seat)
+}
+
+// Once someone who's due is no deeper than nodding at open doors, sleep can't keep them aboard.
+fn Journey.must_get_off(self, seat: Int) -> Bool {
+  person = @bench.passenger(seat) else return false
+  @timetable.are_doors_open()
+    and not person.stage().is_at_least(:dozing)
+    and @riders.any(rider => rider.seat == seat and rider.is_due_at(@timetable.station))
 }
 
 pub fn Journey.hush(edit self, seat: Int) {
   claim identical(self, Journey { ..old self, bench: @bench, is_hush_used: @is_hush_used })
   spec is_at_the_end = old @timetable.is_halted and old @timetable.station == :terminus
-  claim if old @bench.can_hush(seat) and (is_at_the_end or not old @is_hush_used) {
+  spec is_too_late = any rider in old @riders {
+    rider.seat == seat and is_bound_to_leave(rider, old @bench.passengers, old @timetable)
+  }
+
+  claim if old @bench.can_hush(seat)
+      and (is_at_the_end or not old @is_hush_used)
+      and not is_too_late {
     Bench.hush.calls.size == 1
       and @is_hush_used
       and @bench.passengers[seat] is some(person)
@@ -111,11 +127,7 @@ pub fn Journey.hush(edit self, seat: Int) {
   claim @is_hush_used == old @is_hush_used or any person in @bench.passengers { is_hushed(person) }
 
   // None is spent on someone who already has to get off.
-  claim every rider in old @riders {
-    if rider.seat == seat and is_bound_to_leave(rider, old @bench.passengers, old @timetable) {
-      identical(self, old self)
-    }
-  }
+  claim if is_too_late { identical(self, old self) }
 
   if not @can_hush(seat) { return }
   @bench.hush(seat)

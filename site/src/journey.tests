@@ -367,16 +367,25 @@ test "a hush before a soft stop carries someone past, who'd have got off without
   expect journey.riders[1].stop == :yawnley and journey.riders[1].has_missed == is_hushed
 }
 
-test "once someone who's due has been awake or toppling at open doors, no hush keeps them aboard" {
+test "once someone who's due has been awake or toppling at open doors, no hush is spent on them" {
   (seat, delay) = each((1, 0), (0, 1), (0, 10), (0, 170))
   var journey = heap_at_yawnley([:yawnley, :yawnley, :dozewell, :snorbury])
   journey.play_ticks(120, skillful)
   journey.poke(1)
   journey.play_ticks(delay, skillful)
+  expect journey.bench.can_hush(seat) and not journey.can_hush(seat)
   journey.hush(seat)
-  expect journey.hushed_seats() == [seat]
+  expect journey.hushed_seats().is_empty() and not journey.is_hush_used
   journey.play_to_departure(skillful)
   expect journey.leavers()[..2] == [some(Station.yawnley); 2] and journey.score().carried_past == 0
+}
+
+test "someone who's due and is woken after the doors' four seconds can be hushed" {
+  wait = each(4 * 120 - 1, 4 * 120)
+  var journey = heap_at_yawnley([:yawnley, :napford, :dozewell, :snorbury])
+  journey.play_ticks(wait, skillful)
+  journey.poke(0)
+  expect journey.can_hush(0) == (wait == 4 * 120)
 }
 
 test "a stop is fair whenever a toppling sleeper is hushed" {

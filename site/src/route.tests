@@ -172,17 +172,14 @@ test "a toppler who has to get off can't be hushed, and one who's going further 
   expect status_of(tab, "Pat") == "To Snorbury, Nodding, Toppling into the gap"
   expect tab.is_enabled("Hush Pat") and tab.is_disabled("Hush Charlie")
 
-  tab.hover("Hush Charlie")
-  tab.pointer_down()
-  tab.pointer_up()
-  expect column(tab, ".hush") == "Hush ready"
-
+  // The poke's start reaches Pat after a third of a second, and would undo a hush.
+  wait(300ms)
+  expect tab.is_disabled("Hush Charlie") and column(tab, ".hush") == "Hush ready"
   tab.click("Hush Pat")
   wait(1s)
   expect status_of(tab, "Pat") == "To Snorbury, Sound asleep, Hushed"
   expect column(tab, ".hush") == "Hush used"
-  wait(300ms)
-  expect status_of(tab, "Charlie") == "To Yawnley, Nodding, Toppling into the gap"
+  expect status_of(tab, "Charlie") == "To Yawnley, Drowsy, Toppling into the gap"
   wait(200ms)
   expect not tab.is_visible("Charlie")
 }
