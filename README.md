@@ -8,17 +8,11 @@ It's a web page of HTML and SVG, written in Stet. Stet's pages are experimental,
     stet test
     stet prove
 
-## Open questions
-
-The ticket for hushing doesn't settle these.
-
-- **What if the ride goes still in the middle of a hush?** The ticket has them sound asleep within a second, but nobody sinks past nodding while the ride is still, and that rule is kept. The hush waits, and goes on if the ride is gentle again within its two seconds. It needs 0.1 seconds of gentle ride for a dozer, and 0.4 for someone who's awake.
-
 ## How to play
 
 - **Rock** by dragging the carriage to and fro, by holding ← and → in turn, or with *Rock it for me*. Left alone, nobody sinks past nodding. Rough rocking wakes everyone.
 - **Poke** someone by tapping them, or with the button on their ticket. A press that strays more than ten pixels is a drag. The start spreads to everyone in their heap.
-- **Hush** someone with the button beside *Poke*. It works while the gauge says gentle, for anyone who isn't sound asleep and doesn't already have to get off, and is grayed out otherwise. They sink through each stage in turn, and are sound asleep within a second, unless something rouses them or the ride goes still first. For two seconds, or until they're roused, their ticket says "Hushed" and notes float over them. They're an ordinary sound sleeper, and a hush doesn't spread to their neighbors.
+- **Hush** someone with the button beside *Poke*. It works while the gauge says gentle, for anyone who isn't sound asleep and doesn't already have to get off, and is grayed out otherwise. They sink through each stage in turn, and are sound asleep within a second, unless something rouses them or the ride goes still first. If it goes still, the hush waits out its two seconds, and goes on only if the ride is gentle again by then. For two seconds, or until they're roused, their ticket says "Hushed" and notes float over them. They're an ordinary sound sleeper, and a hush doesn't spread to their neighbors.
 - **The tickets** show the weight that each person leans with, and the weight that they have patience for. Both grow with sleep. A neighbor stiffens under a head, and then accepts it or shrugs it off. If it's only a little too heavy, they try edging away first. Someone sleepy leans back on a head that they've accepted, if their own head is free and within that neighbor's patience. A head that lifts off and is back within two seconds isn't stiffened under again, and its wait doesn't start over.
 - **The heap** is announced once everyone has lain sound asleep on a neighbor for two seconds, with nobody leaning away from the middle. From then on a sway may lift a head, but doesn't cost it its place. If it hangs for 0.4 seconds, its owner strains to put it back.
 - ***X-ray*** shows the spines and muscles. Taut muscles are thick and red, and slack ones thin and blue. Whatever the stage, they tighten at a start, under an unwelcome head, while someone keeps to their seat after a shrug, and to bring back a head that's been pushed out of place. Someone who's toppling into a gap stays limp.
@@ -28,9 +22,9 @@ The ticket for hushing doesn't settle these.
 
 *Start a journey* boards the same train afresh, with the same number of seats, even in mid-journey. The aim is to make people sleep through their stops. *Next train* goes back to the ride that has no stations.
 
-- **The route** is Yawnley, Napford, Dozewell, Snorbury and the terminus, Nod End. Each leg takes 25 seconds of the ride's time. The train's number seeds the stops and the newcomers. Those who start are bound for the first four stations, at least one for each.
+- **The route** is Yawnley, Napford, Dozewell, Snorbury and the terminus, Nod End. Each leg takes 25 seconds of the ride's time. The train's number seeds the stops and the newcomers, but a train brings the same newcomers only when it's played the same way. Those who start are bound for the first four stations, at least one for each.
 - **Braking.** The warning comes at 20 seconds, and the brakes at 22. The stop is soft if, all through the last second, the ride isn't rough and the carriage is at least 40 units left of the middle. Hold ←, or drag the carriage's pointer onto the mark. A soft stop rouses nobody, and a hard one rouses everyone who's deeper than nodding to nodding. The brakes move bodies and straps, but the gauge and sinking go by the rocking alone.
-- **The hush.** A journey starts with one, which comes back each time the train leaves a station. Unused ones don't add up, and one is spent even if the sleeper is roused straight away. It can't be spent on someone who already has to get off, because they're due and no deeper than nodding while the doors are open. Hushing any other toppler ends their fall. The route strip says "Hush ready" or "Hush used". From the halt at the terminus, and without a journey, there's no limit.
+- **The hush.** A journey starts with one, which comes back each time the train leaves a station. Unused ones don't add up, and one stays spent even if the sleeper is roused straight away, or the ride goes still in mid-hush. It can't be spent on someone who already has to get off, because they're due and no deeper than nodding while the doors are open. Hushing any other toppler ends their fall. The route strip says "Hush ready" or "Hush used". From the halt at the terminus, and without a journey, there's no limit.
 - **Getting off.** The doors open for four seconds. Someone is due at their own stop and at each station after it. If they're no deeper than nodding at any moment of those seconds, they get off. Otherwise their ticket says "Missed" and their own stop, which it keeps naming however many more they miss. From the moment that they start to stand, their seat is empty, and they can't be poked or leaned on.
 - **The gap.** Whoever was resting on them is roused to nodding at once, and topples into the gap for a second and a half. If they're due too, they get off when they've caught themselves, or when the four seconds end. A bench with an empty seat is no heap.
 - **Getting on.** Then a newcomer walks to each empty seat, awake, and bound for a later station. Their name is new to the journey, and their coat differs from those on the bench and those leaving it. Anyone slumped in the way is roused to nodding and sits up. The doors stay open for those on foot, and the train leaves full, between 4 and 12 seconds after halting.
@@ -91,7 +85,7 @@ The proofs are about the simulation, on a journey or not. These gaps are shared 
 - *Proved:* Whoever was resting on someone who stands is left nodding and toppling, and nobody else is disturbed by it. A poke of an empty seat does nothing.
 - *Proved:* A newcomer is bound for a later station and sits down awake. Nobody else on the journey has had their name, and nobody on the bench or leaving at that station has their coat.
 - *Only tested:* That a newcomer finds room, and so that the train leaves within 12 seconds. In 12,000 simulated stops, with every kind of shaking, the longest took 8.5.
-- *Only tested:* That the timetable's clock keeps the ride's time, that it's told rightly about the carriage, that holding ← makes a stop soft, that the brakes move everyone and leave the gauge alone, that a topple can be seen, that each of the first four stations is on a ticket, that a train always brings the same newcomers, and the sums on the card.
+- *Only tested:* That the timetable's clock keeps the ride's time, that it's told rightly about the carriage, that holding ← makes a stop soft, that the brakes move everyone and leave the gauge alone, that a topple can be seen, that each of the first four stations is on a ticket, that a train brings the same newcomers when it's played the same way, and the sums on the card.
 
 **On a journey, there's never more than one hush between setting off and the next departure, or the halt at the terminus. A ride in which nobody is hushed goes as it would without the button.**
 

@@ -184,6 +184,23 @@ test "a toppler who has to get off can't be hushed, and one who's going further 
   expect not tab.is_visible("Charlie")
 }
 
+test "a hush that's given just before the ride goes still is spent, and Pat still gets off" {
+  set_time_limit(480s)
+  tab = play(1842, 1280, 60)
+  wait(15s)
+  tab.click("Poke Pat")
+  while tab.count(css(".urgent")) == 0 { play_on(tab) }
+  wait(2s)
+  tab.click("Hush Pat")
+  while tab.is_visible("Pat") {
+    expect ticket(tab, 4, ".stage") is "Awake" | "Drowsy" | "Nodding"
+    play_on(tab)
+  }
+
+  expect column(tab, ".advice") == "A soft stop at Yawnley. The doors are open."
+  expect column(tab, ".hush") == "Hush used"
+}
+
 fn hush_a_dozer(tab: BrowserTab) {
   expect becomes_true(20s, () => tab.texts(css(".stage")).has("Dozing"))
   dozer = tab.texts(css(".stage")).find("Dozing") else panic("there was one")
