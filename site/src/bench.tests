@@ -190,8 +190,9 @@ fn lies_unnoticed(bench: Bench, seat: Int, side: Side) -> Bool {
     panic("whoever is seated has a body")
   }
 
+  // The odd half is for a head that trembles at the very edge of touching.
   distance = (own.skeleton.head() - other.skeleton.shoulder(side.opposite())).length()
-  if distance - own.skeleton.head_radius - skeleton.shoulder_radius < 5.0 { return true }
+  if distance - own.skeleton.head_radius - skeleton.shoulder_radius < 5.5 { return true }
   is_rested_on = host.is_resting() and host.side != side
   guest.is_slack() and not is_rested_on and bench.crowd.is_head_touching(seat, side)
 }
@@ -651,6 +652,23 @@ test "no heavy head goes unnoticed when the brakes throw sleepers at someone who
 
   watch_braking(edit bench, now => stopwatch.expect_heads_in_place(now), pull: -70.0)
   watch_ride(edit bench, 2, hand, now => stopwatch.expect_heads_in_place(now))
+}
+
+// A search of thousands of rides found this one.
+test "a heavy head doesn't go unnoticed for lying so lightly that it trembles" {
+  var people = commuters.on_train(74650, 7)
+  for seat, edit person in people {
+    person.temper = if seat <= 3 { 4500 } else { 1000 }
+    person.boards_as = if seat < 3 { :sound_asleep } else if seat == 3 { :dozing } else { :awake }
+  }
+
+  var bench = Bench(people), stopwatch = Stopwatch {}, clock = Timetable()
+  for _ in 0..22 * ticks.per_second - 413 { clock.tick(false) }
+  for tick in 1..15 * ticks.per_second {
+    clock.tick(false)
+    bench.tick(39.3 * (tau * F64(tick) * ticks.seconds / 5.19).sin(), clock.braking())
+    stopwatch.expect_heads_in_place(bench)
+  }
 }
 
 // A heap is at its loosest when it's new, and people who are patient make one soonest.
