@@ -25,6 +25,9 @@ const ripple_ticks = 40
 // Sleepers have to stay together this long to be a heap, since a head may only be brushing past.
 const settling_ticks = 2 * ticks.per_second
 
+// A head that lies lightly on someone trembles in and out of touch, by less than this.
+const tremble = 1.0
+
 // A poke that's on its way to someone, through the neighbors between.
 data Ripple { seat: Int, ticks_left: Int }
 
@@ -523,7 +526,7 @@ fn Bench.is_head_imposing(self, seat: Int) -> Bool {
   neighbor = @passenger(seat + behind.step) else return false
   person.resting_weight() > neighbor.patience()
     and @load(seat, behind) is none
-    and @crowd.is_head_touching(seat, behind)
+    and @crowd.is_head_touching(seat, behind, leeway: tremble)
 }
 
 fn inward(seat: Int, seats: Int) -> Side? {

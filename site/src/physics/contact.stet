@@ -32,8 +32,9 @@ pub fn pushes_among(skeletons: [Skeleton?]) -> List<List<Push>> {
   pushes
 }
 
-pub fn is_head_touching(own: Skeleton, neighbor: Skeleton, side: Side) -> Bool {
-  head_contacts(own, neighbor, side).any(contact => contact.squeeze() > 0.0)
+// A head that's within `leeway` of the cushion counts too.
+pub fn is_head_touching(own: Skeleton, neighbor: Skeleton, side: Side, leeway: F64) -> Bool {
+  head_contacts(own, neighbor, side).any(contact => contact.squeeze() > -leeway)
 }
 
 // Two points, each on a bone, that can't come closer than `distance` without pushing each other.

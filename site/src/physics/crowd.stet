@@ -117,8 +117,8 @@ pub fn Crowd.body(self, seat: Int) -> read Body? {
   if 0 <= seat < @bodies.size and @bodies[seat] is some(body) { body } else { none }
 }
 
-pub fn Crowd.is_head_touching(self, seat: Int, side: Side) -> Bool {
+pub fn Crowd.is_head_touching(self, seat: Int, side: Side, leeway: F64 = 0.0) -> Bool {
   own = @body(seat) else return false
   neighbor = @body(seat + side.step) else return false
-  contact.is_head_touching(own.skeleton, neighbor.skeleton, side)
+  contact.is_head_touching(own.skeleton, neighbor.skeleton, side, leeway)
 }
