@@ -3,8 +3,8 @@ import ./helpers { carriage_x, column, ticket }
 
 with test_tabs
 
-fn board_by_phone() -> BrowserTab {
-  tab = open_blank_tab()
+fn board_by_phone(browser: Str = "phone") -> BrowserTab {
+  tab = open_blank_tab(browser: browser)
   tab.add_touch_screen()
   tab.resize(390, 800)
   tab.visit("/?train=1842")
@@ -68,5 +68,75 @@ test "a tap by a second finger turns the X-ray on, and one by a lone finger turn
 
   tab.tap("X-ray")
   wait(1s)
+  expect not is_x_ray_on(tab)
+}
+
+// When the finger that drags the carriage is down, compared with the one that taps.
+type Overlap = throughout | lands_in_mid_tap | lifts_in_mid_tap | not_at_all
+
+fn grab(tab: BrowserTab) {
+  tab.finger_down(css(".scene"), 0.0, -300.0)
+  drag_to(tab, -50.0)
+}
+
+test "a tap on any button does just what a click does, whatever another finger is doing" {
+  set_time_limit(240s)
+  overlap = each(Overlap.all)
+  (tapped, clicked) = (board_by_phone(), board_by_phone(browser: "other phone"))
+  for tab in [tapped, clicked] { tab.click("Rock it for me") }
+  wait(2s)
+  for button in ["Hush Wren", "Poke Quinn"] + tapped.texts(css("button:not(.ticket *)")) {
+    before = tapped.screen()
+    if overlap is :throughout | :lifts_in_mid_tap { grab(tapped) }
+    tapped.finger_down(button, 15.0, 12.0, finger: 2)
+    if overlap == :lands_in_mid_tap { tapped.finger_down(css(".scene"), 0.0, -300.0) }
+    if overlap == :lifts_in_mid_tap { tapped.finger_up() }
+    tapped.finger_up(finger: 2)
+    if overlap is :throughout | :lands_in_mid_tap { tapped.finger_up() }
+
+    clicked.click(button)
+    expect tapped.screen() == clicked.screen() and tapped.screen() != before
+  }
+}
+
+test "the first finger keeps the carriage, whichever button a second one taps" {
+  set_time_limit(240s)
+  tab = start_rocking(1)
+  for button in tab.texts(css("button:not(.ticket *)")) {
+    tap_with_second_finger(tab, button)
+    rock(tab, 1)
+  }
+
+  expect tab.is_visible("No. 1843")
+  tab.finger_up()
+  expect tab.count(css(".dragging")) == 0
+}
+
+type Slip = slides_off | slides_off_and_back | is_interrupted | only_wobbles
+
+test "a second finger that slides away presses nothing, though it may wobble" {
+  set_time_limit(240s)
+  slip = each(Slip.all)
+  (across, down) = each((-80.0, 0.0), (0.0, -80.0))
+  tab = start_rocking(1)
+  tab.finger_down("Poke Quinn", 15.0, 12.0, finger: 2)
+  reach = if slip is :slides_off | :slides_off_and_back { 1.0 } else { 0.1 }
+  tab.finger_move("Poke Quinn", 15.0 + reach * across, 12.0 + reach * down, finger: 2)
+  if slip == :slides_off_and_back { tab.finger_move("Poke Quinn", 15.0, 12.0, finger: 2) }
+  if slip == :is_interrupted { tab.cancel_touch() } else { tab.finger_up(finger: 2) }
+  expect tab.is_visible("Poked!") == (slip == :only_wobbles)
+}
+
+test "a finger that scrolls the page presses nothing, whether or not another is down" {
+  set_time_limit(240s)
+  is_alone = each(false, true)
+  tab = board_by_phone()
+  tab.resize(390, 600)
+  top = tab.bounding_box(css("header")).y
+  if not is_alone { tab.finger_down(css("h1"), 20.0, 10.0) }
+  tab.finger_down("X-ray", 15.0, 12.0, finger: 2)
+  tab.finger_move("X-ray", 15.0, -150.0, finger: 2)
+  expect not is_alone or tab.bounding_box(css("header")).y < top
+  tab.finger_up(finger: 2)
   expect not is_x_ray_on(tab)
 }
