@@ -13,6 +13,7 @@ It's a web page of HTML and SVG, written in Stet. Stet's pages are experimental,
 - **Rock** by dragging the carriage to and fro, by holding ← and → in turn, or with *Rock it for me*. Left alone, nobody sinks past nodding. Rough rocking wakes everyone.
 - **Poke** someone by tapping them, or with the button on their ticket. A press that strays more than ten pixels is a drag. The start spreads to everyone in their heap.
 - **Hush** someone with the button beside *Poke*. It works while the gauge says gentle, for anyone who isn't sound asleep and doesn't already have to get off, and is grayed out otherwise. They sink through each stage in turn, and are sound asleep within a second, unless something rouses them or the ride goes still first. If it goes still, the hush waits out its two seconds, and goes on only if the ride is gentle again by then. For two seconds, or until they're roused, their ticket says "Hushed" and notes float over them. They're an ordinary sound sleeper, and a hush doesn't spread to their neighbors.
+- **A second finger** can tap any button while the first goes on rocking, even through *Start a journey* and *Next train*. One that strays more than 15 pixels, or scrolls the page, presses nothing. On the picture itself, a second finger does nothing.
 - **The tickets** show the weight that each person leans with, and the weight that they have patience for. Both grow with sleep. A neighbor stiffens under a head, and then accepts it or shrugs it off. If it's only a little too heavy, they try edging away first. Someone sleepy leans back on a head that they've accepted, if their own head is free and within that neighbor's patience. A head that lifts off and is back within two seconds isn't stiffened under again, and its wait doesn't start over.
 - **The heap** is announced once everyone has lain sound asleep on a neighbor for two seconds, with nobody leaning away from the middle. From then on a sway may lift a head, but doesn't cost it its place. If it hangs for 0.4 seconds, its owner strains to put it back.
 - ***X-ray*** shows the spines and muscles. Taut muscles are thick and red, and slack ones thin and blue. Whatever the stage, they tighten at a start, under an unwelcome head, while someone keeps to their seat after a shrug, and to bring back a head that's been pushed out of place. Someone who's toppling into a gap stays limp.
@@ -109,7 +110,7 @@ In site/src:
 | `commuters`, `passenger`, `body_language`, `bench` | Who they are, what's on their minds, and how that moves them |
 | `rider`, `journey` | Where each is bound, and getting off and on |
 | `bench_claims`, `journey_claims` | The terms that their claims use |
-| `hand`, `ride` | The page's state: the input and the frame loop |
+| `hand`, `button`, `ride` | The page's state: the input and the frame loop |
 | drawing/, `app`, `controls`, `roster`, `route`, `words` | What the page shows and says |
 
 It uses Stet's look and icons, and leaves four parts that might have fitted. extra/data_table sorts and filters rows, but the tickets have to stay side by side in the order of the seats. widgets/shortcuts runs a command when a key is pressed, but the arrows here are held. extra/gestures pans and zooms with any number of fingers, but the carriage follows just one, sideways, and leaves the page free to scroll. widgets/dialog would cover the bench and take its input, which the card at the end mustn't.

@@ -1,3 +1,4 @@
+import ./button
 import ./controls { Controls }
 import ./drawing/scene { Scene }
 import ./hand
@@ -32,6 +33,7 @@ view Page(edit train: Int = ride.first_train) at "/" {
 
   <main
     class="dark"
+    on.pointerdown={button.land(event)}
     on.keydown={press_key(event)}
     on.keyup={if arrow(event.key) is some(side) { hand.release_arrow(side) }}
   >

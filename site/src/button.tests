@@ -90,6 +90,7 @@ test "a tap on any button does just what a click does, whatever another finger i
     if overlap is :throughout | :lifts_in_mid_tap { grab(tapped) }
     tapped.finger_down(button, 15.0, 12.0, finger: 2)
     if overlap == :lands_in_mid_tap { tapped.finger_down(css(".scene"), 0.0, -300.0) }
+    if overlap != :not_at_all { drag_to(tapped, 50.0) }
     if overlap == :lifts_in_mid_tap { tapped.finger_up() }
     tapped.finger_up(finger: 2)
     if overlap is :throughout | :lands_in_mid_tap { tapped.finger_up() }

@@ -1,5 +1,6 @@
 // The row of controls under the picture.
 import icons { Icon }
+import ./button { Button }
 import ./hand
 import ./physics/carriage { Motion, gentle_from, rough_from }
 import ./ride
@@ -17,14 +18,14 @@ pub view Controls(edit shows_x_ray: Bool, on.start_journey, on.next_train) {
       {@advice}
     </p>
     <div class="row">
-      <button aria-pressed={hand.is_lulling} on.click={hand.toggle_lulling()}>
+      <Button aria-pressed={hand.is_lulling} on.press={hand.toggle_lulling()}>
         <Icon name={icons.rocking_chair}/>"Rock it for me"
-      </button>
-      <button aria-pressed={@shows_x_ray} on.click={@shows_x_ray = not @shows_x_ray}>
+      </Button>
+      <Button aria-pressed={@shows_x_ray} on.press={@shows_x_ray = not @shows_x_ray}>
         <Icon name={icons.bone}/>"X-ray"
-      </button>
-      <button on.click={on.start_journey()}><Icon name={icons.route}/>"Start a journey"</button>
-      <button on.click={on.next_train()}><Icon name={icons.train_front}/>"Next train"</button>
+      </Button>
+      <Button on.press={on.start_journey()}><Icon name={icons.route}/>"Start a journey"</Button>
+      <Button on.press={on.next_train()}><Icon name={icons.train_front}/>"Next train"</Button>
     </div>
   </div>
 }

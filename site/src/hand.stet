@@ -60,7 +60,13 @@ pub fn release(pointer_id: Int) -> Int? {
   if @grip?.press.id == pointer_id { @grip.take()?.poking } else { none }
 }
 
-pub fn let_go() {
+// A drag goes on with the new carriage, but whoever was pressed has gone.
+pub fn change_trains() {
+  @held_arrows.clear()
+  if edit @grip is some(held) { held.poking = none }
+}
+
+fn let_go() {
   @held_arrows.clear()
   @grip = none
 }

@@ -30,13 +30,13 @@ fn bench_on(train: Int) -> Bench {
 }
 
 pub fn board(train: Int) {
-  hand.let_go()
+  hand.change_trains()
   @ride = :endless(bench_on(train))
 }
 
 // It's the same train, so it has as many seats, even if the window has changed.
 pub fn start_journey(train: Int) {
-  hand.let_go()
+  hand.change_trains()
   @ride = :journey(journeys.on_train(train, @current.passengers.size))
 }
 

@@ -1,4 +1,5 @@
 // A ticket for each passenger, which says how they are and has buttons to poke and hush them.
+import ./button { Button }
 import ./drawing/colors
 import ./passenger { Passenger }
 import ./ride
@@ -31,17 +32,17 @@ view Ticket(person: Passenger, activity: Str, rider: Rider?, can_hush: Bool, on.
   <li class="ticket" style.--coat={colors.coats[person.commuter.look.coat]}>
     <div class="heading">
       <h2>{person.commuter.name}</h2>
-      <button class="small" aria-label="Poke {person.commuter.name}" on.click={on.poke()}>
+      <Button class="small" aria-label="Poke {person.commuter.name}" on.press={on.poke()}>
         "Poke"
-      </button>
-      <button
+      </Button>
+      <Button
         class="small"
         aria-label="Hush {person.commuter.name}"
         disabled={not can_hush}
-        on.click={on.hush()}
+        on.press={on.hush()}
       >
         "Hush"
-      </button>
+      </Button>
     </div>
     if rider is some(bound) {
       <p
