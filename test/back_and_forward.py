@@ -1,0 +1,138 @@
+#!/usr/bin/env python3
+"""Leaves the page with something held, lets go elsewhere, and comes back.
+
+A test's tab reloads on Forward, but a real browser brings the page back just as it was left. So
+this drives Chromium itself, by its DevTools pipe.
+"""
+import functools
+import http.server
+import json
+import os
+import shutil
+import signal
+import subprocess
+import sys
+import tempfile
+import threading
+import time
+
+KEY_CODES = {"ArrowLeft": 37, "ArrowRight": 39}
+
+
+class QuietHandler(http.server.SimpleHTTPRequestHandler):
+    def log_message(self, *_):
+        pass
+
+
+class Tab:
+    def __init__(self, chromium, profile):
+        # Chromium reads commands from descriptor 3, and replies on 4.
+        command = ["sh", "-c", 'exec "$@" 3<&0 4>&1 </dev/null >/dev/null 2>&1', "sh", chromium]
+        command += ["--headless", "--remote-debugging-pipe", f"--user-data-dir={profile}"]
+        command += ["--window-size=1280,800", "--disable-background-networking"]
+        if os.geteuid() == 0:
+            command.append("--no-sandbox")
+        self.process = subprocess.Popen(command, stdin=subprocess.PIPE, stdout=subprocess.PIPE)
+        self.sent = 0
+        self.session = {}
+        target = self.call("Target.createTarget", url="about:blank")
+        self.session = self.call("Target.attachToTarget", flatten=True, **target)
+
+    def call(self, method, **params):
+        self.sent += 1
+        message = {"id": self.sent, "method": method, "params": params, **self.session}
+        self.process.stdin.write(json.dumps(message).encode() + b"\0")
+        self.process.stdin.flush()
+        while True:
+            reply = json.loads(b"".join(iter(self.read_byte, b"\0")))
+            if reply.get("id") == self.sent:
+                return reply.get("result", {})
+
+    def read_byte(self):
+        return self.process.stdout.read(1) or sys.exit("Chromium has gone")
+
+    def value(self, expression):
+        """This is None while the tab is between pages."""
+        return self.call("Runtime.evaluate", expression=expression).get("result", {}).get("value")
+
+    def wait_until(self, expression):
+        # The limit is generous, since the ride slows down on a busy machine.
+        deadline = time.monotonic() + 90
+        while not self.value(expression):
+            if time.monotonic() > deadline:
+                sys.exit(f"It never came true that {expression}")
+            time.sleep(0.05)
+
+    def key(self, kind, key):
+        self.call("Input.dispatchKeyEvent", type=kind, key=key, windowsVirtualKeyCode=KEY_CODES[key])
+
+    def close(self):
+        self.process.terminate()
+        self.process.wait()
+
+
+CARRIAGE_X = "document.querySelector('.carriage')?.transform.baseVal[0].matrix.e"
+GAUGE = "document.querySelector('.gauge .current').textContent"
+
+
+def arrive(tab, site, is_lulling):
+    tab.call("Page.navigate", url=f"{site}/licenses.txt")
+    tab.wait_until("location.pathname == '/licenses.txt' && document.readyState == 'complete'")
+    tab.call("Page.navigate", url=f"{site}/?train=1842")
+    tab.wait_until(f"{CARRIAGE_X} == 0")
+    tab.value("window.isTheSamePage = true")
+    if is_lulling:
+        tab.value("document.querySelector('.controls button').click()")
+
+
+def go_back(tab):
+    tab.value("history.back()")
+    tab.wait_until("location.pathname == '/licenses.txt'")
+
+
+def go_forward_and_expect_nothing_held(tab, is_lulling):
+    tab.value("history.forward()")
+    tab.wait_until("window.isTheSamePage")
+    if is_lulling:
+        tab.wait_until(f"{CARRIAGE_X} > 30")
+        tab.wait_until(f"{CARRIAGE_X} < -30 && {GAUGE} == 'gentle'")
+        tab.wait_until(f"{CARRIAGE_X} > 30")
+    else:
+        tab.wait_until(f"Math.abs({CARRIAGE_X}) < 1 && {GAUGE} == 'still'")
+
+
+def try_arrow(tab, site, key, is_lulling):
+    print(f"{key}, with Rock it for me {'on' if is_lulling else 'off'}", flush=True)
+    arrive(tab, site, is_lulling)
+    tab.key("rawKeyDown", key)
+    tab.wait_until(f"Math.abs({CARRIAGE_X}) > 60")
+    go_back(tab)
+    tab.key("keyUp", key)
+    go_forward_and_expect_nothing_held(tab, is_lulling)
+
+
+def main():
+    named = [os.environ.get("CHROME"), os.environ.get("CHROME_PATH"), "chromium", "google-chrome"]
+    chromium = next(filter(None, map(shutil.which, filter(None, named))), None)
+    if chromium is None:
+        with open(os.environ["SKIP_FILE"], "w") as reason:
+            reason.write("there's no Chromium")
+        return
+
+    signal.signal(signal.SIGALRM, lambda *_: sys.exit("Chromium has stopped answering"))
+    signal.alarm(480)
+    handler = functools.partial(QuietHandler, directory=os.environ["SITE"])
+    server = http.server.ThreadingHTTPServer(("127.0.0.1", int(os.environ["PORT"])), handler)
+    threading.Thread(target=server.serve_forever, daemon=True).start()
+    site = f"http://127.0.0.1:{server.server_port}"
+    with tempfile.TemporaryDirectory(ignore_cleanup_errors=True) as profile:
+        tab = Tab(chromium, profile)
+        try:
+            try_arrow(tab, site, "ArrowLeft", is_lulling=True)
+            try_arrow(tab, site, "ArrowRight", is_lulling=True)
+            try_arrow(tab, site, "ArrowLeft", is_lulling=False)
+        finally:
+            tab.close()
+
+
+main()
