@@ -16,8 +16,6 @@ import tempfile
 import threading
 import time
 
-KEY_CODES = {"ArrowLeft": 37, "ArrowRight": 39}
-
 
 class QuietHandler(http.server.SimpleHTTPRequestHandler):
     def log_message(self, *_):
@@ -63,9 +61,6 @@ class Tab:
                 sys.exit(f"It never came true that {expression}")
             time.sleep(0.05)
 
-    def key(self, kind, key):
-        self.call("Input.dispatchKeyEvent", type=kind, key=key, windowsVirtualKeyCode=KEY_CODES[key])
-
     def close(self):
         self.process.terminate()
         self.process.wait()
@@ -75,40 +70,62 @@ CARRIAGE_X = "document.querySelector('.carriage')?.transform.baseVal[0].matrix.e
 GAUGE = "document.querySelector('.gauge .current').textContent"
 
 
-def arrive(tab, site, is_lulling):
+def arrow(tab, key, code):
+    def send(kind):
+        tab.call("Input.dispatchKeyEvent", type=kind, key=key, windowsVirtualKeyCode=code)
+
+    send("rawKeyDown")
+    return lambda: send("keyUp")
+
+
+def mouse(tab):
+    def send(kind, x):
+        tab.call("Input.dispatchMouseEvent", type=kind, x=x, y=150, button="left", clickCount=1)
+
+    send("mousePressed", 600)
+    send("mouseMoved", 400)
+    return lambda: send("mouseReleased", 400)
+
+
+def finger(tab):
+    def send(kind, *xs):
+        tab.call("Input.dispatchTouchEvent", type=kind, touchPoints=[{"x": x, "y": 150} for x in xs])
+
+    send("touchStart", 600)
+    send("touchMove", 400)
+    return lambda: send("touchEnd")
+
+
+# Each of these pulls the carriage to one side, and returns the way to let go.
+HOLDS = {
+    "the left arrow": lambda tab: arrow(tab, "ArrowLeft", 37),
+    "the right arrow": lambda tab: arrow(tab, "ArrowRight", 39),
+    "the mouse": mouse,
+    "a finger": finger,
+}
+
+
+def expect_nothing_held_on_return(tab, site, hold, is_lulling):
     tab.call("Page.navigate", url=f"{site}/licenses.txt")
     tab.wait_until("location.pathname == '/licenses.txt' && document.readyState == 'complete'")
     tab.call("Page.navigate", url=f"{site}/?train=1842")
     tab.wait_until(f"{CARRIAGE_X} == 0")
     tab.value("window.isTheSamePage = true")
+    let_go = hold(tab)
+    tab.wait_until(f"Math.abs({CARRIAGE_X}) > 60")
     if is_lulling:
         tab.value("document.querySelector('.controls button').click()")
 
-
-def go_back(tab):
     tab.value("history.back()")
     tab.wait_until("location.pathname == '/licenses.txt'")
-
-
-def go_forward_and_expect_nothing_held(tab, is_lulling):
+    let_go()
     tab.value("history.forward()")
     tab.wait_until("window.isTheSamePage")
     if is_lulling:
-        tab.wait_until(f"{CARRIAGE_X} > 30")
+        tab.wait_until(f"{CARRIAGE_X} > 30 && {GAUGE} == 'gentle'")
         tab.wait_until(f"{CARRIAGE_X} < -30 && {GAUGE} == 'gentle'")
-        tab.wait_until(f"{CARRIAGE_X} > 30")
     else:
         tab.wait_until(f"Math.abs({CARRIAGE_X}) < 1 && {GAUGE} == 'still'")
-
-
-def try_arrow(tab, site, key, is_lulling):
-    print(f"{key}, with Rock it for me {'on' if is_lulling else 'off'}", flush=True)
-    arrive(tab, site, is_lulling)
-    tab.key("rawKeyDown", key)
-    tab.wait_until(f"Math.abs({CARRIAGE_X}) > 60")
-    go_back(tab)
-    tab.key("keyUp", key)
-    go_forward_and_expect_nothing_held(tab, is_lulling)
 
 
 def main():
@@ -128,9 +145,9 @@ def main():
     with tempfile.TemporaryDirectory(ignore_cleanup_errors=True) as profile:
         tab = Tab(chromium, profile)
         try:
-            try_arrow(tab, site, "ArrowLeft", is_lulling=True)
-            try_arrow(tab, site, "ArrowRight", is_lulling=True)
-            try_arrow(tab, site, "ArrowLeft", is_lulling=False)
+            for name, is_lulling in [(name, True) for name in HOLDS] + [("the left arrow", False)]:
+                print(f"{name}, with Rock it for me {'on' if is_lulling else 'off'}", flush=True)
+                expect_nothing_held_on_return(tab, site, HOLDS[name], is_lulling)
         finally:
             tab.close()
 

@@ -37,12 +37,27 @@ test "the arrow that was pressed last pulls the carriage" {
   expect carriage_x(tab).abs() < 1.0
 }
 
-test "leaving the tab lets go of a held key" {
+// In each of these, a key can be let go without the page being told. A Mac does that while ⌘ is
+// down. Leaving the page is tried in test/back_and_forward.py.
+type Distraction = other_tab | context_menu | command_key
+
+test "a key holds nothing once it could have been let go unheard" {
   tab = board()
-  tab.key_down("left")
+  tab.key_down(each("left", "right"))
   wait(1s)
-  tab.hide()
-  tab.show()
+  expect carriage_x(tab).abs() > 50.0
+  match each(Distraction.all) {
+    :other_tab => {
+      tab.hide()
+      tab.show()
+    }
+    :context_menu => tab.right_click(css("h1"))
+    :command_key => {
+      tab.key_down("meta")
+      tab.key_up("meta")
+    }
+  }
+
   wait(6s)
   expect carriage_x(tab).abs() < 1.0
 }
