@@ -10,7 +10,7 @@ It's a web page of HTML and SVG, written in Stet. Stet's pages are experimental,
 
 ## How to play
 
-- **Rock** by dragging the carriage to and fro, by holding ← and → in turn, or with *Rock it for me*. Left alone, nobody sinks past nodding. Rough rocking wakes everyone.
+- **Rock** by dragging the carriage to and fro, by holding ← and → in turn, or with *Rock it for me*. Left alone, nobody sinks past nodding. Rough rocking wakes everyone. Leaving the page or its window lets go of the carriage. A context menu or the ⌘ key lets go of the arrows, since either can hide their release from the page.
 - **Poke** someone by tapping them, or with the button on their ticket. A press that strays more than ten pixels is a drag. The start spreads to everyone in their heap.
 - **Hush** someone with the button beside *Poke*. It works while the gauge says gentle, for anyone who isn't sound asleep and doesn't already have to get off, and is grayed out otherwise. They sink through each stage in turn, and are sound asleep within a second, unless something rouses them or the ride goes still first. If it goes still, the hush waits out its two seconds, and goes on only if the ride is gentle again by then. For two seconds, or until they're roused, their ticket says "Hushed" and notes float over them. They're an ordinary sound sleeper, and a hush doesn't spread to their neighbors.
 - **A second finger** can tap any button while the first goes on rocking, even through *Start a journey* and *Next train*. One that strays more than 15 pixels, or scrolls the page, presses nothing. On the picture itself, a second finger does nothing.

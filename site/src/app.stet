@@ -21,6 +21,13 @@ fn press_key(event: KeyEvent) {
   hand.hold_arrow(side)
 }
 
+// An arrow that's let go under a context menu isn't reported, and on a Mac, nor is one that's let go
+// while ⌘ is down.
+fn release_key(event: KeyEvent) {
+  if event.key == "Meta" { hand.release_arrows() }
+  if arrow(event.key) is some(side) { hand.release_arrow(side) }
+}
+
 // The train's number is in the address, so a link brings back the same passengers.
 view Page(edit train: Int = ride.first_train) at "/" {
   var shows_x_ray = false
@@ -35,7 +42,8 @@ view Page(edit train: Int = ride.first_train) at "/" {
     class="dark"
     on.pointerdown={button.land(event)}
     on.keydown={press_key(event)}
-    on.keyup={if arrow(event.key) is some(side) { hand.release_arrow(side) }}
+    on.keyup={release_key(event)}
+    on.contextmenu={hand.release_arrows()}
   >
     <header>
       <h1>"The Nodding Carriage " <small>"No. {@train}"</small></h1>

@@ -41,6 +41,7 @@ pub fn hold_arrow(side: Side) {
 }
 
 pub fn release_arrow(side: Side) { @held_arrows.retain(held => held != side) }
+pub fn release_arrows() { @held_arrows.clear() }
 
 // A second finger is ignored while the first is down.
 pub fn grab(pointer: Pointer, carriage_offset: F64, poking: Int?) {
@@ -62,19 +63,15 @@ pub fn release(pointer_id: Int) -> Int? {
 
 // A drag goes on with the new carriage, but whoever was pressed has gone.
 pub fn change_trains() {
-  @held_arrows.clear()
+  release_arrows()
   if edit @grip is some(held) { held.poking = none }
 }
 
-fn let_go() {
-  @held_arrows.clear()
-  @grip = none
-}
-
-// Whatever is let go in another window is never reported.
-task let_go_on_blur {
+// Whatever is let go in another window, or on another page, is never reported.
+task let_go_on_leaving {
   loop {
-    await Window.wait_for(["blur"])
-    let_go()
+    await Window.wait_for(["blur", "pagehide", "visibilitychange"])
+    release_arrows()
+    @grip = none
   }
 }
