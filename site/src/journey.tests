@@ -322,6 +322,27 @@ test "each stop of a long journey is fair" {
   }
 }
 
+test "Yuki, who's resting on Bo, doesn't object to Bo's head, and Bo leaves it there" {
+  var journey = on_train(2027, 7), ticks_together = 0
+  people = journey.riders.map(rider => rider.commuter.name)
+  (some(yuki), some(bo)) = (people.find("Yuki"), people.find("Bo")) else panic("they're aboard")
+  toward_yuki: Side = if yuki < bo { :left } else { :right }
+  for _ in 0..25 * 120 {
+    journey.play_tick(skillful)
+    (some(host), some(guest)) =
+      (journey.bench.passenger(yuki), journey.bench.passenger(bo)) else break
+    if host.is_resting()
+        and guest.resting_weight() > host.patience()
+        and guest.side != toward_yuki
+        and journey.bench.crowd.is_head_touching(bo, toward_yuki) {
+      expect host.reaction(toward_yuki.opposite()) == :at_ease and not guest.is_straining
+      ticks_together += 1
+    }
+  }
+
+  expect ticks_together >= 300
+}
+
 fn Journey.hushed_seats(self) -> List<Int> {
   [0, 1, 2, 3, 4, 5, 6].filter(seat => @bench.passenger(seat)?.is_hushed() == true)
 }
