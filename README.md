@@ -5,7 +5,7 @@ Rock a train carriage until its commuters fall asleep on each other. Each has a 
 It's a web page of HTML and SVG, written in Stet. Stet's pages are experimental, and this one has only been tried in Chromium.
 
     stet run --watch    # serves it at http://127.0.0.1:8080, and needs Node 22.15 or later
-    stet test
+    stet test --scripts # the one script needs Python 3
     stet prove
 
 ## How to play
@@ -59,7 +59,7 @@ The proofs are about the simulation, on a journey or not. These gaps are shared 
 - *Proved:* Nobody rests on an empty seat, or on someone who has started to stand.
 - *Proved:* Weight and patience both grow with each stage, and a heavier head leans with no less. The weight is the share that the neck no longer holds up, rounded down to 100 g, which for a dozer is at least three quarters of the head. A sound sleeper has patience for any head.
 - *Only tested:* Finding which heads are touching, that "a little" is up to 1.2 kg, that anyone leans back at all, that outside the heap a head stops resting within 0.6 seconds of lifting off, and the movement that throws a head off.
-- *Only tested:* No slack head that's too heavy lies on a neighbor unnoticed for two and a half seconds, unless that neighbor is resting on its owner.
+- *Only tested:* No slack head that's too heavy lies on a neighbor unnoticed for two and a half seconds, unless that neighbor is resting on its owner. In 78,000 simulated rides, the longest was 1.6 seconds.
 
 **Heads never pass through shoulders.** Heads and shoulders are the discs that the X-ray shows, measured to a hundredth of the drawing's unit. Hair, hats, ears and sleeves aren't solid, and can be drawn over a neighbor. People are solid while they stand up and sit down. Those who walk in the aisle pass in front of the bench, and have no discs.
 
@@ -74,7 +74,7 @@ The proofs are about the simulation, on a journey or not. These gaps are shared 
 - *Proved:* In the heap, everyone is sound asleep and joined to each neighbor. No seat is empty. From its first tick, only a poke, a rough ride or a hard stop ends it. That's about who counts as resting on whom, and not about where their bodies are.
 - *Proved:* A poke in any seat of the heap sends a start to every other, the nearest first. Whoever it reaches is then no deeper than nodding.
 - *Only tested:* That a heap forms at all, with smooth rocking or the arrow keys, and that it breathes in step. That a poke's start takes a third of a second a seat, sits everyone up, and goes on spreading after someone stands up to get off.
-- *Only tested:* No head in the heap is out of touch for a second.
+- *Only tested:* No head in the heap is out of touch for a second. In 28,000 simulated heaps that met the brakes as they formed, the longest was 0.73 seconds.
 
 **Nobody gets off early, between stations, or while dozing or deeper. Everyone who has boarded is either aboard, just once, or has got off.**
 
@@ -85,7 +85,7 @@ The proofs are about the simulation, on a journey or not. These gaps are shared 
 - *Proved:* By the timetable's clock, a leg takes 25 seconds. Its stop is soft just if the timetable was told, all through the last second, that the carriage was on the mark and the ride wasn't rough. A hard stop leaves nobody deeper than nodding, and a soft one gives no jolt. No train leaves a station in under four seconds, with an empty seat, or with anyone on their feet.
 - *Proved:* Whoever was resting on someone who stands is left nodding and toppling, and nobody else is disturbed by it. A poke of an empty seat does nothing.
 - *Proved:* A newcomer is bound for a later station and sits down awake. Nobody else on the journey has had their name, and nobody on the bench or leaving at that station has their coat.
-- *Only tested:* That a newcomer finds room, and so that the train leaves within 12 seconds. In 12,000 simulated stops, with every kind of shaking, the longest took 8.5.
+- *Only tested:* That a newcomer finds room, and so that the train leaves within 12 seconds. In over 12,000 simulated stops, with every kind of shaking, the longest took 8.7.
 - *Only tested:* That the timetable's clock keeps the ride's time, that it's told rightly about the carriage, that holding ← makes a stop soft, that the brakes move everyone and leave the gauge alone, that a topple can be seen, that each of the first four stations is on a ticket, that a train brings the same newcomers when it's played the same way, and the sums on the card.
 
 **On a journey, there's never more than one hush between setting off and the next departure, or the halt at the terminus. A ride in which nobody is hushed goes as it would without the button.**
@@ -95,9 +95,11 @@ The proofs are about the simulation, on a journey or not. These gaps are shared 
 - *Proved:* Otherwise a hush is given just if the ride is gentle, and the seat has someone who isn't sound asleep. It changes nobody else, and can't disturb a heap.
 - *Proved:* Unless they're roused or leave their seat, they stay hushed for just two seconds, and are sound asleep once half a second of that has been gentle. A hush ends a start or a topple. Everything that's proved above holds for someone who's hushed.
 - *Proved:* Nobody who isn't hushed sinks faster than the sleepiest passenger can be rocked down.
-- *Only tested:* That a ride without a hush goes exactly as it did before there was one, which is checked on four whole journeys. Also that the buttons are grayed out just when a hush would be refused, and that they fit a ticket.
+- *Only tested:* That a ride without a hush goes as it would without the button. Four whole journeys are checked against figures from before there was one. Also that the buttons are grayed out just when a hush would be refused, and that they fit a ticket.
 
-Everything else is only tested: the nodding, the pointer and the keys, the words and figures on the page, that it fits a phone, and that playing a frame never panics.
+**One tap is one press, and a key or a finger that has been let go holds nothing.** That's only tested, in Chromium, for each button, and for going Back and Forward with an arrow, the mouse or a finger down.
+
+Everything else is only tested too: the nodding, the pointer and the keys, the words and figures on the page, that it fits a phone, and that playing a frame never panics.
 
 ## The code
 

@@ -21,8 +21,8 @@ fn press_key(event: KeyEvent) {
   hand.hold_arrow(side)
 }
 
-// An arrow that's let go under a context menu isn't reported, and on a Mac, nor is one that's let go
-// while ⌘ is down.
+// An arrow that's let go under a context menu isn't reported, and on a Mac, nor is one that's let
+// go while ⌘ is down.
 fn release_key(event: KeyEvent) {
   if event.key == "Meta" { hand.release_arrows() }
   if arrow(event.key) is some(side) { hand.release_arrow(side) }

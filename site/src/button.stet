@@ -3,7 +3,8 @@
 import browser
 import ./physics/vector { Vector }
 
-// A finger that strays further than this many pixels isn't tapping. It's what Chromium allows.
+// A finger that strays further than this many pixels isn't tapping. A browser allows a lone finger
+// about as much.
 const tap_slack = 15.0
 
 // Where each finger landed, for as long as it could still be tapping.

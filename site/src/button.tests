@@ -126,6 +126,7 @@ test "a second finger that slides away presses nothing, though it may wobble" {
   if slip == :slides_off_and_back { tab.finger_move("Poke Quinn", 15.0, 12.0, finger: 2) }
   if slip == :is_interrupted { tab.cancel_touch() } else { tab.finger_up(finger: 2) }
   expect tab.is_visible("Poked!") == (slip == :only_wobbles)
+  expect tab.count(css(".dragging")) == if slip == :is_interrupted { 0 } else { 1 }
 }
 
 test "a finger that scrolls the page presses nothing, whether or not another is down" {
