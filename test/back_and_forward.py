@@ -139,7 +139,7 @@ def main():
     signal.signal(signal.SIGALRM, lambda *_: sys.exit("Chromium has stopped answering"))
     signal.alarm(480)
     handler = functools.partial(QuietHandler, directory=os.environ["SITE"])
-    server = http.server.ThreadingHTTPServer(("127.0.0.1", int(os.environ["PORT"])), handler)
+    server = http.server.ThreadingHTTPServer(("127.0.0.1", 0), handler)
     threading.Thread(target=server.serve_forever, daemon=True).start()
     site = f"http://127.0.0.1:{server.server_port}"
     with tempfile.TemporaryDirectory(ignore_cleanup_errors=True) as profile:
