@@ -136,6 +136,35 @@ test "an odd train number still gets a bench" {
   expect tab.count(css(".head")) == 7
 }
 
+test "the train after the largest number is No. 1" {
+  tab = board("/?train=9223372036854775807")
+  tab.set_frame_rate(60)
+  tab.click("Next train")
+  expect column(tab, "h1 small") == "No. 1" and tab.address() == "/?train=1"
+  expect column(tab, "h2") == "Pat, Lou, Noor, Kiran, Quinn, Gwyn, Eden"
+}
+
+test "a bench has five seats from a width of 880 pixels, and seven from 1220" {
+  (width, names) = each(
+    (879, "Wren, Quinn, Alex, Eden"),
+    (880, "Wren, Quinn, Alex, Eden, Pat"),
+    (1219, "Wren, Quinn, Alex, Eden, Pat"),
+    (1220, "Wren, Quinn, Alex, Eden, Pat, Bo, Kiran"),
+  )
+
+  expect column(board(width: width), "h2") == names
+}
+
+test "a bench keeps its seats in a window that narrows, until the next train" {
+  tab = board(width: 1220)
+  tab.set_frame_rate(60)
+  tab.resize(879, 800)
+  wait(1s)
+  expect column(tab, "h2") == "Wren, Quinn, Alex, Eden, Pat, Bo, Kiran"
+  tab.click("Next train")
+  expect tab.count(css(".ticket")) == 4 and tab.count(css(".head")) == 4
+}
+
 test "a phone gets a shorter bench, and everything fits" {
   tab = open_blank_tab()
   tab.resize(360, 740)

@@ -1,5 +1,5 @@
 import test_tabs { BrowserTab, css, open_blank_tab, wait }
-import ./helpers { carriage_x, column, ticket }
+import ./helpers { carriage_x, column, ticket, watch_frames }
 
 with test_tabs
 
@@ -52,6 +52,26 @@ test "a second finger hushes and pokes Wren, while the first goes on rocking" {
   tap_with_second_finger(tab, "Poke Wren")
   expect ticket(tab, 0, ".stage") == "Awake"
   rock(tab, 1)
+}
+
+test "a second finger on a passenger pokes nobody, though a lone one does" {
+  set_time_limit(240s)
+  tab = board_by_phone()
+  tab.set_frame_rate(60)
+  eden = css("[data-seat='3'] .head")
+  tab.finger_down(css(".scene"), 0.0, -300.0)
+  drag_to(tab, 50.0)
+  wait(1s)
+  tab.finger_down(eden, 15.0, 15.0, finger: 2)
+  tab.finger_up(finger: 2)
+  watch_frames(10, () => {
+    expect not tab.is_visible("Poked!") and carriage_x(tab) > 50.0
+  })
+
+  tab.finger_up()
+  expect not tab.is_visible("Poked!")
+  tab.tap(eden)
+  expect ticket(tab, 3, "h2, .activity") == "Eden, Poked!"
 }
 
 fn is_x_ray_on(tab: BrowserTab) -> Bool { tab.count(css(".x-ray")) > 0 }

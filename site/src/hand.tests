@@ -1,5 +1,5 @@
 import test_tabs { css, wait }
-import ./helpers { board, carriage_x, start_journey }
+import ./helpers { board, carriage_x, start_journey, ticket, watch_frames }
 
 with test_tabs
 
@@ -37,8 +37,28 @@ test "the arrow that was pressed last pulls the carriage" {
   expect carriage_x(tab).abs() < 1.0
 }
 
+test "an arrow with Ctrl doesn't pull the carriage" {
+  tab = board()
+  tab.set_frame_rate(60)
+  tab.key_down("ctrl")
+  tab.key_down("left")
+  watch_frames(10, () => { expect carriage_x(tab) == 0.0 })
+}
+
+test "an arrow that's held doesn't pull a new carriage" {
+  set_time_limit(120s)
+  tab = board()
+  tab.set_frame_rate(60)
+  tab.key_down("left")
+  wait(1s)
+  expect carriage_x(tab) < -50.0
+  tab.click(each("Next train", "Start a journey"))
+  wait(2s)
+  expect carriage_x(tab) == 0.0
+}
+
 // In each of these, a key can be let go without the page being told. A Mac does that while ⌘ is
-// down. Leaving the page is tried in test/back_and_forward.py.
+// down. Leaving the page is tried in test/real_browser.py.
 type Distraction = other_tab | context_menu | command_key
 
 test "a key holds nothing once it could have been let go unheard" {
@@ -116,6 +136,17 @@ test "a click on a passenger pokes them, and nobody else" {
   tab = board()
   tab.click(css("[data-seat='3'] .head"))
   expect tab.count(css(".startled")) == 1 and tab.count(css("[data-seat='3'] .startled")) == 1
+}
+
+// A drag with that button is tried in test/real_browser.py.
+test "a click of the right button pokes nobody" {
+  tab = board()
+  tab.set_frame_rate(60)
+  tab.right_click(css("[data-seat='3'] .head"))
+  wait(100ms)
+  expect not tab.is_visible("Poked!") and tab.count(css(".startled")) == 0
+  tab.click(css("[data-seat='3'] .head"))
+  expect ticket(tab, 3, "h2, .activity") == "Eden, Poked!"
 }
 
 test "a drag that starts on a passenger isn't a poke, even if it ends where it began" {

@@ -98,6 +98,15 @@ test "holding the left arrow carries sleepers past their stops, and each counts 
   expect column(tab, ".route small") == "soft, soft, soft, soft, soft"
 }
 
+test "with a heap between stations, the advice is to bring it softly into the next" {
+  set_time_limit(480s)
+  tab = play(1842, 1280, 60)
+  for _ in 0..2 { stop_softly(tab) }
+  expect column(tab, ".advice").starts_with("A soft stop at Napford")
+  wait(6s)
+  expect column(tab, ".advice") == "One breathing heap. Now bring it softly into Dozewell."
+}
+
 test "a poke saves a due sleeper two seconds after the halt, but not five" {
   set_time_limit(120s)
   delay = each(2s, 5s)

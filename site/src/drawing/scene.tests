@@ -231,6 +231,26 @@ test "the X-ray shows each spine, with muscles as thick as they're strong" {
   expect tab.count(css(".x-ray")) == 0
 }
 
+test "the cue to drag shows while the ride is still, unless there's a heap" {
+  set_time_limit(480s)
+  tab = board()
+  tab.set_frame_rate(60)
+  expect column(tab, ".cue") == "← drag →"
+  tab.click("Rock it for me")
+  wait(1s)
+  expect tab.count(css(".cue")) == 0
+  wait(39s)
+  expect column(tab, ".advice") == "All sound asleep. Keep rocking to roll them together."
+  wait(10s)
+  expect column(tab, ".advice") == "One breathing heap. Now poke somebody."
+
+  tab.click("Rock it for me")
+  wait(5s)
+  expect column(tab, ".gauge .current") == "still" and tab.count(css(".cue")) == 0
+  tab.click("Poke Eden")
+  expect column(tab, ".cue") == "← drag →"
+}
+
 test "night falls as the bench falls asleep" {
   set_time_limit(120s)
   tab = board()

@@ -1,5 +1,5 @@
 import test_tabs { BrowserTab, becomes_true, css, wait }
-import ../helpers { column, position, start_journey, stop_softly, watch_frames }
+import ../helpers { column, play, position, start_journey, stop_softly, watch_frames }
 
 with test_tabs
 
@@ -27,6 +27,21 @@ test "someone stands and walks to the nearer door, and then a newcomer walks in 
   expect tab.count(css(".walker")) == 0 and tab.count(css(".skull")) == 4
   expect position(tab, "[data-seat='1'] .head").1 > -190.0
     and tab.texts(css(".stage"))[1] == "Awake"
+}
+
+test "after a hard stop, those who stand say whether it's their stop, and the rest are jolted" {
+  set_time_limit(480s)
+  tab = play(1842, 1280, 60)
+  stop_softly(tab)
+  expect becomes_true(40s, () => column(tab, ".advice").starts_with("A hard stop at Napford"))
+  wait(200ms)
+
+  // From left to right, those on their feet are Alex, Eden, Pat and Bo.
+  expect column(tab, ".walker .remark") == "My stop!, My stop!, Too far!, Too far!"
+  expect tab.texts(css(".ticket"))[2..6] == ["Empty"; 4]
+  expect column(tab, "h2") == "Wren, Quinn, Kiran"
+  expect tab.texts(css(".activity")) == ["Jolted by the stop"; 3]
+  expect column(tab, ".score") == "Carried past 2"
 }
 
 test "a tap on someone who's standing pokes nobody" {

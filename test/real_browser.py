@@ -1,8 +1,9 @@
 #!/usr/bin/env python3
-"""Leaves the page with something held, lets go elsewhere, and comes back.
+"""Tries what a test's tab can't, by driving Chromium itself through its DevTools pipe.
 
-A test's tab reloads on Forward, but a real browser brings the page back just as it was left. So
-this drives Chromium itself, by its DevTools pipe.
+That's a drag with the mouse's right button, and leaving the page with something held, letting go
+elsewhere and coming back. A test's tab reloads on Forward, but a real browser brings the page back
+just as it was left.
 """
 import functools
 import http.server
@@ -78,9 +79,9 @@ def arrow(tab, key, code):
     return lambda: send("keyUp")
 
 
-def mouse(tab):
+def mouse(tab, button="left"):
     def send(kind, x):
-        tab.call("Input.dispatchMouseEvent", type=kind, x=x, y=150, button="left", clickCount=1)
+        tab.call("Input.dispatchMouseEvent", type=kind, x=x, y=150, button=button, clickCount=1)
 
     send("mousePressed", 600)
     send("mouseMoved", 400)
@@ -103,6 +104,23 @@ HOLDS = {
     "the mouse": mouse,
     "a finger": finger,
 }
+
+
+def expect_only_the_left_button_to_drag(tab, site):
+    tab.call("Page.navigate", url=f"{site}/?train=1842")
+    tab.wait_until(f"{CARRIAGE_X} == 0")
+    let_go = mouse(tab, button="right")
+
+    # It's counted in frames, since a busy machine may draw none for a while.
+    tab.value("window.drawn = 0; (function count() { drawn++; requestAnimationFrame(count) })()")
+    tab.wait_until("drawn > 60")
+    if tab.value(CARRIAGE_X) != 0:
+        sys.exit("The right button dragged the carriage")
+    let_go()
+
+    let_go = mouse(tab)
+    tab.wait_until(f"{CARRIAGE_X} < -60")
+    let_go()
 
 
 def expect_nothing_held_on_return(tab, site, hold, is_lulling):
@@ -145,6 +163,8 @@ def main():
     with tempfile.TemporaryDirectory(ignore_cleanup_errors=True) as profile:
         tab = Tab(chromium, profile)
         try:
+            print("a drag with the right button", flush=True)
+            expect_only_the_left_button_to_drag(tab, site)
             for name, is_lulling in [(name, True) for name in HOLDS] + [("the left arrow", False)]:
                 print(f"{name}, with Rock it for me {'on' if is_lulling else 'off'}", flush=True)
                 expect_nothing_held_on_return(tab, site, HOLDS[name], is_lulling)
