@@ -1,10 +1,11 @@
 // The whole simulation: a carriage, the minds on its bench and their bodies. This file plays a
 // tick, whose steps are in the first three parts. The other three are what's done between ticks.
 import ./bench_claims {
-  all_mind_their_manners, all_reactions_suit, all_who_lean_back_are_welcome, are_all_awake,
-  all_keep_their_seats, all_rest_on_someone, is_resting_on, is_same_person, is_taken, depth_of,
-  stage_of, is_no_deeper, leaves_shoulders_alone, nobody_drops_off, shrugs_dislodge_heads,
-  all_follow_their_hushes, is_hushed, nobody_is_newly_hushed, only_rousing_ends_a_hush, top_pace,
+  all_follow_their_hushes, all_keep_their_seats, all_keep_to_their_pace, all_mind_their_manners,
+  all_rest_on_someone, all_who_lean_back_are_welcome, are_all_awake, depth_of,
+  heap_outlasts_a_frame, heap_outlasts_a_tick, is_hushed, is_no_deeper, is_resting_on,
+  is_same_person, is_taken, keeps_frame_rules, keeps_tick_rules, leaves_shoulders_alone,
+  nobody_drops_off, only_rousing_ends_a_hush, shrugs_dislodge_heads, stage_of,
 }
 import ./body_language { intent_of }
 import ./commuters { Commuter, Seats }
@@ -13,7 +14,7 @@ import ./physics/body { Body, Intent, standing }
 import ./physics/carriage { Carriage }
 import ./physics/crowd { Crowd }
 import ./physics/skeleton { Build, Side }
-import ./rules/clearance { nobody_steps_in, nobody_steps_out, nothing_passes_through }
+import ./rules/clearance { nobody_steps_in, nobody_steps_out }
 import ./rules/manners { Reaction, Weight }
 import ./rules/sleep { Stage, deepest, stage_depth }
 import ./rules/ticks
@@ -80,45 +81,15 @@ pub fn build_of(person: Commuter, x: F64) -> Build {
 
 // Plays one frame. `pull` is where a hand is dragging the carriage to, if one is.
 pub fn Bench.advance(edit self, frame: ticks.Frame, pull: F64?) {
-  claim all_keep_their_seats(old @passengers, @passengers)
-  claim nobody_is_newly_hushed(old @passengers, @passengers)
-
-  // From one picture to the next, nobody sinks by more than one stage.
-  claim every seat in 0..@passengers.size {
-    Int(stage_of(@passengers[seat])) <= Int(stage_of(old @passengers[seat])) + 1
-  }
-
-  // Left alone, nobody sinks past nodding, and while the gauge shows rough, everyone's awake.
-  spec is_left_alone = pull is none and old @carriage.is_at_rest()
-  claim if is_left_alone {
-    @carriage.is_at_rest() and nobody_drops_off(old @passengers, @passengers)
-  }
-
-  claim if frame > 0 and @carriage.motion() == :rough { are_all_awake(@passengers) }
-
-  // Each tick is played, and in the picture that results, every reaction suits the figures on show.
   claim Bench.tick.calls.size == frame
-  claim if frame > 0 { all_reactions_suit(@passengers) } else { identical(self, old self) }
-  claim if frame > 0 { all_who_lean_back_are_welcome(@passengers) }
-
-  // No rocking breaks up a heap, unless the gauge shows it as rough.
-  spec was_heap = old @is_one_heap() and old @carriage.motion() != :rough
-  claim if was_heap { @is_one_heap() or @carriage.motion() == :rough }
+  claim if frame == 0 { identical(self, old self) }
+  claim keeps_frame_rules(old self, self, pull, frame)
+  claim heap_outlasts_a_frame(old self, self, 0)
+  claim all_keep_their_seats(old @passengers, @passengers)
 
   for played in 0..frame {
-    // A rough spell outlasts the frame, so one that broke the heap still shows at its end.
-    invariant if was_heap {
-      if @carriage.motion() == :rough {
-        @carriage.stays_rough_for(frame - played)
-      } else {
-        @is_one_heap()
-      }
-    }
-
-    invariant every seat in 0..@passengers.size {
-      depth_of(@passengers[seat])
-        <= depth_of(old @passengers[seat]) + played * top_pace(old @passengers[seat])
-    }
+    invariant all_keep_to_their_pace(old @passengers, @passengers, played)
+    invariant heap_outlasts_a_frame(old self, self, frame - played)
 
     @tick(pull, 0.0)
   }
@@ -126,25 +97,16 @@ pub fn Bench.advance(edit self, frame: ticks.Frame, pull: F64?) {
 
 // `braking` is a push to the right, which moves bodies and not minds.
 pub fn Bench.tick(edit self, pull: F64?, braking: F64) {
-  claim every seat, body in @crowd.bodies { (body is none) == (old @crowd.bodies[seat] is none) }
-  claim every seat in 0..@passengers.size {
-    depth_of(@passengers[seat]) <= depth_of(old @passengers[seat]) + top_pace(old @passengers[seat])
-  }
-
-  claim all_follow_their_hushes(old @passengers, @passengers, @carriage.motion())
-  claim all_reactions_suit(@passengers)
-  claim nothing_passes_through(old @crowd.outlines(), @crowd.outlines())
-  claim @carriage.can_follow(old @carriage)
-  claim if pull is none and old @carriage.is_at_rest() { @carriage.is_at_rest() }
-  claim if @carriage.motion() == :still { nobody_drops_off(old @passengers, @passengers) }
-  claim if @carriage.motion() == :rough { are_all_awake(@passengers) }
-  claim if old @is_one_heap() and @carriage.motion() != :rough { @is_one_heap() }
-  claim all_mind_their_manners(old @passengers, @passengers)
-  claim all_who_lean_back_are_welcome(@passengers)
-  claim @has_passed_on(old @ripples)
-  claim shrugs_dislodge_heads(old @passengers, @passengers)
+  claim keeps_tick_rules(old self, self, pull)
   claim all_keep_their_seats(old @passengers, @passengers)
+  claim every seat, body in @crowd.bodies { (body is none) == (old @crowd.bodies[seat] is none) }
+  claim @has_passed_on(old @ripples)
+  claim if @carriage.motion() == :still { nobody_drops_off(old @passengers, @passengers) }
+  claim all_follow_their_hushes(old @passengers, @passengers, @carriage.motion())
   claim every seat in 0..@passengers.size { @rests_as_felt_on(old self, seat) }
+  claim all_mind_their_manners(old @passengers, @passengers)
+  claim shrugs_dislodge_heads(old @passengers, @passengers)
+  claim heap_outlasts_a_tick(old self, self)
 
   @carriage.tick(pull, braking: braking)
   @spread_ripples()

@@ -1,9 +1,60 @@
-// The terms in which bench.stet states its claims about a row of seats, some of which may be empty.
+// The terms in which the bench states its claims. First come the rules for a whole tick or frame,
+// which a journey keeps too, and then the terms for a row of seats, some of which may be empty.
+import ./bench { Bench }
 import ./passenger { Passenger, follows_hush }
 import ./physics/carriage { Motion }
 import ./physics/skeleton { Side }
+import ./rules/clearance { nothing_passes_through }
 import ./rules/manners { Weight, is_well_mannered }
 import ./rules/sleep { Stage, fastest_pace, hushed_pace }
+
+pub spec fn keeps_tick_rules(before: Bench, after: Bench, pull: F64?) -> Bool {
+  all_keep_to_their_pace(before.passengers, after.passengers, 1)
+    and nobody_is_newly_hushed(before.passengers, after.passengers)
+    and nothing_passes_through(before.crowd.outlines(), after.crowd.outlines())
+    and after.carriage.can_follow(before.carriage)
+    and stays_still_if_left_alone(before, after, pull)
+    and is_fit_to_show(after)
+}
+
+// These hold from one picture to the next.
+pub spec fn keeps_frame_rules(before: Bench, after: Bench, pull: F64?, frame: Int) -> Bool {
+  nobody_skips_a_stage(before.passengers, after.passengers)
+    and nobody_is_newly_hushed(before.passengers, after.passengers)
+    and stays_still_if_left_alone(before, after, pull)
+    and (frame == 0 or is_fit_to_show(after))
+}
+
+// A carriage that has never been pulled stays at rest, and nobody in it sinks past nodding.
+spec fn stays_still_if_left_alone(before: Bench, after: Bench, pull: F64?) -> Bool {
+  if pull is none and before.carriage.is_at_rest() {
+    after.carriage.is_at_rest() and nobody_drops_off(before.passengers, after.passengers)
+  }
+}
+
+// Every reaction suits the figures on show, and while the gauge shows rough, everyone's awake.
+spec fn is_fit_to_show(bench: Bench) -> Bool {
+  all_reactions_suit(bench.passengers)
+    and all_who_lean_back_are_welcome(bench.passengers)
+    and if bench.carriage.motion() == :rough { are_all_awake(bench.passengers) }
+}
+
+// No rocking breaks up a heap, unless the gauge shows it as rough.
+pub spec fn heap_outlasts_a_tick(before: Bench, after: Bench) -> Bool {
+  if before.is_one_heap() and after.carriage.motion() != :rough { after.is_one_heap() }
+}
+
+// A rough spell outlasts the ticks that are left of a frame, so one that broke the heap still shows
+// at its end.
+pub spec fn heap_outlasts_a_frame(before: Bench, after: Bench, ticks_left: Int) -> Bool {
+  if before.is_one_heap() and before.carriage.motion() != :rough {
+    if after.carriage.motion() == :rough {
+      after.carriage.stays_rough_for(ticks_left)
+    } else {
+      after.is_one_heap()
+    }
+  }
+}
 
 // An empty seat counts as wide awake, so whoever takes it has to start from there.
 pub spec fn depth_of(person: Passenger?) -> Int { person?.sleep.depth else 0 }
@@ -11,11 +62,6 @@ pub spec fn stage_of(person: Passenger?) -> Stage { person?.stage() else Stage.a
 
 pub spec fn is_hushed(person: Passenger?) -> Bool {
   person is some(sleeper) and sleeper.is_hushed()
-}
-
-// The most that someone can sink in a tick.
-pub spec fn top_pace(person: Passenger?) -> Int {
-  if is_hushed(person) { hushed_pace } else { fastest_pace }
 }
 
 pub spec fn is_resting(person: Passenger?) -> Bool { person is some(guest) and guest.is_resting() }
@@ -78,6 +124,22 @@ pub spec fn all_follow_their_hushes(
   after.size == before.size and every seat, person in after {
     if before[seat] is some(was) and person is some(now) { follows_hush(was, now, motion) }
   }
+}
+
+// Over this many ticks, only someone who's hushed sinks faster than rocking can take them.
+pub spec fn all_keep_to_their_pace(before: [Passenger?], after: [Passenger?], ticks: Int) -> Bool {
+  after.size == before.size and every seat, person in after {
+    depth_of(person) <= depth_of(before[seat]) + ticks * top_pace(before[seat])
+  }
+}
+
+spec fn top_pace(person: Passenger?) -> Int {
+  if is_hushed(person) { hushed_pace } else { fastest_pace }
+}
+
+spec fn nobody_skips_a_stage(before: [Passenger?], after: [Passenger?]) -> Bool {
+  after.size == before.size
+    and every seat, person in after { Int(stage_of(person)) <= Int(stage_of(before[seat])) + 1 }
 }
 
 // Anyone who's past nodding was at least as deep before.

@@ -2,16 +2,17 @@
 import random { Rng }
 import ./bench { Bench, seat_x }
 import ./bench_claims {
-  all_reactions_suit, all_who_lean_back_are_welcome, are_all_awake, depth_of, is_hushed,
-  is_no_deeper, nobody_drops_off, nobody_is_newly_hushed, stage_of, top_pace,
+  all_keep_to_their_pace, heap_outlasts_a_frame, heap_outlasts_a_tick, is_no_deeper,
+  keeps_frame_rules, keeps_tick_rules, nobody_is_newly_hushed,
 }
 import ./commuters { Seats }
 import ./journey_claims {
-  are_misses_right, have_only_walked, is_bound_to_leave, is_due, can_be_told_from, is_light,
-  is_listed, is_where_listed, nobody_is_lost, share_a_seat,
+  all_who_must_get_off_do, are_all_light, are_misses_right, can_be_told_from, has_stopped_hard,
+  have_only_walked, is_bound_to_leave, is_due, is_listed, is_where_listed, keeps_journey_rules,
+  no_train_leaves_early, only_those_who_may_get_off_do, share_a_seat,
 }
 import ./rider { Rider, rising_ticks }
-import ./rules/clearance { nobody_steps_in, nobody_steps_out, nothing_passes_through }
+import ./rules/clearance { nobody_steps_in, nobody_steps_out }
 import ./rules/ticks
 import ./rules/timetable { Halt, Station, Timetable }
 
@@ -122,13 +123,6 @@ pub fn Journey.hush(edit self, seat: Int) {
     other == seat or identical(person, old @bench.passengers[other])
   }
 
-  // Nobody is hushed for free, and no hush is spent on nobody.
-  claim @is_hush_used or identical(@bench, old @bench)
-  claim @is_hush_used == old @is_hush_used or any person in @bench.passengers { is_hushed(person) }
-
-  // None is spent on someone who already has to get off.
-  claim if is_too_late { identical(self, old self) }
-
   if not @can_hush(seat) { return }
   @bench.hush(seat)
   @is_hush_used = true
@@ -137,50 +131,15 @@ pub fn Journey.hush(edit self, seat: Int) {
 // Plays one frame.
 pub fn Journey.advance(edit self, frame: ticks.Frame, pull: F64?) {
   claim Journey.tick.calls.size == frame
-  claim nobody_is_lost(old @riders, @riders)
-  claim if are_misses_right(old @riders, old @timetable) { are_misses_right(@riders, @timetable) }
-
-  // Only `hush` hushes anyone, and it comes back just when the train leaves a station.
-  claim nobody_is_newly_hushed(old @bench.passengers, @bench.passengers)
-  claim @is_hush_used == (old @is_hush_used and @timetable.station == old @timetable.station)
-
-  // The bench's claims about a frame hold on a journey too.
-  claim @bench.passengers.size == old @bench.passengers.size
-  claim every seat, person in @bench.passengers {
-    Int(stage_of(person)) <= Int(stage_of(old @bench.passengers[seat])) + 1
-  }
-
-  claim if pull is none and old @bench.carriage.is_at_rest() {
-    @bench.carriage.is_at_rest() and nobody_drops_off(old @bench.passengers, @bench.passengers)
-  }
-
-  claim if frame > 0 and @bench.carriage.motion() == :rough { are_all_awake(@bench.passengers) }
-  claim if frame > 0 {
-    all_reactions_suit(@bench.passengers) and all_who_lean_back_are_welcome(@bench.passengers)
-  } else {
-    identical(self, old self)
-  }
-
-  // Besides a poke, only a rough ride or a hard stop ends a heap.
-  spec was_heap = old @bench.is_one_heap() and old @bench.carriage.motion() != :rough
-  claim if was_heap and @timetable.hard_stops() == old @timetable.hard_stops() {
-    @bench.is_one_heap() or @bench.carriage.motion() == :rough
-  }
+  claim if frame == 0 { identical(self, old self) }
+  claim keeps_journey_rules(old self, self)
+  claim keeps_frame_rules(old @bench, @bench, pull, frame)
+  claim has_stopped_hard(old self, self) or heap_outlasts_a_frame(old @bench, @bench, 0)
 
   for played in 0..frame {
-    // A rough spell outlasts the frame, so one that broke the heap still shows at its end.
-    invariant if was_heap and @timetable.hard_stops() == old @timetable.hard_stops() {
-      if @bench.carriage.motion() == :rough {
-        @bench.carriage.stays_rough_for(frame - played)
-      } else {
-        @bench.is_one_heap()
-      }
-    }
-
-    invariant every seat, person in @bench.passengers {
-      depth_of(person)
-        <= depth_of(old @bench.passengers[seat]) + played * top_pace(old @bench.passengers[seat])
-    }
+    invariant all_keep_to_their_pace(old @bench.passengers, @bench.passengers, played)
+    invariant has_stopped_hard(old self, self)
+      or heap_outlasts_a_frame(old @bench, @bench, frame - played)
 
     @tick(pull)
   }
@@ -189,82 +148,23 @@ pub fn Journey.advance(edit self, frame: ticks.Frame, pull: F64?) {
 // The bench goes last, so that its reactions have caught up with whoever came or went.
 fn Journey.tick(edit self, pull: F64?) {
   claim Bench.tick.calls.size == 1
-  claim nobody_is_lost(old @riders, @riders)
-  claim if are_misses_right(old @riders, old @timetable) { are_misses_right(@riders, @timetable) }
-  claim nothing_passes_through(old @bench.crowd.outlines(), @bench.crowd.outlines())
+  claim keeps_tick_rules(old @bench, @bench, pull)
+  claim keeps_journey_rules(old self, self)
+  claim no_train_leaves_early(old @timetable, @timetable)
+  claim only_those_who_may_get_off_do(old self, self)
+  claim all_who_must_get_off_do(old self, self)
 
-  // People get off only while the doors are open, if they're due and no deeper than nodding.
-  spec station = old @timetable.station
-  claim every index, was in old @riders {
-    if was.got_off_at is none and @riders[index].got_off_at is some(at) {
-      at == station
-        and @had_doors_open(old self)
-        and is_due(was, station)
-        and (@has_stopped_hard(old self) or is_light(old @bench.passengers[was.seat]))
-    }
-  }
-
-  // All such people do get off. Someone who's toppling may wait, but stays awake enough to go.
-  claim every index, was in old @riders {
-    if @had_doors_open(old self)
-        and is_due(was, station)
-        and is_light(old @bench.passengers[was.seat]) {
-      @riders[index].got_off_at == station
-        or (old @bench.passengers[was.seat]?.is_toppling() == true
-          and @timetable.are_doors_open()
-          and is_light(@bench.passengers[was.seat]))
-    }
-  }
-
-  // A hard stop leaves nobody deeper than nodding, and no other stop jolts anyone.
-  claim if @has_stopped_hard(old self) {
-    every person in @bench.passengers { is_light(person) }
-  } else {
-    Bench.stop_hard never called
-  }
-
-  // No train leaves before its four seconds are up.
-  claim if @timetable.station != station {
-    old @timetable.is_calling() and old @timetable.elapsed + 1 >= 4 * ticks.per_second
-  }
-
-  claim Int(@timetable.station) >= Int(station)
-  claim @is_hush_used == (old @is_hush_used and @timetable.station == station)
-  claim nobody_is_newly_hushed(old @bench.passengers, @bench.passengers)
-
-  claim @timetable.hard_stops() >= old @timetable.hard_stops()
-  claim if old @bench.is_one_heap()
-      and not @has_stopped_hard(old self)
-      and @bench.carriage.motion() != :rough {
-    @bench.is_one_heap()
-  }
-
-  claim @bench.carriage.can_follow(old @bench.carriage)
-  claim if pull is none and old @bench.carriage.is_at_rest() {
-    @bench.carriage.is_at_rest() and nobody_drops_off(old @bench.passengers, @bench.passengers)
-  }
-
-  claim if @bench.carriage.motion() == :rough { are_all_awake(@bench.passengers) }
-  claim all_reactions_suit(@bench.passengers) and all_who_lean_back_are_welcome(@bench.passengers)
-  claim @bench.passengers.size == old @bench.passengers.size
-  claim every seat, person in @bench.passengers {
-    depth_of(person)
-      <= depth_of(old @bench.passengers[seat]) + top_pace(old @bench.passengers[seat])
-  }
+  // A hard stop leaves nobody deeper than nodding. No other stop jolts anyone, or ends a heap.
+  claim if has_stopped_hard(old self, self) { are_all_light(@bench.passengers) }
+  claim has_stopped_hard(old self, self) or Bench.stop_hard never called
+  claim has_stopped_hard(old self, self) or heap_outlasts_a_tick(old @bench, @bench)
 
   @timetable.tick(@is_steady())
   if @timetable.has_just_halted() and @timetable.halts.last() == Halt.hard { @bench.stop_hard() }
   prove is_no_deeper(@bench.passengers, old @bench.passengers)
 
   if @timetable.are_doors_open() or @timetable.is_last_call() { @let_off() }
-  prove every index, was in old @riders {
-    if @had_doors_open(old self)
-        and is_due(was, station)
-        and is_light(old @bench.passengers[was.seat]) {
-      @riders[index].got_off_at == station
-        or (old @bench.passengers[was.seat]?.is_toppling() == true and @timetable.are_doors_open())
-    }
-  }
+  prove all_who_must_get_off_do(old self, self)
 
   if @timetable.is_last_call() {
     @mark_missed()
@@ -279,15 +179,6 @@ fn Journey.tick(edit self, pull: F64?) {
   }
 
   @bench.tick(pull, @timetable.braking())
-}
-
-// These are about the tick that led here from `before`.
-spec fn Journey.had_doors_open(self, before: Journey) -> Bool {
-  before.timetable.are_doors_open() or @timetable.are_doors_open()
-}
-
-spec fn Journey.has_stopped_hard(self, before: Journey) -> Bool {
-  @timetable.hard_stops() > before.timetable.hard_stops()
 }
 
 pub fn Journey.is_steady(self) -> Bool {

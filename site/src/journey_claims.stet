@@ -1,8 +1,65 @@
-// The terms in which journey.stet states its claims about those who have boarded.
+// The terms in which journey.stet states its claims. First come the rules for a whole tick or
+// frame, and then the terms for those who have boarded.
 import ./bench_claims { stage_of }
+import ./journey { Journey }
 import ./passenger { Passenger }
 import ./rider { Rider }
+import ./rules/ticks
 import ./rules/timetable { Station, Timetable }
+
+// These hold over any number of ticks. The hush comes back just when the train leaves a station.
+pub spec fn keeps_journey_rules(before: Journey, after: Journey) -> Bool {
+  (was, now) = (before.timetable, after.timetable)
+  nobody_is_lost(before.riders, after.riders)
+    and Int(now.station) >= Int(was.station)
+    and now.hard_stops() >= was.hard_stops()
+    and after.is_hush_used == (before.is_hush_used and now.station == was.station)
+    and if are_misses_right(before.riders, was) { are_misses_right(after.riders, now) }
+}
+
+pub spec fn has_stopped_hard(before: Journey, after: Journey) -> Bool {
+  after.timetable.hard_stops() > before.timetable.hard_stops()
+}
+
+// In one tick, no train leaves before its four seconds are up.
+pub spec fn no_train_leaves_early(before: Timetable, after: Timetable) -> Bool {
+  if after.station != before.station {
+    before.is_calling() and before.elapsed + 1 >= 4 * ticks.per_second
+  }
+}
+
+// In one tick, people get off only while the doors are open, if they're due and no deeper than
+// nodding.
+pub spec fn only_those_who_may_get_off_do(before: Journey, after: Journey) -> Bool {
+  before.riders.size <= after.riders.size and every index, was in before.riders {
+    if was.got_off_at is none and after.riders[index].got_off_at is some(at) {
+      at == before.timetable.station
+        and had_doors_open(before, after)
+        and is_due(was, at)
+        and (has_stopped_hard(before, after) or is_light(before.bench.passengers[was.seat]))
+    }
+  }
+}
+
+// All such people do get off. Someone who's toppling may wait, but stays awake enough to go.
+pub spec fn all_who_must_get_off_do(before: Journey, after: Journey) -> Bool {
+  station = before.timetable.station
+  before.riders.size <= after.riders.size
+    and before.bench.passengers.size == after.bench.passengers.size
+    and every index, was in before.riders {
+      person = before.bench.passengers[was.seat]
+      if had_doors_open(before, after) and is_due(was, station) and is_light(person) {
+        after.riders[index].got_off_at == station
+          or (person?.is_toppling() == true
+            and after.timetable.are_doors_open()
+            and is_light(after.bench.passengers[was.seat]))
+      }
+    }
+}
+
+spec fn had_doors_open(before: Journey, after: Journey) -> Bool {
+  before.timetable.are_doors_open() or after.timetable.are_doors_open()
+}
 
 // Each rider has one place, so nobody is both aboard and off. These say that the bench agrees:
 // whoever counts as on it is in their seat, it has nobody else, and no seat is promised twice.
@@ -41,7 +98,11 @@ pub spec fn have_only_walked(before: [Rider], after: [Rider]) -> Bool {
   }
 }
 
-pub spec fn is_light(person: Passenger?) -> Bool { stage_of(person) is :awake | :drowsy | :nodding }
+spec fn is_light(person: Passenger?) -> Bool { stage_of(person) is :awake | :drowsy | :nodding }
+
+pub spec fn are_all_light(people: [Passenger?]) -> Bool {
+  every person in people { is_light(person) }
+}
 
 pub spec fn is_due(rider: Rider, station: Station) -> Bool {
   rider.is_on_bench() and station != :terminus and Int(rider.stop) <= Int(station)

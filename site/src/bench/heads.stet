@@ -14,12 +14,8 @@ fn Bench.tick_minds(edit self) {
 
   claim all_keep_their_seats(old @passengers, @passengers)
   claim every seat in 0..@passengers.size { @rests_as_felt_on(old self, seat) }
-
   claim leaves_shoulders_alone(old @passengers, @passengers)
-  claim every seat in 0..@passengers.size {
-    depth_of(@passengers[seat]) <= depth_of(old @passengers[seat]) + top_pace(old @passengers[seat])
-  }
-
+  claim all_keep_to_their_pace(old @passengers, @passengers, 1)
   claim all_follow_their_hushes(old @passengers, @passengers, @carriage.motion())
   claim every seat, person in @passengers {
     if old @passengers[seat] is some(was) and was.is_newly_woken_by_neighbor() {
