@@ -1,69 +1,17 @@
 import math { tau }
 import random
-import ./physics/body { Body }
+import ./bench_helpers {
+  Hand, ann_and_ben, ann_on_ben, ben_between_two, every_body, heap, ride, watch_ride,
+}
 import ./physics/vector { Vector }
 import ./rules/sleep { Stage }
 import ./rules/timetable { Timetable }
-
-// `faint` is nearly still, `arrows` holds each key for 1.5 seconds, and `brisk` is nearly rough.
-pub type Hand = absent | faint | gentle | arrows | brisk | rough
-
-pub fn pull_of(hand: Hand, tick: Int) -> F64? { hand.pull(tick) }
-
-fn Hand.pull(self, tick: Int) -> F64? {
-  seconds = F64(tick) * ticks.seconds
-  match self {
-    :absent => none
-    :faint => 25.0 * (tau * seconds / 2.5).sin()
-    :gentle => 60.0 * (tau * seconds / 2.5).sin()
-    :arrows => if tick / 180 % 2 == 0 { -70.0 } else { 70.0 }
-    :brisk => if tick / 84 % 2 == 0 { -70.0 } else { 70.0 }
-    :rough => 200.0 * (tau * seconds / 0.5).sin()
-  }
-}
-
-// Calls `watch` after each tick.
-pub fn watch_ride(edit bench: Bench, seconds: Int, hand: Hand, watch: fn(Bench)) {
-  for tick in 0..seconds * ticks.per_second {
-    bench.advance(1, hand.pull(tick))
-    watch(bench)
-  }
-}
-
-pub fn ride(edit bench: Bench, seconds: Int, hand: Hand) {
-  watch_ride(edit bench, seconds, hand, _ => {})
-}
-
-fn Bench.every_body(self) -> List<Body> {
-  @crowd.bodies.map(body => body else panic("a seat is empty"))
-}
 
 fn Bench.everyone(self) -> List<Passenger> {
   @passengers.map(person => person else panic("a seat is empty"))
 }
 
 fn stages(bench: Bench) -> List<Stage> { bench.everyone().map(person => person.stage()) }
-
-// Ann is dozing, and is about to put 4 kg of her head on Ben.
-pub fn ann_and_ben(bens_temper: Int, bens_stage: Stage) -> Bench {
-  people = commuters.on_train(1, 3)
-  Bench([
-    Commuter { ..people[0], name: "Ann", head_weight: 5000, boards_as: :dozing },
-    Commuter { ..people[1], name: "Ben", temper: bens_temper, boards_as: bens_stage },
-    Commuter { ..people[2], name: "Cy", boards_as: :awake },
-  ])
-}
-
-// Ann and Cy both doze onto Ben. One head is far too heavy for him, and the other only a little.
-pub fn ben_between_two(heavier: Side) -> Bench {
-  people = commuters.on_train(1, 3)
-  (anns_head, cys_head) = if heavier == :left { (5800, 4200) } else { (4200, 5800) }
-  Bench([
-    Commuter { ..people[0], name: "Ann", head_weight: anns_head, boards_as: :dozing },
-    Commuter { ..people[1], name: "Ben", temper: 3000, boards_as: :awake },
-    Commuter { ..people[2], name: "Cy", head_weight: cys_head, boards_as: :dozing },
-  ])
-}
 
 fn bens_reactions(edit bench: Bench) -> List<Reaction> {
   var seen = List<Reaction>()
@@ -98,7 +46,8 @@ test "a patient neighbor stiffens, and then lets a head stay" {
 test "a sleepy neighbor has more patience, and leans back" {
   var bench = ann_and_ben(3200, :nodding)
   expect bens_reactions(edit bench) == [:at_ease, :stiffening, :accepting]
-  expect bench.everyone()[1].is_leaning_back() and bench.every_body()[1].skeleton.head_angle < -0.3
+  expect bench.everyone()[1].is_leaning_back()
+    and every_body(bench.crowd)[1].skeleton.head_angle < -0.3
 }
 
 test "a neighbor who's just short of patience edges away before shrugging" {
@@ -116,7 +65,7 @@ test "edging moves the hips away from a head, and a shrug lifts the shoulder tha
   var bench = ann_and_ben(3900, :awake)
   var furthest = 0.0, highest = 0.0
   watch_ride(edit bench, 6, :absent, now => {
-    ben = now.every_body()[1].skeleton
+    ben = every_body(now.crowd)[1].skeleton
     across = (ben.right_shoulder - ben.left_shoulder).turned(-ben.chest_angle)
     furthest = max(furthest, ben.hips().x)
     highest = max(highest, across.y)
@@ -129,7 +78,7 @@ test "a shrug is no smaller for a head on the other shoulder" {
   side = each(Side.all)
   var bench = ben_between_two(side), highest = 0.0
   watch_ride(edit bench, 6, :absent, now => {
-    posture = now.every_body()[1].posture
+    posture = every_body(now.crowd)[1].posture
     highest = max(highest, if side == :left { posture.left_shrug } else { posture.right_shrug })
   })
 
@@ -217,17 +166,17 @@ fn Stopwatch.expect_heads_in_place(edit self, bench: Bench) {
   }
 }
 
-fn expect_heavy_heads_to_be_noticed(take bench: Bench, seconds: Int, hand: Hand) {
+fn expect_heads_to_stay_in_place(take bench: Bench, seconds: Int, hand: Hand) {
   var stopwatch = Stopwatch {}
   watch_ride(edit bench, seconds, hand, now => stopwatch.expect_heads_in_place(now))
 }
 
 test "a sound sleeper who turns to the middle takes their head off the other neighbor" {
-  expect_heavy_heads_to_be_noticed(on_train(1940, 4), 15, :faint)
+  expect_heads_to_stay_in_place(on_train(1940, 4), 15, :faint)
 }
 
 test "a head that's been shrugged off isn't pushed back by a sleeper on the other side" {
-  expect_heavy_heads_to_be_noticed(on_train(1875, 4), 25, :faint)
+  expect_heads_to_stay_in_place(on_train(1875, 4), 25, :faint)
 }
 
 // Faint rocking is the hardest case, since no sway lifts the head.
@@ -238,7 +187,7 @@ test "wherever the dozers sit, no heavy head goes unnoticed" (train: Int, is_doz
     person.boards_as = if is_dozing[seat] { :dozing } else { :drowsy }
   }
 
-  expect_heavy_heads_to_be_noticed(Bench(people), 25, :faint)
+  expect_heads_to_stay_in_place(Bench(people), 25, :faint)
 }
 
 test "a head comes to rest only while it's touching a neighbor" {
@@ -271,7 +220,12 @@ test "a nodding head droops slowly and jerks upright" {
   var bench =
     Bench(commuters.on_train(1, 3).map(person => Commuter { ..person, boards_as: :nodding }))
   var heights = List<F64>()
-  watch_ride(edit bench, 5, :absent, now => heights.push(-now.every_body()[1].skeleton.head().y))
+  watch_ride(
+    edit bench,
+    5,
+    :absent,
+    now => heights.push(-every_body(now.crowd)[1].skeleton.head().y),
+  )
 
   // These are the changes over each fifth of a second.
   rises = List.filled_by(heights.size - 24, i => heights[i + 24] - heights[i])
@@ -317,16 +271,6 @@ test "gentle rocking puts everyone to sleep, and shaking wakes them" {
   expect stages(bench).all(stage => stage == :awake)
 }
 
-pub fn heap(train: Int, seats: Seats) -> Bench {
-  var bench = on_train(train, seats)
-  for _ in 0..20 {
-    ride(edit bench, 5, :gentle)
-    if bench.is_one_heap() { return bench }
-  }
-
-  panic("100 seconds of gentle rocking made no heap")
-}
-
 test "any bench can be rocked into one heap, which holds, and breathes as one" {
   set_time_limit(120s)
   var bench = heap(each(0..8), each(3..=7))
@@ -334,7 +278,7 @@ test "any bench can be rocked into one heap, which holds, and breathes as one" {
   watch_ride(edit bench, 10, :absent, now => { expect now.is_one_heap() })
 
   watch_ride(edit bench, 5, :absent, now => {
-    breaths = now.every_body().map(body => body.posture.breath).sorted()
+    breaths = every_body(now.crowd).map(body => body.posture.breath).sorted()
     expect breaths[breaths.size - 1] - breaths[0] < 0.2
   })
 }
@@ -354,16 +298,13 @@ fn rock_into_heap(edit bench: Bench, hand: Hand) -> Int {
 // Makes a heap with `before`, and then goes on for ten seconds with `after`.
 fn expect_heap_to_hold(take bench: Bench, before: Hand, after: Hand) {
   tick = rock_into_heap(edit bench, before)
-  var last_touched = List.filled(bench.passengers.size, tick)
+  var stopwatch = Stopwatch {}
   for now in tick..tick + 10 * ticks.per_second {
     bench.advance(1, after.pull(now))
     expect bench.is_one_heap()
 
     // It's a heap of bodies, and not only of minds.
-    for seat, person in bench.everyone() {
-      if bench.crowd.is_head_touching(seat, person.side) { last_touched[seat] = now }
-      expect now - last_touched[seat] < ticks.per_second
-    }
+    stopwatch.expect_heads_in_place(bench)
   }
 }
 
@@ -409,9 +350,10 @@ test "two sleepers who are pressed hard together still join the heap" {
 test "no rocking freezes anyone for a tenth of a second" (train: Int, seats: Seats, hand: Hand) {
   set_time_limit(120s)
   var bench = on_train(train, seats)
-  var last = bench.every_body().map(body => body.skeleton), ticks_frozen = List.filled(seats, 0)
+  var last = every_body(bench.crowd).map(body => body.skeleton)
+  var ticks_frozen = List.filled(seats, 0)
   watch_ride(edit bench, 50, hand, now => {
-    for seat, body in now.every_body() {
+    for seat, body in every_body(now.crowd) {
       ticks_frozen[seat] = if body.skeleton == last[seat] { ticks_frozen[seat] + 1 } else { 0 }
       last[seat] = body.skeleton
       expect ticks_frozen[seat] < 12
@@ -432,7 +374,7 @@ test "a poke anywhere unravels a heap, outward from whoever was poked" {
     }
   })
 
-  for seat, body in bench.every_body() {
+  for seat, body in every_body(bench.crowd) {
     expect ticks_asleep[seat] == max(40 * (seat - poked).abs() - 1, 0)
     expect stages(bench)[seat] == if seat == poked { Stage.awake } else { Stage.drowsy }
     expect (body.skeleton.hips().x - seat_x(seat, 7)).abs() < 0.1
@@ -469,7 +411,7 @@ test "no mischief tangles the bench for good" (train: u8, mischief: [Mischief; 6
 
   for seat in 0..4 { bench.poke(seat) }
   ride(edit bench, 3, :absent)
-  for seat, body in bench.every_body() {
+  for seat, body in every_body(bench.crowd) {
     expect (body.skeleton.head().x - seat_x(seat, 4)).abs() < 10.0
   }
 }
@@ -478,7 +420,7 @@ test "shaking throws even wide-awake passengers about, but not as far as the car
   var bench = on_train(each(0..5), 7)
   var furthest = 0.0
   watch_ride(edit bench, 6, :rough, now => {
-    furthest = max(furthest, now.every_body()[6].skeleton.head().x - seat_x(6, 7))
+    furthest = max(furthest, every_body(now.crowd)[6].skeleton.head().x - seat_x(6, 7))
   })
 
   expect 20.0 < furthest < 90.0
@@ -492,20 +434,6 @@ fn watch_ben_leave(edit bench: Bench, hand: Hand, watch: fn(Bench)) {
     bench.advance(1, hand.pull(tick))
     watch(bench)
   }
-}
-
-// Ann is resting on Ben, who has the patience for her.
-pub fn ann_on_ben(anns_stage: Stage) -> Bench {
-  people = commuters.on_train(1, 3)
-  var bench = Bench([
-    Commuter { ..people[0], name: "Ann", head_weight: 4200, boards_as: anns_stage },
-    Commuter { ..people[1], name: "Ben", temper: 4500, boards_as: :awake },
-    Commuter { ..people[2], name: "Cy", boards_as: :awake },
-  ])
-
-  ride(edit bench, 8, :absent)
-  expect bench.is_joined(0, :right)
-  bench
 }
 
 fn head_of(bench: Bench, seat: Int) -> Vector {
@@ -573,7 +501,7 @@ test "a newcomer waits for a sleeper who's slumped in the way, who is roused and
   expect bench.try_seat(1, dee, on_foot) and not bench.try_seat(1, dee, on_foot)
   ride(edit bench, 1, :absent)
   expect bench.everyone()[1].commuter == dee and stages(bench)[1] == :awake
-  expect bench.every_body()[1].skeleton.hips().length() < 0.1
+  expect every_body(bench.crowd)[1].skeleton.hips().length() < 0.1
 }
 
 test "making room doesn't rouse a sleeper who leans the other way" {
@@ -612,19 +540,10 @@ test "the brakes throw everyone to the right, but the ride stays still" {
 
 test "a heap holds under the brakes, until a hard stop rouses it to nodding" {
   set_time_limit(120s)
-  var bench = heap(each(0..4), each(4, 5, 7))
-  var ticks_off = [0; 7]
+  var bench = heap(each(0..4), each(4, 5, 7)), stopwatch = Stopwatch {}
   watch_braking(edit bench, now => {
     expect now.is_one_heap()
-    for seat, person in now.everyone() {
-      ticks_off[seat] = if now.crowd.is_head_touching(seat, person.side) {
-        0
-      } else {
-        ticks_off[seat] + 1
-      }
-
-      expect ticks_off[seat] < ticks.per_second
-    }
+    stopwatch.expect_heads_in_place(now)
   })
 
   bench.stop_hard()

@@ -1,6 +1,6 @@
-import ./bench { Hand, heap, pull_of }
+import ./bench_helpers { Hand, expect_no_overlap, heap }
 import ./commuters { Commuter }
-import ./physics/skeleton { Side, shoulder_radius }
+import ./physics/skeleton { Side }
 import ./rules/sleep { Stage }
 
 // How a leg and its stop are played. If `holds_left`, ← is held from the warning until the halt.
@@ -13,7 +13,7 @@ const skillful = Play { ..lulling, holds_left: true }
 fn Journey.play_tick(edit self, play: Play) {
   hand = if @timetable.is_halted { play.at_the_station } else { play.on_the_way }
   is_held = play.holds_left and @timetable.is_warning()
-  @advance(1, if is_held { some(-70.0) } else { pull_of(hand, @timetable.elapsed) })
+  @advance(1, if is_held { some(-70.0) } else { hand.pull(@timetable.elapsed) })
 }
 
 fn Journey.play_ticks(edit self, count: Int, play: Play) {
@@ -212,18 +212,6 @@ test "a sleeper on someone who gets off topples first, and leaves too only if th
   expect journey.score().carried_past == 0
 }
 
-// This is measured on the skeletons, which are what's drawn.
-fn expect_no_overlap(journey: Journey) {
-  bodies = journey.bench.crowd.bodies.filter_map(body => body?.skeleton)
-  for a in bodies {
-    for b in bodies {
-      for side in Side.all {
-        expect (a.head() - b.shoulder(side)).length() > a.head_radius + shoulder_radius - 0.02
-      }
-    }
-  }
-}
-
 // Plays a stop from its halt, and checks it against the rules as a player would see them. Each poke
 // and hush is a seat and a twentieth of a second. Returns how many ticks the train stood for.
 fn expect_a_fair_stop(
@@ -256,7 +244,7 @@ fn expect_a_fair_stop(
     stood += 1
     expect stood <= 12 * 120
     expect stood >= 4 * 120 or journey.riders.size == boarded
-    expect_no_overlap(journey)
+    expect_no_overlap(journey.bench.crowd)
 
     // Nobody is pinned down, and so has to finish rising through a head.
     for rider in journey.riders {

@@ -1,4 +1,4 @@
-import ./bench { ann_and_ben, ann_on_ben, ben_between_two, ride, watch_ride }
+import ./bench_helpers { ann_and_ben, ann_on_ben, ben_between_two, ride, watch_ride }
 
 // All that's said about one seat over some seconds, without repeats.
 fn story(take start: Bench, seat: Int) -> List<Text> {

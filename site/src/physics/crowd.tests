@@ -1,6 +1,5 @@
-import ./skeleton { Posture, shoulder_radius }
-
-fn Crowd.every_body(self) -> List<Body> { @bodies.map(body => body else panic("a seat is empty")) }
+import ../bench_helpers { every_body, expect_no_overlap }
+import ./skeleton { Posture }
 
 fn three_abreast() -> Crowd {
   Crowd([-132.0, 0.0, 132.0].map(seat_x => Build {
@@ -11,32 +10,17 @@ fn three_abreast() -> Crowd {
   }))
 }
 
-// This is measured on the skeletons, which are what's drawn, and not on the row's outlines.
-fn narrowest_gap(crowd: Crowd) -> F64 {
-  var narrowest = F64.infinity()
-  for a in crowd.every_body() {
-    for b in crowd.every_body() {
-      for side in Side.all {
-        apart = (a.skeleton.head() - b.skeleton.shoulder(side)).length()
-        narrowest = min(narrowest, apart - a.skeleton.head_radius - shoulder_radius)
-      }
-    }
-  }
-
-  narrowest
-}
-
 test "a slack body topples until its head comes to rest on a neighbor" {
   var crowd = three_abreast()
   upright = Intent { tone: 1.0 }
   intents = [upright, Intent { tone: 0.2, lean: 1.2, tilt: 1.2 }, upright]
   for _ in 0..1000 { crowd.tick(intents, 0.0) }
 
-  resting_at = crowd.every_body()[1].skeleton.head()
+  resting_at = every_body(crowd)[1].skeleton.head()
   for _ in 0..100 {
     crowd.tick(intents, 0.0)
     expect crowd.is_head_touching(1, :right) and not crowd.is_head_touching(1, :left)
-    expect (crowd.every_body()[1].skeleton.head() - resting_at).length() < 0.1
+    expect (every_body(crowd)[1].skeleton.head() - resting_at).length() < 0.1
   }
 }
 
@@ -53,9 +37,7 @@ test "no thrashing puts a head in a shoulder" (rounds: [([Whim; 3], i8); 4]) {
   for (whims, sway) in rounds {
     for _ in 0..40 {
       crowd.tick(whims.map(whim => whim.intent()), F64(sway) / 20.0)
-
-      // The outlines are rounded to hundredths.
-      expect narrowest_gap(crowd) > -0.02
+      expect_no_overlap(crowd)
     }
   }
 }
