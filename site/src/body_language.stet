@@ -17,29 +17,12 @@ pub fn intent_of(person: Passenger, host_slide: F64) -> Intent {
   }
 
   var intent = if person.is_toppling() {
-    limp
-  } else if person.is_startled() {
-    bolt_upright
+    falling_intent(person)
   } else {
-    sleepy_intent(person)
+    seated_intent(person, host_slide)
   }
 
   intent.posture.breath = (1.0 + person.breath_phase.sin()) / 2.0
-
-  // A sound sleeper doesn't notice a head at all.
-  if person.stage() != :sound_asleep {
-    show_reactions(edit intent, person)
-  } else if person.is_slack() {
-    intent.posture.slide = (max(host_slide * person.side.sign, 0.0) + snuggle) * person.side.sign
-  }
-
-  // No start and no reaction stops a fall. Taut muscles would pin down whoever is standing up.
-  if person.is_toppling() {
-    intent.tone = limp.tone
-    intent.lean = 3.8 * person.side.sign
-    intent.tilt = 3.0 * person.side.sign
-  }
-
   intent
 }
 
@@ -54,13 +37,44 @@ const bolt_upright = Intent {
   haste: 16.0,
 }
 
-const limp = Intent { tone: 0.06, posture: Posture { slump: 1.0, droop: 0.6 } }
+// This is a fall to the right. Taut muscles would pin down whoever is standing up.
+const limp = Intent {
+  tone: 0.06,
+  lean: 3.8,
+  tilt: 3.0,
+  posture: Posture { slump: 1.0, droop: 0.6 },
+}
 
 // This is enough tone to keep a spine from toppling, even with a sound sleeper lying against it.
 const chin_on_chest = Intent { tone: 0.6, posture: Posture { slump: 0.8, droop: 0.95 } }
 
 // This is enough to lean into other sleepers and the brakes together.
 const straining_tone = 0.4
+
+// A reaction still shows in their posture, but nothing takes their spine out of the fall.
+fn falling_intent(person: Passenger) -> Intent {
+  var reacting = limp
+  show_reactions(edit reacting, person)
+  Intent {
+    ..reacting,
+    tone: limp.tone,
+    lean: limp.lean * person.side.sign,
+    tilt: limp.tilt * person.side.sign,
+  }
+}
+
+fn seated_intent(person: Passenger, host_slide: F64) -> Intent {
+  var intent = if person.is_startled() { bolt_upright } else { sleepy_intent(person) }
+
+  // A sound sleeper doesn't notice a head at all.
+  if person.stage() != :sound_asleep {
+    show_reactions(edit intent, person)
+  } else if person.is_slack() {
+    intent.posture.slide = (max(host_slide * person.side.sign, 0.0) + snuggle) * person.side.sign
+  }
+
+  intent
+}
 
 fn sleepy_intent(person: Passenger) -> Intent {
   sag = person.nod * person.nod

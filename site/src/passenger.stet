@@ -15,17 +15,20 @@ const contact_memory = 70
 const imposing_ticks = 120
 const hanging_ticks = 48
 
-// What can startle someone, the stage that it rouses them to, and how long they stay bolt upright.
-pub table Fright | rouses_to: Stage | duration: Int {
-  nod            | :nodding         | 55
-  shrug          | :nodding         | 150
-  gap            | :nodding         | 150
-  brakes         | :nodding         | 110
-  newcomer       | :nodding         | 110
-  neighbor       | :drowsy          | 150
-  poke           | :awake           | 190
-  jolt           | :awake           | 150
+// What can startle someone, the stage that it rouses them to, how long they stay bolt upright, and
+// whether it stops them toppling into a gap.
+pub table Fright | rouses_to: Stage | duration: Int | ends_a_fall: Bool {
+  shrug          | :nodding         | 150           | false
+  gap            | :nodding         | 150           | false
+  brakes         | :nodding         | 110           | false
+  newcomer       | :nodding         | 110           | false
+  neighbor       | :drowsy          | 150           | false
+  poke           | :awake           | 190           | true
+  jolt           | :awake           | 150           | false
 }
+
+// How long someone stays bolt upright at the end of a nod.
+const jerk_ticks = 55
 
 // Someone who's been shrugged off keeps their head to themselves until they've stopped sinking, and
 // for this long after. Otherwise two impatient neighbors could take turns waking each other
@@ -70,7 +73,8 @@ pub type Passenger {
   pub readonly is_straining: Bool = false,
   // The patience of the neighbor that they lean toward.
   host_patience: Int = 0,
-  last_fright: Fright = :nod,
+  // This is none if their last start was only the end of a nod.
+  last_fright: Fright? = none,
   startle_ticks_left: Int = 0,
   sheepish_ticks_left: Int = 0,
   topple_ticks_left: Int = 0,
@@ -183,12 +187,11 @@ pub fn Passenger.tick(edit self, senses: Senses) {
 }
 
 pub spec fn Passenger.is_roused(self) -> Bool {
-  not @stage().is_at_least(:dozing)
-    and (@is_toppling() or (@is_startled() and @last_fright != :nod))
+  not @stage().is_at_least(:dozing) and (@is_toppling() or @fright() is not none)
 }
 
 pub spec fn Passenger.is_newly_woken_by_neighbor(self) -> Bool {
-  @last_fright == :neighbor
+  @last_fright == Fright.neighbor
     and @startle_ticks_left == Fright.neighbor.duration
     and not @stage().is_at_least(:nodding)
 }
@@ -341,27 +344,26 @@ pub spec fn Passenger.has_only_been_hushed(self, before: Passenger) -> Bool {
 }
 
 pub fn Passenger.startle(edit self, fright: Fright) {
-  proved require fright != :nod or not @is_hushed()
-
   claim @sleep.depth <= old @sleep.depth
 
+  @rouse(fright)
   @last_fright = fright
   @startle_ticks_left = fright.duration
-
-  // A nod is only a reflex. If it cost any sleep, nobody would get past nodding.
-  if fright == :nod { return }
-  @sleep.rouse_to(fright.rouses_to)
   @sheepish_ticks_left = 0
-  @hush_ticks_left = 0
-  if fright == :poke { @topple_ticks_left = 0 }
+  if fright.ends_a_fall { @topple_ticks_left = 0 }
 }
 
-// The shoulder that they were resting on has gone.
+// The shoulder that they were resting on has gone. They're startled only when they catch
+// themselves.
 pub fn Passenger.topple(edit self) {
   claim @is_toppling() and Int(@stage()) == min(Int(old @stage()), Int(Stage.nodding))
 
-  @sleep.rouse_to(Fright.gap.rouses_to)
+  @rouse(:gap)
   @topple_ticks_left = topple_ticks
+}
+
+fn Passenger.rouse(edit self, fright: Fright) {
+  @sleep.rouse_to(fright.rouses_to)
   @hush_ticks_left = 0
 }
 
@@ -397,7 +399,13 @@ fn Passenger.keep_nodding(edit self) {
   }
 
   @nod += F64(@commuter.head_weight - 2000) / 9000.0 * ticks.seconds
-  if @nod >= 1.0 { @startle(:nod) }
+
+  // The jerk upright is a reflex, and no fright. If it cost any sleep, nobody would get past
+  // nodding.
+  if @nod >= 1.0 {
+    @last_fright = none
+    @startle_ticks_left = jerk_ticks
+  }
 }
 
 // A resting sleeper falls into step with the chest that they lie on.

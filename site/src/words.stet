@@ -71,6 +71,7 @@ pub fn activity(bench: Bench, seat: Int) -> Text {
   if person.is_hushed() { return "Hushed" }
   if person.is_toppling() { return "Toppling into the gap" }
   if person.fright() is some(fright) { return startled_by(fright) }
+  if person.is_startled() { return "Jerking upright" }
 
   // A shrug plays out after a head has gone, even if its owner has too.
   if person.bothered_side() is some(side) and bench.passenger(seat + side.step) is not none {
@@ -100,7 +101,6 @@ fn neighbor(bench: Bench, seat: Int, side: Side) -> Text {
 }
 
 table startled_by(fright: Fright) -> Str {
-  :nod      => "Jerking upright"
   :shrug    => "Shrugged off"
   :gap      => "Roused by a fall"
   :brakes   => "Jolted by the stop"
@@ -132,7 +132,7 @@ pub fn remark(person: Passenger, seat: Int) -> Text? {
     some(:newcomer) => ["All yours.", "Oh, sorry.", "Do sit."]
     some(:neighbor) => ["Wha…?", "Hm?!", "Mmf!"]
     some(:jolt) => ["Whoa!", "Steady on!", "Oof!"]
-    some(:nod) => return none
+    none if person.is_startled() => return none
     none => match person.reaction(try person.bothered_side()) {
       :shrugging => ["Do you mind?", "Ahem!", "Excuse me!"]
       :edging_away => ["Um.", "Oh dear.", "Er…"]
