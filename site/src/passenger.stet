@@ -10,10 +10,12 @@ import ./rules/ticks
 // A head that lifts off a shoulder for fewer ticks than this is still resting on it.
 const contact_memory = 70
 
-// Someone strains to bring their head back once it has imposed on a neighbor, or hung over the
-// heap, for this long. Most heads fall back by themselves before then.
-const imposing_ticks = 120
-const hanging_ticks = 48
+// How long someone leaves their head astray before they strain to bring it back. Most heads fall
+// back by themselves before then.
+table ticks_until_straining(is_in_heap: Bool) -> Int {
+  true  => 48
+  false => 120
+}
 
 // What can startle someone, the stage that it rouses them to, how long they stay bolt upright, and
 // whether it stops them toppling into a gap.
@@ -49,8 +51,8 @@ pub data Senses {
   // The way to the middle of the bench, for anyone who isn't there.
   inward: Side?,
   is_head_touching: Bool,
-  // Whether their head is on the neighbor behind them, who hasn't the patience for it.
-  is_head_imposing: Bool,
+  // Whether their head is somewhere that it mustn't stay.
+  is_head_astray: Bool,
   is_in_heap: Bool,
   // What the shoulder that they lean toward is doing.
   welcome: Reaction,
@@ -289,16 +291,11 @@ fn Passenger.feel_contact(edit self, senses: Senses) {
   }
 }
 
-// The count runs back down, so that a head can't start it over by bouncing.
+// The count only ever runs back down, so it doesn't start over when a head bounces, or when a heap
+// forms or ends.
 fn Passenger.feel_astray(edit self, senses: Senses) {
-  (is_astray, grace) = if senses.is_in_heap {
-    (not senses.is_head_touching, hanging_ticks)
-  } else {
-    (@is_slack() and senses.is_head_imposing, imposing_ticks)
-  }
-
-  @ticks_astray = if is_astray { @ticks_astray + 1 } else { max(@ticks_astray - 1, 0) }
-  @is_straining = @is_slack() and @ticks_astray >= grace
+  @ticks_astray = if senses.is_head_astray { @ticks_astray + 1 } else { max(@ticks_astray - 1, 0) }
+  @is_straining = @is_slack() and @ticks_astray >= ticks_until_straining(senses.is_in_heap)
 }
 
 fn Passenger.drift(edit self, senses: Senses) {

@@ -54,28 +54,33 @@ spec fn Bench.rests_as_felt_on(self, before: Bench, seat: Int) -> Bool {
 }
 
 fn Bench.senses(self, seat: Int, is_in_heap: Bool) -> Senses {
+  is_head_touching = @passengers[seat] is some(person)
+    and @host(seat) is not none
+    and @crowd.is_head_touching(seat, person.side)
+
   Senses {
     motion: @carriage.motion(),
     sway: @carriage.sway(),
     only_side: Side.all.first_where(side => @passengers.get(seat - side.step) is none),
     inward: inward(seat, @passengers.size),
-    is_head_touching: @passengers[seat] is some(person)
-      and @host(seat) is not none
-      and @crowd.is_head_touching(seat, person.side),
-    is_head_imposing: @is_head_imposing(seat),
+    is_head_touching,
+    // In the heap, a head belongs on its host. Until then it may be anywhere that it isn't
+    // imposing.
+    is_head_astray: if is_in_heap { not is_head_touching } else { @is_head_imposing(seat) },
     is_in_heap,
     welcome: @welcome(seat),
     host_breath_phase: @host(seat)?.breath_phase else 0.0,
   }
 }
 
-// A head can be pushed onto the neighbor that its owner leans away from, where it isn't weighed. A
-// neighbor who's resting on its owner doesn't mind.
+// A slack head can be pushed onto the neighbor that its owner leans away from, where it isn't
+// weighed. A neighbor who's resting on its owner doesn't mind.
 fn Bench.is_head_imposing(self, seat: Int) -> Bool {
   person = @passenger(seat) else return false
   behind = person.side.opposite()
   neighbor = @passenger(seat + behind.step) else return false
-  person.resting_weight() > neighbor.patience()
+  person.is_slack()
+    and person.resting_weight() > neighbor.patience()
     and @load(seat, behind) is none
     and @crowd.is_head_touching(seat, behind, leeway: tremble)
 }
