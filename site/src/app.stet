@@ -1,4 +1,3 @@
-import ./button
 import ./controls { Controls }
 import ./drawing/scene { Scene }
 import ./hand
@@ -40,7 +39,6 @@ view Page(edit train: Int = ride.first_train) at "/" {
 
   <main
     class="dark"
-    on.pointerdown={button.land(event)}
     on.keydown={press_key(event)}
     on.keyup={release_key(event)}
     on.contextmenu={hand.release_arrows()}

@@ -11,14 +11,16 @@ const tap_slack = 15.0
 var landings = Map<Int, Vector>()
 
 // This lasts from when a second finger lands until they've all lifted, and one lands alone.
-var is_crowded = false
+var is_multi_touch = false
 
-// The page calls this for every pointer, wherever it lands.
-pub fn land(event: PointerEvent) {
-  if not event.touch { return }
-  @is_crowded = browser.event_of(event.handle)?.as<browser.PointerEvent>()?.is_primary == false
-  if not @is_crowded { @landings.clear() }
-  @landings[event.id] = Vector(event.client_x, event.client_y)
+// The other finger may be anywhere on the page, so no one button's handler would hear it.
+task watch_fingers { browser.document.on_pointerdown(event => land(event)) }
+
+fn land(event: browser.PointerEvent) {
+  if event.pointer_type != "touch" { return }
+  @is_multi_touch = not event.is_primary
+  if not @is_multi_touch { @landings.clear() }
+  @landings[event.pointer_id] = Vector(event.client_x, event.client_y)
 }
 
 fn slide(event: PointerEvent) {
@@ -31,7 +33,7 @@ fn slide(event: PointerEvent) {
 // Returns whether that was a tap for which no click will come.
 fn lift(event: PointerEvent) -> Bool {
   slide(event)
-  @landings.swap_remove(event.id) is not none and @is_crowded
+  @landings.swap_remove(event.id) is not none and @is_multi_touch
 }
 
 // If some browser would send a click after all, preventing `touchend` stops it from pressing twice.
@@ -41,7 +43,7 @@ pub view Button(children: view(), on.press, disabled: Bool = false, ...button) {
     on.click={on.press()}
     on.pointermove={slide(event)}
     on.pointerup={if lift(event) and not disabled { on.press() }}
-    on.touchend={if @is_crowded { event.prevent_default() }}
+    on.touchend={if @is_multi_touch { event.prevent_default() }}
     ...
   >
     children()
