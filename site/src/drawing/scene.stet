@@ -1,5 +1,5 @@
-// The whole picture, and the pointer's part in it.
-import ../hand { Pointer }
+// The whole picture.
+import ../hand { Draggable, Pokeable }
 import ../physics/carriage { reach }
 import ../physics/vector { Vector }
 import ../ride
@@ -33,40 +33,17 @@ live platform = if @timetable is some(timetable) {
 
 live door_opening = @timetable.map(station.door_opening) else 0.0
 
-// The picture is scaled to fit its element, and is centered there.
-fn pointer_of(event: PointerEvent) -> Pointer {
-  scale = max(@width / max(event.width, 1.0), height / max(event.height, 1.0))
-  Pointer {
-    id: event.id,
-    x: (event.x - event.width / 2.0) * scale,
-    on_screen: Vector(event.client_x, event.client_y),
-  }
-}
-
-// A passenger hears a press first, and leaves their seat here for when it bubbles up to the
-// picture.
-var pressed_seat: Int? = none
-
-fn press(event: PointerEvent) {
-  seat = @pressed_seat.take()
-  if event.button == 0 {
-    hand.grab(pointer_of(event), ride.current.carriage.offset(), seat)
-  }
-}
-
 pub view Scene(shows_x_ray: Bool) {
-  <svg
+  <Draggable
     class="scene"
     class.on-journey={@timetable is not none}
-    class.dragging={hand.is_dragging}
     viewBox="{-@width / 2.0} {top} {@width} {height}"
     preserveAspectRatio="xMidYMax meet"
     role="img"
     aria-label="A train carriage with a bench of commuters"
-    on.pointerdown={press(event)}
-    on.pointermove={hand.drag(pointer_of(event))}
-    on.pointerup={if hand.release(event.id) is some(seat) { ride.poke(seat) }}
-    on.pointercancel={_ = hand.release(event.id)}
+    size={Vector(@width, height)}
+    carriage_offset={ride.current.carriage.offset()}
+    on.poke={ride.poke(value)}
   >
     <Landscape night={@night} traveled={@traveled}/>
     if @platform is some(sighting) { <Canopy x={sighting.x} seats={@seats}/> }
@@ -102,7 +79,7 @@ pub view Scene(shows_x_ray: Bool) {
         "← drag →"
       </text>
     }
-  </svg>
+  </Draggable>
 }
 
 // Heads come after all the bodies, so that no coat hides a face.
@@ -110,23 +87,23 @@ view People() {
   for seat in 0..@seats {
     person = ride.current.passengers[seat] else continue
     body = ride.current.crowd.bodies[seat] else continue
-    <g class="passenger" data-seat={seat} on.pointerdown={@pressed_seat = seat}>
+    <Pokeable seat={seat}>
       <Torso look={person.commuter.look} frame={body.skeleton}/>
       <Legs look={person.commuter.look} body={body}/>
       <Arms look={person.commuter.look} body={body}/>
-    </g>
+    </Pokeable>
   }
   for seat in 0..@seats {
     person = ride.current.passengers[seat] else continue
     body = ride.current.crowd.bodies[seat] else continue
-    <g class="passenger" data-seat={seat} on.pointerdown={@pressed_seat = seat}>
+    <Pokeable seat={seat}>
       <Head
         look={person.commuter.look}
         body={body}
         expression={face.expression_of(person)}
         gaze={person.bothered_side()?.sign else 0.0}
       />
-    </g>
+    </Pokeable>
   }
 }
 
