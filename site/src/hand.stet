@@ -99,14 +99,11 @@ pub view Draggable(size: Vector, carriage_offset: F64, children: view(), on.poke
   </svg>
 }
 
-// A passenger hears a press first, and leaves their seat here for when it bubbles up to the
-// picture.
+// A passenger in that picture hears a press first, and leaves their seat here for when it bubbles
+// up.
 var pressed_seat: Int? = none
 
-// A part of that picture where a tap pokes whoever is in a seat.
-pub view Pokeable(seat: Int, children: view()) {
-  <g class="passenger" data-seat={seat} on.pointerdown={@pressed_seat = seat}>children()</g>
-}
+pub fn press_on(seat: Int) { @pressed_seat = seat }
 
 // The picture is scaled to fit its element, and is centered there.
 fn pointer_of(event: PointerEvent, size: Vector) -> Pointer {

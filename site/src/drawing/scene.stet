@@ -1,5 +1,8 @@
 // The whole picture.
-import ../hand { Draggable, Pokeable }
+import ../bench { Bench }
+import ../hand { Draggable }
+import ../passenger { Passenger }
+import ../physics/body { Body }
 import ../physics/carriage { reach }
 import ../physics/vector { Vector }
 import ../ride
@@ -54,17 +57,7 @@ pub view Scene(shows_x_ray: Bool) {
       <People/>
       if shows_x_ray {
         <Walkers/>
-        <path class="x-ray-plate" d={coach.room(@seats)}/>
-        for seat, body in ride.current.crowd.bodies key seat {
-          if body is some(solid) { <XRay body={solid}/> }
-        }
-        for index, rider in @riders key index {
-          if rider.body_in_aisle() is some(body) {
-            <OnFoot rider={rider} body={body} seats={@seats}>
-              <XRay body={body} is_solid={false}/>
-            </OnFoot>
-          }
-        }
+        <XRays/>
       }
       <Overhead/>
 
@@ -82,28 +75,42 @@ pub view Scene(shows_x_ray: Bool) {
   </Draggable>
 }
 
+// Someone who's on the bench, in mind and body.
+data Sitter { key seat: Int, person: Passenger, body: Body }
+
+live sitters: List<Sitter> = sitters_on(ride.current)
+
+fn sitters_on(bench: Bench) -> List<Sitter> {
+  var found = List<Sitter>()
+  for seat, occupant in bench.passengers {
+    if occupant is some(person) and bench.crowd.bodies[seat] is some(body) {
+      found.push(Sitter { seat, person, body })
+    }
+  }
+
+  found
+}
+
 // Heads come after all the bodies, so that no coat hides a face.
 view People() {
-  for seat in 0..@seats {
-    person = ride.current.passengers[seat] else continue
-    body = ride.current.crowd.bodies[seat] else continue
-    <Pokeable seat={seat}>
+  for sitter in @sitters {
+    Sitter { seat, person, body } = sitter
+    <g class="passenger" data-seat={seat} on.pointerdown={hand.press_on(seat)}>
       <Torso look={person.commuter.look} frame={body.skeleton}/>
       <Legs look={person.commuter.look} body={body}/>
       <Arms look={person.commuter.look} body={body}/>
-    </Pokeable>
+    </g>
   }
-  for seat in 0..@seats {
-    person = ride.current.passengers[seat] else continue
-    body = ride.current.crowd.bodies[seat] else continue
-    <Pokeable seat={seat}>
+  for sitter in @sitters {
+    Sitter { seat, person, body } = sitter
+    <g class="passenger" data-seat={seat} on.pointerdown={hand.press_on(seat)}>
       <Head
         look={person.commuter.look}
         body={body}
         expression={face.expression_of(person)}
         gaze={person.bothered_side()?.sign else 0.0}
       />
-    </Pokeable>
+    </g>
   }
 }
 
@@ -118,11 +125,26 @@ view Walkers() {
   }
 }
 
+// A plate over the whole room, which shows everyone who's solid, and then those in the aisle.
+view XRays() {
+  live plate = coach.room(@seats)
+
+  <path class="x-ray-plate" d={@plate}/>
+  for seat, body in ride.current.crowd.bodies key seat {
+    if body is some(solid) { <XRay body={solid}/> }
+  }
+  for index, rider in @riders key index {
+    if rider.body_in_aisle() is some(body) {
+      <OnFoot rider={rider} body={body} seats={@seats}>
+        <XRay body={body} is_solid={false}/>
+      </OnFoot>
+    }
+  }
+}
+
 view Overhead() {
-  for seat in 0..@seats {
-    person = ride.current.passengers[seat] else continue
-    body = ride.current.crowd.bodies[seat] else continue
-    <Murmurs person={person} seat={seat} frame={body.skeleton}/>
+  for sitter in @sitters {
+    <Murmurs person={sitter.person} seat={sitter.seat} frame={sitter.body.skeleton}/>
   }
   if ride.current.is_one_heap() { <Dream/> }
 }
