@@ -93,12 +93,17 @@ pub fn Journey.can_hush(self, seat: Int) -> Bool {
     and not @must_get_off(seat)
 }
 
-// Once someone who's due is no deeper than nodding at open doors, sleep can't keep them aboard.
+// Once someone has woken for their stop while there's time to get off, sleep can't keep them
+// aboard.
 fn Journey.must_get_off(self, seat: Int) -> Bool {
-  person = @bench.passenger(seat) else return false
-  @timetable.are_doors_open()
-    and not person.stage().is_at_least(:dozing)
-    and @riders.any(rider => rider.seat == seat and rider.is_due_at(@timetable.station))
+  @timetable.is_alighting()
+    and @riders.any(rider => rider.seat == seat and @is_awake_for_stop(rider))
+}
+
+// Whether someone is due, and no deeper than nodding.
+fn Journey.is_awake_for_stop(self, rider: Rider) -> Bool {
+  person = @bench.passenger(rider.seat) else return false
+  rider.is_due_at(@timetable.station) and not person.stage().is_at_least(:dozing)
 }
 
 pub fn Journey.hush(edit self, seat: Int) {
@@ -163,7 +168,7 @@ fn Journey.tick(edit self, pull: F64?) {
   if @timetable.has_just_halted() and @timetable.halts.last() == Halt.hard { @bench.stop_hard() }
   prove is_no_deeper(@bench.passengers, old @bench.passengers)
 
-  if @timetable.are_doors_open() or @timetable.is_last_call() { @let_off() }
+  if @timetable.is_alighting() or @timetable.is_last_call() { @let_off() }
   prove all_who_must_get_off_do(old self, self)
 
   if @timetable.is_last_call() {
@@ -228,10 +233,8 @@ fn Journey.let_off(edit self) {
 
 // Someone who's toppling catches themselves first, if there's time.
 fn Journey.is_ready_to_leave(self, rider: Rider) -> Bool {
-  person = @bench.passenger(rider.seat) else return false
-  rider.is_due_at(@timetable.station)
-    and not person.stage().is_at_least(:dozing)
-    and (not person.is_toppling() or @timetable.is_last_call())
+  is_toppling = @bench.passenger(rider.seat)?.is_toppling() == true
+  @is_awake_for_stop(rider) and (not is_toppling or @timetable.is_last_call())
 }
 
 fn Journey.stand_up(edit self, index: Int) {

@@ -135,7 +135,7 @@ fn heap_at_yawnley(stops: [Station]) -> Journey {
 test "a heap sleeps through soft stops, which take four seconds, and each miss counts once" {
   var journey = heap_at_yawnley([:napford, :yawnley, :yawnley, :snorbury])
   journey.play_ticks(4 * 120 - 1, skillful)
-  expect journey.timetable.are_doors_open() and journey.score().carried_past == 0
+  expect journey.timetable.is_alighting() and journey.score().carried_past == 0
   journey.play_tick(skillful)
   expect not journey.timetable.is_halted
   expect journey.riders.map(rider => rider.has_missed) == [false, true, true, false]

@@ -28,13 +28,13 @@ pub spec fn no_train_leaves_early(before: Timetable, after: Timetable) -> Bool {
   }
 }
 
-// In one tick, people get off only while the doors are open, if they're due and no deeper than
-// nodding.
+// In one tick, people get off only in the four seconds for alighting, if they're due and no
+// deeper than nodding.
 pub spec fn only_those_who_may_get_off_do(before: Journey, after: Journey) -> Bool {
   before.riders.size <= after.riders.size and every index, was in before.riders {
     if was.got_off_at is none and after.riders[index].got_off_at is some(at) {
       at == before.timetable.station
-        and had_doors_open(before, after)
+        and was_alighting(before, after)
         and is_due(was, at)
         and (has_stopped_hard(before, after) or is_light(before.bench.passengers[was.seat]))
     }
@@ -48,17 +48,17 @@ pub spec fn all_who_must_get_off_do(before: Journey, after: Journey) -> Bool {
     and before.bench.passengers.size == after.bench.passengers.size
     and every index, was in before.riders {
       person = before.bench.passengers[was.seat]
-      if had_doors_open(before, after) and is_due(was, station) and is_light(person) {
+      if was_alighting(before, after) and is_due(was, station) and is_light(person) {
         after.riders[index].got_off_at == station
           or (person?.is_toppling() == true
-            and after.timetable.are_doors_open()
+            and after.timetable.is_alighting()
             and is_light(after.bench.passengers[was.seat]))
       }
     }
 }
 
-spec fn had_doors_open(before: Journey, after: Journey) -> Bool {
-  before.timetable.are_doors_open() or after.timetable.are_doors_open()
+spec fn was_alighting(before: Journey, after: Journey) -> Bool {
+  before.timetable.is_alighting() or after.timetable.is_alighting()
 }
 
 // Each rider has one place, so nobody is both aboard and off. These say that the bench agrees:
@@ -108,12 +108,12 @@ pub spec fn is_due(rider: Rider, station: Station) -> Bool {
   rider.is_on_bench() and station != :terminus and Int(rider.stop) <= Int(station)
 }
 
-// Someone who's due has been caught no deeper than nodding, with the doors open.
+// Someone who's due has been caught no deeper than nodding, in the four seconds for alighting.
 pub spec fn is_bound_to_leave(rider: Rider, people: [Passenger?], timetable: Timetable) -> Bool {
-  timetable.are_doors_open() and is_due(rider, timetable.station) and is_light(people[rider.seat])
+  timetable.is_alighting() and is_due(rider, timetable.station) and is_light(people[rider.seat])
 }
 
-// The doors have been open at a station for all of their four seconds.
+// A station's four seconds for alighting are over.
 pub spec fn is_past(timetable: Timetable, station: Station) -> Bool {
   Int(station) < Int(timetable.station)
     or (station == timetable.station and timetable.is_boarding())

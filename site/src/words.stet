@@ -6,7 +6,7 @@ import ./physics/skeleton { Side }
 import ./rider { Rider }
 import ./rules/manners { Reaction }
 import ./rules/sleep { Stage }
-import ./rules/timetable { Station, door_ticks }
+import ./rules/timetable { Station, alighting_ticks }
 
 pub fn kilograms(grams: Int) -> Text { "{(F64(grams) / 1000.0).to_fixed(1)} kg" }
 
@@ -31,7 +31,7 @@ pub fn journey_advice(journey: Journey) -> Text {
   }
 
   if timetable.is_halted {
-    if timetable.has_ended() and timetable.elapsed >= door_ticks { return advice(bench) }
+    if timetable.has_ended() and timetable.elapsed >= alighting_ticks { return advice(bench) }
     return "A {timetable.halts[Int(timetable.station)].name} stop at {station}. {at_the_station(journey)}"
   }
 
@@ -48,11 +48,7 @@ pub fn journey_advice(journey: Journey) -> Text {
 
 fn at_the_station(journey: Journey) -> Str {
   if journey.timetable.has_ended() { return "It's the end of the line." }
-  if journey.timetable.are_doors_open() {
-    "The doors are open."
-  } else {
-    "Newcomers are getting on."
-  }
+  if journey.timetable.is_alighting() { "The doors are open." } else { "Newcomers are getting on." }
 }
 
 pub fn stop(rider: Rider) -> Text {

@@ -15,7 +15,9 @@ pub const leg_ticks = 25 * ticks.per_second
 pub const braking_ticks = 3 * ticks.per_second
 const brakes_at = leg_ticks - braking_ticks
 const warning_at = brakes_at - 2 * ticks.per_second
-pub const door_ticks = 4 * ticks.per_second
+
+// People get off for this long after a halt. The doors then stay open for those who get on.
+pub const alighting_ticks = 4 * ticks.per_second
 
 // A stop is soft if the carriage is held at or left of the mark for this long before the halt.
 pub const mark = -40.0
@@ -83,11 +85,12 @@ pub fn Timetable.is_braking(self) -> Bool { not @is_halted and @elapsed >= brake
 pub fn Timetable.has_just_halted(self) -> Bool { @is_halted and @elapsed == 0 }
 pub fn Timetable.has_ended(self) -> Bool { @is_halted and @station == :terminus }
 
-// At a station where people get off, and then on.
+// The doors are open all through a call, in which people alight and then board. The last call is
+// the tick on which the one gives way to the other.
 pub fn Timetable.is_calling(self) -> Bool { @is_halted and @station != :terminus }
-pub fn Timetable.are_doors_open(self) -> Bool { @is_calling() and @elapsed < door_ticks }
-pub fn Timetable.is_last_call(self) -> Bool { @is_calling() and @elapsed == door_ticks }
-pub fn Timetable.is_boarding(self) -> Bool { @is_calling() and @elapsed >= door_ticks }
+pub fn Timetable.is_alighting(self) -> Bool { @is_calling() and @elapsed < alighting_ticks }
+pub fn Timetable.is_last_call(self) -> Bool { @is_calling() and @elapsed == alighting_ticks }
+pub fn Timetable.is_boarding(self) -> Bool { @is_calling() and @elapsed >= alighting_ticks }
 
 // The push to the right that the brakes give, as a fraction of someone's weight. They bite at once,
 // and ease off toward the halt. Much more would hold a head in the heap off its shoulder.

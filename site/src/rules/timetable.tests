@@ -25,11 +25,11 @@ test "each leg has its warning at 20 seconds, its brakes at 22 and its halt at 2
 
     for _ in 0..4 * 120 {
       expect timetable.is_halted and timetable.braking() == 0.0 and not timetable.is_boarding()
-      expect timetable.are_doors_open() == (station != :terminus)
+      expect timetable.is_alighting() == (station != :terminus)
       timetable.tick(false)
     }
 
-    expect not timetable.are_doors_open() and timetable.is_boarding() == (station != :terminus)
+    expect not timetable.is_alighting() and timetable.is_boarding() == (station != :terminus)
     if station != :terminus { timetable.depart() }
   }
 
