@@ -9,6 +9,7 @@ import ./bench_claims {
 }
 import ./body_language { intent_of }
 import ./commuters { Commuter, Seats }
+import ./floor_plan { seat_x }
 import ./passenger { Passenger, Senses, rests_as_felt }
 import ./physics/body { Body, Intent, standing }
 import ./physics/carriage { Carriage }
@@ -21,8 +22,6 @@ import ./rules/ticks
 
 part bench/pokes, bench/heads, bench/heap
 part bench/hush, bench/brakes, bench/seating
-
-pub const seat_width = 132.0
 
 pub type Bench {
   pub readonly carriage: Carriage,
@@ -62,12 +61,6 @@ pub fn on_train(number: Int, seats: Seats) -> Bench {
   claim result.passengers.size == seats
 
   Bench(commuters.on_train(number, seats))
-}
-
-pub fn seat_x(seat: Int, seats: Int) -> F64 {
-  claim if 0 <= seat < seats <= commuters.most_seats { -400.0 <= result <= 400.0 }
-
-  (F64(seat) - (F64(seats) - 1.0) / 2.0) * seat_width
 }
 
 pub fn build_of(person: Commuter, x: F64) -> Build {

@@ -1,11 +1,12 @@
 // A ride that calls at stations, where people get off or sleep through their stops.
 import random { Rng }
-import ./bench { Bench, seat_x }
+import ./bench { Bench }
 import ./bench_claims {
   all_keep_to_their_pace, heap_outlasts_a_frame, heap_outlasts_a_tick, is_no_deeper,
   keeps_frame_rules, keeps_tick_rules, nobody_is_newly_hushed,
 }
 import ./commuters { Seats }
+import ./floor_plan { seat_x }
 import ./journey_claims {
   all_who_must_get_off_do, are_all_light, are_misses_right, can_be_told_from, has_stopped_hard,
   have_only_walked, is_bound_to_leave, is_due, is_listed, is_where_listed, keeps_journey_rules,

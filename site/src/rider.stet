@@ -1,6 +1,7 @@
 // One person's part in a journey: where they're bound, and how far they've got.
-import ./bench { build_of, seat_width, seat_x }
+import ./bench { build_of }
 import ./commuters { Commuter }
+import ./floor_plan { half_width, seat_width, seat_x }
 import ./physics/body { Body }
 import ./rules/timetable { Station }
 
@@ -45,9 +46,6 @@ pub fn Rider.risen_at(self, station: Station) -> Rider {
   Rider { ..self, place: :standing_up(rising_ticks), got_off_at: station }
 }
 
-// There's a door in each end of the carriage, this far from the middle.
-pub fn door_distance(seats: Int) -> F64 { F64(seats) * seat_width / 2.0 + 70.0 }
-
 // -1 or 1, for the door that's nearer to a seat.
 pub fn way_out(seat: Int, seats: Int) -> F64 {
   if seat_x(seat, seats) < 0.0 { -1.0 } else { 1.0 }
@@ -55,7 +53,7 @@ pub fn way_out(seat: Int, seats: Int) -> F64 {
 
 // Where someone leaves the picture, or enters it with `ahead` people in front of them.
 pub fn outside(seat: Int, seats: Int, ahead: Int = 0) -> F64 {
-  way_out(seat, seats) * (door_distance(seats) + platform_walk + F64(ahead) * seat_width)
+  way_out(seat, seats) * (half_width(seats) + platform_walk + F64(ahead) * seat_width)
 }
 
 pub fn newcomer(

@@ -1,14 +1,10 @@
 // The carriage itself, with its near side cut away.
-import ../bench { seat_width, seat_x }
+import ../floor_plan { half_bench, half_width, seat_x }
 import ../physics/vector { Vector }
 import ./svg
 
 const ceiling = -310.0
 const floor = 112.0
-
-pub fn half_width(seats: Int) -> F64 { half_bench(seats) + 62.0 }
-
-fn half_bench(seats: Int) -> F64 { F64(seats) * seat_width / 2.0 + 8.0 }
 
 pub fn room(seats: Int) -> Text {
   svg.rounded_box(-half_width(seats), ceiling, 2.0 * half_width(seats), floor - ceiling, 34.0)

@@ -1,5 +1,6 @@
 // The whole picture.
 import ../bench { Bench }
+import ../floor_plan { half_width }
 import ../hand { Draggable }
 import ../passenger { Passenger }
 import ../physics/body { Body }
@@ -22,7 +23,7 @@ const height = 570.0
 
 live seats = ride.current.passengers.size
 live night = svg.number(ride.darkness)
-live width = 2.0 * (coach.half_width(@seats) + reach * F64(@seats) / 7.0)
+live width = 2.0 * (half_width(@seats) + reach * F64(@seats) / 7.0)
 
 live riders: List<Rider> = ride.journey?.riders else []
 live timetable = ride.journey?.timetable

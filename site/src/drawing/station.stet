@@ -1,9 +1,9 @@
 // What a journey adds to the picture: a platform, the doors and the mark for a soft stop.
+import ../floor_plan { half_width }
 import ../physics/carriage { reach }
 import ../physics/skeleton { Side }
 import ../rules/ticks
 import ../rules/timetable { Station, Timetable, braking_ticks, leg_ticks, mark }
-import ./coach
 import ./svg
 
 // Distances along the line are in seconds at full speed. The train pulls away as it brakes, evenly.
@@ -48,7 +48,7 @@ pub fn platform_in_sight(timetable: Timetable) -> Sighting? {
   Sighting { station: last, x: svg.number(-platform_speed * covered_from_rest(timetable.elapsed)) }
 }
 
-fn half_platform(seats: Int) -> F64 { coach.half_width(seats) + 330.0 }
+fn half_platform(seats: Int) -> F64 { half_width(seats) + 330.0 }
 
 // The part of a station that's behind the train.
 pub view Canopy(x: F64, seats: Int) {
@@ -121,7 +121,7 @@ pub fn door_opening(timetable: Timetable) -> F64 {
 // Each end of the carriage has a door, which is seen edge on until it swings out.
 pub view Doors(seats: Int, opening: F64) {
   for side in Side.all {
-    <g class="door" transform="scale({side.sign} 1) translate({coach.half_width(seats)} 0)">
+    <g class="door" transform="scale({side.sign} 1) translate({half_width(seats)} 0)">
       <rect class="doorway" x="-9" y="-272" width="18" height="372" opacity={opening}/>
       <g transform="translate(8 0) scale({opening} 1)">
         <path

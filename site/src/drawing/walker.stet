@@ -1,7 +1,8 @@
 // Someone who's on their feet. They're in front of the bench, and a tap on them pokes nobody.
+import ../floor_plan { half_width }
 import ../physics/body { Body }
 import ../physics/vector { Vector }
-import ../rider { Rider, door_distance, platform_walk, way_out }
+import ../rider { Rider, platform_walk, way_out }
 import ./bubbles { Remark }
 import ./face { Expression }
 import ./figure { Arms, Head, Legs, Torso, stride }
@@ -15,7 +16,7 @@ fn nearness(rider: Rider, body: Body) -> F64 {
 
 // What's in this bobs along with them, and fades away along the platform.
 pub view OnFoot(rider: Rider, body: Body, seats: Int, children: view()) {
-  beyond_door = body.skeleton.hips().x.abs() - door_distance(seats)
+  beyond_door = body.skeleton.hips().x.abs() - half_width(seats)
   drop = nearness(rider, body) * (14.0 + 5.0 * stride(body).abs())
 
   <g
