@@ -1,5 +1,5 @@
 import test_tabs { BrowserTab, becomes_true, css, open_blank_tab, wait }
-import ./helpers { board, column, rock_by_keys, watch_frames }
+import ./page_helpers { board, column, rock_by_keys, watch_frames }
 
 with test_tabs
 
@@ -137,8 +137,7 @@ test "an odd train number still gets a bench" {
 }
 
 test "the train after the largest number is No. 1" {
-  tab = board("/?train=9223372036854775807")
-  tab.set_frame_rate(60)
+  tab = board("/?train=9223372036854775807", frame_rate: 60)
   tab.click("Next train")
   expect column(tab, "h1 small") == "No. 1" and tab.address() == "/?train=1"
   expect column(tab, "h2") == "Pat, Lou, Noor, Kiran, Quinn, Gwyn, Eden"
@@ -156,8 +155,7 @@ test "a bench has five seats from a width of 880 pixels, and seven from 1220" {
 }
 
 test "a bench keeps its seats in a window that narrows, until the next train" {
-  tab = board(width: 1220)
-  tab.set_frame_rate(60)
+  tab = board(width: 1220, frame_rate: 60)
   tab.resize(879, 800)
   wait(1s)
   expect column(tab, "h2") == "Wren, Quinn, Alex, Eden, Pat, Bo, Kiran"

@@ -1,16 +1,7 @@
-import test_tabs { BrowserTab, css, open_blank_tab, wait }
-import ./helpers { carriage_x, column, ticket, watch_frames }
+import test_tabs { BrowserTab, css, wait }
+import ./page_helpers { board, carriage_x, column, ticket, watch_frames }
 
 with test_tabs
-
-fn board_by_phone(browser: Str = "phone") -> BrowserTab {
-  tab = open_blank_tab(browser: browser)
-  tab.add_touch_screen()
-  tab.resize(390, 800)
-  tab.visit("/?train=1842")
-  tab.set_frame_rate(10)
-  tab
-}
 
 // Moves the first finger across the picture, whose own units are about two to a pixel.
 fn drag_to(tab: BrowserTab, pixels: F64) { tab.finger_move(css(".scene"), 2.0 * pixels, -300.0) }
@@ -28,7 +19,7 @@ fn rock(tab: BrowserTab, swings: Int) {
 }
 
 fn start_rocking(swings: Int) -> BrowserTab {
-  tab = board_by_phone()
+  tab = board(width: 390, has_touch_screen: true)
   tab.finger_down(css(".scene"), 0.0, -300.0)
   rock(tab, swings)
   tab
@@ -56,8 +47,7 @@ test "a second finger hushes and pokes Wren, while the first goes on rocking" {
 
 test "a second finger on a passenger pokes nobody, though a lone one does" {
   set_time_limit(240s)
-  tab = board_by_phone()
-  tab.set_frame_rate(60)
+  tab = board(width: 390, frame_rate: 60, has_touch_screen: true)
   eden = css("[data-seat='3'] .head")
   tab.finger_down(css(".scene"), 0.0, -300.0)
   drag_to(tab, 50.0)
@@ -102,7 +92,8 @@ fn grab(tab: BrowserTab) {
 test "a tap on any button does just what a click does, whatever another finger is doing" {
   set_time_limit(240s)
   overlap = each(Overlap.all)
-  (tapped, clicked) = (board_by_phone(), board_by_phone(browser: "other phone"))
+  tapped = board(width: 390, has_touch_screen: true)
+  clicked = board(width: 390, has_touch_screen: true, browser: "other phone")
   for tab in [tapped, clicked] { tab.click("Rock it for me") }
   wait(2s)
   for button in ["Hush Wren", "Poke Quinn"] + tapped.texts(css("button:not(.ticket *)")) {
@@ -152,7 +143,7 @@ test "a second finger that slides away presses nothing, though it may wobble" {
 test "a finger that scrolls the page presses nothing, whether or not another is down" {
   set_time_limit(240s)
   is_alone = each(false, true)
-  tab = board_by_phone()
+  tab = board(width: 390, has_touch_screen: true)
   tab.resize(390, 600)
   top = tab.bounding_box(css("header")).y
   if not is_alone { tab.finger_down(css("h1"), 20.0, 10.0) }

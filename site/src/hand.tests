@@ -1,5 +1,5 @@
 import test_tabs { css, wait }
-import ./helpers { board, carriage_x, start_journey, ticket, watch_frames }
+import ./page_helpers { board, carriage_x, rock_by_keys, start_journey, ticket, watch_frames }
 
 with test_tabs
 
@@ -38,8 +38,7 @@ test "the arrow that was pressed last pulls the carriage" {
 }
 
 test "an arrow with Ctrl doesn't pull the carriage" {
-  tab = board()
-  tab.set_frame_rate(60)
+  tab = board(frame_rate: 60)
   tab.key_down("ctrl")
   tab.key_down("left")
   watch_frames(10, () => { expect carriage_x(tab) == 0.0 })
@@ -47,8 +46,7 @@ test "an arrow with Ctrl doesn't pull the carriage" {
 
 test "an arrow that's held doesn't pull a new carriage" {
   set_time_limit(120s)
-  tab = board()
-  tab.set_frame_rate(60)
+  tab = board(frame_rate: 60)
   tab.key_down("left")
   wait(1s)
   expect carriage_x(tab) < -50.0
@@ -92,18 +90,12 @@ test "the gauge shows automatic rocking as gentle, and hammering the keys as rou
   wait(6s)
   expect tab.texts(css(".gauge .current")) == ["still"]
 
-  for key in ["left", "right", "left", "right", "left", "right", "left", "right"] {
-    tab.key_down(key)
-    wait(200ms)
-    tab.key_up(key)
-  }
-
+  rock_by_keys(tab, 8, 2, () => {})
   expect tab.texts(css(".gauge .current")) == ["rough"]
 }
 
 test "automatic rocking doesn't wake a dozer on a device that draws two frames a second" {
-  tab = board("/?train=1883", width: 800)
-  tab.set_frame_rate(2)
+  tab = board("/?train=1883", width: 800, frame_rate: 2)
   tab.click("Rock it for me")
   wait(20s)
   expect tab.texts(css(".stage"))[1] == "Dozing"
@@ -113,8 +105,7 @@ test "automatic rocking doesn't wake a dozer on a device that draws two frames a
 test "automatic rocking is gentle, and keeps the ride's time, at any frame rate" {
   set_time_limit(120s)
   rate = each(1, 2, 3, 5, 8, 10, 24, 60)
-  tab = board(width: 800)
-  tab.set_frame_rate(rate)
+  tab = board(width: 800, frame_rate: rate)
   tab.click("Rock it for me")
 
   var path = List<F64>()
@@ -140,8 +131,7 @@ test "a click on a passenger pokes them, and nobody else" {
 
 // A drag with that button is tried in test/real_browser.py.
 test "a click of the right button pokes nobody" {
-  tab = board()
-  tab.set_frame_rate(60)
+  tab = board(frame_rate: 60)
   tab.right_click(css("[data-seat='3'] .head"))
   wait(100ms)
   expect not tab.is_visible("Poked!") and tab.count(css(".startled")) == 0

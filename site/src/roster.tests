@@ -1,5 +1,5 @@
 import test_tabs { becomes_true, css, wait }
-import ./helpers {
+import ./page_helpers {
   board, can_hush, carriage_x, column, position, rock_by_keys, rock_until_gentle, ticket,
   watch_frames,
 }

@@ -1,6 +1,6 @@
 import test_tabs { BrowserTab, becomes_true, css, in_row, wait }
-import ./helpers {
-  board, can_hush, column, play, play_on, rock_until_gentle, start_journey, ticket, stop_softly,
+import ./page_helpers {
+  board, can_hush, column, play_on, rock_until_gentle, start_journey, ticket, stop_softly,
   watch_frames,
 }
 
@@ -78,8 +78,7 @@ test "left alone, the gauge says still, every stop is hard and the card says 0 o
 
 test "holding the left arrow carries sleepers past their stops, and each counts once" {
   set_time_limit(300s)
-  tab = start_journey(width: 1280)
-  tab.click("Rock it for me")
+  tab = start_journey(width: 1280, is_rocked: true)
   stop_softly(tab)
   expect column(tab, ".advice") == "A soft stop at Yawnley. The doors are open."
   expect column(tab, ".score") == "Carried past 0" and tab.count(css(".missed")) == 0
@@ -100,7 +99,7 @@ test "holding the left arrow carries sleepers past their stops, and each counts 
 
 test "with a heap between stations, the advice is to bring it softly into the next" {
   set_time_limit(480s)
-  tab = play(1842, 1280, 60)
+  tab = start_journey(width: 1280, frame_rate: 60, is_rocked: true)
   for _ in 0..2 { stop_softly(tab) }
   expect column(tab, ".advice").starts_with("A soft stop at Napford")
   wait(6s)
@@ -110,8 +109,7 @@ test "with a heap between stations, the advice is to bring it softly into the ne
 test "a poke saves a due sleeper two seconds after the halt, but not five" {
   set_time_limit(120s)
   delay = each(2s, 5s)
-  tab = start_journey(width: 1280)
-  tab.click("Rock it for me")
+  tab = start_journey(width: 1280, is_rocked: true)
   stop_softly(tab)
   wait(delay)
   tab.click("Poke Pat")
@@ -121,8 +119,7 @@ test "a poke saves a due sleeper two seconds after the halt, but not five" {
 }
 
 fn hush_kiran_on_a_journey() -> BrowserTab {
-  tab = start_journey(width: 1280)
-  tab.click("Rock it for me")
+  tab = start_journey(width: 1280, is_rocked: true)
   expect becomes_true(15s, () => ticket(tab, 6, ".stage") == "Dozing")
   expect column(tab, ".hush") == "Hush ready"
   tab.click("Hush Kiran")
@@ -171,8 +168,9 @@ fn status_of(tab: BrowserTab, name: Str) -> Text {
 
 test "a toppler who has to get off can't be hushed, and one who's going further can" {
   set_time_limit(480s)
-  tab = play(1860, 1280, 60)
-  while not column(tab, ".advice").starts_with("A soft stop at Yawnley") { play_on(tab) }
+  tab = start_journey(train: 1860, width: 1280, frame_rate: 60, is_rocked: true)
+  stop_softly(tab)
+  expect column(tab, ".advice").starts_with("A soft stop at Yawnley")
   expect becomes_true(1s, () => status_of(tab, "Pat").ends_with("Resting on Quinn"))
   tab.click("Poke Quinn")
   wait(100ms)
@@ -195,7 +193,7 @@ test "a toppler who has to get off can't be hushed, and one who's going further 
 
 test "a hush that's given just before the ride goes still is spent, and Pat still gets off" {
   set_time_limit(480s)
-  tab = play(1842, 1280, 60)
+  tab = start_journey(width: 1280, frame_rate: 60, is_rocked: true)
   wait(15s)
   tab.click("Poke Pat")
   while tab.count(css(".urgent")) == 0 { play_on(tab) }
@@ -218,8 +216,7 @@ fn hush_a_dozer(tab: BrowserTab) {
 
 test "unused hushes don't add up, and after the halt at Nod End there's no limit" {
   set_time_limit(480s)
-  tab = start_journey(width: 1280)
-  tab.click("Rock it for me")
+  tab = start_journey(width: 1280, is_rocked: true)
   expect becomes_true(80s, () => column(tab, "[aria-current] .name") == "Dozewell")
   hush_a_dozer(tab)
   expect_no_hush_until_after(tab, "Dozewell")

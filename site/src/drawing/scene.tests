@@ -1,5 +1,7 @@
 import test_tabs { BrowserTab, becomes_true, css, wait }
-import ../helpers { board, column, play, play_on, position, start_journey, ticket, watch_frames }
+import ../page_helpers {
+  board, column, play_on, position, rock_by_keys, start_journey, ticket, watch_frames,
+}
 import ../physics/vector { Vector }
 
 with test_tabs
@@ -86,11 +88,7 @@ test "no head is drawn in a shoulder while a poke unravels a heap" {
   var picture = drawn_bearings(tab)
   tab.set_frame_rate(60)
   tab.click(css(".ticket:nth-child({seat + 1}) button", text: "Poke"))
-  for _ in 0..180 {
-    wait(16ms)
-    expect_clear_picture(tab, edit picture)
-  }
-
+  watch_frames(180, () => expect_clear_picture(tab, edit picture), frame: 16ms)
   expect tab.count(css(".snore")) == 0
 }
 
@@ -100,17 +98,7 @@ test "no head is drawn in a shoulder while rough rocking wakes a heap" {
   tab = board_a_heap(train, window)
   var picture = drawn_bearings(tab)
   tab.set_frame_rate(60)
-  for turn in 0..12 {
-    key = if turn % 2 == 0 { "left" } else { "right" }
-    tab.key_down(key)
-    for _ in 0..15 {
-      wait(16ms)
-      expect_clear_picture(tab, edit picture)
-    }
-
-    tab.key_up(key)
-  }
-
+  rock_by_keys(tab, 12, 15, () => expect_clear_picture(tab, edit picture), frame: 16ms)
   expect tab.texts(css(".gauge .current")) == ["rough"]
   expect tab.texts(css(".stage")).all(stage => stage == "Awake")
 }
@@ -122,15 +110,11 @@ test "no head is drawn in a shoulder as a newcomer sits down, however the carria
   wait(29s)
   tab.set_frame_rate(60)
   var picture = List<Bearing>()
-  for frame in 0..300 {
-    key = if frame / frames_each % 2 == 0 { "left" } else { "right" }
-    tab.key_down(key)
-    wait(16ms)
-    tab.key_up(key)
-    if tab.count(css("[data-seat] .head")) < 4 { continue }
+  rock_by_keys(tab, 300 / frames_each, frames_each, () => {
+    if tab.count(css("[data-seat] .head")) < 4 { return }
     if picture.is_empty() { picture = drawn_bearings(tab) }
     expect_clear_picture(tab, edit picture)
-  }
+  }, frame: 16ms)
 
   expect not picture.is_empty() and tab.count(css(".door")) == 0
 }
@@ -147,7 +131,7 @@ fn is_drawn_touching(tab: BrowserTab, seat: Int, neighbor: Int) -> Bool {
 
 test "Toni's head, which is too heavy for Sasha, doesn't lie on Sasha unnoticed" {
   set_time_limit(480s)
-  tab = play(1902, 800, each(60, 30))
+  tab = start_journey(train: 1902, frame_rate: each(60, 30), is_rocked: true)
   var tenths_unnoticed = 0, longest = 0
   while not column(tab, ".advice").starts_with("A soft stop at Napford") {
     play_on(tab)
@@ -176,7 +160,7 @@ fn time_hanging_heads(tab: BrowserTab, edit tenths: List<Int>) {
 
 test "Wren's head doesn't hang over Eden for a second, as the heap brakes for Napford" {
   set_time_limit(480s)
-  tab = play(2179, 800, 60)
+  tab = start_journey(train: 2179, frame_rate: 60, is_rocked: true)
   for _ in 0..90 { play_on(tab) }
   tab.click("Hush Alex")
   var tenths_hanging = List.filled(4, 0)
@@ -192,8 +176,7 @@ test "Wren's head doesn't hang over Eden for a second, as the heap brakes for Na
 
 test "Charlie's head isn't off Amari for a second, in a heap that's only rocked" {
   set_time_limit(480s)
-  tab = board("/?train=4497", width: 1024)
-  tab.set_frame_rate(60)
+  tab = board("/?train=4497", width: 1024, frame_rate: 60)
   tab.click("Rock it for me")
   var tenths_hanging = List.filled(5, 0)
   watch_frames(900, () => {
@@ -233,8 +216,7 @@ test "the X-ray shows each spine, with muscles as thick as they're strong" {
 
 test "the cue to drag shows while the ride is still, unless there's a heap" {
   set_time_limit(480s)
-  tab = board()
-  tab.set_frame_rate(60)
+  tab = board(frame_rate: 60)
   expect column(tab, ".cue") == "← drag →"
   tab.click("Rock it for me")
   wait(1s)

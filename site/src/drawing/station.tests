@@ -1,5 +1,5 @@
 import test_tabs { BrowserTab, css, wait }
-import ../helpers { carriage_x, column, position, start_journey }
+import ../page_helpers { carriage_x, column, position, start_journey }
 
 with test_tabs
 

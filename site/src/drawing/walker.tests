@@ -1,5 +1,5 @@
 import test_tabs { BrowserTab, becomes_true, css, wait }
-import ../helpers { column, play, position, start_journey, stop_softly, watch_frames }
+import ../page_helpers { column, position, start_journey, stop_softly, watch_frames }
 
 with test_tabs
 
@@ -31,7 +31,7 @@ test "someone stands and walks to the nearer door, and then a newcomer walks in 
 
 test "after a hard stop, those who stand say whether it's their stop, and the rest are jolted" {
   set_time_limit(480s)
-  tab = play(1842, 1280, 60)
+  tab = start_journey(width: 1280, frame_rate: 60, is_rocked: true)
   stop_softly(tab)
   expect becomes_true(40s, () => column(tab, ".advice").starts_with("A hard stop at Napford"))
   wait(200ms)
@@ -57,8 +57,7 @@ test "a tap on someone who's standing pokes nobody" {
 
 test "a sleeper is drawn toppling into the gap, and their ticket never rests on it" {
   set_time_limit(120s)
-  tab = start_journey(width: 1280)
-  tab.click("Rock it for me")
+  tab = start_journey(width: 1280, is_rocked: true)
   stop_softly(tab)
   expect tab.texts(css(".stage"))[6] == "Sound asleep" and tab.is_visible("Resting on Bo")
   (_, resting_y) = position(tab, "[data-seat='6'] .head")
@@ -79,8 +78,7 @@ test "a sleeper is drawn toppling into the gap, and their ticket never rests on 
 test "while a newcomer is walking, either button leaves nothing of the journey behind" {
   set_time_limit(120s)
   button = each("Next train", "Start a journey")
-  tab = start_journey(width: 1280)
-  tab.click("Rock it for me")
+  tab = start_journey(width: 1280, is_rocked: true)
   stop_softly(tab)
   tab.click("Poke Bo")
   expect becomes_true(6s, () => column(tab, ".advice").ends_with("Newcomers are getting on."))

@@ -1,25 +1,31 @@
+// What the page's tests share: ways to board a train and play it, and to read what it shows.
 import test_tabs { BrowserTab, becomes_true, css, open_blank_tab, wait }
 
 // Ten frames a second is the slowest at which the ride keeps up with the clock.
-pub fn board(address: Str = "/", width: Int = 1280) -> BrowserTab {
-  tab = open_blank_tab()
+pub fn board(
+  address: Str = "/",
+  width: Int = 1280,
+  frame_rate: Int = 10,
+  has_touch_screen: Bool = false,
+  browser: Str = "tab",
+) -> BrowserTab {
+  tab = open_blank_tab(browser: browser)
+  if has_touch_screen { tab.add_touch_screen() }
   tab.resize(width, 800)
   tab.visit(address)
-  tab.set_frame_rate(10)
-  tab
-}
-
-pub fn start_journey(width: Int = 800) -> BrowserTab {
-  tab = board(width: width)
-  tab.click("Start a journey")
-  tab
-}
-
-// Opens a train, and presses Rock it for me and Start a journey at once.
-pub fn play(train: Int, width: Int, frame_rate: Int) -> BrowserTab {
-  tab = board("/?train={train}", width: width)
   tab.set_frame_rate(frame_rate)
-  tab.click("Rock it for me")
+  tab
+}
+
+// Opens a train and sets off at once. If `is_rocked`, Rock it for me is pressed first.
+pub fn start_journey(
+  train: Int = 1842,
+  width: Int = 800,
+  frame_rate: Int = 10,
+  is_rocked: Bool = false,
+) -> BrowserTab {
+  tab = board("/?train={train}", width: width, frame_rate: frame_rate)
+  if is_rocked { tab.click("Rock it for me") }
   tab.click("Start a journey")
   tab
 }
@@ -35,12 +41,20 @@ pub fn play_on(tab: BrowserTab) {
   }
 }
 
-// Holds ← from the next warning until the halt.
+// Plays on until the advice says something, which it has to within a time.
+fn play_until(tab: BrowserTab, advice: Str, within: Duration) {
+  for _ in 0..within.ms() / 100 {
+    play_on(tab)
+    if column(tab, ".advice").contains(advice) { return }
+  }
+
+  panic("the advice never said {advice}")
+}
+
+// Plays on until the next halt.
 pub fn stop_softly(tab: BrowserTab) {
-  expect becomes_true(40s, () => column(tab, ".advice").contains("Hold ←"))
-  tab.key_down("left")
-  expect becomes_true(6s, () => column(tab, ".advice").starts_with("A soft stop"))
-  tab.key_up("left")
+  play_until(tab, "Hold ←", 40s)
+  play_until(tab, "A soft stop", 6s)
 }
 
 pub fn column(tab: BrowserTab, selector: Str) -> Text { tab.texts(css(selector)).join(", ") }
@@ -71,18 +85,24 @@ pub fn position(tab: BrowserTab, selector: Str) -> (F64, F64) {
 pub fn carriage_x(tab: BrowserTab) -> F64 { position(tab, ".carriage").0 }
 
 // Holds ← and then → in turn, each for `frames_each` frames, and calls `watch` after every frame.
-pub fn rock_by_keys(tab: BrowserTab, turns: Int, frames_each: Int, watch: fn()) {
+pub fn rock_by_keys(
+  tab: BrowserTab,
+  turns: Int,
+  frames_each: Int,
+  watch: fn(),
+  frame: Duration = 100ms,
+) {
   for turn in 0..turns {
     key = if turn % 2 == 0 { "left" } else { "right" }
     tab.key_down(key)
-    watch_frames(frames_each, watch)
+    watch_frames(frames_each, watch, frame: frame)
     tab.key_up(key)
   }
 }
 
-pub fn watch_frames(frames: Int, watch: fn()) {
+pub fn watch_frames(frames: Int, watch: fn(), frame: Duration = 100ms) {
   for _ in 0..frames {
-    wait(100ms)
+    wait(frame)
     watch()
   }
 }
