@@ -49,7 +49,7 @@ fn unwelcome_heads(tab: BrowserTab) -> List<Bool> {
   })
 }
 
-// On this ride, Minh's head once lifted off Femi for an instant, and so got four seconds.
+// On this ride, Minh's head lifts off Femi for an instant, which mustn't start its wait over.
 test "no head that's too heavy rests for more than two and a half seconds, though it bounces" {
   set_time_limit(120s)
   tab = board("/?train=1844")
@@ -104,7 +104,7 @@ test "gentle rocking sinks the bench, stage by stage, into a heap that one poke 
   expect tab.count(css(".dream")) == 0 and tab.count(css(".snore")) == 0
 }
 
-// On this ride, a heap was once announced for a single frame.
+// On this ride, the sleepers first come together for only a moment.
 test "once the page has announced a heap, it doesn't take that back" {
   set_time_limit(120s)
   tab = board("/?train=122", width: 1000)

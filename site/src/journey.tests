@@ -418,8 +418,8 @@ fn fingerprint(train: Int, seats: Berths, play: Play) -> (Int, Int) {
   (depths, heads.round().to_int() else panic("a head is nowhere"))
 }
 
-// The figures are from before there was a hush.
-test "a journey on which nobody is hushed goes just as it always has" {
+// These figures were recorded from the simulation, so any change to how a ride goes shows here.
+test "four journeys without a hush give their recorded depths of sleep and heights of heads" {
   set_time_limit(120s)
   shaken = Play { ..skillful, at_the_station: :rough }
   expect fingerprint(1842, 7, idle) == (1046047258, -19248307)

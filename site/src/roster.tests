@@ -83,7 +83,7 @@ test "a Hush keeps its place when it's grayed out, and the arrows still work aft
 }
 
 // Charlie, the longest name, is on this train. The window may have shrunk since it arrived.
-test "both buttons fit beside the longest name, and the tickets that showed before still do" {
+test "both buttons fit beside the longest name, and a window 800 pixels high shows every ticket" {
   set_time_limit(120s)
   (width, height, boarded_at) =
     each((1280, 800, 1280), (844, 390, 844), (844, 390, 1280), (390, 800, 390))

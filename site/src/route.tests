@@ -235,7 +235,7 @@ test "unused hushes don't add up, and after the halt at Nod End there's no limit
   expect tab.count(css(".notes")) == 2
 }
 
-test "left alone, train 1842's seven seats still make 0 of 15, with the hush ready throughout" {
+test "left alone, train 1842's seven seats score 0 of 15, with the hush ready throughout" {
   set_time_limit(480s)
   tab = start_journey(width: 1280)
   while tab.count(css(".result")) == 0 {
@@ -246,7 +246,7 @@ test "left alone, train 1842's seven seats still make 0 of 15, with the hush rea
   expect column(tab, ".result > *") == "Carried past their stop: 0 of 15, Soft stops: 0 of 5"
 }
 
-test "using the hush moves nothing, and a journey's tickets show as far down as they did" {
+test "using the hush moves nothing, and two whole tickets show on a phone, or seven on a laptop" {
   set_time_limit(120s)
   (width, tickets_in_sight) = each((390, 2), (1280, 7))
   tab = start_journey(width: width)

@@ -46,7 +46,7 @@ test "sleepers who lie in separate clumps aren't a heap" {
   expect not bench.is_one_heap()
 }
 
-// Among people like these, shrugs once ran back and forth for minutes.
+// Among people like these, shrugs could run back and forth for minutes.
 test "a bench of impatient people still ends in a heap" {
   people = commuters.on_train(each(60..70), 6)
   var bench = Bench(people.map(person => Commuter { ..person, temper: 1000 }))
