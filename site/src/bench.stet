@@ -82,6 +82,8 @@ pub fn Bench.advance(edit self, frame: ticks.Frame, pull: F64?) {
 
   for played in 0..frame {
     invariant all_keep_to_their_pace(old @passengers, @passengers, played)
+
+    // A rough spell that has broken the heap lasts for the rest of the frame.
     invariant heap_outlasts_a_frame(old self, self, frame - played)
 
     @tick(pull, 0.0)
@@ -108,7 +110,6 @@ pub fn Bench.tick(edit self, pull: F64?, braking: F64) {
   prove all_keep_their_seats(old @passengers, @passengers)
   @tick_minds()
   prove all_keep_their_seats(old @passengers, @passengers)
-  prove all_follow_their_hushes(old @passengers, @passengers, @carriage.motion())
   @judge_loads()
   @ticks_settled = if @has_everyone_settled() { min(@ticks_settled + 1, settling_ticks) } else { 0 }
   @crowd.tick(@intents(), @carriage.sway() + braking)

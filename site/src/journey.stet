@@ -144,6 +144,8 @@ pub fn Journey.advance(edit self, frame: ticks.Frame, pull: F64?) {
 
   for played in 0..frame {
     invariant all_keep_to_their_pace(old @bench.passengers, @bench.passengers, played)
+
+    // As for the bench alone, unless a hard stop has ended the heap.
     invariant has_stopped_hard(old self, self)
       or heap_outlasts_a_frame(old @bench, @bench, frame - played)
 

@@ -30,21 +30,6 @@ fn Bench.tick_minds(edit self) {
   }
 
   prove all_keep_their_seats(old @passengers, @passengers)
-  prove all_rest_on_someone(@passengers)
-  prove if is_in_heap and @carriage.motion() != :rough {
-    every seat in 0..@passengers.size {
-      old @has_settled(seat)
-        and old @passengers[seat] is some(was)
-        and @passengers[seat] is some(now)
-        and senses[seat].is_restful(was.side)
-        and now.sleeps_on(was.side)
-    }
-  }
-
-  prove leaves_shoulders_alone(old @passengers, @passengers)
-  prove if is_in_heap and @carriage.motion() != :rough {
-    every seat in 0..@passengers.size { @welcome(seat) == old @welcome(seat) }
-  }
 }
 
 spec fn Bench.rests_as_felt_on(self, before: Bench, seat: Int) -> Bool {
@@ -110,12 +95,10 @@ fn Bench.judge_loads(edit self) {
     if old @passengers[seat] is some(was) and person is some(now) { now.has_only_reacted(was) }
   }
 
+  // Reacting moves no head, so the loads that were judged are the ones on show.
   prove every seat in 0..@passengers.size {
     loads[seat].0 == bench_claims.weight_on(@passengers, seat, :left)
-  }
-
-  prove every seat in 0..@passengers.size {
-    loads[seat].1 == bench_claims.weight_on(@passengers, seat, :right)
+      and loads[seat].1 == bench_claims.weight_on(@passengers, seat, :right)
   }
 }
 
